@@ -1,0 +1,3 @@
+# Substitute Parts Wire
+
+A broker that matches suppliers' offers of resistors and capacitors to buyers' needs, over TCP.

@@ -1,0 +1,16 @@
+// What suppliers offer.
+import ./units { Unit, Value }
+
+pub table Kind | unit: Unit {
+  resistor     | :ohms
+  capacitor    | :farads
+}
+
+// A name has none of the characters that separate names in a reply.
+pub type Name = Text where is_name(it)
+
+fn is_name(text: Str) -> Bool {
+  1 <= text.size <= 64 and text.bytes.all(c => c.is_letter() or c is '0'..='9' | '-' | '_' | '.')
+}
+
+pub data Offer { id: Name, kind: Kind, value: Value }
