@@ -1,4 +1,4 @@
-// broker --listen HOST:PORT [--data DIR]
+// SUPPLIERS=NAME:TOKEN,… broker --listen HOST:PORT [--data DIR]
 //
 // Matches suppliers' offers of resistors and capacitors to buyers' needs. README.md has the
 // protocol.
@@ -6,9 +6,11 @@ import cli
 import net
 import system
 import tasks
+import server/config
 import server/listener
 import server/saved_state
 import ./catalog { database }
+import ./parts { Name }
 import ./talk
 
 data Options is cli.Cli {
@@ -16,13 +18,22 @@ data Options is cli.Cli {
   data: cli.File?,      // the folder that holds the offers (data by default)
 }
 
-fn run_listener(address: net.Address) {
+fn read_suppliers() -> config.Tokens {
+  tokens = config.tokens_from_env("SUPPLIERS")
+  if tokens.names().any(name => Name.of(name) is none) {
+    fail config.exit_error(2, "a name in SUPPLIERS has to be 1 to 64 letters, digits, -, _ or .")
+  }
+
+  tokens
+}
+
+fn run_listener(address: net.Address, tokens: config.Tokens) {
   has_listened = listener.serve(
     address.host,
     address.port,
     talk.options,
     port => Console.line("listening on {address.line_with_port(port)}"),
-    connection => talk.handle_connection(edit connection),
+    connection => talk.handle_connection(edit connection, tokens),
     talk.send_goodbye,
   )
   if not has_listened { tasks.quit(1) }
@@ -33,8 +44,9 @@ fn run_listener(address: net.Address) {
 fn main() {
   system.private_file_modes()  // so that this machine's other users can't read what it saves
   options = cli.read<Options>("broker")
+  tokens = read_suppliers()
   data: Path = options.data?.path() else "data"
   with saved_state.Store = database.open_in(data, saved_state.Options {}) {
-    database.upkeep().run(() => run_listener(options.listen))
+    database.upkeep().run(() => run_listener(options.listen, tokens))
   }
 }

@@ -1,10 +1,22 @@
 // These tests run the real main on a simulated network, disk and clock.
-import server/scenarios { checkpoint, send_sigterm, write_bytes }
+import tasks
+import server/scenarios { checkpoint, power_loss, send_sigterm, set_disk_fault, start, write_bytes }
 
 with scenarios
 
+const suppliers = "SUPPLIERS=acme:acme-0123456789abcdef,bolt:bolt-0123456789abcdef"
+
+// Each supplier starts signed in, on a connection that has its name.
 fn with_server(scenario: fn()) {
-  scenarios.run(main, settings: ["--listen", "127.0.0.1:8090"], scenario)
+  scenarios.run(main, settings: ["--listen", "127.0.0.1:8090", suppliers], () => {
+    sign_in("acme", "acme")
+    sign_in("bolt", "bolt")
+    scenario()
+  })
+}
+
+fn sign_in(connection: Str, supplier: Str) {
+  expect send(connection, "SUPPLIER {supplier}-0123456789abcdef") == "OK {supplier}"
 }
 
 // Sends a line on the named connection, which stays open, and returns the lines that come back.
@@ -17,6 +29,70 @@ test "an offer is confirmed with its value as the broker read it" {
     expect send("acme", "OFFER a resistor 4k7") == "OK 4.7k"
     expect send("acme", "OFFER b capacitor 104") == "ERR bad value"
     expect send("acme", "OFFER b capacitor 0.1uF") == "OK 100nF"
+  })
+}
+
+test "only its supplier can withdraw or replace an offer" {
+  with_server(() => {
+    expect send("acme", "OFFER a resistor 4k7") == "OK 4.7k"
+    for line in ["OFFER a resistor 1k", "WITHDRAW a", "OFFERS"] {
+      expect send("stranger", line) == "ERR denied"
+    }
+
+    expect send("bolt", "WITHDRAW a") == "ERR missing"
+    expect send("bolt", "OFFER a resistor 1k") == "OK 1k"
+    expect send("bolt", "WITHDRAW a") == "OK"
+    expect send("bolt", "OFFERS") == "OK 0"
+    expect send("acme", "OFFERS") == "OK 1\na"
+  })
+}
+
+test "a wrong token closes the connection" {
+  with_server(() => {
+    reply = write_bytes("stranger", "SUPPLIER guess\nOFFERS\n", 1s)
+    expect reply.bytes() == "ERR token\n"
+    expect reply.is_closed()
+  })
+}
+
+test "the broker doesn't start if a supplier's name could be misread in a reply" {
+  with_server(() => {
+    send_sigterm()
+    since = checkpoint()
+    start(["SUPPLIERS=a/b:0123456789abcdef"])
+    expect since.exit_codes() == [2]
+  })
+}
+
+test "when two connections withdraw an offer at once, only one succeeds" {
+  with_server(() => {
+    expect send("acme", "OFFER a resistor 4k7") == "OK 4.7k"
+    sign_in("acme-2", "acme")
+    replies =
+      simulate(only: [], () => tasks.map(["acme", "acme-2"], who => send(who, "WITHDRAW a")))
+    expect replies.sorted() == ["ERR missing", "OK"]
+  })
+}
+
+test "confirmed offers and withdrawals survive a power failure" {
+  with_server(() => {
+    for id in ["a", "b"] { expect send("acme", "OFFER {id} resistor 4k7") == "OK 4.7k" }
+    expect send("acme", "WITHDRAW a") == "OK"
+
+    power_loss()
+    start([])
+    sign_in("after", "acme")
+    expect send("after", "OFFERS") == "OK 1\nb"
+  })
+}
+
+test "an offer that can't be saved isn't confirmed" {
+  with_server(() => {
+    set_disk_fault(:full)
+    expect send("acme", "OFFER a resistor 4k7") == "ERR down"
+    set_disk_fault(:ok)
+    sign_in("after", "acme")
+    expect send("after", "OFFERS") == "OK 0"
   })
 }
 

@@ -13,4 +13,5 @@ fn is_name(text: Str) -> Bool {
   1 <= text.size <= 64 and text.bytes.all(c => c.is_letter() or c is '0'..='9' | '-' | '_' | '.')
 }
 
-pub data Offer { id: Name, kind: Kind, value: Value }
+// A supplier chooses its own ids, so two suppliers may use the same one.
+pub data Offer { supplier: Name, id: Name, kind: Kind, value: Value }

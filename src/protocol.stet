@@ -3,19 +3,31 @@ import ./parts { Kind, Name, Offer }
 import ./rejection { Rejection }
 import ./units
 
-pub type Request = offer(Offer)
+pub type Request =
+  | sign_in(token: Text)
+  | offer(Offer)
+  | withdraw(supplier: Name, id: Name)
+  | list_offers(supplier: Name)
 
-pub fn parse(line: [u8]) -> Request {
+// `supplier` is who the client has signed in as. A supplier's requests can't be built without it.
+pub fn parse(line: [u8], supplier: Name?) -> Request {
   text = line.utf8() else fail Rejection.unknown
   match text.words().list()[..] {
-    ["OFFER", id, kind, value] => :offer(parse_offer(id, parse_kind(kind), value))
-    ["OFFER", ..] => fail Rejection.bad("arguments")
+    ["SUPPLIER", token] => :sign_in(token)
+    ["OFFER", id, kind, value] =>
+      :offer(parse_offer(signed_in(supplier), id, parse_kind(kind), value))
+    ["WITHDRAW", id] => :withdraw(signed_in(supplier), parse_id(id))
+    ["OFFERS"] => :list_offers(signed_in(supplier))
+    ["SUPPLIER" | "OFFER" | "WITHDRAW" | "OFFERS", ..] => fail Rejection.bad("arguments")
     else => fail Rejection.unknown
   }
 }
 
-fn parse_offer(id: Str, kind: Kind, value: Str) -> Offer {
+fn signed_in(supplier: Name?) -> Name { supplier else fail Rejection.denied }
+
+fn parse_offer(supplier: Name, id: Str, kind: Kind, value: Str) -> Offer {
   Offer {
+    supplier,
     id: parse_id(id),
     kind,
     value: units.parse(value, kind.unit) else fail Rejection.bad("value"),

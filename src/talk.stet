@@ -1,10 +1,13 @@
 // Handles one connection. A write gets its reply only once it's safely on disk.
 import error
 import net
-import server/listener
+import server/auth_throttle
+import server/config
+import server/listener { Connection }
 import server/rules
 import ./catalog { database }
-import ./protocol { Request }
+import ./parts { Name }
+import ./protocol
 import ./rejection { Rejection }
 import ./units
 
@@ -16,32 +19,57 @@ pub const options: listener.Options = listener.Options {
   files_per_connection: 0,
 }
 
-pub fn handle_connection(edit connection: listener.Connection) {
+type Session { supplier: Name? = none }
+
+pub fn handle_connection(edit connection: Connection, tokens: config.Tokens) {
+  var session = Session {}
   loop {
     connection.mark_idle()  // A shutdown doesn't wait for a connection that is between requests.
     line = connection.read_line(max_line_size)
-    reply = respond(protocol.parse(line)) catch e {
+    session.respond(edit connection, line, tokens) catch e {
       match e {
-        // The client may be speaking another protocol, so its later lines mustn't run as commands.
-        Rejection(:unknown) => return connection.send("ERR unknown\n")
-        Rejection(reason) => reason.reply()
+        listener.EndReason(reason) => fail reason
+        Rejection(reason) => {
+          connection.send("{reason.reply()}\n")
+          if reason.ends_connection() { return }
+        }
         error.Error(failure) => {
           Log.line("can't save a change: {failure}")
           return connection.send("ERR down\n")
         }
       }
     }
-
-    connection.send("{reply}\n")
   }
 }
 
-fn respond(request: Request) -> Text {
-  match request {
+fn Session.respond(edit self, edit connection: Connection, line: [u8], tokens: config.Tokens) {
+  match protocol.parse(line, @supplier) {
+    :sign_in(token) => {
+      supplier = identify(connection.socket, token, tokens)
+      @supplier = supplier
+      connection.send("OK {supplier}\n")
+    }
     :offer(offer) => {
       database.change(rules.no_caller(), (catalog, _) => catalog.publish(offer))
-      "OK {units.show(offer.value, offer.kind.unit)}"
+      connection.send("OK {units.show(offer.value, offer.kind.unit)}\n")
     }
+    :withdraw(supplier, id) => {
+      database.change(rules.no_caller(), (catalog, _) => catalog.withdraw(supplier, id))
+      connection.send("OK\n")
+    }
+    :list_offers(supplier) => {
+      ids = database.state().ids_of(supplier)
+      connection.send("OK {ids.size}\n")
+      for chunk in ids.chunks(1_000) { connection.send("{chunk.join("\n")}\n") }
+    }
+  }
+}
+
+fn identify(socket: net.Conn, token: Str, tokens: config.Tokens) -> Name {
+  match auth_throttle.verify_token_text(socket, token, tokens) {
+    :valid(name) => Name.of(name) else panic("main has checked the suppliers' names")
+    :invalid => fail Rejection.token
+    :try_later => fail Rejection.later
   }
 }
 

@@ -1,0 +1,37 @@
+import ./units { Value }
+
+fn offer(supplier: Name, id: Name, value: Value) -> Offer {
+  Offer { supplier, id, kind: :resistor, value }
+}
+
+test "an offer replaces the one with its id, unless they're the same" {
+  var catalog = Catalog()
+  catalog.publish(offer("acme", "a", 10))
+  catalog.publish(offer("acme", "a", 10))
+  expect catalog.offers.all().keys() == [1]
+
+  catalog.publish(offer("acme", "a", 20))
+  expect catalog.offers.all().to_list() == [(2, offer("acme", "a", 20))]
+}
+
+test "a supplier at its quota can still replace an offer, and others can still publish" {
+  var catalog = Catalog()
+  catalog.publish(offer("acme", "a", 10), quota: 1)
+  expect catalog.publish(offer("acme", "b", 10), quota: 1) fails :full
+  catalog.publish(offer("acme", "a", 20), quota: 1)
+  catalog.publish(offer("bolt", "b", 10), quota: 1)
+
+  catalog.withdraw("acme", "a")
+  catalog.publish(offer("acme", "b", 10), quota: 1)
+  expect catalog.ids_of("acme") == ["b"]
+}
+
+test "the store refuses to edit an offer in place" {
+  var before = Catalog()
+  before.publish(offer("acme", "a", 10))
+
+  var after = copy before, tx = saved_state.fake_tx("", Moment.epoch())
+  after.offers.put(1, offer("acme", "a", 20))
+  saved_state.run_rules(before, after, edit tx)
+  expect tx.broken_rule is not none
+}
