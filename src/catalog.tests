@@ -1,7 +1,17 @@
-import ./units { Value }
+import ./parts { Span, Stock }
 
-fn offer(supplier: Name, id: Name, value: Value) -> Offer {
-  Offer { supplier, id, kind: :resistor, value }
+fn offer(supplier: Name, id: Name, stock: Stock) -> Offer {
+  Offer {
+    supplier,
+    id,
+    kind: :resistor,
+    nominal: 100,
+    extremes: Span { low: 99, high: 101 },
+    size: :chip_0603,
+    volts: 50_000,
+    pack: 1,
+    stock,
+  }
 }
 
 test "an offer replaces the one with its id, unless they're the same" {

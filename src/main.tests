@@ -24,23 +24,34 @@ fn send(connection: Str, line: Str) -> Text {
   write_bytes(connection, "{line}\n", 10s).bytes().utf8_lossy().trim_end()
 }
 
-test "an offer is confirmed with its value as the broker read it" {
+// The line that offers a 1% resistor.
+fn offer_line(id: Str, value: Str) -> Text {
+  "OFFER {id} resistor {value} tol=1% size=0603 volts=75 pack=5000 stock=20000"
+}
+
+fn publish(connection: Str, id: Str, value: Str) {
+  expect send(connection, offer_line(id, value)).starts_with("OK ")
+}
+
+test "an offer is confirmed with its extremes as the broker read them" {
   with_server(() => {
-    expect send("acme", "OFFER a resistor 4k7") == "OK 4.7k"
-    expect send("acme", "OFFER b capacitor 104") == "ERR bad value"
-    expect send("acme", "OFFER b capacitor 0.1uF") == "OK 100nF"
+    expect send("acme", offer_line("a", "4k7")) == "OK 4.653k..4.747k"
+
+    ratings = "tol=K size=0402 volts=6V3 pack=100 stock=100"
+    expect send("acme", "OFFER b capacitor 104 {ratings}") == "ERR bad value"
+    expect send("acme", "OFFER b capacitor 0.1uF {ratings}") == "OK 90nF..110nF"
   })
 }
 
 test "only its supplier can withdraw or replace an offer" {
   with_server(() => {
-    expect send("acme", "OFFER a resistor 4k7") == "OK 4.7k"
-    for line in ["OFFER a resistor 1k", "WITHDRAW a", "OFFERS"] {
+    publish("acme", "a", "4k7")
+    for line in [offer_line("a", "1k"), "WITHDRAW a", "OFFERS"] {
       expect send("stranger", line) == "ERR denied"
     }
 
     expect send("bolt", "WITHDRAW a") == "ERR missing"
-    expect send("bolt", "OFFER a resistor 1k") == "OK 1k"
+    publish("bolt", "a", "1k")
     expect send("bolt", "WITHDRAW a") == "OK"
     expect send("bolt", "OFFERS") == "OK 0"
     expect send("acme", "OFFERS") == "OK 1\na"
@@ -66,7 +77,7 @@ test "the broker doesn't start if a supplier's name could be misread in a reply"
 
 test "when two connections withdraw an offer at once, only one succeeds" {
   with_server(() => {
-    expect send("acme", "OFFER a resistor 4k7") == "OK 4.7k"
+    publish("acme", "a", "4k7")
     sign_in("acme-2", "acme")
     replies =
       simulate(only: [], () => tasks.map(["acme", "acme-2"], who => send(who, "WITHDRAW a")))
@@ -76,7 +87,7 @@ test "when two connections withdraw an offer at once, only one succeeds" {
 
 test "confirmed offers and withdrawals survive a power failure" {
   with_server(() => {
-    for id in ["a", "b"] { expect send("acme", "OFFER {id} resistor 4k7") == "OK 4.7k" }
+    for id in ["a", "b"] { publish("acme", id, "4k7") }
     expect send("acme", "WITHDRAW a") == "OK"
 
     power_loss()
@@ -89,7 +100,7 @@ test "confirmed offers and withdrawals survive a power failure" {
 test "an offer that can't be saved isn't confirmed" {
   with_server(() => {
     set_disk_fault(:full)
-    expect send("acme", "OFFER a resistor 4k7") == "ERR down"
+    expect send("acme", offer_line("a", "4k7")) == "ERR down"
     set_disk_fault(:ok)
     sign_in("after", "acme")
     expect send("after", "OFFERS") == "OK 0"

@@ -13,5 +13,40 @@ fn is_name(text: Str) -> Bool {
   1 <= text.size <= 64 and text.bytes.all(c => c.is_letter() or c is '0'..='9' | '-' | '_' | '.')
 }
 
-// A supplier chooses its own ids, so two suppliers may use the same one.
-pub data Offer { supplier: Name, id: Name, kind: Kind, value: Value }
+// A chip's size, by its two common codes. Both systems have a 0402 and a 0603, so the M is needed.
+pub table Footprint | inch: Str | metric: Str {
+  chip_01005        | "01005"   | "0402M"
+  chip_0201         | "0201"    | "0603M"
+  chip_0402         | "0402"    | "1005M"
+  chip_0603         | "0603"    | "1608M"
+  chip_0805         | "0805"    | "2012M"
+  chip_1206         | "1206"    | "3216M"
+  chip_1210         | "1210"    | "3225M"
+  chip_1812         | "1812"    | "4532M"
+  chip_2010         | "2010"    | "5025M"
+  chip_2220         | "2220"    | "5750M"
+  chip_2512         | "2512"    | "6332M"
+}
+
+pub const max_pieces = 1_000_000_000_000
+
+pub type Pieces = Int where 1 <= it <= max_pieces
+pub type Stock = Int where 0 <= it <= max_pieces
+
+// A range of values, including both ends.
+pub data Span { low: Value, high: Value } where low <= high
+
+pub fn Span.show(self, unit: Unit) -> Text { "{units.show(@low, unit)}..{units.show(@high, unit)}" }
+
+// Nothing here records how the supplier wrote it, so that can't affect who hears of it.
+pub data Offer {
+  supplier: Name,
+  id: Name,  // Each supplier chooses its own, so two may use the same one.
+  kind: Kind,
+  nominal: Value,
+  extremes: Span,  // the values that a part within tolerance can have
+  size: Footprint,
+  volts: Value,
+  pack: Pieces,
+  stock: Stock,  // in pieces, and not packs
+} where extremes.low > 0

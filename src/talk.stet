@@ -9,7 +9,6 @@ import ./catalog { database }
 import ./parts { Name }
 import ./protocol
 import ./rejection { Rejection }
-import ./units
 
 const max_line_size = 1_024
 
@@ -51,7 +50,7 @@ fn Session.respond(edit self, edit connection: Connection, line: [u8], tokens: c
     }
     :offer(offer) => {
       database.change(rules.no_caller(), (catalog, _) => catalog.publish(offer))
-      connection.send("OK {units.show(offer.value, offer.kind.unit)}\n")
+      connection.send("OK {offer.extremes.show(offer.kind.unit)}\n")
     }
     :withdraw(supplier, id) => {
       database.change(rules.no_caller(), (catalog, _) => catalog.withdraw(supplier, id))

@@ -36,6 +36,12 @@ pub fn parse(text: Str, unit: Unit) -> Value? {
   scale(try without_commas(whole), after_dot else after_prefix, unit.places + exponent)
 }
 
+// Reads a plain number such as 0.25, as a count of steps with that many decimal places.
+pub fn parse_decimal(text: Str, places: Int) -> Value? {
+  (whole, fraction) = text.cut('.')
+  scale(whole, fraction else "", places)
+}
+
 fn without_symbol(text: Str, unit: Unit) -> Str {
   symbols: List<Str> = match unit {
     :ohms => ["ohms", "ohm", "r", "\u{3a9}", "\u{2126}"]  // Greek omega, and the ohm sign

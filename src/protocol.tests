@@ -1,0 +1,39 @@
+const offer_line = "OFFER a resistor 4k7 tol=1% size=0603 volts=75 pack=5000 stock=20000"
+
+test "an offer is the same however it's written" {
+  other = "OFFER  a resistor 4,700 stock=20000 pack=5000 volts=75V size=1608M tol=F"
+  expect parse(other, "acme") == parse(offer_line, "acme")
+}
+
+test "a rejected offer is told which part is at fault" {
+  for (good, bad, reply) in [
+    (" a ", " a/b ", "ERR bad id"),
+    ("resistor", "inductor", "ERR bad kind"),
+    ("4k7", "4n7", "ERR bad value"),
+    ("4k7", "0", "ERR bad value"),
+    ("tol=1%", "tol=1", "ERR bad tol"),
+    ("tol=1%", "", "ERR bad tol"),
+    ("tol=1%", "tol=1% tol=5%", "ERR bad arguments"),
+    ("tol=1%", "tol=1% watts=1", "ERR bad arguments"),
+    ("tol=1%", "1%", "ERR bad arguments"),
+    ("0603", "603", "ERR bad size"),
+    ("=75", "=-75", "ERR bad volts"),
+    ("=5000", "=0", "ERR bad pack"),
+    ("=20000", "=1000000000001", "ERR bad stock"),
+  ] {
+    expect rejection_of(offer_line.replace(good, bad)) == reply
+  }
+}
+
+fn rejection_of(line: Str) -> Text? {
+  _ = parse(line, "acme") catch reason { return reason.reply() }
+  none
+}
+
+test "a size is read as an inch code, unless it ends with M" {
+  expect parse_size("0603") == parse_size("1608m")
+  expect parse_size("0603M") == parse_size("0201")
+  for size in Footprint.all {
+    expect parse_size(size.inch) == size and parse_size(size.metric) == size
+  }
+}
