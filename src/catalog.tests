@@ -1,17 +1,8 @@
-import ./parts { Span, Stock }
+import ./parts { Stock }
+import ./samples
 
 fn offer(supplier: Name, id: Name, stock: Stock) -> Offer {
-  Offer {
-    supplier,
-    id,
-    kind: :resistor,
-    nominal: 100,
-    extremes: Span { low: 99, high: 101 },
-    size: :chip_0603,
-    volts: 50_000,
-    pack: 1,
-    stock,
-  }
+  Offer { ..samples.offer(id, "4k7"), supplier, stock }
 }
 
 test "an offer replaces the one with its id, unless they're the same" {

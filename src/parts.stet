@@ -36,6 +36,8 @@ pub type Stock = Int where 0 <= it <= max_pieces
 // A range of values, including both ends.
 pub data Span { low: Value, high: Value } where low <= high
 
+pub fn Span.covers(self, other: Span) -> Bool { @low <= other.low and other.high <= @high }
+
 pub fn Span.show(self, unit: Unit) -> Text { "{units.show(@low, unit)}..{units.show(@high, unit)}" }
 
 // Nothing here records how the supplier wrote it, so that can't affect who hears of it.
