@@ -1,26 +1,35 @@
 // The standing offers, which are all that the broker saves.
 import server/saved_state
 import server/store
-import ./parts { Name, Offer }
+import ./parts { Footprint, Kind, Name, Offer, Span }
 import ./rejection { Rejection }
 
 pub const max_offers_per_supplier = 100_000
 
-// Offers are numbered from 1 as they're published, and a number is never used again.
+// An offer's serial is the revision of the catalog that added it.
 pub type Serial = Int
 
-data OfferIndexes { name: store.Index<(Name, Name)>, supplier: store.Index<Name> }
+// A kind, a size and a low extreme.
+pub type Shelf = (Text, Text, Int)
+
+data OfferIndexes {
+  name: store.Index<(Name, Name)>,
+  supplier: store.Index<Name>,
+  shelf: store.Index<Shelf>,
+}
 
 OfferIndexes is store.Indexes<Serial, Offer> {
   fn add_keys(edit self, _serial: Serial, offer: Offer) {
     @name.add_unique((offer.supplier, offer.id))
     @supplier.add(offer.supplier)
+    @shelf.add((offer.kind.name, offer.size.inch, offer.extremes.low))
   }
 }
 
 pub type Catalog {
-  offers: store.Table<Serial, Offer, store.InMemory, OfferIndexes> = store.Table(),
-  pub readonly last_serial: Serial = 0,
+  offers: store.Table<Serial, Offer, store.InMemory, OfferIndexes> =
+    store.Table(max_key_bytes: 16, max_history: 10_000),
+  pub readonly revision: Int = 0,
 }
 
 pub Catalog is store.Tables
@@ -30,14 +39,18 @@ pub const database = saved_state.Database<Catalog>.new()
 pub fn Catalog.new() -> Catalog { Catalog {} }
 
 pub Catalog is saved_state.Stored {
-  // A buyer's connection finds what has changed from serial numbers alone, which takes these rules.
+  // A feed finds what has changed from revisions and serials alone, which takes these rules.
   fn rules(before: Catalog, after: Catalog, edit tx: saved_state.Tx) {
+    has_new_revision = after.revision > before.revision
+      or (after.revision == before.revision
+        and after.offers.all_changes(before.offers, (_, _, _) => false))
+    tx.guard_rule("each change makes a later revision", has_new_revision)
+
     serials_are_new = after.offers.all_changes(
       before.offers,
-      (serial, _, offer) => offer is none or before.last_serial < serial <= after.last_serial,
+      (serial, _, offer) => offer is none or before.revision < serial <= after.revision,
     )
     tx.guard_rule("an offer is never edited, and a new one has a new serial", serials_are_new)
-    tx.guard_rule("serials never go back", after.last_serial >= before.last_serial)
   }
 }
 
@@ -51,16 +64,53 @@ pub fn Catalog.publish(edit self, offer: Offer, quota: Int = max_offers_per_supp
     fail Rejection.full
   }
 
-  @last_serial += 1
-  @offers.insert(@last_serial, offer)
+  @revision += 1
+  @offers.insert(@revision, offer)
 }
 
 pub fn Catalog.withdraw(edit self, supplier: Name, id: Name) {
   (serial, _) = @offers.find(it => it.name, (supplier, id)) else fail Rejection.missing
   @offers.remove(serial)
+  @revision += 1
 }
 
 // The ids are in the order that they were published.
 pub fn Catalog.ids_of(self, supplier: Name) -> List<Name> {
   @offers.all_with_key(it => it.supplier, supplier).map(row => row.value().id)
+}
+
+pub fn Catalog.offer(self, serial: Serial) -> Offer {
+  @offers.get(serial) else panic("the serial is of an offer in this catalog")
+}
+
+pub fn Catalog.published_after(self, revision: Int) -> store.Iter<Serial, Offer> {
+  @offers.all().after(revision)
+}
+
+// Returns the offers of an earlier version that aren't in this one, oldest first.
+pub fn Catalog.withdrawn_since(self, earlier: Catalog) -> List<Serial> {
+  var serials = List<Serial>()
+  _ = @offers.edits_since(earlier.offers.watch_position(), (serial, _) => {
+    if earlier.offers.has(serial) and not @offers.has(serial) { serials.push(serial) }
+  })
+
+  // The table's history is quick, but it's short, and outside the store it's empty without saying
+  // so. A count shows whether it had them all.
+  published = @published_after(earlier.revision).count()
+  if serials.size == earlier.offers.size() + published - @offers.size() { return serials.sorted() }
+
+  earlier.offers.all().keys().filter(serial => not @offers.has(serial))
+}
+
+// Returns the offers of one kind and size whose low extreme is in the span.
+pub fn Catalog.with_low_in(
+  self,
+  kind: Kind,
+  size: Footprint,
+  lows: Span,
+) -> store.Iter<Serial, Offer, store.InMemory, store.ByIndex<Shelf>> {
+  @offers
+    .all_by(it => it.shelf)
+    .from((kind.name, size.inch, lows.low))
+    .through((kind.name, size.inch, lows.high))
 }

@@ -36,3 +36,15 @@ test "the store refuses to edit an offer in place" {
   saved_state.run_rules(before, after, edit tx)
   expect tx.broken_rule is not none
 }
+
+test "withdrawals are found even where the store has no history of them" {
+  var catalog = Catalog()
+  for id in ["a", "b", "c"] { catalog.publish(offer("acme", id, 10)) }
+  earlier = copy catalog
+
+  catalog.withdraw("acme", "c")
+  catalog.publish(offer("acme", "a", 20))
+  catalog.publish(offer("acme", "d", 10))
+  catalog.withdraw("acme", "d")
+  expect catalog.withdrawn_since(earlier) == [1, 3]
+}

@@ -1,6 +1,8 @@
 // These tests run the real main on a simulated network, disk and clock.
 import tasks
-import server/scenarios { checkpoint, power_loss, send_sigterm, set_disk_fault, start, write_bytes }
+import server/scenarios {
+  checkpoint, power_loss, send_sigterm, set_disk_fault, start, wait, write_bytes,
+}
 
 with scenarios
 
@@ -24,6 +26,15 @@ fn send(connection: Str, line: Str) -> Text {
   write_bytes(connection, "{line}\n", 10s).bytes().utf8_lossy().trim_end()
 }
 
+// Returns what has been pushed to the named connection.
+fn receive(connection: Str) -> Text {
+  write_bytes(connection, "", 1s).bytes().utf8_lossy().trim_end()
+}
+
+fn need_line(id: Str, range: Str) -> Text {
+  "NEED {id} resistor {range} size=0402,0603 volts=50 qty=6000"
+}
+
 // The line that offers a 1% resistor.
 fn offer_line(id: Str, value: Str) -> Text {
   "OFFER {id} resistor {value} tol=1% size=0603 volts=75 pack=5000 stock=20000"
@@ -40,6 +51,76 @@ test "an offer is confirmed with its extremes as the broker read them" {
     ratings = "tol=K size=0402 volts=6V3 pack=100 stock=100"
     expect send("acme", "OFFER b capacitor 104 {ratings}") == "ERR bad value"
     expect send("acme", "OFFER b capacitor 0.1uF {ratings}") == "OK 90nF..110nF"
+  })
+}
+
+const details_of_4k7 = "single worst=4.653k..4.747k value=4.7k size=0603 buy=10000"
+
+test "a buyer hears of standing offers, then new ones, and then withdrawals" {
+  with_server(() => {
+    publish("acme", "a", "4k7")
+    publish("acme", "too-high", "4k8")
+    expect send("buyer", need_line("n", "4k6..4k8"))
+      == "OK\nMATCH n acme/a {details_of_4k7}\nREADY n"
+
+    publish("bolt", "a", "4,700")
+    expect receive("buyer") == "MATCH n bolt/a {details_of_4k7}"
+
+    for id in ["too-high", "a"] { expect send("acme", "WITHDRAW {id}") == "OK" }
+    expect receive("buyer") == "GONE n acme/a"
+  })
+}
+
+test "a silent connection is dropped, unless it has a need" {
+  with_server(() => {
+    expect send("buyer", need_line("n", "4k6..4k8")) == "OK\nREADY n"
+    wait(1h, jumps: 10)
+    expect receive("acme") == "BYE idle"
+
+    sign_in("later", "acme")
+    publish("later", "a", "4k7")
+    expect receive("buyer") == "MATCH n acme/a {details_of_4k7}"
+  })
+}
+
+test "a changed offer is withdrawn and matched again, and another notation isn't a change" {
+  with_server(() => {
+    publish("acme", "a", "4k69")
+    _ = send("buyer", need_line("n", "4k6..4k8"))
+    publish("acme", "a", "4k7")
+    expect receive("buyer") == "GONE n acme/a\nMATCH n acme/a {details_of_4k7}"
+    publish("acme", "a", "4700R")
+    expect receive("buyer") == ""
+  })
+}
+
+test "a need belongs to its connection, until it's canceled" {
+  with_server(() => {
+    for buyer in ["ann", "bob"] {
+      expect send(buyer, need_line("n", "4k6..4k8")) == "OK\nREADY n"
+    }
+
+    expect send("ann", need_line("n", "1k..2k")) == "ERR exists"
+    expect send("ann", "CANCEL n") == "OK"
+    expect send("ann", "CANCEL n") == "ERR missing"
+
+    publish("acme", "a", "4k7")
+    expect receive("ann") == ""
+    expect receive("bob") == "MATCH n acme/a {details_of_4k7}"
+  })
+}
+
+test "a need that arrives along with an offer hears of it exactly once" {
+  with_server(() => {
+    (heard, _) = simulate(
+      only: [],
+      () => tasks.all(
+        () => send("buyer", need_line("n", "4k6..4k8")),
+        () => publish("acme", "a", "4k7"),
+      ),
+    )
+    expect "{heard}\n{send("buyer", "PING")}".lines().sorted()
+      == ["MATCH n acme/a {details_of_4k7}", "OK", "OK", "READY n"]
   })
 }
 
@@ -119,9 +200,11 @@ test "a line that isn't a command closes the connection, and the lines after it 
 test "a shutdown doesn't wait for an idle client" {
   with_server(() => {
     expect send("client", "OFFER") == "ERR bad arguments"
+    expect send("buyer", need_line("n", "1k..2k")) == "OK\nREADY n"
     since = checkpoint()
     send_sigterm()
     expect since.exit_codes() == [0]
     expect checkpoint().at - since.at < 1000
+    expect receive("buyer") == "BYE shutdown"
   })
 }

@@ -2,7 +2,7 @@
 import ./parts { Footprint, Kind, Offer, Pieces, Span }
 import ./units { Value }
 
-pub data Need { kind: Kind, range: Span, sizes: List<Footprint>, volts: Value, quantity: Pieces }
+pub data Need { kind: Kind, range: Span, sizes: Set<Footprint>, volts: Value, quantity: Pieces }
 
 // What to order from one offer.
 pub data Lot { offer: Offer, pieces: Int }
@@ -43,9 +43,7 @@ fn quote(offer: Offer, wanted: Int) -> Lot? {
 // ## The terms that the claims use
 
 spec fn is_rated(need: Need, offer: Offer) -> Bool {
-  need.kind == offer.kind
-    and need.volts <= offer.volts
-    and any size in need.sizes { size == offer.size }
+  need.kind == offer.kind and need.volts <= offer.volts and need.sizes.has(offer.size)
 }
 
 spec fn can_be(offer: Offer, value: Int) -> Bool {

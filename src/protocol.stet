@@ -1,5 +1,6 @@
 // Parses a line into a request. README.md lists the commands.
-import ./parts { Footprint, Kind, Name, Offer, Pieces, Stock }
+import ./matching { Need }
+import ./parts { Footprint, Kind, Name, Offer, Pieces, Span, Stock }
 import ./rejection { Rejection }
 import ./tolerance
 import ./units { Value }
@@ -9,6 +10,9 @@ pub type Request =
   | offer(Offer)
   | withdraw(supplier: Name, id: Name)
   | list_offers(supplier: Name)
+  | need(id: Name, Need)
+  | cancel(id: Name)
+  | ping
 
 // `supplier` is who the client has signed in as. A supplier's requests can't be built without it.
 pub fn parse(line: [u8], supplier: Name?) -> Request {
@@ -20,7 +24,12 @@ pub fn parse(line: [u8], supplier: Name?) -> Request {
       :offer(parse_offer(signed_in(supplier), id, parse_kind(kind), value, words[4..]))
     ["WITHDRAW", id] => :withdraw(signed_in(supplier), parse_id(id))
     ["OFFERS"] => :list_offers(signed_in(supplier))
-    ["SUPPLIER" | "OFFER" | "WITHDRAW" | "OFFERS", ..] => fail Rejection.bad("arguments")
+    ["NEED", id, kind, range, ..] =>
+      :need(parse_id(id), parse_need(parse_kind(kind), range, words[4..]))
+    ["CANCEL", id] => :cancel(parse_id(id))
+    ["PING"] => :ping
+    ["SUPPLIER" | "OFFER" | "WITHDRAW" | "OFFERS" | "NEED" | "CANCEL" | "PING", ..] =>
+      fail Rejection.bad("arguments")
     else => fail Rejection.unknown
   }
 }
@@ -42,6 +51,17 @@ fn parse_offer(supplier: Name, id: Str, kind: Kind, value: Str, rest: [Str]) -> 
     volts: fields.read("volts", parse_volts),
     pack: fields.read("pack", parse_pieces),
     stock: fields.read("stock", text => Stock.of(try text.parse_digits(10))),
+  }
+}
+
+fn parse_need(kind: Kind, range: Str, rest: [Str]) -> Need {
+  fields = Fields(rest, ["size", "volts", "qty"])
+  Need {
+    kind,
+    range: parse_range(kind, range) else fail Rejection.bad("range"),
+    sizes: fields.read("size", parse_sizes),
+    volts: fields.read("volts", parse_volts),
+    quantity: fields.read("qty", parse_pieces),
   }
 }
 
@@ -67,6 +87,18 @@ fn Fields.read<T: Owned>(self, label: Str, parse_value: fn(Str) -> T?) -> T {
 fn parse_id(word: Str) -> Name { Name.of(word) else fail Rejection.bad("id") }
 
 fn parse_kind(word: Str) -> Kind { Kind.from_name(word) else fail Rejection.bad("kind") }
+
+fn parse_range(kind: Kind, text: Str) -> Span? {
+  (from, to) = text.cut_text("..")
+  (low, high) = (try units.parse(from, kind.unit), try units.parse(try to, kind.unit))
+  if low <= high { Span { low, high } } else { none }
+}
+
+fn parse_sizes(text: Str) -> Set<Footprint>? {
+  var sizes = Set<Footprint>()
+  for size in text.split(',') { sizes.add(try parse_size(size)) }
+  sizes
+}
 
 fn parse_size(text: Str) -> Footprint? {
   Footprint.all.first_where(size => text == size.inch or text.upper_ascii() == size.metric)

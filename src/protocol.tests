@@ -25,6 +25,27 @@ test "a rejected offer is told which part is at fault" {
   }
 }
 
+const need_line = "NEED n resistor 4k6..4k8 size=0402,0603 volts=50 qty=1200"
+
+test "a need is the same however it's written" {
+  other = "NEED n resistor 4,600..4.8kohm qty=1200 volts=0.05kV size=1608M,0603,0402"
+  expect parse(other, none) == parse(need_line, none)
+}
+
+test "a rejected need is told which part is at fault" {
+  for (good, bad, reply) in [
+    ("4k6..4k8", "4k8..4k6", "ERR bad range"),
+    ("4k6..4k8", "4k7", "ERR bad range"),
+    ("4k6..4k8", "4k6..", "ERR bad range"),
+    ("0402,0603", "0402,", "ERR bad size"),
+    ("0402,0603", "", "ERR bad size"),
+    ("volts=50", "", "ERR bad volts"),
+    ("=1200", "=0", "ERR bad qty"),
+  ] {
+    expect rejection_of(need_line.replace(good, bad)) == reply
+  }
+}
+
 fn rejection_of(line: Str) -> Text? {
   _ = parse(line, "acme") catch reason { return reason.reply() }
   none

@@ -6,6 +6,7 @@ pub type Rejection =
   | denied     // The command is for suppliers who have signed in.
   | bad(Text)  // This part of the command is missing, malformed or out of range.
   | missing    // The client has nothing with that id.
+  | exists     // The client already has a need with that id.
   | full       // The client has used up its quota.
 
 pub fn Rejection.reply(self) -> Text {
@@ -16,6 +17,7 @@ pub fn Rejection.reply(self) -> Text {
     :denied => "ERR denied"
     :bad(what) => "ERR bad {what}"
     :missing => "ERR missing"
+    :exists => "ERR exists"
     :full => "ERR full"
   }
 }

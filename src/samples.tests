@@ -1,6 +1,6 @@
 // Offers and needs for tests to start from.
 import ./matching { Need }
-import ./parts { Kind, Name, Offer, Span }
+import ./parts { Footprint, Kind, Name, Offer, Span }
 import ./tolerance
 import ./units { Value }
 
@@ -27,7 +27,7 @@ pub fn need(low: Str, high: Str, kind: Kind = :resistor) -> Need {
   Need {
     kind,
     range: Span { low: value_of(kind, low), high: value_of(kind, high) },
-    sizes: [:chip_0402, :chip_0603],
+    sizes: Set.of([Footprint.chip_0402, Footprint.chip_0603]),
     volts: 50_000,
     quantity: 250,
   }

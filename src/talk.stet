@@ -6,25 +6,32 @@ import server/config
 import server/listener { Connection }
 import server/rules
 import ./catalog { database }
+import ./feed { Feed, Notice }
+import ./notices
 import ./parts { Name }
 import ./protocol
 import ./rejection { Rejection }
 
 const max_line_size = 1_024
+const write_size = 32 << 10  // Notices are gathered into writes of about this many bytes.
 
 pub const options: listener.Options = listener.Options {
   request_read_timeout: 30s,
   shutdown_timeout: 4s,
   files_per_connection: 0,
+  memory_per_connection: 512 << 10,  // with as many needs as it may have
 }
 
-type Session { supplier: Name? = none }
+type Session { supplier: Name? = none, feed: Feed = Feed() }
 
 pub fn handle_connection(edit connection: Connection, tokens: config.Tokens) {
   var session = Session {}
   loop {
-    connection.mark_idle()  // A shutdown doesn't wait for a connection that is between requests.
-    line = connection.read_line(max_line_size)
+    session.push_notices(edit connection)
+    line = session.wait_for_line(edit connection) else continue
+
+    // So a buyer who gets a reply has heard of every withdrawal that was confirmed before it asked.
+    session.push_notices(edit connection)
     session.respond(edit connection, line, tokens) catch e {
       match e {
         listener.EndReason(reason) => fail reason
@@ -39,6 +46,43 @@ pub fn handle_connection(edit connection: Connection, tokens: config.Tokens) {
       }
     }
   }
+}
+
+fn Session.push_notices(edit self, edit connection: Connection) fails listener.EndReason {
+  var unsent = ""
+  {
+    @feed.catch_up(database.state(), notice => send_later(edit connection, edit unsent, notice))
+    @feed.search(notice => send_later(edit connection, edit unsent, notice))
+  } catch feed.Interrupted(_) {
+    fail listener.EndReason.aborted
+  }
+
+  if not unsent.is_empty() { connection.send(unsent) }
+}
+
+fn send_later(edit connection: Connection, edit unsent: Text, notice: Notice) {
+  unsent.add(notices.line(notice))
+  if unsent.size >= write_size {
+    connection.send(unsent)
+    unsent.clear()
+  }
+}
+
+// Returns none if there may be notices to push first.
+fn Session.wait_for_line(self, edit connection: Connection) -> List<u8>? {
+  connection.mark_idle()  // A shutdown doesn't wait for a connection that is between requests.
+  if @feed.is_empty() {
+    connection.idle_timeout = options.idle_timeout
+    return connection.read_line(max_line_size)
+  }
+
+  connection.idle_timeout = forever  // A buyer may only listen. TCP keepalive drops a dead one.
+  (revision, is_searching) = (@feed.revision(), @feed.is_searching())
+  news = database.watch(catalog => catalog.revision != revision) catch _ {
+    fail listener.EndReason.aborted
+  }
+
+  connection.read_line_or(max_line_size, news.key, () => is_searching or news.is_due())
 }
 
 fn Session.respond(edit self, edit connection: Connection, line: [u8], tokens: config.Tokens) {
@@ -61,6 +105,15 @@ fn Session.respond(edit self, edit connection: Connection, line: [u8], tokens: c
       connection.send("OK {ids.size}\n")
       for chunk in ids.chunks(1_000) { connection.send("{chunk.join("\n")}\n") }
     }
+    :need(id, need) => {
+      @feed.subscribe(id, need, database.state())
+      connection.send("OK\n")
+    }
+    :cancel(id) => {
+      @feed.cancel(id)
+      connection.send("OK\n")
+    }
+    :ping => connection.send("OK\n")
   }
 }
 
