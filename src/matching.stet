@@ -1,19 +1,33 @@
 // Decides what would do a buyer's job. No other module can make a Match.
 import ./parts { Footprint, Kind, Offer, Pieces, Span }
 import ./units { Value }
+import ./wiring { Wiring, is_within }
 
-pub data Need { kind: Kind, range: Span, sizes: Set<Footprint>, volts: Value, quantity: Pieces }
+pub data Need {
+  kind: Kind,
+  range: Span,
+  sizes: Set<Footprint>,
+  volts: Value,
+  quantity: Pieces,
+  has_room_for_pairs: Bool = false,
+}
 
 // What to order from one offer.
 pub data Lot { offer: Offer, pieces: Int }
 
-pub type Match { pub readonly extremes: Span, pub readonly lots: List<Lot> }
+// A single part has no wiring. A pair has one lot if both of its parts come from the same offer.
+pub type Match {
+  pub readonly wiring: Wiring?,
+  pub readonly extremes: Span,
+  pub readonly lots: List<Lot>,
+}
 
 pub fn single(need: Need, offer: Offer) -> Match? {
   claim (result is not none)
     == (is_rated(need, offer) and has_packs(offer, need.quantity) and is_inside(need, offer))
   claim if result is some(found) {
-    found.extremes == offer.extremes
+    found.wiring is none
+      and found.extremes == offer.extremes
       and found.lots.size == 1
       and is_quote(found.lots[0], offer, need.quantity)
   }
@@ -26,7 +40,81 @@ pub fn single(need: Need, offer: Offer) -> Match? {
   }
 
   if not has_ratings(need, offer) or not need.range.covers(offer.extremes) { return none }
-  Match { extremes: offer.extremes, lots: [try quote(offer, need.quantity)] }
+  Match { wiring: none, extremes: offer.extremes, lots: [try quote(offer, need.quantity)] }
+}
+
+// a and b may be the same offer. If either would do alone, the pair is left out.
+pub fn pair(need: Need, a: Offer, b: Offer) -> Match? {
+  spec wanted = if a == b { 2 * need.quantity } else { need.quantity }
+
+  claim (result is not none)
+    == (need.has_room_for_pairs
+      and is_half(need, a, wanted)
+      and is_half(need, b, wanted)
+      and (is_inside_wired(need, :series, a, b) or is_inside_wired(need, :parallel, a, b)))
+  claim if result is some(found) {
+    found.lots.size == (if a == b { 1 } else { 2 })
+      and is_quote(found.lots[0], a, wanted)
+      and is_quote(found.lots[found.lots.size - 1], b, wanted)
+  }
+
+  claim if result is some(found) {
+    found.wiring is some(way)
+      and need.range.low <= found.extremes.low
+      and found.extremes.high <= need.range.high
+      and is_within(found.extremes, need.kind, way, a.extremes.low, b.extremes.low)
+      and is_within(found.extremes, need.kind, way, a.extremes.high, b.extremes.high)
+  }
+
+  if not (may_be_half(need, a) and may_be_half(need, b)) { return none }
+  (way, extremes) = try (wired(need, :series, a, b) else wired(need, :parallel, a, b))
+  lots: List<Lot> = if a == b {
+    [try quote(a, 2 * need.quantity)]
+  } else {
+    [try quote(a, need.quantity), try quote(b, need.quantity)]
+  }
+
+  Match { wiring: way, extremes, lots }
+}
+
+// Wherever each part is within its tolerance, the pair is inside the extremes that the buyer was
+// told, and so inside the buyer's range.
+pub proof fn pair_stays_in_range(need: Need, a: Offer, b: Offer, x: Value, y: Value) {
+  require can_be(a, x), can_be(b, y)
+  claim if pair(need, a, b) is some(found) {
+    found.wiring is some(way)
+      and is_within(found.extremes, need.kind, way, x, y)
+      and is_within(need.range, need.kind, way, x, y)
+  }
+
+  if pair(need, a, b) is some(found) and found.wiring is some(way) {
+    wiring.extremes_are_worst(found.extremes, need.kind, way, a.extremes, b.extremes, x, y)
+  }
+}
+
+// Returns where the low extreme of an offer has to be for it to pair with `a`, or none if no offer
+// can. It only narrows the search, and `pair` decides.
+pub fn partner_lows(need: Need, a: Offer) -> Span? {
+  if may_be_half(need, a) { wiring.partner_lows(need.range, a.extremes) } else { none }
+}
+
+pub proof fn no_partner_is_missed(need: Need, a: Offer, b: Offer) {
+  claim if pair(need, a, b) is not none or pair(need, b, a) is not none {
+    partner_lows(need, a) is some(lows) and lows.low <= b.extremes.low <= lows.high
+  }
+
+  if pair(need, a, b) is not none or pair(need, b, a) is not none {
+    way: Wiring = if is_inside_wired(need, :series, a, b) { :series } else { :parallel }
+    wiring.partner_is_in_reach(need.range, need.kind, way, a.extremes, b.extremes)
+  }
+}
+
+fn may_be_half(need: Need, offer: Offer) -> Bool {
+  need.has_room_for_pairs and not need.range.covers(offer.extremes) and has_ratings(need, offer)
+}
+
+fn wired(need: Need, way: Wiring, a: Offer, b: Offer) -> (Wiring, Span)? {
+  (way, try wiring.extremes_within(need.range, need.kind, way, a.extremes, b.extremes))
 }
 
 fn has_ratings(need: Need, offer: Offer) -> Bool {
@@ -52,6 +140,15 @@ spec fn can_be(offer: Offer, value: Int) -> Bool {
 
 spec fn is_inside(need: Need, offer: Offer) -> Bool {
   need.range.low <= offer.extremes.low and offer.extremes.high <= need.range.high
+}
+
+spec fn is_half(need: Need, offer: Offer, wanted: Int) -> Bool {
+  is_rated(need, offer) and has_packs(offer, wanted) and not is_inside(need, offer)
+}
+
+spec fn is_inside_wired(need: Need, way: Wiring, a: Offer, b: Offer) -> Bool {
+  is_within(need.range, need.kind, way, a.extremes.low, b.extremes.low)
+    and is_within(need.range, need.kind, way, a.extremes.high, b.extremes.high)
 }
 
 // The whole packs that are in stock hold enough.

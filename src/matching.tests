@@ -28,3 +28,54 @@ test "a quote is whole packs, and loose pieces in stock don't count" {
   expect pieces_quoted(1, 0) is none
   expect pieces_quoted(parts.max_pieces, parts.max_pieces) == parts.max_pieces
 }
+
+fn shown(found: Match?) -> Text? {
+  Match { wiring: way, extremes, lots } = try found
+  pieces = lots.map(lot => lot.pieces)
+  "{(try way).name} {extremes.show(lots[0].offer.kind.unit)} {pieces}"
+}
+
+test "resistors add in series, and capacitors in parallel" {
+  ohms = need("4k6", "4k8")
+  expect shown(pair(ohms, offer("a", "2k2"), offer("b", "2k5")))
+    == "series 4.653k..4.747k [300, 300]"
+  expect shown(pair(ohms, offer("a", "6k"), offer("b", "21k")))
+    == "parallel 4.62k..4.713333333334k [300, 300]"
+
+  farads = need("90n", "110n", :capacitor)
+  (small, large) = (offer("a", "47n", "2%", :capacitor), offer("b", "200n", "K", :capacitor))
+  expect shown(pair(farads, small, small)) == "parallel 92.12nF..95.88nF [500]"
+  expect shown(pair(farads, large, large)) == "series 90nF..110nF [500]"
+  expect pair(farads, small, large) is none
+}
+
+test "a pair is refused if either extreme is outside by less than a step" {
+  (a, b) = (offer("a", "1k"), offer("b", "2k"))  // In parallel, that's 660 to 673⅓ ohms.
+  expect pair(need("660", "673.333333334"), a, b) is not none
+  expect pair(need("660.000000001", "673.333333334"), a, b) is none
+  expect pair(need("660", "673.333333333"), a, b) is none
+}
+
+test "two of the same part take twice the stock" {
+  (wanted, part) = (need("4k9", "5k1"), offer("a", "10k"))
+  (enough, short) = (Offer { ..part, stock: 500 }, Offer { ..part, stock: 499 })
+  expect shown(pair(wanted, enough, enough)) == "parallel 4.95k..5.05k [500]"
+  expect pair(wanted, short, short) is none
+}
+
+test "a pair needs room on the board, and all of the voltage on each part" {
+  (wanted, a, b) = (need("4k6", "4k8"), offer("a", "2k2"), offer("b", "2k5"))
+  expect pair(Need { ..wanted, has_room_for_pairs: false }, a, b) is none
+  expect pair(wanted, a, Offer { ..b, volts: 49_999 }) is none
+}
+
+test "a part that would do alone isn't paired" {
+  expect pair(need("4k6", "4k8"), offer("a", "4k7"), offer("b", "1")) is none
+}
+
+test "the largest values don't overflow" {
+  huge = offer("a", "4G", "0%")
+  expect shown(pair(need("0", "3G"), huge, huge)) == "parallel 2G..2G [500]"
+  expect partner_lows(need("0", "3.999999999999999999G"), huge)?.high == units.max_value
+  expect partner_lows(need("3.999999999999999999G", "3.999999999999999999G"), huge) is none
+}

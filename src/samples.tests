@@ -30,5 +30,6 @@ pub fn need(low: Str, high: Str, kind: Kind = :resistor) -> Need {
     sizes: Set.of([Footprint.chip_0402, Footprint.chip_0603]),
     volts: 50_000,
     quantity: 250,
+    has_room_for_pairs: true,
   }
 }
