@@ -71,6 +71,44 @@ test "a buyer hears of standing offers, then new ones, and then withdrawals" {
   })
 }
 
+test "only a buyer with room hears of pairs, and a withdrawal takes all of an offer's pairs" {
+  with_server(() => {
+    publish("acme", "a", "2k2")
+    publish("acme", "b", "2k5")
+    publish("acme", "c", "4k7")
+    expect send("cramped", need_line("n", "4k6..4k8"))
+      == "OK\nMATCH n acme/c {details_of_4k7}\nREADY n"
+
+    details = "series worst=4.653k..4.747k value=2.2k,2.5k size=0603,0603 buy=10000,10000"
+    expect send("roomy", need_line("n", "4k6..4k8") + " pairs=yes")
+      == "OK\nMATCH n acme/c {details_of_4k7}\nMATCH n acme/a+acme/b {details}\nREADY n"
+
+    publish("bolt", "b", "2500")
+    expect receive("roomy") == "MATCH n acme/a+bolt/b {details}"
+    publish("bolt", "d", "9k4")
+    expect receive("roomy")
+      == "MATCH n bolt/d*2 parallel worst=4.653k..4.747k value=9.4k size=0603 buy=15000"
+
+    expect send("acme", "WITHDRAW a") == "OK"
+    expect receive("roomy") == "GONE n acme/a+acme/b\nGONE n acme/a+bolt/b"
+    expect send("bolt", "WITHDRAW b") == "OK"
+    expect send("bolt", "WITHDRAW d") == "OK"
+    expect receive("roomy") == "GONE n bolt/d*2"
+    expect receive("cramped") == ""
+  })
+}
+
+test "when both offers of a pair are withdrawn at once, the pair is withdrawn once" {
+  with_server(() => {
+    publish("acme", "a", "2k2")
+    publish("bolt", "a", "2k5")
+    expect send("buyer", need_line("n", "4k6..4k8") + " pairs=yes").contains("acme/a+bolt/a")
+    replies = simulate(only: [], () => tasks.map(["acme", "bolt"], who => send(who, "WITHDRAW a")))
+    expect replies == ["OK", "OK"]
+    expect send("buyer", "PING") == "GONE n acme/a+bolt/a\nOK"
+  })
+}
+
 test "a silent connection is dropped, unless it has a need" {
   with_server(() => {
     expect send("buyer", need_line("n", "4k6..4k8")) == "OK\nREADY n"

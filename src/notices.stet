@@ -12,7 +12,8 @@ pub fn line(notice: Notice) -> Text {
 }
 
 fn name(found: Match) -> Text {
-  found.lots.map(lot => "{lot.offer.supplier}/{lot.offer.id}").join("+")
+  names = found.lots.map(lot => "{lot.offer.supplier}/{lot.offer.id}")
+  if found.wiring is not none and names.size == 1 { "{names[0]}*2" } else { names.join("+") }
 }
 
 fn details(found: Match) -> Text {
@@ -20,7 +21,8 @@ fn details(found: Match) -> Text {
   values = for_each_lot(found, lot => units.show(lot.offer.nominal, unit))
   sizes = for_each_lot(found, lot => lot.offer.size.inch)
   pieces = for_each_lot(found, lot => "{lot.pieces}")
-  "single worst={found.extremes.show(unit)} value={values} size={sizes} buy={pieces}"
+  wiring = found.wiring?.name else "single"
+  "{wiring} worst={found.extremes.show(unit)} value={values} size={sizes} buy={pieces}"
 }
 
 fn for_each_lot(found: Match, show: fn(Lot) -> Text) -> Text { found.lots.map(show).join(",") }

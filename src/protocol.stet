@@ -55,13 +55,14 @@ fn parse_offer(supplier: Name, id: Str, kind: Kind, value: Str, rest: [Str]) -> 
 }
 
 fn parse_need(kind: Kind, range: Str, rest: [Str]) -> Need {
-  fields = Fields(rest, ["size", "volts", "qty"])
+  fields = Fields(rest, ["size", "volts", "qty", "pairs"])
   Need {
     kind,
     range: parse_range(kind, range) else fail Rejection.bad("range"),
     sizes: fields.read("size", parse_sizes),
     volts: fields.read("volts", parse_volts),
     quantity: fields.read("qty", parse_pieces),
+    has_room_for_pairs: fields.values.has("pairs") and fields.read("pairs", parse_yes_or_no),
   }
 }
 
@@ -107,3 +108,9 @@ fn parse_size(text: Str) -> Footprint? {
 fn parse_volts(text: Str) -> Value? { units.parse(text, :volts) }
 
 fn parse_pieces(text: Str) -> Pieces? { Pieces.of(try text.parse_digits(10)) }
+
+table parse_yes_or_no(text: Str) -> Bool? {
+  "yes" => true
+  "no"  => false
+  else  => none
+}
