@@ -216,6 +216,45 @@ test "confirmed offers and withdrawals survive a power failure" {
   })
 }
 
+// This runs many times, with a crash, a power loss or a bad disk at each write and sync in turn.
+test "whatever fails, an offer is replaced whole or not at all, and a confirmed one is kept" {
+  with_server(() => {
+    publish("acme", "a", "1k")
+    reply = simulate(() => send("acme", offer_line("a", "4k7")))
+
+    heard = send("buyer", need_line("n", "0..1M"))
+    old_details = "single worst=990R..1.01k value=1k size=0603 buy=10000"
+    was_saved = heard == "OK\nMATCH n acme/a {details_of_4k7}\nREADY n"
+    was_dropped = heard == "OK\nMATCH n acme/a {old_details}\nREADY n"
+    expect was_saved or (was_dropped and not reply.starts_with("OK"))
+  })
+}
+
+test "a buyer who stops reading holds up nobody, and catches up later" {
+  with_server(() => {
+    // Every two of these make a pair, which is more than the connection can hold.
+    for i in 0..60 { publish("acme", "{i}", "2350") }
+    expect send("slow", need_line("n", "4k6..4k8")) == "OK\nREADY n"
+    _ = write_bytes("slow", need_line("pairs", "4k6..4k8") + " pairs=yes\n", 0s)
+
+    for i in 1..60 { expect send("acme", "WITHDRAW {i}") == "OK" }
+    publish("acme", "last", "4k7")
+    expect send("quick", need_line("n", "4k6..4k8"))
+      == "OK\nMATCH n acme/last {details_of_4k7}\nREADY n"
+
+    var held = Set<Text>()
+    for line in receive("slow").lines() {
+      match line.words().list() {
+        ["MATCH", need, name, ..] => expect held.add("{need} {name}")
+        ["GONE", need, name] => expect held.swap_remove("{need} {name}")
+        else => expect line is "OK" | "READY pairs"
+      }
+    }
+
+    expect held.keys().sorted() == ["n acme/last", "pairs acme/0*2", "pairs acme/last"]
+  })
+}
+
 test "an offer that can't be saved isn't confirmed" {
   with_server(() => {
     set_disk_fault(:full)

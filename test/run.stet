@@ -1,0 +1,141 @@
+// Runs the built broker at its largest sizes, on real sockets.
+//
+// It starts in an empty folder, with the program's path in PROGRAM and a free port in PORT.
+import exec
+import net
+import settings
+import tasks
+import server/listener { Connection }
+
+const token: Literal = "0123456789abcdef"
+const offer_count = 100_000     // one supplier's quota
+const withdrawn_count = 12_000  // more than the store's history holds
+const ratings = "size=0603 volts=50"
+
+fn start_broker(port: net.Port) -> exec.Child {
+  program = Env.get("PROGRAM") else panic("PROGRAM isn't set")
+  command = exec.any_program(program, ["--listen", "127.0.0.1:{port}"])
+  suppliers = exec.EnvVar { name: "SUPPLIERS", value: "acme:{token}" }
+  :started(broker) = exec.start(command, exec.Start { output: :pipe, settings: [suppliers] })
+    else panic("the broker didn't start")
+  if Exec.stream(broker, :output)?.next() is none { panic("the broker didn't listen") }
+  broker
+}
+
+fn stop_broker(broker: exec.Child) {
+  if exec.stop(broker, :term, 10s) is not :exited(0) { panic("the broker didn't stop cleanly") }
+}
+
+fn with_client<E>(port: net.Port, talk: fn(edit Connection) fails E) {
+  socket = net.connect("127.0.0.1", port)
+  var client = listener.wrap_outgoing(socket.id(), 60s)
+  talk(edit client)
+}
+
+fn expect_line(edit client: Connection, start: Str) {
+  line = client.read_line(1_024)
+  if not line.starts_with(start) { panic("expected {start}, and got {line.utf8_lossy()}") }
+}
+
+// Reads through the next line that has this start, and returns how many came before it.
+fn count_until(edit client: Connection, start: Str) -> Int {
+  var count = 0
+  while not client.read_line(1_024).starts_with(start) { count += 1 }
+  count
+}
+
+// Sends the commands for 1 to `count` over many connections, so that the broker can batch its
+// syncs.
+fn supply(port: net.Port, count: Int, command: concurrent fn(Int) -> Text) {
+  tasks.each_index(100, first => with_client(port, client => {
+    client.send("SUPPLIER {token}\n")
+    expect_line(edit client, "OK acme")
+    for n in first + 1..=count by 100 {
+      client.send("{command(n)}\n")
+      expect_line(edit client, "OK")
+    }
+  }))
+}
+
+// Offer n is exactly n ohms, so it's easy to count what should match.
+fn offer_line(n: Int) -> Text { "OFFER p{n} resistor {n} tol=0% {ratings} pack=10 stock=100" }
+
+fn subscribe(edit client: Connection, range: Str, pairs: Str) {
+  client.send("NEED n resistor {range} {ratings} qty=10 pairs={pairs}\n")
+  expect_line(edit client, "OK")
+}
+
+fn expect_count(what: Str, count: Int, expected: Int) {
+  if count != expected { panic("{what}: expected {expected} lines, and got {count}") }
+}
+
+fn check_quota(edit client: Connection) {
+  client.send("SUPPLIER {token}\n{offer_line(offer_count + 1)}\nOFFERS\nPING\n")
+  for reply in ["OK acme", "ERR full", "OK {offer_count}"] { expect_line(edit client, reply) }
+  expect_count("the list of offers", count_until(edit client, "OK"), offer_count)
+}
+
+fn check_most_needs(edit client: Connection) {
+  for n in 1..=1_001 {
+    client.send("NEED n{n} resistor {n}..{n} {ratings} qty=10\n")
+  }
+
+  expect_count("a thousand needs", count_until(edit client, "ERR full"), 3_000)
+}
+
+// This need has 90,001 singles, and then 25 million pairs.
+fn start_flood(edit client: Connection) {
+  subscribe(edit client, "10k..200k", "yes")
+  for _ in 0..100_000 { expect_line(edit client, "MATCH") }
+}
+
+fn main() {
+  port = settings.port("PORT") else panic("PORT isn't set")
+  first_broker = start_broker(port)
+  supply(port, offer_count, offer_line)
+  with_client(port, check_quota)
+  with_client(port, check_most_needs)
+
+  // There's one single, and 50,000 pairs in series.
+  with_client(port, client => {
+    subscribe(edit client, "100k..100k", "yes")
+    expect_count("a narrow need", count_until(edit client, "READY"), 50_001)
+  })
+
+  with_client(port, client => {
+    start_flood(edit client)
+    client.send("CANCEL n\nPING\n")
+    _ = count_until(edit client, "OK")
+    expect_line(edit client, "OK")
+  })
+
+  // This need has billions of pairs, but none among the first 49,999 offers, so its search is
+  // silent for a long time. Commands are answered meanwhile.
+  with_client(port, client => {
+    subscribe(edit client, "100k..200k", "yes")
+    expect_line(edit client, "MATCH n acme/p100000 single")
+    _ = tasks.sleep(200ms)
+    client.send("CANCEL n\n")
+    client.idle_timeout = 10s
+    expect_line(edit client, "OK")
+  })
+
+  // A search doesn't hold up a shutdown.
+  with_client(port, client => {
+    start_flood(edit client)
+    _ = tasks.all(() => count_until(edit client, "BYE shutdown"), () => stop_broker(first_broker))
+  })
+
+  second_broker = start_broker(port)
+
+  // This buyer reads nothing while the offers are withdrawn, and then hears of every one.
+  with_client(port, client => {
+    subscribe(edit client, "0..1M", "no")
+    supply(port, withdrawn_count, n => "WITHDRAW p{n}")
+    client.send("PING\n")
+    expect_count("a wide need after a restart", count_until(edit client, "READY"), offer_count)
+    expect_count("its withdrawals", count_until(edit client, "OK"), withdrawn_count)
+  })
+
+  stop_broker(second_broker)
+}
