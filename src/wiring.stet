@@ -98,8 +98,6 @@ pub proof fn partner_is_in_reach(range: Span, kind: Kind, wiring: Wiring, a: Spa
   claim partner_lows(range, a) is some(lows) and lows.low <= b.low <= lows.high
 
   if not values_add(kind, wiring) {
-    prove a.low > range.low and b.low > range.low
-    prove a.high > range.high
     prove partner_that_lowers(a.low, range.low) <= b.low
     prove b.high <= partner_that_lowers(a.high, range.high)
   }
