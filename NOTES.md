@@ -15,3 +15,16 @@
 5. However a value is written, it reaches the same buyers.
 6. When an offer is withdrawn, so is every match that used it, and no other.
 7. Once my offer or withdrawal is confirmed, it survives a crash, and nobody else can change it.
+
+## Other rules
+- A notation that could mean two things is refused: a capacitor's value as a bare number (`104`) or in `MF`, a comma that doesn't separate thousands (`4,7k`), a tolerance as a bare number, and the letters B, C, D, F and G on a capacitor of 10 pF or less.
+- A resistor's bare number is ohms, and never a marking code, so `472` is 472 ohms. `m` is milli and `M` is mega. A size without `M` is in inches.
+- A value has to be a whole number of nano-ohms, attofarads or millivolts, and at most 4 GΩ or 4 F at its high extreme. Its low extreme has to be above zero, so a zero-ohm jumper can't be offered. A need's range may start at zero.
+- A quantity, a pack or a stock is at most 10^12 pieces. Stock may be zero, and pieces that don't fill a pack aren't quoted.
+- A quote reserves nothing, so several matches or buyers may be quoted the same stock. Each half of a pair comes from one offer, and small stocks aren't pooled. A pair may have two suppliers, and two of the buyer's sizes.
+- A pair's name has the older offer first. Its `worst` is rounded outward, to a nano-ohm or an attofarad.
+- Changing an offer, even just its stock, withdraws its matches and sends those that still hold again. Sending the same offer again, in any notation, changes nothing.
+- There's no limit on matches. On a large catalog, a wide range can have millions of pairs, and they come in no order of merit, sometimes after a long pause. Commands, withdrawals and new singles don't wait for that search to end.
+- A buyer who falls behind may never hear of an offer that came and went meanwhile. One who reads nothing for a minute while output is waiting is disconnected.
+- A connection with no needs is closed after a minute of silence. A buyer's needs end as soon as it closes its sending side, and it gets no `GONE` for a need that has ended.
+- An offer stands until it's withdrawn, even if its supplier disconnects or is taken out of `SUPPLIERS`. To clear those, the operator signs in under that name.

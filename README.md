@@ -1,3 +1,78 @@
 # Substitute Parts Wire
 
-A broker that matches suppliers' offers of resistors and capacitors to buyers' needs, over TCP.
+A broker for scarce resistors and capacitors. Suppliers publish offers in whatever notation they use. Buyers subscribe with a range, sizes, a voltage and a quantity, and hear of every part that would do the job, and of every pair if they have room for two. Offers are saved. A need lasts as long as its connection.
+
+## Running it
+
+    stet build
+    SUPPLIERS=acme:0123456789abcdef tmp/main --listen 127.0.0.1:7000 --data data
+
+`SUPPLIERS` is a list of `name:token` pairs with commas between them. Make each token from 16 random bytes. The connection isn't encrypted, so keep it on a private network or behind a TLS proxy.
+
+## A session
+Connect with any TCP client. `>` is what's sent, and `<` is what comes back.
+
+    supplier> SUPPLIER 0123456789abcdef
+    supplier< OK acme
+    supplier> OFFER a resistor 2k2 tol=1% size=0603 volts=75 pack=5000 stock=20000
+    supplier< OK 2.178k..2.222k
+    supplier> OFFER b resistor 2,500 tol=F size=1608M volts=75V pack=1000 stock=9000
+    supplier< OK 2.475k..2.525k
+       buyer> NEED r12 resistor 4k6..4k8 size=0402,0603 volts=50 qty=1200 pairs=yes
+       buyer< OK
+       buyer< MATCH r12 acme/a+acme/b series worst=4.653k..4.747k value=2.2k,2.5k size=0603,0603 buy=5000,2000
+       buyer< READY r12
+    supplier> OFFER c resistor 4700R tol=0.5% size=0402 volts=50 pack=500 stock=1500
+    supplier< OK 4.6765k..4.7235k
+       buyer< MATCH r12 acme/c single worst=4.6765k..4.7235k value=4.7k size=0402 buy=1500
+    supplier> WITHDRAW a
+    supplier< OK
+       buyer< GONE r12 acme/a+acme/b
+
+## The protocol
+A request is a line of UTF-8, of up to 1,024 bytes. Its `label=value` words can be in any order, and only `pairs` may be left out. A kind is `resistor` or `capacitor`. An id is 1 to 64 ASCII letters, digits, `-`, `_` or `.`. Replies come in order, so you can send ahead, as long as you keep reading.
+
+| Request | Reply |
+|-|-|
+| `SUPPLIER token` | `OK name`. The next three need this first |
+| `OFFER id kind value tol= size= volts= pack= stock=` | `OK low..high`, once it's on disk. It replaces your offer with that id. `pack` and `stock` are in pieces |
+| `WITHDRAW id` | `OK`, once it's on disk |
+| `OFFERS` | `OK n`, and then n lines with your ids |
+| `NEED id kind low..high size= volts= qty= pairs=` | `OK`. The range includes its ends, `size` is a list, and `pairs` is `yes` or `no` (the default) |
+| `CANCEL id` | `OK`, and nothing more about that need |
+| `PING` | `OK`, after the `GONE` for every withdrawal that was confirmed before you sent it |
+
+These can come between replies:
+
+| Notice | Meaning |
+|-|-|
+| `MATCH need name wiring worst= value= size= buy=` | The wiring is `single`, `series` or `parallel`. The name is `acme/a`, `acme/a+bolt/b`, or `acme/a*2` for two of the same part. `worst` is the extremes of the whole match. The last three have an item for each offer in the name, and `buy` is in pieces |
+| `GONE need name` | That match is withdrawn |
+| `READY need` | You've had every standing match, singles first. New ones follow as they're offered |
+| `BYE why` | The broker is closing the connection: `idle`, `too-long`, `full` or `shutdown` |
+
+A rejected request changes nothing, and gets `ERR bad` and the part at fault, `ERR denied` (not signed in), `ERR missing` or `ERR exists` (about the id), or `ERR full` (over 100,000 offers for a supplier, or 1,000 needs on a connection). The connection is closed after `ERR unknown` (not a command), `ERR token`, `ERR later` (too many wrong tokens) and `ERR down` (the change may not have been saved, and it's safe to send it again).
+
+| Notation | These are the same |
+|-|-|
+| Resistance | `4700` `4,700` `4700R` `4k7` `4.7k` `4.7kohm` `4.7kΩ`; `0.47` `R47` `470m`; `1M5` `1.5meg` |
+| Capacitance | `100n` `100nF` `0.1uF` `.1µF` `u1` `100000pF` |
+| Voltage | `6.3` `6.3V` `6V3` `6300mV` |
+| Tolerance | `5%` `±5%` `+/-5%` `J`; `+80%/-20%` `Z`. It can also be an amount, such as `0.25pF` |
+| Size | `0603` `1608M`. The sizes are 01005, 0201, 0402, 0603, 0805, 1206, 1210, 1812, 2010, 2220 and 2512 |
+
+## What's proved
+These are about the functions that decide a match, given a need and offers that have already been read into numbers.
+- A part or a pair that's matched is inside the buyer's range wherever each part is within its tolerance. The arithmetic is exact.
+- Each part is of the buyer's kind and one of its sizes, and is rated for the whole voltage. A pair is only matched for a buyer with room.
+- Each quantity is the fewest whole packs that cover the need, and is in stock. Two of the same part have to cover it twice.
+- Whatever meets those rules is accepted, except a pair in which one part would do alone. The range of values that's searched for a part's partner leaves no partner out.
+- An offer's extremes take in its whole tolerance, and less than a nano-ohm or an attofarad more.
+
+## What's only tested
+- Reading the notations, and so that equivalent ones reach the same buyers. Writing the lines that are sent.
+- That a buyer is sent each match exactly once, and a `GONE` for exactly those that used a withdrawn offer. This is compared with a slow model that tries every pair.
+- That only its supplier can change an offer, that confirmed changes survive a crash, and that a slow buyer holds up nobody else.
+- The built broker, with 100,000 offers and with 1,000 needs.
+
+The store checks on every change that a saved offer is never edited in place, which buyers' withdrawals rely on.
