@@ -1,11 +1,12 @@
 // Compares the lines that a buyer is sent with a slow model that tries every offer and every two
 // offers. The model has numbers of its own, in ohms or nanofarads, and shares no code with the
-// broker, which only gets them as text.
+// broker, which only gets them as text, in notations that are picked at random.
 import random { Rng }
 import ./catalog { Catalog }
 import ./feed { Feed }
 import ./protocol
 import ./parts
+import ./samples
 
 data ModelOffer {
   name: Text,
@@ -60,19 +61,47 @@ fn ModelNeed.wiring(self, a: ModelOffer, b: ModelOffer) -> Text? {
   none
 }
 
-// Returns the wiring and the quantities of each match, by its name. The offers are oldest first.
+// Writes a count of billionths. Every match here is from 1 to 999 ohms or nanofarads.
+fn ModelNeed.written(self, billionths: Int) -> Text {
+  var digits = "{billionths}"
+  digits.insert(digits.size - 9, ".")
+  while digits.ends_with("0") { _ = digits.pop() }
+  "{digits.trim_suffix(".")}{if @kind == "resistor" { "R" } else { "nF" }}"
+}
+
+// The extremes of one part or two, in billionths, rounded outward.
+fn ModelNeed.worst(self, way: Str, used: [ModelOffer]) -> (Int, Int) {
+  (a, b) = (used[0].extremes(), used[used.size - 1].extremes())
+  step = 10_000_000  // a hundredth
+  match (@kind[..], way) {
+    (_, "single") => (a[0] * step, a[1] * step)
+    ("resistor", "series") | ("capacitor", "parallel") =>
+      ((a[0] + b[0]) * step, (a[1] + b[1]) * step)
+    else => (a[0] * b[0] * step / (a[0] + b[0]), (a[1] * b[1] * step).ceil_div(a[1] + b[1]))
+  }
+}
+
+// All of a MATCH line that follows the name.
+fn ModelNeed.details(self, way: Str, used: [ModelOffer], pieces: Str) -> Text {
+  (low, high) = @worst(way, used)
+  values = used.map(offer => @written(offer.value * 1_000_000_000)).join(",")
+  sizes = used.map(offer => offer.size).join(",")
+  "{way} worst={@written(low)}..{@written(high)} value={values} size={sizes} buy={pieces}"
+}
+
+// Returns the details of each match, by its name. The offers are oldest first.
 fn ModelNeed.matches(self, offers: [ModelOffer]) -> Map<Text, Text> {
   var all = Map<Text, Text>()
   for at, a in offers {
     pieces = @pieces(a, 1) else continue
-    if @accepts_alone(a) { all[a.name] = "single buy={pieces}" }
+    if @accepts_alone(a) { all[a.name] = @details("single", [a], "{pieces}") }
     if @wiring(a, a) is some(way) and @pieces(a, 2) is some(both) {
-      all["{a.name}*2"] = "{way} buy={both}"
+      all["{a.name}*2"] = @details(way, [a], "{both}")
     }
 
     for b in offers[at + 1..] {
       if @wiring(a, b) is some(way) and @pieces(b, 1) is some(others) {
-        all["{a.name}+{b.name}"] = "{way} buy={pieces},{others}"
+        all["{a.name}+{b.name}"] = @details(way, [a, b], "{pieces},{others}")
       }
     }
   }
@@ -85,11 +114,12 @@ type Buyer { held: Map<Text, Map<Text, Text>> = Map(), ready: Set<Text> = Set() 
 
 fn Buyer.hear(edit self, text: Str) {
   words = text.words().list()
+  expect text == "{words.join(" ")}\n"
   edit held = @held.get(words[1]) else panic("the buyer has no such need")
   match words[..] {
-    ["MATCH", _, name, way, _, _, _, pieces] => {
+    ["MATCH", _, name, ..] => {
       expect not held.has(name)
-      held[name] = "{way} {pieces}"
+      held[name] = words[3..].join(" ")
     }
     ["GONE", _, name] => expect held.swap_remove(name) is not none
     ["READY", id] => expect @ready.add(id)
@@ -97,7 +127,28 @@ fn Buyer.hear(edit self, text: Str) {
   }
 }
 
+// A size's two codes, as makers' data sheets list them.
+data ModelSize { inch: Text, metric: Text }
+
+const all_sizes: List<ModelSize> = [
+  ("01005", "0402"),
+  ("0201", "0603"),
+  ("0402", "1005"),
+  ("0603", "1608"),
+  ("0805", "2012"),
+  ("1206", "3216"),
+  ("1210", "3225"),
+  ("1812", "4532"),
+  ("2010", "5025"),
+  ("2220", "5750"),
+  ("2512", "6332"),
+].map(((inch, metric)) => ModelSize { inch, metric })
+
+// A run keeps to two sizes and mostly to one kind, so that offers often match.
 type World {
+  usual_kind: Text,
+  usual_size: ModelSize,
+  other_size: ModelSize,
   catalog: Catalog = Catalog(),
   feed: Feed = Feed(),
   buyer: Buyer = Buyer {},
@@ -117,12 +168,43 @@ fn World.send(edit self, supplier: Str, text: Str) {
 
 fn pick<T: Copy>(edit rng: Rng, choices: [T]) -> T { choices[rng.below(choices.size)] }
 
-fn pick_kind(edit rng: Rng) -> Text {
-  if rng.below(5) == 0 { "capacitor" } else { "resistor" }
+fn World.new(edit rng: Rng) -> World {
+  var sizes = copy all_sizes
+  rng.shuffle(edit sizes)
+  usual_kind = pick(edit rng, ["resistor", "capacitor"])
+  World { usual_kind, usual_size: sizes[0], other_size: sizes[1] }
+}
+
+fn World.pick_kind(self, edit rng: Rng) -> Text {
+  if rng.below(5) < 2 { pick(edit rng, ["resistor", "capacitor"]) } else { @usual_kind }
+}
+
+fn ModelSize.spell(self, edit rng: Rng) -> Text {
+  if rng.below(2) == 0 { @inch } else { "{@metric}{pick(edit rng, ["M", "m"])}" }
+}
+
+fn spell_volts(edit rng: Rng, volts: Int) -> Text {
+  pick(edit rng, ["{volts}", "{volts}V", "{volts}v0", "{volts},000mV", "0.0{volts}kV"])
+}
+
+fn spell_percent(edit rng: Rng, percent: Int) -> Text {
+  letter = match percent {
+    1 => "F"
+    5 => "j"
+    10 => "K"
+    else => "0.0%"
+  }
+
+  pick(edit rng, ["{percent}%", "±{percent}%", "+{percent}%/-{percent}%", "{letter}"])
 }
 
 fn spell(edit rng: Rng, kind: Str, value: Int) -> Text {
-  (smaller, same, larger) = if kind == "resistor" { ("m", "R", "k") } else { ("pF", "n", "u") }
+  (smaller, same, larger) = if kind == "resistor" {
+    pick(edit rng, [("m", "R", "k"), ("mohm", "r", "K"), ("L", "Ω", "k")])
+  } else {
+    pick(edit rng, [("pF", "n", "u"), ("P", "NF", "U"), ("PF", "nf", "µ")])
+  }
+
   match rng.below(4) {
     0 => "{value}{same}"
     1 => "{(value * 1000).with_commas()}{smaller}"
@@ -134,20 +216,21 @@ fn spell(edit rng: Rng, kind: Str, value: Int) -> Text {
 // With so few values, many matches are exactly at the end of a range.
 fn World.publish(edit self, edit rng: Rng) {
   (supplier, id) = (pick(edit rng, ["acme", "bolt"]), rng.below(8))
+  size = pick(edit rng, [@other_size, @usual_size, @usual_size])
   offer = ModelOffer {
     name: "{supplier}/{id}",
-    kind: pick_kind(edit rng),
+    kind: @pick_kind(edit rng),
     value: pick(edit rng, [10, 40, 50, 50, 60, 100, 150, 200, 200, 300, 900]),
     percent: pick(edit rng, [0, 1, 5, 10]),
-    size: pick(edit rng, ["0402", "0603", "0603"]),
+    size: size.inch,
     volts: pick(edit rng, [25, 50, 50]),
     pack: pick(edit rng, [1, 4, 5]),
     stock: pick(edit rng, [9, 12, 40, 40]),
   }
 
-  value = "{offer.kind} {spell(edit rng, offer.kind, offer.value)} tol={offer.percent}%"
-  rest = "size={offer.size} volts={offer.volts} pack={offer.pack} stock={offer.stock}"
-  @send(supplier, "OFFER {id} {value} {rest}")
+  value = "{spell(edit rng, offer.kind, offer.value)} tol={spell_percent(edit rng, offer.percent)}"
+  ratings = "size={size.spell(edit rng)} volts={spell_volts(edit rng, offer.volts)}"
+  @send(supplier, "OFFER {id} {offer.kind} {value} {ratings} pack={offer.pack} stock={offer.stock}")
   if @offers.has(offer) { return }
   @offers.retain(other => other.name != offer.name)
   @offers.push(offer)
@@ -169,18 +252,21 @@ fn World.subscribe_or_cancel(edit self, edit rng: Rng) {
     return
   }
 
+  var sizes: List<ModelSize> = [@usual_size]
+  if rng.below(3) > 0 { sizes.push(@other_size) }
   need = ModelNeed {
-    kind: pick_kind(edit rng),
+    kind: @pick_kind(edit rng),
     low: pick(edit rng, [0, 45, 90, 90, 95, 100]),
     high: pick(edit rng, [100, 105, 110, 165]),
-    sizes: if rng.below(3) == 0 { ["0603"] } else { ["0402", "0603"] },
+    sizes: sizes.map(size => size.inch),
     volts: pick(edit rng, [25, 25, 50]),
     quantity: pick(edit rng, [1, 5, 9]),
     has_room: rng.below(4) > 0,
   }
 
   range = "{spell(edit rng, need.kind, need.low)}..{spell(edit rng, need.kind, need.high)}"
-  rest = "size={need.sizes.join(",")} volts={need.volts} qty={need.quantity}"
+  codes = sizes.map(size => size.spell(edit rng)).join(",")
+  rest = "size={codes} volts={spell_volts(edit rng, need.volts)} qty={need.quantity}"
   @send("", "NEED {id} {need.kind} {range} {rest} pairs={if need.has_room { "yes" } else { "no" }}")
   @needs[id] = need
   @buyer.held[id] = Map()
@@ -207,7 +293,7 @@ fn World.settle(edit self) {
 }
 
 test "a buyer holds exactly the model's matches, however its feed lags" (seed: u64) {
-  var rng = random.new(seed), world = World {}
+  var rng = random.new(seed), world = World(edit rng)
   for _ in 0..120 {
     match rng.below(20) {
       0..=8 => world.publish(edit rng)
@@ -220,4 +306,13 @@ test "a buyer holds exactly the model's matches, however its feed lags" (seed: u
   }
 
   world.settle()
+}
+
+test "a line gives each part its own value and size, in the unit of its kind" {
+  need = samples.need("90n", "110n", :capacitor)
+  a = samples.offer("a", "47n", "2%", :capacitor)
+  b = parts.Offer { ..samples.offer("b", "0.056u", "J", :capacitor), size: :chip_0402, pack: 125 }
+  found = matching.pair(need, a, b) else panic("the two make a pair")
+  expect line(:found("n", found))
+    == "MATCH n acme/a+acme/b parallel worst=99.26nF..106.74nF value=47nF,56nF size=0603,0402 buy=300,250\n"
 }
