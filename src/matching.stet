@@ -64,6 +64,7 @@ pub fn pair(need: Need, a: Offer, b: Offer) -> Match? {
       and found.extremes.high <= need.range.high
       and is_within(found.extremes, need.kind, way, a.extremes.low, b.extremes.low)
       and is_within(found.extremes, need.kind, way, a.extremes.high, b.extremes.high)
+      and wiring.is_tight(found.extremes, need.kind, way, a.extremes, b.extremes)
   }
 
   if not (may_be_half(need, a) and may_be_half(need, b)) { return none }

@@ -64,6 +64,11 @@ fn widen(nominal: Value, below: Deviation, above: Deviation) -> Span? {
       and is_rounded_up(span.high - nominal, nominal, above)
   }
 
+  // It's refused only if a part could be under one step, or over the largest value.
+  claim (result is not none)
+    == (is_at_most(below, nominal, nominal - 1)
+      and is_at_most(above, nominal, 4_000_000_000_000_000_000 - nominal))
+
   low = try Value.of(nominal - steps(nominal, below))
   high = try Value.of(nominal + steps(nominal, above))
   if low == 0 { none } else { Span { low, high } }
@@ -80,5 +85,12 @@ spec fn is_rounded_up(distance: Int, nominal: Int, deviation: Deviation) -> Bool
   match deviation {
     :per_million(share) => (distance - 1) * 1_000_000 < nominal * share <= distance * 1_000_000
     :fixed(amount) => distance == amount
+  }
+}
+
+spec fn is_at_most(deviation: Deviation, nominal: Int, distance: Int) -> Bool {
+  match deviation {
+    :per_million(share) => nominal * share <= distance * 1_000_000
+    :fixed(amount) => amount <= distance
   }
 }

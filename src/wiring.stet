@@ -17,6 +17,7 @@ pub fn extremes_within(range: Span, kind: Kind, wiring: Wiring, a: Span, b: Span
     range.covers(span)
       and is_within(span, kind, wiring, a.low, b.low)
       and is_within(span, kind, wiring, a.high, b.high)
+      and is_tight(span, kind, wiring, a, b)
   }
 
   (low, high) = if values_add(kind, wiring) {
@@ -72,6 +73,16 @@ pub spec fn is_within(range: Span, kind: Kind, wiring: Wiring, x: Int, y: Int) -
     range.low <= x + y <= range.high
   } else {
     range.low * (x + y) <= x * y <= range.high * (x + y)
+  }
+}
+
+// Each end of the span is less than one step beyond what the two parts can really make.
+pub spec fn is_tight(span: Span, kind: Kind, wiring: Wiring, a: Span, b: Span) -> Bool {
+  if (kind is :resistor) == (wiring is :series) {
+    a.low + b.low < span.low + 1 and span.high - 1 < a.high + b.high
+  } else {
+    a.low * b.low < (span.low + 1) * (a.low + b.low)
+      and (span.high - 1) * (a.high + b.high) < a.high * b.high
   }
 }
 
