@@ -5,3 +5,6 @@ limits src/main.stet
   may listen on $--listen
   may read $BACKUP_SENT
   may edit $--data, data
+  // Either would let a change get round the store's rule on who may change an offer.
+  nobody may use saved_state.Tx.skip_proof
+  nobody may use saved_state.Tx.act_for

@@ -39,19 +39,34 @@ pub const database = saved_state.Database<Catalog>.new()
 pub fn Catalog.new() -> Catalog { Catalog {} }
 
 pub Catalog is saved_state.Stored {
-  // A feed finds what has changed from revisions and serials alone, which takes these rules.
   fn rules(before: Catalog, after: Catalog, edit tx: saved_state.Tx) {
+    // No name is empty, so a change that's made for nobody can't touch an offer.
+    is_by_supplier = after.offers.all_changes(before.offers, (_, was, now) => {
+      is_free_or_owned_by(was, tx.user_id) and is_free_or_owned_by(now, tx.user_id)
+    })
+
+    kept_is_by_supplier = tx.keeps_rule("only its supplier can change an offer", is_by_supplier)
+    proved require kept_is_by_supplier
+
+    // A feed finds what has changed from revisions and serials alone, which takes these two rules.
     has_new_revision = after.revision > before.revision
       or (after.revision == before.revision
         and after.offers.all_changes(before.offers, (_, _, _) => false))
-    tx.guard_rule("each change makes a later revision", has_new_revision)
+    kept_has_new_revision = tx.keeps_rule("each change makes a later revision", has_new_revision)
+    proved require kept_has_new_revision
 
     serials_are_new = after.offers.all_changes(
       before.offers,
       (serial, _, offer) => offer is none or before.revision < serial <= after.revision,
     )
-    tx.guard_rule("an offer is never edited, and a new one has a new serial", serials_are_new)
+    kept_serials_are_new =
+      tx.keeps_rule("an offer is never edited, and a new one has a new serial", serials_are_new)
+    proved require kept_serials_are_new
   }
+}
+
+fn is_free_or_owned_by(row: Offer?, user: Str) -> Bool {
+  if row is some(offer) { offer.supplier == user } else { true }
 }
 
 // Adds an offer, and withdraws the supplier's earlier one with that id. If the two are the same,

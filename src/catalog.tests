@@ -27,14 +27,38 @@ test "a supplier at its quota can still replace an offer, and others can still p
   expect catalog.ids_of("acme") == ["b"]
 }
 
-test "the store refuses to edit an offer in place" {
+// Returns the name of the rule that the store would refuse a change for. It starts from one offer
+// of acme's, whose serial is 1.
+fn broken_rule(user: Str, change: fn(edit Catalog)) -> Text? {
   var before = Catalog()
   before.publish(offer("acme", "a", 10))
 
-  var after = copy before, tx = saved_state.fake_tx("", Moment.epoch())
-  after.offers.put(1, offer("acme", "a", 20))
+  var after = copy before, tx = saved_state.fake_tx(user, Moment.epoch())
+  change(edit after)
   saved_state.run_rules(before, after, edit tx)
-  expect tx.broken_rule is not none
+  (tx.broken_rule?.text()).map(line => copy Str(line))
+}
+
+test "the store lets only its supplier add, replace or withdraw an offer" {
+  user = each("acme", "bolt", "Acme", "")
+  expected: Text? = if user == "acme" { none } else { "only its supplier can change an offer" }
+  expect broken_rule(user, (edit catalog) => catalog.publish(offer("acme", "b", 10))) == expected
+  expect broken_rule(user, (edit catalog) => catalog.publish(offer("acme", "a", 20))) == expected
+  expect broken_rule(user, (edit catalog) => catalog.withdraw("acme", "a")) == expected
+}
+
+test "the store refuses to edit an offer in place" {
+  broken = broken_rule("acme", (edit catalog) => {
+    catalog.offers.put(1, offer("acme", "a", 20))
+    catalog.revision += 1
+  })
+
+  expect broken == "an offer is never edited, and a new one has a new serial"
+}
+
+test "the store refuses a withdrawal that no feed would notice" {
+  expect broken_rule("acme", (edit catalog) => catalog.offers.remove(1))
+    == "each change makes a later revision"
 }
 
 test "withdrawals are found even where the store has no history of them" {

@@ -177,6 +177,28 @@ test "only its supplier can withdraw or replace an offer" {
   })
 }
 
+test "a connection that signs in again acts only for its new supplier" {
+  with_server(() => {
+    publish("acme", "a", "4k7")
+    sign_in("acme", "bolt")
+    expect send("acme", "WITHDRAW a") == "ERR missing"
+    publish("acme", "b", "4k7")
+    expect send("bolt", "OFFERS") == "OK 1\nb"
+  })
+}
+
+test "two suppliers who use one id at the same time each change only their own offer" {
+  with_server(() => {
+    publish("acme", "a", "4k7")
+    replies = simulate(
+      only: [],
+      () => tasks.all(() => send("acme", "WITHDRAW a"), () => send("bolt", offer_line("a", "4k7"))),
+    )
+    expect replies == ("OK", "OK 4.653k..4.747k")
+    expect send("buyer", need_line("n", "0..1M")) == "OK\nMATCH n bolt/a {details_of_4k7}\nREADY n"
+  })
+}
+
 test "a wrong token closes the connection" {
   with_server(() => {
     reply = write_bytes("stranger", "SUPPLIER guess\nOFFERS\n", 1s)

@@ -1,16 +1,14 @@
 // Handles one connection. A write gets its reply only once it's safely on disk.
 import error
 import net
-import server/auth_throttle
 import server/config
 import server/listener { Connection }
-import server/rules
 import ./catalog { database }
 import ./feed { Feed, Notice }
 import ./notices
-import ./parts { Name }
 import ./protocol
 import ./rejection { Rejection }
+import ./supplier { Supplier, sign_in }
 
 const max_line_size = 1_024
 const write_size = 32 << 10  // Notices are gathered into writes of about this many bytes.
@@ -22,7 +20,7 @@ pub const options: listener.Options = listener.Options {
   memory_per_connection: 512 << 10,  // with as many needs as it may have
 }
 
-type Session { supplier: Name? = none, feed: Feed = Feed() }
+type Session { supplier: Supplier? = none, feed: Feed = Feed() }
 
 pub fn handle_connection(edit connection: Connection, tokens: config.Tokens) {
   var session = Session {}
@@ -86,22 +84,21 @@ fn Session.wait_for_line(self, edit connection: Connection) -> List<u8>? {
 }
 
 fn Session.respond(edit self, edit connection: Connection, line: [u8], tokens: config.Tokens) {
-  match protocol.parse(line, @supplier) {
+  match protocol.parse(line, @supplier?.name) {
     :sign_in(token) => {
-      supplier = identify(connection.socket, token, tokens)
-      @supplier = supplier
-      connection.send("OK {supplier}\n")
+      @supplier = sign_in(connection.socket, token, tokens)
+      connection.send("OK {@signed_in().name}\n")
     }
     :offer(offer) => {
-      database.change(rules.no_caller(), (catalog, _) => catalog.publish(offer))
+      @signed_in().publish(offer, tokens)
       connection.send("OK {offer.extremes.show(offer.kind.unit)}\n")
     }
-    :withdraw(supplier, id) => {
-      database.change(rules.no_caller(), (catalog, _) => catalog.withdraw(supplier, id))
+    :withdraw(owner, id) => {
+      @signed_in().withdraw(owner, id, tokens)
       connection.send("OK\n")
     }
-    :list_offers(supplier) => {
-      ids = database.state().ids_of(supplier)
+    :list_offers(owner) => {
+      ids = database.state().ids_of(owner)
       connection.send("OK {ids.size}\n")
       for chunk in ids.chunks(1_000) { connection.send("{chunk.join("\n")}\n") }
     }
@@ -117,13 +114,7 @@ fn Session.respond(edit self, edit connection: Connection, line: [u8], tokens: c
   }
 }
 
-fn identify(socket: net.Conn, token: Str, tokens: config.Tokens) -> Name {
-  match auth_throttle.verify_token_text(socket, token, tokens) {
-    :valid(name) => Name.of(name) else panic("main has checked the suppliers' names")
-    :invalid => fail Rejection.token
-    :try_later => fail Rejection.later
-  }
-}
+fn Session.signed_in(self) -> read Supplier { @supplier else fail Rejection.denied }
 
 // The listener calls this whenever a connection ends, unless handle_connection returned normally.
 pub fn send_goodbye(socket: net.Conn, reason: listener.EndReason) {
