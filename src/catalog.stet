@@ -9,8 +9,10 @@ pub const max_offers_per_supplier = 100_000
 // An offer's serial is the revision of the catalog that added it.
 pub type Serial = Int
 
-// A kind, a size and a low extreme.
-pub type Shelf = (Text, Text, Int)
+// A number for a kind and a size, and then a low extreme. It's never saved.
+pub type Shelf = (Int, Int)
+
+fn shelf_number(kind: Kind, size: Footprint) -> Int { Int(kind) * Footprint.all.size + Int(size) }
 
 data OfferIndexes {
   name: store.Index<(Name, Name)>,
@@ -22,7 +24,7 @@ OfferIndexes is store.Indexes<Serial, Offer> {
   fn add_keys(edit self, _serial: Serial, offer: Offer) {
     @name.add_unique((offer.supplier, offer.id))
     @supplier.add(offer.supplier)
-    @shelf.add((offer.kind.name, offer.size.inch, offer.extremes.low))
+    @shelf.add((shelf_number(offer.kind, offer.size), offer.extremes.low))
   }
 }
 
@@ -72,6 +74,16 @@ fn is_free_or_owned_by(row: Offer?, user: Str) -> Bool {
 // Adds an offer, and withdraws the supplier's earlier one with that id. If the two are the same,
 // nothing changes, so a supplier can send its whole list again without disturbing any buyer.
 pub fn Catalog.publish(edit self, offer: Offer, quota: Int = max_offers_per_supplier) {
+  claim if succeeds {
+    any serial: Serial { @row(serial) == offer }
+  }
+
+  claim every serial: Serial {
+    if (old self).row(serial) is some(other) and not is_called(other, offer.supplier, offer.id) {
+      @row(serial) == other
+    }
+  }
+
   if @offers.find(it => it.name, (offer.supplier, offer.id)) is some((serial, earlier)) {
     if earlier == offer { return }
     @offers.remove(serial)
@@ -84,6 +96,19 @@ pub fn Catalog.publish(edit self, offer: Offer, quota: Int = max_offers_per_supp
 }
 
 pub fn Catalog.withdraw(edit self, supplier: Name, id: Name) {
+  // That offer goes, and no other.
+  claim every serial: Serial {
+    if (old self).row(serial) is some(offer) {
+      if is_called(offer, supplier, id) {
+        succeeds and @row(serial) is none
+      } else {
+        @row(serial) == offer
+      }
+    } else {
+      @row(serial) is none
+    }
+  }
+
   (serial, _) = @offers.find(it => it.name, (supplier, id)) else fail Rejection.missing
   @offers.remove(serial)
   @revision += 1
@@ -101,22 +126,45 @@ pub fn Catalog.offer(self, serial: Serial) -> Offer {
 }
 
 pub fn Catalog.published_after(self, revision: Int) -> store.Iter<Serial, Offer> {
+  claim every serial: Serial {
+    result.rows_left().get(serial) == if serial > revision { @row(serial) } else { none }
+  }
+
   @offers.all().after(revision)
 }
 
 // Returns the offers of an earlier version that aren't in this one, oldest first.
 pub fn Catalog.withdrawn_since(self, earlier: Catalog) -> List<Serial> {
-  var serials = List<Serial>()
-  _ = @offers.edits_since(earlier.offers.watch_position(), (serial, _) => {
-    if earlier.offers.has(serial) and not @offers.has(serial) { serials.push(serial) }
-  })
+  claim every serial in result { earlier.row(serial) is not none and @row(serial) is none }
+  claim if @follows(earlier) {
+    every serial: Serial {
+      if earlier.row(serial) is not none and @row(serial) is none { result.has(serial) }
+    }
+  }
 
   // The table's history is quick, but it's short, and outside the store it's empty without saying
   // so. A count shows whether it had them all.
-  published = @published_after(earlier.revision).count()
-  if serials.size == earlier.offers.size() + published - @offers.size() { return serials.sorted() }
+  serials = @withdrawn_in_history(earlier)
+  kept = @offers.all().through(earlier.revision)
+  spec kept_serials = kept.rows_left().keys()
+  if serials.size + kept.count() == earlier.offers.size() {
+    proof if @follows(earlier) {
+      pigeonhole(serials + kept_serials, serial => serial, earlier.offers.contents().keys())
+    }
+
+    return serials.sorted()
+  }
 
   earlier.offers.all().keys().filter(serial => not @offers.has(serial))
+}
+
+fn Catalog.withdrawn_in_history(self, earlier: Catalog) -> List<Serial> {
+  claim result.all_distinct(serial => serial)
+  claim every serial in result { earlier.row(serial) is not none and @row(serial) is none }
+
+  var edited = Set<Serial>()
+  _ = @offers.edits_since(earlier.offers.watch_position(), (serial, _) => { edited.add(serial) })
+  edited.keys().filter(serial => earlier.offers.has(serial) and not @offers.has(serial))
 }
 
 // Returns the offers of one kind and size whose low extreme is in the span.
@@ -126,8 +174,34 @@ pub fn Catalog.with_low_in(
   size: Footprint,
   lows: Span,
 ) -> store.Iter<Serial, Offer, store.InMemory, store.ByIndex<Shelf>> {
-  @offers
-    .all_by(it => it.shelf)
-    .from((kind.name, size.inch, lows.low))
-    .through((kind.name, size.inch, lows.high))
+  claim every serial: Serial {
+    if result.rows_left().get(serial) is some(offer) { @row(serial) == offer }
+  }
+
+  claim every serial: Serial {
+    if @row(serial) is some(offer)
+        and offer.kind == kind
+        and offer.size == size
+        and lows.low <= offer.extremes.low <= lows.high {
+      result.rows_left().has(serial)
+    }
+  }
+
+  shelf = shelf_number(kind, size)
+  @offers.all_by(it => it.shelf).from((shelf, lows.low)).through((shelf, lows.high))
+}
+
+// ## The terms that the claims use
+
+pub spec fn Catalog.row(self, serial: Serial) -> Offer? { @offers.row(serial) }
+
+// The store's rules make this true of each version and every earlier one.
+pub spec fn Catalog.follows(self, earlier: Catalog) -> Bool {
+  earlier.revision <= @revision and every serial: Serial {
+    if @row(serial) is some(offer) and serial <= earlier.revision { earlier.row(serial) == offer }
+  }
+}
+
+spec fn is_called(offer: Offer, supplier: Name, id: Name) -> Bool {
+  offer.supplier == supplier and offer.id == id
 }
