@@ -64,6 +64,10 @@ pub Catalog is saved_state.Stored {
     kept_serials_are_new =
       tx.keeps_rule("an offer is never edited, and a new one has a new serial", serials_are_new)
     proved require kept_serials_are_new
+
+    if not tx.skips_proof {
+      proved require after.follows(before)
+    }
   }
 }
 
@@ -197,9 +201,18 @@ pub spec fn Catalog.row(self, serial: Serial) -> Offer? { @offers.row(serial) }
 
 // The store's rules make this true of each version and every earlier one.
 pub spec fn Catalog.follows(self, earlier: Catalog) -> Bool {
-  earlier.revision <= @revision and every serial: Serial {
-    if @row(serial) is some(offer) and serial <= earlier.revision { earlier.row(serial) == offer }
+  if @revision == earlier.revision {
+    every serial: Serial { @row(serial) == earlier.row(serial) }
+  } else {
+    @revision > earlier.revision and every serial: Serial {
+      if @row(serial) is some(offer) and serial <= earlier.revision { earlier.row(serial) == offer }
+    }
   }
+}
+
+pub proof fn follows_across_changes(first: Catalog, middle: Catalog, last: Catalog) {
+  require middle.follows(first), last.follows(middle)
+  claim last.follows(first)
 }
 
 spec fn is_called(offer: Offer, supplier: Name, id: Name) -> Bool {
