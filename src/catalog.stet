@@ -67,6 +67,7 @@ pub Catalog is saved_state.Stored {
 
     if not tx.skips_proof {
       proved require after.follows(before)
+      proved require if before.is_numbered() { after.is_numbered() }
     }
   }
 }
@@ -198,6 +199,13 @@ pub fn Catalog.with_low_in(
 // ## The terms that the claims use
 
 pub spec fn Catalog.row(self, serial: Serial) -> Offer? { @offers.row(serial) }
+
+// A new catalog has this, and the store's rules keep it.
+pub spec fn Catalog.is_numbered(self) -> Bool {
+  @revision >= 0 and every serial: Serial { @row(serial) is none or 1 <= serial <= @revision }
+}
+
+pub proof fn new_catalog_is_numbered() { claim Catalog {}.is_numbered() }
 
 // The store's rules make this true of each version and every earlier one.
 pub spec fn Catalog.follows(self, earlier: Catalog) -> Bool {

@@ -3,6 +3,8 @@
 // A feed doesn't remember the matches that it has sent. It keeps the version of the catalog that
 // they came from, which is shared with the store, and works them out again when an offer is
 // withdrawn. So nothing queues up for a slow buyer, and no supplier waits for one.
+part feed_terms
+
 import tasks
 import ./catalog { Catalog, Serial }
 import ./matching { Match, Need }
@@ -38,10 +40,25 @@ pub fn Feed.revision(self) -> Int { @seen.revision }
 
 // Whether `search` has anything to do.
 pub fn Feed.is_searching(self) -> Bool {
+  // Once it hasn't, each need holds every match in the catalog.
+  claim if @is_valid() and not result {
+    every _, subscription in @subscriptions {
+      every one: Serial {
+        subscription.held_single(@seen, one) == single_of(@seen, subscription.need, one)
+          and every other: Serial {
+            subscription.held_pair(@seen, one, other)
+              == pair_of(@seen, subscription.need, one, other)
+          }
+      }
+    }
+  }
+
   @subscriptions.any((_, subscription) => not subscription.is_done(@seen))
 }
 
 pub fn Feed.subscribe(edit self, id: Name, need: Need, latest: Frozen<Catalog>) {
+  claim if (old self).is_valid() and latest.is_numbered() { @is_valid() }
+
   if @subscriptions.has(id) { fail Rejection.exists }
   if @subscriptions.size >= max_needs { fail Rejection.full }
   if @is_empty() { @seen = latest }
@@ -49,6 +66,8 @@ pub fn Feed.subscribe(edit self, id: Name, need: Need, latest: Frozen<Catalog>) 
 }
 
 pub fn Feed.cancel(edit self, id: Name) {
+  claim if (old self).is_valid() { @is_valid() }
+
   if @subscriptions.swap_remove(id) is none { fail Rejection.missing }
 
   // An empty feed isn't kept up to date, so it mustn't keep an old catalog in memory.
@@ -70,16 +89,30 @@ pub fn Feed.catch_up<E>(edit self, latest: Frozen<Catalog>, tell: fn(Notice) fai
   }
 
   // It withdraws no other.
-  claim before announce(notice) {
+  claim every announce(notice) returned _ {
     if notice is :gone(id, found) {
       (old @subscriptions).get(id) is some(subscription) and subscription.loses(found, seen, latest)
     }
   }
 
+  // The matches that a buyer is taken to hold are those that it keeps, and those that it's sent.
+  claim if succeeds and (old self).is_valid() and latest.follows(seen) and latest.is_numbered() {
+    @is_valid() and every id, subscription in @subscriptions {
+      every found: Match {
+        subscription.holds(found, @seen)
+          == (subscription.keeps(found, seen, latest) or was_told(:found(id, found)))
+      }
+    }
+  }
+
+  claim identical(@subscriptions, old @subscriptions)
+  claim if succeeds and not @is_empty() { @seen.revision == latest.revision }
+
   if @is_empty() or latest.revision == @seen.revision { return }
 
   withdrawn = latest.withdrawn_since(@seen)
   for at, serial in withdrawn {
+    invariant every announce(notice) returned _ { notice is :gone(_, _) }
     invariant every earlier in withdrawn[..at] {
       every id, subscription in @subscriptions {
         subscription.was_told_of_loss(id, @seen, latest, earlier)
@@ -90,17 +123,68 @@ pub fn Feed.catch_up<E>(edit self, latest: Frozen<Catalog>, tell: fn(Notice) fai
     let_others_run()
   }
 
+  @tell_of_new_singles(latest, tell)
+  prove every id, subscription in @subscriptions {
+    every found: Match {
+      was_told(:found(id, found)) == subscription.gains(found, seen, latest)
+    }
+  }
+
+  prove every _, subscription in @subscriptions {
+    if subscription.is_valid(seen) and latest.follows(seen) {
+      every found: Match {
+        subscription.holds(found, latest)
+          == (subscription.keeps(found, seen, latest) or subscription.gains(found, seen, latest))
+      }
+    }
+  } by {
+    only_singles_are_gained(subscription, seen, latest)
+  }
+
+  @seen = latest
+}
+
+fn Feed.tell_of_new_singles<E>(self, latest: Catalog, tell: fn(Notice) fails E) {
+  claim if succeeds {
+    every id, subscription in @subscriptions {
+      every found: Match {
+        if subscription.gains(found, @seen, latest) { was_told(:found(id, found)) }
+      }
+    }
+  }
+
+  claim every announce(notice) returned _ {
+    notice is :found(id, found)
+      and @subscriptions.get(id) is some(subscription)
+      and subscription.gains(found, @seen, latest)
+  }
+
   for row in latest.published_after(@seen.revision) {
+    invariant every serial: Serial {
+      every id, subscription in @subscriptions {
+        if serial > @seen.revision and subscription.held_single(latest, serial) is some(found) {
+          _rest.rows_left().has(serial) or was_told(:found(id, found))
+        }
+      }
+    }
+
     offer = row.value()
-    for id, Subscription { need, stage, .. } in @subscriptions {
-      if stage is :new { continue }
-      if matching.single(need, offer) is some(found) { announce(:found(id, found), tell) }
+    prove identical(latest.row(row.key()), some(offer))
+    for id, subscription in @subscriptions {
+      invariant every other, done in @subscriptions {
+        if done.held_single(latest, row.key()) is some(found) {
+          _rest.has(other) or was_told(:found(other, found))
+        }
+      }
+
+      if subscription.stage is :new { continue }
+      single = matching.single(subscription.need, offer)
+      prove identical(single, subscription.held_single(latest, row.key()))
+      if single is some(found) { announce(:found(id, found), tell) }
     }
 
     let_others_run()
   }
-
-  @seen = latest
 }
 
 fn Feed.tell_of_loss<E>(self, latest: Catalog, serial: Serial, tell: fn(Notice) fails E) {
@@ -108,6 +192,12 @@ fn Feed.tell_of_loss<E>(self, latest: Catalog, serial: Serial, tell: fn(Notice) 
     every id, subscription in @subscriptions {
       subscription.was_told_of_loss(id, @seen, latest, serial)
     }
+  }
+
+  claim every announce(notice) returned _ {
+    notice is :gone(id, found)
+      and @subscriptions.get(id) is some(subscription)
+      and subscription.holds_using(found, @seen, serial)
   }
 
   offer = @seen.offer(serial)
@@ -131,7 +221,7 @@ fn Subscription.tell_of_loss<E>(
 ) {
   proved require seen.row(serial) == offer
   claim if succeeds { @was_told_of_loss(id, seen, latest, serial) }
-  claim before announce(notice) {
+  claim every announce(notice) returned _ {
     notice is :gone(need, found) and need == id and @holds_using(found, seen, serial)
   }
 
@@ -153,17 +243,54 @@ fn Subscription.tell_of_loss<E>(
 
 // Gives each need a turn at finding the matches that it hasn't been told of.
 pub fn Feed.search<E>(edit self, tell: fn(Notice) fails E, limit: Int = turn_size) {
+  // The matches that a buyer is taken to hold are those that it held, and those that it's sent.
+  claim if succeeds and (old self).is_valid() {
+    @is_valid() and every id, before in old @subscriptions {
+      @subscriptions.get(id) is some(after) and after.has_added_what_was_told(before, id, @seen)
+    }
+  }
+
+  spec start = self
   for id, edit subscription in @subscriptions {
-    if subscription.stage is :new {
-      each_single(@seen, subscription.need, id, tell)
-      subscription.stage = :searching
+    invariant if start.is_valid() {
+      every other, before in start.subscriptions {
+        if _rest.has(other) {
+          every found: Match { not was_told(:found(other, found)) }
+        } else {
+          @subscriptions.get(other) is some(after)
+            and after.has_added_what_was_told(before, other, @seen)
+        }
+      }
     }
 
-    subscription.find_pairs(@seen, limit, id, tell)
-    if subscription.stage is :searching and subscription.paired_through == @seen.revision {
-      subscription.stage = :ready
-      announce(:ready(id), tell)
-    }
+    subscription.search(id, @seen, limit, tell)
+  }
+}
+
+fn Subscription.search<E>(
+  edit self,
+  id: Name,
+  catalog: Catalog,
+  limit: Int,
+  tell: fn(Notice) fails E,
+) {
+  claim if succeeds and (old self).is_valid(catalog) {
+    @has_added_what_was_told(old self, id, catalog)
+  }
+
+  claim every announce(notice) returned _ {
+    if notice is :found(need, _) { need == id }
+  }
+
+  if @stage is :new {
+    each_single(catalog, @need, id, tell)
+    @stage = :searching
+  }
+
+  @find_pairs(catalog, limit, id, tell)
+  if @stage is :searching and @paired_through == catalog.revision {
+    @stage = :ready
+    announce(:ready(id), tell)
   }
 }
 
@@ -179,9 +306,22 @@ fn Subscription.find_pairs<E>(
   id: Name,
   tell: fn(Notice) fails E,
 ) {
+  spec before = old self
+  proved require @stage is not :new
+  claim @stage == before.stage
+  claim if succeeds and before.is_valid(catalog) { @has_added_what_was_told(before, id, catalog) }
+  claim every announce(notice) returned _ { notice is :found(need, _) and need == id }
+
   if @need.has_room_for_pairs {
     var looked_at = 0
     for row in catalog.published_after(@paired_through) {
+      invariant every serial: Serial {
+        _rest.rows_left().has(serial)
+          == (serial > @paired_through and catalog.row(serial) is not none)
+      }
+
+      invariant if before.is_valid(catalog) { @has_added_what_was_told(before, id, catalog) }
+
       if looked_at >= limit { return }
       serial = row.key()
       looked_at += 1
@@ -194,7 +334,9 @@ fn Subscription.find_pairs<E>(
         found => :found(id, found),
         tell,
       )
+      spec earlier = self
       @paired_through = serial
+      proof if before.is_valid(catalog) { next_offer_adds_its_pairs(earlier, self, catalog) }
       let_others_run()
     }
   }
@@ -203,9 +345,46 @@ fn Subscription.find_pairs<E>(
 }
 
 fn each_single<E>(catalog: Catalog, need: Need, id: Name, tell: fn(Notice) fails E) {
+  claim if succeeds {
+    every serial: Serial {
+      if single_of(catalog, need, serial) is some(found) { was_told(:found(id, found)) }
+    }
+  }
+
+  claim every announce(notice) returned _ {
+    any serial: Serial {
+      single_of(catalog, need, serial) is some(found) and notice == :found(id, found)
+    }
+  }
+
+  prove every serial: Serial {
+    if single_of(catalog, need, serial) is not none {
+      catalog.row(serial) is some(offer)
+        and offer.kind == need.kind
+        and need.sizes.has(offer.size)
+        and need.range.low <= offer.extremes.low <= need.range.high
+    }
+  }
+
   for size in need.sizes {
+    invariant every serial: Serial {
+      if single_of(catalog, need, serial) is some(found) and catalog.row(serial) is some(offer) {
+        _rest.has(offer.size) or was_told(:found(id, found))
+      }
+    }
+
     for row in catalog.with_low_in(need.kind, size, need.range) {
-      if matching.single(need, row.value()) is some(found) { announce(:found(id, found), tell) }
+      invariant every serial: Serial {
+        if single_of(catalog, need, serial) is some(found) and catalog.row(serial)?.size == size {
+          _rest.rows_left().has(serial) or was_told(:found(id, found))
+        }
+      }
+
+      offer = row.value()
+      prove identical(catalog.row(row.key()), some(offer))
+      single = matching.single(need, offer)
+      prove identical(single, single_of(catalog, need, row.key()))
+      if single is some(found) { announce(:found(id, found), tell) }
       let_others_run()
     }
   }
@@ -231,7 +410,7 @@ fn each_pair<E>(
     }
   }
 
-  claim before announce(notice) {
+  claim every announce(notice) returned _ {
     any other: Serial {
       includes(other)
         and pair_of(catalog, need, serial, other) is some(found)
@@ -295,53 +474,4 @@ fn announce<E>(notice: Notice, tell: fn(Notice) fails E) { tell(notice) }
 
 fn let_others_run() {
   if not tasks.yield_now() { fail Interrupted {} }
-}
-
-// ## The terms that the claims use
-
-spec fn was_told(notice: Notice) -> Bool { announce(notice) returned _ }
-
-// The pair that two offers make, if they're in the catalog and would do together.
-spec fn pair_of(catalog: Catalog, need: Need, one: Serial, other: Serial) -> Match? {
-  matching.pair(need, try catalog.row(min(one, other)), try catalog.row(max(one, other)))
-}
-
-spec fn Subscription.held_single(self, seen: Catalog, serial: Serial) -> Match? {
-  if @stage is :new { none } else { matching.single(@need, try seen.row(serial)) }
-}
-
-spec fn Subscription.held_pair(self, seen: Catalog, one: Serial, other: Serial) -> Match? {
-  if @stage is :new or max(one, other) > @paired_through {
-    none
-  } else {
-    pair_of(seen, @need, one, other)
-  }
-}
-
-// Whether the buyer holds this match, and one of its parts comes from that offer.
-spec fn Subscription.holds_using(self, found: Match, seen: Catalog, serial: Serial) -> Bool {
-  @held_single(seen, serial) == found
-    or any other: Serial { @held_pair(seen, serial, other) == found }
-}
-
-spec fn Subscription.loses(self, found: Match, seen: Catalog, latest: Catalog) -> Bool {
-  any serial: Serial {
-    latest.row(serial) is none and @holds_using(found, seen, serial)
-  }
-}
-
-spec fn Subscription.was_told_of_loss(
-  self,
-  id: Name,
-  seen: Catalog,
-  latest: Catalog,
-  serial: Serial,
-) -> Bool {
-  (if @held_single(seen, serial) is some(found) { was_told(:gone(id, found)) })
-    and every other: Serial {
-      if @held_pair(seen, serial, other) is some(found)
-          and (other >= serial or latest.row(other) is not none) {
-        was_told(:gone(id, found))
-      }
-    }
 }

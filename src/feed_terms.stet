@@ -1,0 +1,127 @@
+// The terms that the feed's claims use, and two lemmas about them.
+part of feed
+
+spec fn was_told(notice: Notice) -> Bool { announce(notice) returned _ }
+
+spec fn single_of(catalog: Catalog, need: Need, serial: Serial) -> Match? {
+  matching.single(need, try catalog.row(serial))
+}
+
+// The two may be in either order, or be the same offer.
+spec fn pair_of(catalog: Catalog, need: Need, one: Serial, other: Serial) -> Match? {
+  matching.pair(need, try catalog.row(min(one, other)), try catalog.row(max(one, other)))
+}
+
+// A feed with no needs is valid, and each method claims that it stays so.
+spec fn Feed.is_valid(self) -> Bool {
+  every _, subscription in @subscriptions { subscription.is_valid(@seen) }
+}
+
+spec fn Subscription.is_valid(self, seen: Catalog) -> Bool {
+  seen.is_numbered() and 0 <= @paired_through <= (if @stage is :new { 0 } else { seen.revision })
+}
+
+// ## The matches that a buyer is taken to hold
+
+spec fn Subscription.held_single(self, seen: Catalog, serial: Serial) -> Match? {
+  if @stage is :new { none } else { single_of(seen, @need, serial) }
+}
+
+spec fn Subscription.held_pair(self, seen: Catalog, one: Serial, other: Serial) -> Match? {
+  if @stage is :new or max(one, other) > @paired_through {
+    none
+  } else {
+    pair_of(seen, @need, one, other)
+  }
+}
+
+// Whether the buyer holds this match, and one of its parts comes from that offer.
+spec fn Subscription.holds_using(self, found: Match, seen: Catalog, serial: Serial) -> Bool {
+  @held_single(seen, serial) == found
+    or any other: Serial { @held_pair(seen, serial, other) == found }
+}
+
+spec fn Subscription.holds(self, found: Match, seen: Catalog) -> Bool {
+  any serial: Serial { @holds_using(found, seen, serial) }
+}
+
+// ## How those change from one catalog to a later one
+
+// It held the match, and one of the offers is gone.
+spec fn Subscription.loses(self, found: Match, seen: Catalog, latest: Catalog) -> Bool {
+  any serial: Serial {
+    latest.row(serial) is none and @holds_using(found, seen, serial)
+  }
+}
+
+// It held the match, and all of the offers still stand.
+spec fn Subscription.keeps(self, found: Match, seen: Catalog, latest: Catalog) -> Bool {
+  any one: Serial {
+    latest.row(one) is not none
+      and (@held_single(seen, one) == found or any other: Serial {
+        latest.row(other) is not none and @held_pair(seen, one, other) == found
+      })
+  }
+}
+
+// The match is a new offer that would do alone.
+spec fn Subscription.gains(self, found: Match, seen: Catalog, latest: Catalog) -> Bool {
+  any serial: Serial {
+    serial > seen.revision and @held_single(latest, serial) == found
+  }
+}
+
+proof fn only_singles_are_gained(subscription: Subscription, seen: Catalog, latest: Catalog) {
+  require subscription.is_valid(seen), latest.follows(seen)
+  claim every found: Match {
+    subscription.holds(found, latest)
+      == (subscription.keeps(found, seen, latest) or subscription.gains(found, seen, latest))
+  }
+}
+
+// It was told of the matches that go with this withdrawn offer.
+spec fn Subscription.was_told_of_loss(
+  self,
+  id: Name,
+  seen: Catalog,
+  latest: Catalog,
+  serial: Serial,
+) -> Bool {
+  (if @held_single(seen, serial) is some(found) { was_told(:gone(id, found)) })
+    and every other: Serial {
+      if @held_pair(seen, serial, other) is some(found)
+          and (other >= serial or latest.row(other) is not none) {
+        was_told(:gone(id, found))
+      }
+    }
+}
+
+// ## How they change in a search
+
+spec fn Subscription.has_added_what_was_told(
+  self,
+  before: Subscription,
+  id: Name,
+  seen: Catalog,
+) -> Bool {
+  identical(@need, before.need) and @is_valid(seen) and every found: Match {
+    @holds(found, seen) == (before.holds(found, seen) or was_told(:found(id, found)))
+  }
+}
+
+proof fn next_offer_adds_its_pairs(before: Subscription, after: Subscription, seen: Catalog) {
+  spec serial = after.paired_through
+
+  require identical(before.need, after.need), before.stage == after.stage, after.stage is not :new
+  require before.paired_through < serial
+  require every between: Serial {
+    if before.paired_through < between < serial { seen.row(between) is none }
+  }
+
+  claim every found: Match {
+    after.holds(found, seen)
+      == (before.holds(found, seen) or any other: Serial {
+        other <= serial and pair_of(seen, after.need, serial, other) == found
+      })
+  }
+}
