@@ -252,6 +252,17 @@ test "whatever fails, an offer is replaced whole or not at all, and a confirmed 
   })
 }
 
+test "whatever fails, a confirmed withdrawal is kept, and takes no other offer with it" {
+  with_server(() => {
+    for id in ["a", "b"] { publish("acme", id, "4k7") }
+    reply = simulate(() => send("acme", "WITHDRAW a"))
+
+    sign_in("after", "acme")
+    listed = send("after", "OFFERS")
+    expect listed == "OK 1\nb" or (listed == "OK 2\na\nb" and reply != "OK")
+  })
+}
+
 test "a buyer who stops reading holds up nobody, and catches up later" {
   with_server(() => {
     // Every two of these make a pair, which is more than the connection can hold.
@@ -274,6 +285,26 @@ test "a buyer who stops reading holds up nobody, and catches up later" {
     }
 
     expect held.keys().sorted() == ["n acme/last", "pairs acme/0*2", "pairs acme/last"]
+  })
+}
+
+test "a reply comes after the GONE of every withdrawal that was confirmed before the request" {
+  with_server(() => {
+    ids = List.filled_by(1_000, i => i.zero_pad(64))
+    for id in ids { publish("acme", id, "4k7") }
+
+    // These matches are several times what a connection holds. So the broker is still sending them
+    // when the PING arrives, and finds that and the withdrawal together.
+    need = "n".repeat(64)
+    _ = write_bytes("slow", need_line(need, "4k6..4k8") + "\n", 0s)
+    expect send("acme", "WITHDRAW {ids[0]}") == "OK"
+    early = write_bytes("slow", "PING\n", 0s).bytes().utf8_lossy()
+    wait(1s)
+
+    heard = early + receive("slow")
+    expect heard.count("MATCH") == ids.size
+    expect heard.lines().filter(line => not line.starts_with("MATCH")).join("\n")
+      == "OK\nREADY {need}\nGONE {need} acme/{ids[0]}\nOK"
   })
 }
 

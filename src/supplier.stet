@@ -5,7 +5,7 @@ import server/auth_throttle
 import server/config { Tokens }
 import server/rules
 import server/saved_state
-import ./catalog { database }
+import ./catalog { Catalog, database }
 import ./parts { Name, Offer }
 import ./rejection { Rejection }
 
@@ -23,6 +23,10 @@ pub fn sign_in(socket: net.Conn, token: Str, tokens: Tokens) -> Supplier {
 }
 
 pub fn Supplier.publish(self, offer: Offer, tokens: Tokens) {
+  claim if succeeds {
+    saved_state.Database.change returned _ and Catalog.publish(offer: offer) returned _
+  }
+
   database.change(@actor(tokens), (catalog, tx) => {
     check_owner(tx, offer.supplier)
     catalog.publish(offer)
@@ -30,6 +34,10 @@ pub fn Supplier.publish(self, offer: Offer, tokens: Tokens) {
 }
 
 pub fn Supplier.withdraw(self, owner: Name, id: Name, tokens: Tokens) {
+  claim if succeeds {
+    saved_state.Database.change returned _ and Catalog.withdraw(supplier: owner, id: id) returned _
+  }
+
   database.change(@actor(tokens), (catalog, tx) => {
     check_owner(tx, owner)
     catalog.withdraw(owner, id)

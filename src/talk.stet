@@ -3,7 +3,8 @@ import error
 import net
 import server/config
 import server/listener { Connection }
-import ./catalog { database }
+import server/saved_state
+import ./catalog { Catalog, database }
 import ./feed { Feed, Notice }
 import ./notices
 import ./protocol
@@ -23,6 +24,11 @@ pub const options: listener.Options = listener.Options {
 type Session { supplier: Supplier? = none, feed: Feed = Feed() }
 
 pub fn handle_connection(edit connection: Connection, tokens: config.Tokens) {
+  // No request is answered until the notices have been brought up to date since it was read.
+  claim before Session.respond {
+    after Session.wait_for_line returned _ { Session.push_notices returned _ }
+  }
+
   var session = Session {}
   loop {
     session.push_notices(edit connection)
@@ -47,6 +53,12 @@ pub fn handle_connection(edit connection: Connection, tokens: config.Tokens) {
 }
 
 fn Session.push_notices(edit self, edit connection: Connection) fails listener.EndReason {
+  claim if succeeds {
+    any saved_state.Database<Catalog>.state returned state {
+      any Feed.catch_up(latest: latest) returned _ { identical(latest, state) }
+    }
+  }
+
   var unsent = ""
   {
     @feed.catch_up(database.state(), notice => send_later(edit connection, edit unsent, notice))
@@ -84,6 +96,17 @@ fn Session.wait_for_line(self, edit connection: Connection) -> List<u8>? {
 }
 
 fn Session.respond(edit self, edit connection: Connection, line: [u8], tokens: config.Tokens) {
+  // A change is confirmed only once it has been saved.
+  claim before Connection.send {
+    every protocol.parse returned request {
+      match request {
+        :offer(offer) => Supplier.publish(offer: offer) returned _
+        :withdraw(owner, id) => Supplier.withdraw(owner: owner, id: id) returned _
+        else => true
+      }
+    }
+  }
+
   match protocol.parse(line, @supplier?.name) {
     :sign_in(token) => {
       @supplier = sign_in(connection.socket, token, tokens)
