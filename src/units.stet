@@ -1,5 +1,6 @@
 // Reads and writes electrical values. Each is a whole number of very small steps, so every way of
 // writing a value gives the same number, and nothing is rounded.
+part units_terms
 
 // `places` is the number of decimal places that are kept, so a step is a nano-ohm, an attofarad or
 // a millivolt.
@@ -38,6 +39,8 @@ pub fn parse(text: Str, unit: Unit) -> Value? {
 
 // Reads a plain number such as 0.25, as a count of steps with that many decimal places.
 pub fn parse_decimal(text: Str, places: Int) -> Value? {
+  require places >= 0
+
   (whole, fraction) = text.cut('.')
   scale(whole, fraction else "", places)
 }
@@ -81,15 +84,48 @@ fn without_commas(whole: Str) -> Text? {
 
 // Returns whole.fraction times 10^places, if that's a whole number and in range.
 fn scale(whole: Str, fraction: Str, places: Int) -> Value? {
+  require places >= 0
+  spec written = whole.bytes + fraction.bytes
+  claim every value: Value {
+    (result == value)
+      == (written.size > 0
+        and are_digits(written)
+        and is_worth(written, fraction.size, places, value))
+  }
+
   var digits = whole + fraction, exponent = places - fraction.size
   if digits.is_empty() { return none }
   while exponent < 0 and digits.ends_with("0") {
+    invariant exponent >= places - fraction.size and digits.size + exponent >= 0
+    invariant written == digits.bytes + repeated_byte('0', exponent - (places - fraction.size))
+
     _ = digits.pop()
     exponent += 1
   }
 
-  if exponent < 0 { return none }
-  Value.of(try "0{digits}{"0".repeat(exponent)}".parse_digits(10))
+  spec dropped = exponent - (places - fraction.size)
+  proof zeros_after(digits, dropped)
+  if exponent < 0 {
+    prove every value: Value {
+      not (are_digits(written) and is_worth(written, fraction.size, places, value))
+    } by {
+      worth_without_zeros(digits, dropped, fraction.size, places, value)
+    }
+
+    return none
+  }
+
+  padded = "0{digits}{"0".repeat(exponent)}"
+  prove padded.bytes == ['0'] + (digits.bytes + repeated_byte('0', exponent))
+  proof zeros_after(digits, exponent)
+  proof zero_before(digits.bytes + repeated_byte('0', exponent))
+  prove every value: Value {
+    is_worth(written, fraction.size, places, value) == (value == value_of_digits(padded, 10))
+  } by {
+    worth_without_zeros(digits, dropped, fraction.size, places, value)
+  }
+
+  Value.of(try padded.parse_digits(10))
 }
 
 // Writes a value exactly, as in 4.7k, 470R, 100nF or 6.3V.
