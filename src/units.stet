@@ -18,6 +18,8 @@ pub type Value = Int where 0 <= it <= max_value
 // Reads a value such as 4700, 4,700, 4.7k, 4.7kohm or 4k7. Returns none if it's malformed, could
 // mean two things, or can't be held exactly.
 pub fn parse(text: Str, unit: Unit) -> Value? {
+  claim if result is some(value) { means(text, unit, value) }
+
   body = without_symbol(text, unit)
   number_end = body.bytes.find_where(c => c is not '0'..='9' | '.' | ',') else body.size
   (number, rest) = (body[..number_end], body[number_end..])
@@ -34,18 +36,86 @@ pub fn parse(text: Str, unit: Unit) -> Value? {
   }
 
   exponent = try exponent_of(unit, prefix)
-  scale(try without_commas(whole), after_dot else after_prefix, unit.places + exponent)
+  (digits, fraction) = (try without_commas(whole), after_dot else after_prefix)
+  value = try scale(digits, fraction, unit.places + exponent)
+
+  spec symbol = text.bytes[body.size..]
+  spec point = if after_dot is not none { ".".bytes } else { prefix.bytes }
+  spec ending = if after_dot is not none { prefix.bytes + symbol } else { symbol }
+  prove text.bytes == whole.bytes + point + fraction.bytes + ending
+  prove are_digits(fraction)
+  prove every c in whole.bytes { c is '0'..='9' | ',' }
+  prove has_no_digits(point) and has_no_digits(ending)
+  prove if point.size == 0 { fraction.size == 0 and ending == symbol } else { point[0] != ',' }
+  proof digits_around_point(whole, point, fraction, ending)
+  prove text.bytes == number.bytes + (prefix.bytes + after_prefix.bytes + symbol)
+  proof letters_after_number(number, prefix.bytes + after_prefix.bytes + symbol)
+  proof prefix_has_its_power(unit, prefix, after_prefix.bytes + symbol)
+  value
+}
+
+// Two texts that mean the same, and are both accepted, are read as the same number.
+pub proof fn equivalent_texts_agree(a: Str, b: Str, unit: Unit, value: Int) {
+  require means(a, unit, value), means(b, unit, value)
+  claim if parse(a, unit) is some(x) and parse(b, unit) is some(y) { x == value and y == value }
+}
+
+// A value that can be held is always accepted in the forms 4.7k and 4k7, with any of its unit's
+// prefixes.
+pub proof fn usual_forms_are_accepted(
+  text: Str,
+  whole: Str,
+  prefix: Str,
+  fraction: Str,
+  unit: Unit,
+  value: Value,
+) {
+  require are_digits(whole), are_digits(fraction), fraction.size > 0, is_usual_prefix(prefix, unit)
+  require text.bytes == whole.bytes + ['.'] + fraction.bytes + prefix.bytes
+    or text.bytes == whole.bytes + prefix.bytes + fraction.bytes
+  require means(text, unit, value)
+  claim parse(text, unit) == value
+
+  is_dotted = text.bytes == whole.bytes + ['.'] + fraction.bytes + prefix.bytes
+  (point, ending): ([u8], [u8]) = if is_dotted { (['.'], prefix.bytes) } else { (prefix.bytes, []) }
+  (number, letters): ([u8], [u8]) = if is_dotted {
+    (whole.bytes + ['.'] + fraction.bytes, prefix.bytes)
+  } else {
+    (whole.bytes, prefix.bytes + fraction.bytes)
+  }
+
+  prove text.bytes == whole.bytes + point + fraction.bytes + ending
+  digits_around_point(whole, point, fraction, ending)
+  prove whole.bytes.filter(c => c != ',') == whole.bytes
+  prove text.bytes == number + letters
+  letters_after_number(number, letters)
+  prove exponent_of(unit, prefix) == power_of(letters)
+  prove is_worth(
+    whole.bytes + fraction.bytes,
+    fraction.size,
+    unit.places + power_of(letters),
+    value,
+  )
+  prove without_symbol(text, unit) == text
+  prove text.bytes.find_where(c => c is not '0'..='9' | '.' | ',') == number.size
+  prove text.bytes[..number.size] == number and text.bytes[number.size..] == letters
+  prove (letters.find_where(c => c.is_digit()) else letters.size) == 1
+  prove letters[..1] == prefix.bytes
+  prove if is_dotted { number.find('.') == whole.size } else { number.find('.') is none }
 }
 
 // Reads a plain number such as 0.25, as a count of steps with that many decimal places.
 pub fn parse_decimal(text: Str, places: Int) -> Value? {
   require places >= 0
+  claim every value: Value { (result == value) == is_decimal_for(text, places, value) }
 
   (whole, fraction) = text.cut('.')
   scale(whole, fraction else "", places)
 }
 
 fn without_symbol(text: Str, unit: Unit) -> Str {
+  claim result.bytes.is_prefix_of(text.bytes) and is_symbol(text.bytes[result.size..])
+
   symbols: List<Str> = match unit {
     :ohms => ["ohms", "ohm", "r", "\u{3a9}", "\u{2126}"]  // Greek omega, and the ohm sign
     :farads => ["f"]
@@ -76,6 +146,10 @@ table exponent_of(unit: Unit, prefix: Str) -> Int? {
 
 // A comma may only separate thousands. In 4,7 or 0,470 it's probably a decimal point.
 fn without_commas(whole: Str) -> Text? {
+  claim if result is some(digits) { digits.bytes == whole.bytes.filter(c => c != ',') }
+  claim if not whole.has(',') { result == whole }
+
+  proof parts_without_commas(whole)
   groups = whole.split(',').list()
   if groups.size == 1 { return whole }
   starts_well = 1 <= groups[0].size <= 3 and not whole.starts_with("0")
@@ -130,6 +204,8 @@ fn scale(whole: Str, fraction: Str, places: Int) -> Value? {
 
 // Writes a value exactly, as in 4.7k, 470R, 100nF or 6.3V.
 pub fn show(value: Value, unit: Unit) -> Text {
+  claim means(result, unit, value)
+
   // Each suffix stands for a thousand times the one before, and the first for 10^places steps.
   (suffixes, first_places): (List<Str>, Int) = match unit {
     :ohms => (["mR", "R", "k", "M", "G"], 6)
@@ -139,11 +215,44 @@ pub fn show(value: Value, unit: Unit) -> Text {
 
   var at = 0, places = first_places
   while at + 1 < suffixes.size and value / 10.pow(places) >= 1000 {
+    invariant places == first_places + 3 * at
+
     at += 1
     places += 3
   }
 
-  var number = "{value / 10.pow(places)}.{(value % 10.pow(places)).zero_pad(places)}"
-  while number.ends_with("0") { _ = number.pop() }
-  "{number.trim_suffix(".")}{suffixes[at]}"
+  prove is_suffix(suffixes[at]) and places == unit.places + power_of(suffixes[at]) by { cases unit }
+  with_point(value, places, suffixes[at])
+}
+
+// Writes value / 10^places with no zeros to spare, and then the suffix.
+fn with_point(value: Value, places: Int, suffix: Str) -> Text {
+  require 1 <= places <= 18
+  proved require is_suffix(suffix)
+  claim is_worth(digits_in(result), decimals_in(result), places, value)
+  claim letters_in(result) == suffix.bytes
+
+  whole = "{value / 10.pow(places)}"
+  var fraction = (value % 10.pow(places)).zero_pad(places)
+  spec padded = fraction.bytes
+  proof split_at_point(value, places)
+  while fraction.ends_with("0") {
+    invariant fraction.size <= places
+      and padded == fraction.bytes + repeated_byte('0', places - fraction.size)
+
+    _ = fraction.pop()
+  }
+
+  point = if fraction.is_empty() { "" } else { "." }
+  text = "{whole}{point}{fraction}{suffix}"
+  prove whole.bytes + padded
+    == (whole.bytes + fraction.bytes) + repeated_byte('0', places - fraction.size)
+  proof zeros_after(whole.bytes + fraction.bytes, places - fraction.size)
+  proof pow10_of_sum(places - fraction.size, fraction.size)
+  prove is_worth(whole.bytes + fraction.bytes, fraction.size, places, value)
+  prove whole.bytes.filter(c => c != ',') == whole.bytes
+  prove text.bytes == whole.bytes + point.bytes + fraction.bytes + suffix.bytes
+  proof digits_around_point(whole, point, fraction, suffix)
+  proof letters_after_number(whole.bytes + point.bytes + fraction.bytes, suffix)
+  text
 }
