@@ -28,6 +28,19 @@ pub table Footprint | inch: Str | metric: Str {
   chip_2512         | "2512"    | "6332M"
 }
 
+// A size's two codes give the same length and width, to within 0.2 mm.
+pub proof fn size_codes_agree() { claim codes_agree }
+
+const codes_agree: Bool = Footprint.all.all(size => {
+  // These are micrometers. An inch code is in hundredths, but the width of 01005 is in thousandths.
+  length = 254 * number_in(size.inch[..2])
+  width = 2540 * number_in(size.inch[2..]) / 10.pow(size.inch.size - 3)
+  (length - 100 * number_in(size.metric[..2])).abs() <= 200
+    and (width - 100 * number_in(size.metric[2..4])).abs() <= 200
+})
+
+fn number_in(code: Str) -> Int { code.parse_digits(10) else panic("a size's code is digits") }
+
 pub const max_pieces = 1_000_000_000_000
 
 pub type Pieces = Int where 1 <= it <= max_pieces

@@ -37,6 +37,10 @@ pub fn parse(line: [u8], supplier: Name?) -> Request {
 fn signed_in(supplier: Name?) -> Name { supplier else fail Rejection.denied }
 
 fn parse_offer(supplier: Name, id: Str, kind: Kind, value: Str, rest: [Str]) -> Offer {
+  claim if succeeds {
+    result.kind == kind and units.means(value, unit_of(kind), result.nominal)
+  }
+
   fields = Fields(rest, ["tol", "size", "volts", "pack", "stock"])
   nominal = units.parse(value, kind.unit) else fail Rejection.bad("value")
   if nominal == 0 { fail Rejection.bad("value") }
@@ -90,6 +94,12 @@ fn parse_id(word: Str) -> Name { Name.of(word) else fail Rejection.bad("id") }
 fn parse_kind(word: Str) -> Kind { Kind.from_name(word) else fail Rejection.bad("kind") }
 
 fn parse_range(kind: Kind, text: Str) -> Span? {
+  claim if result is some(span) {
+    text.cut_text("..") is (from, some(to))
+      and units.means(from, unit_of(kind), span.low)
+      and units.means(to, unit_of(kind), span.high)
+  }
+
   (from, to) = text.cut_text("..")
   (low, high) = (try units.parse(from, kind.unit), try units.parse(try to, kind.unit))
   if low <= high { Span { low, high } } else { none }
@@ -102,10 +112,19 @@ fn parse_sizes(text: Str) -> Set<Footprint>? {
 }
 
 fn parse_size(text: Str) -> Footprint? {
+  // Each of a size's codes names that size, and no other.
+  claim every size: Footprint {
+    (result == size) == (text == size.inch or text.upper_ascii() == size.metric)
+  }
+
   Footprint.all.first_where(size => text == size.inch or text.upper_ascii() == size.metric)
 }
 
-fn parse_volts(text: Str) -> Value? { units.parse(text, :volts) }
+fn parse_volts(text: Str) -> Value? {
+  claim if result is some(volts) { units.means(text, :volts, volts) }
+
+  units.parse(text, :volts)
+}
 
 fn parse_pieces(text: Str) -> Pieces? { Pieces.of(try text.parse_digits(10)) }
 
@@ -113,4 +132,11 @@ table parse_yes_or_no(text: Str) -> Bool? {
   "yes" => true
   "no"  => false
   else  => none
+}
+
+spec fn unit_of(kind: Kind) -> units.Unit {
+  match kind {
+    :resistor => :ohms
+    :capacitor => :farads
+  }
 }
