@@ -19,6 +19,51 @@ pub fn extremes(kind: Kind, nominal: Value, text: Str) -> Span? {
   widen(nominal, below, above)
 }
 
+// 5%, ±5% and 0.25pF are read as that much on each side. `widen` says which are then accepted.
+pub proof fn even_tolerance_is_read(
+  kind: Kind,
+  nominal: Value,
+  text: Str,
+  sign: Str,
+  amount: Str,
+  deviation: Deviation,
+) {
+  require sign is "" | "±" | "+/-" | "+-", text.bytes == sign.bytes + amount.bytes
+  require spells(amount, kind, deviation)
+  claim extremes(kind, nominal, text) == widen(nominal, deviation, deviation)
+
+  deviation_is_read(kind, amount, deviation)
+  parts_one(amount, '/')
+  prove meaning_of_letter(text.upper_ascii()) is none
+  prove parse(kind, text) == (deviation, deviation)
+}
+
+// +80%/-20% and -20%/+80% are both read as 20% below and 80% above.
+pub proof fn uneven_tolerance_is_read(
+  kind: Kind,
+  nominal: Value,
+  text: Str,
+  minus: Str,
+  plus: Str,
+  below: Deviation,
+  above: Deviation,
+) {
+  spec down = ['-'] + minus.bytes
+  spec up = ['+'] + plus.bytes
+
+  require text.bytes == up + ['/'] + down or text.bytes == down + ['/'] + up
+  require spells(minus, kind, below), spells(plus, kind, above)
+
+  claim extremes(kind, nominal, text) == widen(nominal, below, above)
+
+  deviation_is_read(kind, minus, below)
+  deviation_is_read(kind, plus, above)
+  parts_join(up, '/', down)
+  parts_join(down, '/', up)
+  prove meaning_of_letter(text.upper_ascii()) is none
+  prove parse(kind, text) == (below, above)
+}
+
 table meaning_of_letter(letter: Str) -> Str? {
   "B"  => "0.1%"
   "C"  => "0.25%"
@@ -79,6 +124,24 @@ fn steps(nominal: Value, deviation: Deviation) -> i128 {
     :per_million(share) => (i128(nominal) * share + million - 1) / million
     :fixed(amount) => amount
   }
+}
+
+// ## The terms that the claims use
+
+// The text is a percentage, or a value with a letter in it, and has no sign.
+spec fn spells(text: Str, kind: Kind, deviation: Deviation) -> Bool {
+  text.size >= 2 and text[0] is '0'..='9' | '.' and not text.has('/') and match deviation {
+    :per_million(share) =>
+      text.ends_with("%") and units.is_decimal_for(text.bytes[..text.size - 1], 4, share)
+    :fixed(amount) => not text.ends_with("%")
+      and (any c in text.bytes { c is not '0'..='9' | '.' | ',' })
+      and units.parse(text, kind.unit) == amount
+  }
+}
+
+proof fn deviation_is_read(kind: Kind, text: Str, deviation: Deviation) {
+  require spells(text, kind, deviation)
+  claim parse_deviation(kind, text) == deviation
 }
 
 spec fn is_rounded_up(distance: Int, nominal: Int, deviation: Deviation) -> Bool {
