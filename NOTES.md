@@ -17,7 +17,7 @@
 7. Once my offer or withdrawal is confirmed, it survives a crash, and nobody else can change it.
 
 ## Other rules
-- A notation that could mean two things is refused: a capacitor's value as a bare number (`104`) or in `MF`, a comma that doesn't separate thousands (`4,7k`), a tolerance as a bare number, and the letters B, C, D, F and G on a capacitor of 10 pF or less.
+- A notation that could mean two things is refused: a capacitor's value as a bare number (`104`) or in `MF` or `FF`, a comma that doesn't separate thousands (`4,7k`), a range with three dots (`100...470k`), a tolerance as a bare number, and the letters B, C, D, F and G on a capacitor of 10 pF or less.
 - A resistor's bare number is ohms, and never a marking code, so `472` is 472 ohms. `m` is milli and `M` is mega. A size without `M` is in inches.
 - A value has to be a whole number of nano-ohms, attofarads or millivolts, and at most 4 GΩ or 4 F at its high extreme. Its low extreme has to be above zero, so a zero-ohm jumper can't be offered. A need's range may start at zero.
 - A quantity, a pack or a stock is at most 10^12 pieces. Stock may be zero, and pieces that don't fill a pack aren't quoted.

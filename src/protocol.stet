@@ -100,6 +100,9 @@ fn parse_range(kind: Kind, text: Str) -> Span? {
       and units.means(to, unit_of(kind), span.high)
   }
 
+  // 100...470k might end at 470k or at .470k.
+  if text.contains("...") { return none }
+
   (from, to) = text.cut_text("..")
   (low, high) = (try units.parse(from, kind.unit), try units.parse(try to, kind.unit))
   if low <= high { Span { low, high } } else { none }

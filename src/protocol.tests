@@ -37,6 +37,7 @@ test "a rejected need is told which part is at fault" {
     ("4k6..4k8", "4k8..4k6", "ERR bad range"),
     ("4k6..4k8", "4k7", "ERR bad range"),
     ("4k6..4k8", "4k6..", "ERR bad range"),
+    ("4k6..4k8", "100...470k", "ERR bad range"),
     ("0402,0603", "0402,", "ERR bad size"),
     ("0402,0603", "", "ERR bad size"),
     ("volts=50", "", "ERR bad volts"),

@@ -29,6 +29,9 @@ pub fn parse(text: Str, unit: Unit) -> Value? {
   // On a capacitor, a bare 104 might be picofarads, microfarads or the code for 100 nF.
   if unit is :farads and number == text { return none }
 
+  // In capitals, 1FF is a femtofarad.
+  if prefix == "F" and after_prefix.is_empty() { return none }
+
   // The decimal point is either a dot or, as in 4k7, the prefix.
   (whole, after_dot) = number.cut('.')
   if after_dot is some(digits) and (digits.is_empty() or not after_prefix.is_empty()) {

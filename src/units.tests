@@ -41,6 +41,10 @@ test "every spelling of a value gives the same number" {
   }
 }
 
+test "F is still a unit, and a point" {
+  for text in ["1F", "1f", "1F0", "1000mF"] { expect parse(text, :farads) == 10.pow(18) }
+}
+
 test "a value that's malformed or could mean two things is refused" {
   for text in [
     "", "k", "R", ".", "4.", "4.k", "4.7k7", "4k7k", "4.7.1", "-1", "+1", "1e3", "4n7", "4k 7",
@@ -52,7 +56,7 @@ test "a value that's malformed or could mean two things is refused" {
     expect parse(text, :ohms) is none
   }
 
-  for text in ["104", "0.1", "1MF", "1fF", "4k7", "47R", "5V"] {
+  for text in ["104", "0.1", "1MF", "1fF", "1FF", "1Ff", "4k7", "47R", "5V"] {
     expect parse(text, :farads) is none
   }
 }
