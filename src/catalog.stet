@@ -89,6 +89,15 @@ pub fn Catalog.publish(edit self, offer: Offer, quota: Int = max_offers_per_supp
     }
   }
 
+  // The offer that it replaces is withdrawn, and nothing else is added.
+  claim if succeeds {
+    every serial: Serial {
+      if @row(serial) is some(other) and other != offer {
+        (old self).row(serial) == other and not is_called(other, offer.supplier, offer.id)
+      }
+    }
+  }
+
   if @offers.find(it => it.name, (offer.supplier, offer.id)) is some((serial, earlier)) {
     if earlier == offer { return }
     @offers.remove(serial)
