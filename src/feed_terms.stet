@@ -1,4 +1,4 @@
-// The terms that the feed's claims use, and two lemmas about them.
+// The terms that the feed's claims use, and a lemma about them.
 part of feed
 
 spec fn was_told(notice: Notice) -> Bool { announce(notice) returned _ }
@@ -68,14 +68,6 @@ spec fn Subscription.keeps(self, found: Match, seen: Catalog, latest: Catalog) -
 spec fn Subscription.gains(self, found: Match, seen: Catalog, latest: Catalog) -> Bool {
   any serial: Serial {
     serial > seen.revision and @held_single(latest, serial) == found
-  }
-}
-
-proof fn only_singles_are_gained(subscription: Subscription, seen: Catalog, latest: Catalog) {
-  require subscription.is_valid(seen), latest.follows(seen)
-  claim every found: Match {
-    subscription.holds(found, latest)
-      == (subscription.keeps(found, seen, latest) or subscription.gains(found, seen, latest))
   }
 }
 

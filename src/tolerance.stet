@@ -32,7 +32,6 @@ pub proof fn even_tolerance_is_read(
   require spells(amount, kind, deviation)
   claim extremes(kind, nominal, text) == widen(nominal, deviation, deviation)
 
-  deviation_is_read(kind, amount, deviation)
   parts_one(amount, '/')
   prove meaning_of_letter(text.upper_ascii()) is none
   prove parse(kind, text) == (deviation, deviation)

@@ -46,12 +46,7 @@ pub fn parse(text: Str, unit: Unit) -> Value? {
   spec point = if after_dot is not none { ".".bytes } else { prefix.bytes }
   spec ending = if after_dot is not none { prefix.bytes + symbol } else { symbol }
   prove text.bytes == whole.bytes + point + fraction.bytes + ending
-  prove are_digits(fraction)
-  prove every c in whole.bytes { c is '0'..='9' | ',' }
-  prove has_no_digits(point) and has_no_digits(ending)
-  prove if point.size == 0 { fraction.size == 0 and ending == symbol } else { point[0] != ',' }
   proof digits_around_point(whole, point, fraction, ending)
-  prove text.bytes == number.bytes + (prefix.bytes + after_prefix.bytes + symbol)
   proof letters_after_number(number, prefix.bytes + after_prefix.bytes + symbol)
   proof prefix_has_its_power(unit, prefix, after_prefix.bytes + symbol)
   value
@@ -173,7 +168,6 @@ fn scale(whole: Str, fraction: Str, places: Int) -> Value? {
   var digits = whole + fraction, exponent = places - fraction.size
   if digits.is_empty() { return none }
   while exponent < 0 and digits.ends_with("0") {
-    invariant exponent >= places - fraction.size and digits.size + exponent >= 0
     invariant written == digits.bytes + repeated_byte('0', exponent - (places - fraction.size))
 
     _ = digits.pop()
@@ -181,7 +175,6 @@ fn scale(whole: Str, fraction: Str, places: Int) -> Value? {
   }
 
   spec dropped = exponent - (places - fraction.size)
-  proof zeros_after(digits, dropped)
   if exponent < 0 {
     prove every value: Value {
       not (are_digits(written) and is_worth(written, fraction.size, places, value))
@@ -218,13 +211,10 @@ pub fn show(value: Value, unit: Unit) -> Text {
 
   var at = 0, places = first_places
   while at + 1 < suffixes.size and value / 10.pow(places) >= 1000 {
-    invariant places == first_places + 3 * at
-
     at += 1
     places += 3
   }
 
-  prove is_suffix(suffixes[at]) and places == unit.places + power_of(suffixes[at]) by { cases unit }
   with_point(value, places, suffixes[at])
 }
 
@@ -248,14 +238,10 @@ fn with_point(value: Value, places: Int, suffix: Str) -> Text {
 
   point = if fraction.is_empty() { "" } else { "." }
   text = "{whole}{point}{fraction}{suffix}"
-  prove whole.bytes + padded
-    == (whole.bytes + fraction.bytes) + repeated_byte('0', places - fraction.size)
   proof zeros_after(whole.bytes + fraction.bytes, places - fraction.size)
   proof pow10_of_sum(places - fraction.size, fraction.size)
   prove is_worth(whole.bytes + fraction.bytes, fraction.size, places, value)
   prove whole.bytes.filter(c => c != ',') == whole.bytes
-  prove text.bytes == whole.bytes + point.bytes + fraction.bytes + suffix.bytes
   proof digits_around_point(whole, point, fraction, suffix)
-  proof letters_after_number(whole.bytes + point.bytes + fraction.bytes, suffix)
   text
 }

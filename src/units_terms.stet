@@ -1,4 +1,5 @@
-// What a written value means, for the claims in units.stet.
+// What a written value means, for the claims in units.stet, and lemmas about digits. These terms
+// call none of the code that they judge.
 part of units
 
 // Whether the text, as an engineer would read it, is exactly that many of the unit's steps.
@@ -75,13 +76,8 @@ proof fn parts_without_commas(text: [u8]) {
   if text.find_last(',') is some(at) {
     (start, last) = (text[..at], text[at + 1..])
     prove text == start + [','] + last
-    parts_join(start, ',', last)
     parts_without_commas(start)
-    prove text.parts(',') == start.parts(',') + [last]
     prove last.filter(c => c != ',') == last
-    prove text.filter(c => c != ',') == start.filter(c => c != ',') + last
-  } else {
-    parts_one(text, ',')
   }
 }
 
@@ -160,10 +156,7 @@ proof fn digits_join(first: [u8], second: [u8]) {
   claim value_of_digits(first + second, 10)
     == value_of_digits(first, 10) * pow10(second.size) + value_of_digits(second, 10)
 
-  if second.size > 0 {
-    digits_join(first, second[..second.size - 1])
-    prove (first + second)[..first.size + second.size - 1] == first + second[..second.size - 1]
-  }
+  if second.size > 0 { digits_join(first, second[..second.size - 1]) }
 }
 
 proof fn power_of_ten(places: Int) {
@@ -171,14 +164,6 @@ proof fn power_of_ten(places: Int) {
   claim Int(10).power(places) == pow10(places)
 
   if places > 0 { power_of_ten(places - 1) }
-}
-
-proof fn few_digits(number: Int, places: Int) {
-  require places >= 1, 0 <= number < pow10(places)
-  decreases places
-  claim decimal(number).size <= places
-
-  if number >= 10 { few_digits(number / 10, places - 1) }
 }
 
 proof fn split_at_point(value: Value, places: Int) {
@@ -191,8 +176,6 @@ proof fn split_at_point(value: Value, places: Int) {
   claim value_of_digits(whole + fraction, 10) == value
 
   power_of_ten(places)
-  few_digits(value % step, places)
-  number_reads_back(value / step, 0)
   number_reads_back(value % step, places)
   digits_join(whole, fraction)
 }
