@@ -58,6 +58,12 @@ pub fn Feed.is_searching(self) -> Bool {
 
 pub fn Feed.subscribe(edit self, id: Name, need: Need, latest: Frozen<Catalog>) {
   claim if (old self).is_valid() and latest.is_numbered() { @is_valid() }
+  claim @has_left_others_alone(old self, id)
+
+  // A new need holds nothing yet.
+  claim if succeeds {
+    @subscriptions.get(id) is some(added) and identical(added.need, need) and added.stage is :new
+  }
 
   if @subscriptions.has(id) { fail Rejection.exists }
   if @subscriptions.size >= max_needs { fail Rejection.full }
@@ -67,6 +73,7 @@ pub fn Feed.subscribe(edit self, id: Name, need: Need, latest: Frozen<Catalog>) 
 
 pub fn Feed.cancel(edit self, id: Name) {
   claim if (old self).is_valid() { @is_valid() }
+  claim @has_left_others_alone(old self, id) and not @subscriptions.has(id)
 
   if @subscriptions.swap_remove(id) is none { fail Rejection.missing }
 
@@ -106,6 +113,10 @@ pub fn Feed.catch_up<E>(edit self, latest: Frozen<Catalog>, tell: fn(Notice) fai
   }
 
   claim identical(@subscriptions, old @subscriptions)
+  claim every announce(notice) returned _ {
+    notice is :found(id, _) | :gone(id, _) and @subscriptions.has(id)
+  }
+
   claim if succeeds and not @is_empty() { @seen.revision == latest.revision }
 
   if @is_empty() or latest.revision == @seen.revision { return }
@@ -242,6 +253,12 @@ pub fn Feed.search<E>(edit self, tell: fn(Notice) fails E, limit: Int = turn_siz
     }
   }
 
+  // It withdraws nothing, and stays on one version of the catalog.
+  claim identical(@seen, old @seen)
+  claim every announce(notice) returned _ {
+    notice is :found(id, _) | :ready(id) and (old @subscriptions).has(id)
+  }
+
   for id, edit subscription in @subscriptions { subscription.search(id, @seen, limit, tell) }
 }
 
@@ -257,7 +274,7 @@ fn Subscription.search<E>(
   }
 
   claim every announce(notice) returned _ {
-    if notice is :found(need, _) { need == id }
+    notice is :found(need, _) | :ready(need) and need == id
   }
 
   if @stage is :new {

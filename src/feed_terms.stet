@@ -21,6 +21,15 @@ spec fn Subscription.is_valid(self, seen: Catalog) -> Bool {
   seen.is_numbered() and 0 <= @paired_through <= (if @stage is :new { 0 } else { seen.revision })
 }
 
+// Every other need is as it was, and still has the same withdrawals to hear of.
+spec fn Feed.has_left_others_alone(self, before: Feed, id: Name) -> Bool {
+  every other, subscription in before.subscriptions {
+    other == id
+      or (identical(@subscriptions.get(other), some(subscription))
+        and identical(@seen, before.seen))
+  }
+}
+
 // ## The matches that a buyer is taken to hold
 
 spec fn Subscription.held_single(self, seen: Catalog, serial: Serial) -> Match? {
