@@ -62,17 +62,37 @@ A rejected request changes nothing, and gets `ERR bad` and the part at fault, `E
 | Size | `0603` `1608M`. The sizes are 01005, 0201, 0402, 0603, 0805, 1206, 1210, 1812, 2010, 2220 and 2512 |
 
 ## What's proved
-These are about the functions that decide a match, given a need and offers that have already been read into numbers.
+The proofs take the store's library at its word, on what a table holds and on when a change is on disk. They don't rule out a panic.
+
+**Matches,** given a need and offers that have been read into numbers:
 - A part or a pair that's matched is inside the buyer's range wherever each part is within its tolerance. The arithmetic is exact.
 - Each part is of the buyer's kind and one of its sizes, and is rated for the whole voltage. A pair is only matched for a buyer with room.
 - Each quantity is the fewest whole packs that cover the need, and is in stock. Two of the same part have to cover it twice.
-- Whatever meets those rules is accepted, except a pair in which one part would do alone. The range of values that's searched for a part's partner leaves no partner out.
-- An offer's extremes take in its whole tolerance, and less than a nano-ohm or an attofarad more.
+- Whatever meets those rules is accepted, except a pair in which one part would do alone.
+- An offer's extremes, and a pair's `worst`, take in the whole tolerance, and less than a nano-ohm or an attofarad more.
+
+**Notations:**
+- A value, a voltage or the end of a range that's accepted is read as exactly what its digits, point and SI prefix mean. So two that mean the same, if both are accepted, give the same number. A value that the broker writes is exact too.
+- A value that can be held is always accepted in the forms `4.7k` and `4k7`, with `m`, `k`, `M` or `G` for ohms, `p`, `n`, `u` or `m` for farads, and `m` or `k` for volts. That the other forms are accepted, and that ambiguous ones are refused, is only tested.
+- Each of a size's two codes names that size and no other, and they give the same length and width to within 0.2 mm.
+- A tolerance such as `5%`, `±0.25pF` or `+80%/-20%` is read as written, if each side is a percentage with up to four decimals, or an accepted value that starts with a digit. It's then refused only if a part could be under a nano-ohm or an attofarad, or over 4 GΩ or 4 F. Other forms, such as the letters, are only tested.
+
+**What a buyer is told,** for each step in which its needs catch up with the catalog or search it:
+- When an offer is withdrawn or replaced, the buyer gets a `GONE` for every match that it was sent and that used the offer, and for no other.
+- Every `MATCH` is a real match in the version of the catalog that the buyer has reached. When the search has nothing left to do, the buyer has been sent them all.
+- No request is answered until the buyer has caught up with the catalog as it was after the request was read.
+- These stop where a notice is handed over to be written, and only cover the notices that go through `announce` in src/feed.stet, as all do today. They suppose that each version of the catalog comes from the last by the store's rules, below.
+
+**Saved offers.** The first two are rules of the store. They're proved for every change in the program, and checked again at run time.
+- A change adds or removes only the offers of the supplier in whose name it's made. Getting that name from the token is only tested.
+- An offer is never edited in place, a new one has a new serial, and each change makes a later revision.
+- A withdrawal removes the named offer and no other. A new offer replaces only the one with its supplier and id.
+- `OK` is sent for an offer or a withdrawal only after the store has saved it.
 
 ## What's only tested
-- Reading the notations, and so that equivalent ones reach the same buyers. Writing the lines that are sent.
-- That a buyer is sent each match exactly once, and a `GONE` for exactly those that used a withdrawn offer. This is compared with a slow model that tries every pair.
-- That only its supplier can change an offer, that confirmed changes survive a crash, and that a slow buyer holds up nobody else.
+- Splitting a request into its words and fields, and writing and sending each line. A slow model that tries every pair works out every word of each `MATCH`, from requests in mixed notations.
+- That no `MATCH` or `GONE` is sent twice, that a replaced offer's `GONE` comes before its new `MATCH`, and that `READY` comes once and a search ends. These use the same model.
+- That the steps above add up, in the running broker: it's compared with a plain list while suppliers race and the power fails, and a `PING` is sent while a buyer is behind.
+- That confirmed changes survive a crash, and that a slow buyer holds up nobody else.
+- That a token isn't sent back, logged or saved. The limit on wrong tokens (`ERR later`) and on connections (`BYE full`) is the library's, and isn't tested here.
 - The built broker, with 100,000 offers and with 1,000 needs.
-
-The store checks on every change that a saved offer is never edited in place, which buyers' withdrawals rely on.
