@@ -33,7 +33,6 @@ pub proof fn even_tolerance_is_read(
   claim extremes(kind, nominal, text) == widen(nominal, deviation, deviation)
 
   parts_one(amount, '/')
-  prove meaning_of_letter(text.upper_ascii()) is none
   prove parse(kind, text) == (deviation, deviation)
 }
 
