@@ -1,6 +1,7 @@
 // Runs the built broker at its largest sizes, on real sockets.
 //
 // It starts in an empty folder, with the program's path in PROGRAM and a free port in PORT.
+import error
 import exec
 import net
 import settings
@@ -69,6 +70,14 @@ fn expect_count(what: Str, count: Int, expected: Int) {
   if count != expected { panic("{what}: expected {expected} lines, and got {count}") }
 }
 
+// This is for work that should take a second or two.
+fn expect_quick(what: Str, work: fn() fails listener.EndReason | error.Error) {
+  start = Clock.monotonic()
+  tasks.limit_waits(30s, work) catch e {
+    panic("{what}: stopped after {Clock.monotonic() - start}, with {e}")
+  }
+}
+
 fn check_quota(edit client: Connection) {
   client.send("SUPPLIER {token}\n{offer_line(offer_count + 1)}\nOFFERS\nPING\n")
   for reply in ["OK acme", "ERR full", "OK {offer_count}"] { expect_line(edit client, reply) }
@@ -87,6 +96,31 @@ fn check_most_needs(edit client: Connection) {
 fn start_flood(edit client: Connection) {
   subscribe(edit client, "10k..200k", "yes")
   for _ in 0..100_000 { expect_line(edit client, "MATCH") }
+}
+
+// This need has billions of pairs, but none among the first 49,999 offers, so its search is silent
+// for a long time.
+const slow_range = "100k..200k"
+
+// Nobody who connects has to wait for the searches of those who came before.
+fn check_newcomers_are_served(port: net.Port) {
+  var sockets = List<net.Conn>()
+  for _ in 0..200 {
+    socket = net.connect("127.0.0.1", port)
+    var buyer = listener.wrap_outgoing(socket.id(), 60s)
+    buyer.send("NEED n resistor {slow_range} {ratings} qty=10 pairs=yes\n")
+    sockets.push(socket)
+  }
+
+  for socket in sockets {
+    var buyer = listener.wrap_outgoing(socket.id(), 60s)
+    for reply in ["OK", "MATCH n acme/p100000 single"] { expect_line(edit buyer, reply) }
+  }
+
+  with_client(port, supplier => {
+    supplier.send("SUPPLIER {token}\nWITHDRAW p1\n{offer_line(1)}\n")
+    for reply in ["OK acme", "OK", "OK 1R..1R"] { expect_line(edit supplier, reply) }
+  })
 }
 
 fn main() {
@@ -109,16 +143,17 @@ fn main() {
     expect_line(edit client, "OK")
   })
 
-  // This need has billions of pairs, but none among the first 49,999 offers, so its search is
-  // silent for a long time. Commands are answered meanwhile.
+  // Commands are answered during a search.
   with_client(port, client => {
-    subscribe(edit client, "100k..200k", "yes")
+    subscribe(edit client, slow_range, "yes")
     expect_line(edit client, "MATCH n acme/p100000 single")
     _ = tasks.sleep(200ms)
     client.send("CANCEL n\n")
     client.idle_timeout = 10s
     expect_line(edit client, "OK")
   })
+
+  expect_quick("200 new buyers", () => check_newcomers_are_served(port))
 
   // A search doesn't hold up a shutdown.
   with_client(port, client => {
