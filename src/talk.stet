@@ -17,6 +17,7 @@ const write_size = 32 << 10  // Notices are gathered into writes of about this m
 pub const options: listener.Options = listener.Options {
   request_read_timeout: 30s,
   shutdown_timeout: 4s,
+  queues_new_callers: false,  // A search may last for hours, so nobody can wait for one to end.
   files_per_connection: 0,
   memory_per_connection: 512 << 10,  // with as many needs as it may have
 }
