@@ -155,6 +155,12 @@ fn main() {
 
   expect_quick("200 new buyers", () => check_newcomers_are_served(port))
 
+  // Nobody has this many, so there's nothing to search for.
+  expect_quick("a need that no stock covers", () => with_client(port, client => {
+    client.send("NEED n resistor {slow_range} {ratings} qty=101 pairs=yes\n")
+    for reply in ["OK", "READY n"] { expect_line(edit client, reply) }
+  }))
+
   // A search doesn't hold up a shutdown.
   with_client(port, client => {
     start_flood(edit client)
