@@ -96,6 +96,9 @@ pub proof fn pair_stays_in_range(need: Need, a: Offer, b: Offer, x: Value, y: Va
 // Returns where the low extreme of an offer has to be for it to pair with `a`, or none if no offer
 // can. It only narrows the search, and `pair` decides.
 pub fn partner_lows(need: Need, a: Offer) -> Span? {
+  // No time is spent on the partners of an offer that couldn't be half of any pair.
+  claim if result is not none { need.has_room_for_pairs and is_half(need, a, need.quantity) }
+
   if may_be_half(need, a) { wiring.partner_lows(need.range, a.extremes) } else { none }
 }
 
