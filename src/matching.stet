@@ -99,7 +99,8 @@ pub fn partner_lows(need: Need, a: Offer) -> Span? {
   // No time is spent on the partners of an offer that couldn't be half of any pair.
   claim if result is not none { need.has_room_for_pairs and is_half(need, a, need.quantity) }
 
-  if may_be_half(need, a) { wiring.partner_lows(need.range, a.extremes) } else { none }
+  if not may_be_half(need, a) or quote(a, need.quantity) is none { return none }
+  wiring.partner_lows(need.range, a.extremes)
 }
 
 pub proof fn no_partner_is_missed(need: Need, a: Offer, b: Offer) {
