@@ -327,6 +327,20 @@ test "a reply comes after the GONE of every withdrawal that was confirmed before
   })
 }
 
+test "a client who sends ahead hears each reply and notice without waiting for its later requests" {
+  with_server(() => {
+    publish("acme", "a", "4k7")
+    expect send("acme", need_line("n", "4k6..4k8")).ends_with("READY n")
+
+    set_disk_fault(:slow(2s))
+    lines = "WITHDRAW a\n{offer_line("b", "1k")}\n{offer_line("c", "1k")}"
+    expect send("acme", lines) == "OK\nGONE n acme/a"
+    for _ in 0..2 {
+      expect write_bytes("acme", "", 3s).bytes() == "OK 990R..1.01k\n"
+    }
+  })
+}
+
 test "an offer that can't be saved isn't confirmed" {
   with_server(() => {
     set_disk_fault(:full)
