@@ -30,6 +30,9 @@ pub fn handle_connection(edit connection: Connection, tokens: config.Tokens) {
     after Session.wait_for_line returned _ { Session.push_notices returned _ }
   }
 
+  // Nothing that's sent is left waiting for a later search or save.
+  claim never uses Connection.send except [send_now]
+
   var session = Session {}
   loop {
     session.push_notices(edit connection)
@@ -41,12 +44,12 @@ pub fn handle_connection(edit connection: Connection, tokens: config.Tokens) {
       match e {
         listener.EndReason(reason) => fail reason
         Rejection(reason) => {
-          connection.send("{reason.reply()}\n")
+          send_now(edit connection, "{reason.reply()}\n")
           if reason.ends_connection() { return }
         }
         error.Error(failure) => {
           Log.line("can't save a change: {failure}")
-          return connection.send("ERR down\n")
+          return send_now(edit connection, "ERR down\n")
         }
       }
     }
@@ -68,15 +71,25 @@ fn Session.push_notices(edit self, edit connection: Connection) fails listener.E
     fail listener.EndReason.aborted
   }
 
-  if not unsent.is_empty() { connection.send(unsent) }
+  if not unsent.is_empty() { send_now(edit connection, unsent) }
 }
 
 fn send_later(edit connection: Connection, edit unsent: Text, notice: Notice) {
   unsent.add(notices.line(notice))
   if unsent.size >= write_size {
-    connection.send(unsent)
+    send_now(edit connection, unsent)
     unsent.clear()
   }
+}
+
+// `send` alone holds the text back for as long as more requests are waiting. And a write is the
+// only way to find out that the client who sent them has left.
+fn send_now(edit connection: Connection, text: Str) {
+  claim if succeeds {
+    after Connection.send returned _ { Connection.flush returned _ }
+  }
+
+  connection.send(text)
 }
 
 // Returns none if there may be notices to push first.
@@ -111,30 +124,30 @@ fn Session.respond(edit self, edit connection: Connection, line: [u8], tokens: c
   match protocol.parse(line, @supplier?.name) {
     :sign_in(token) => {
       @supplier = sign_in(connection.socket, token, tokens)
-      connection.send("OK {@signed_in().name}\n")
+      send_now(edit connection, "OK {@signed_in().name}\n")
     }
     :offer(offer) => {
       @signed_in().publish(offer, tokens)
-      connection.send("OK {offer.extremes.show(offer.kind.unit)}\n")
+      send_now(edit connection, "OK {offer.extremes.show(offer.kind.unit)}\n")
     }
     :withdraw(owner, id) => {
       @signed_in().withdraw(owner, id, tokens)
-      connection.send("OK\n")
+      send_now(edit connection, "OK\n")
     }
     :list_offers(owner) => {
       ids = database.state().ids_of(owner)
-      connection.send("OK {ids.size}\n")
-      for chunk in ids.chunks(1_000) { connection.send("{chunk.join("\n")}\n") }
+      send_now(edit connection, "OK {ids.size}\n")
+      for chunk in ids.chunks(1_000) { send_now(edit connection, "{chunk.join("\n")}\n") }
     }
     :need(id, need) => {
       @feed.subscribe(id, need, database.state())
-      connection.send("OK\n")
+      send_now(edit connection, "OK\n")
     }
     :cancel(id) => {
       @feed.cancel(id)
-      connection.send("OK\n")
+      send_now(edit connection, "OK\n")
     }
-    :ping => connection.send("OK\n")
+    :ping => send_now(edit connection, "OK\n")
   }
 }
 
