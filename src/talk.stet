@@ -90,6 +90,7 @@ fn send_now(edit connection: Connection, text: Str) {
   }
 
   connection.send(text)
+  connection.flush()
 }
 
 // Returns none if there may be notices to push first.
