@@ -92,6 +92,15 @@ fn check_most_needs(edit client: Connection) {
   expect_count("a thousand needs", count_until(edit client, "ERR full"), 3_000)
 }
 
+// Each of these needs has billions of pairs, and none of them holds up the next.
+fn check_most_searches(edit client: Connection) {
+  for n in 1..=1_000 {
+    client.send("NEED n{n} resistor {100_001 + n}..200k {ratings} qty=10 pairs=yes\n")
+  }
+
+  for _ in 1..=1_000 { expect_line(edit client, "OK") }
+}
+
 // This need has 90,001 singles, and then 25 million pairs.
 fn start_flood(edit client: Connection) {
   subscribe(edit client, "10k..200k", "yes")
@@ -153,6 +162,7 @@ fn main() {
     expect_line(edit client, "OK")
   })
 
+  expect_quick("a thousand searches", () => with_client(port, check_most_searches))
   expect_quick("200 new buyers", () => check_newcomers_are_served(port))
 
   // Nobody has this many, so there's nothing to search for.
