@@ -13,8 +13,8 @@ import ./rejection { Rejection }
 
 pub const max_needs = 1_000
 
-// A wide range can have millions of pairs, so a need looks at about this many offers at a time.
-// In between, the buyer's other needs, its commands and withdrawals get their turn.
+// A wide range can have millions of pairs, so a search stops once it has looked at this many offers
+// and finished the pairs of the one in hand. Then the buyer's commands and withdrawals get a turn.
 const turn_size = 1_000
 
 pub type Notice = found(need: Name, Match) | gone(need: Name, Match) | ready(need: Name)
@@ -30,6 +30,7 @@ type Stage = new | searching | ready
 pub type Feed {
   subscriptions: Map<Name, Subscription> = Map(),
   seen: Frozen<Catalog> = Frozen.of(Catalog()),
+  next_to_search: Int = 0,  // a position in `subscriptions`
 }
 
 pub fn Feed.new() -> Feed { Feed {} }
@@ -244,7 +245,8 @@ fn Subscription.tell_of_loss<E>(
   )
 }
 
-// Gives each need a turn at finding the matches that it hasn't been told of.
+// Finds some of the matches that the buyer hasn't been told of. The needs take turns, and the next
+// call goes on from where this one reached the limit. A new need starts at once.
 pub fn Feed.search<E>(edit self, tell: fn(Notice) fails E, limit: Int = turn_size) {
   // The matches that a buyer is taken to hold are those that it held, and those that it's sent.
   claim if succeeds and (old self).is_valid() {
@@ -259,16 +261,27 @@ pub fn Feed.search<E>(edit self, tell: fn(Notice) fails E, limit: Int = turn_siz
     notice is :found(id, _) | :ready(id) and (old @subscriptions).has(id)
   }
 
-  for id, edit subscription in @subscriptions { subscription.search(id, @seen, limit, tell) }
+  first = replace(edit @next_to_search, 0)
+  var at = 0, looked_at = 0
+  for id, edit subscription in @subscriptions {
+    if subscription.stage is :new or (at >= first and looked_at < limit) {
+      looked_at += subscription.search(id, @seen, limit, tell)
+    } else if at >= first and @next_to_search == 0 {
+      @next_to_search = at
+    }
+
+    at += 1
+  }
 }
 
+// Returns how many offers it looked at for pairs.
 fn Subscription.search<E>(
   edit self,
   id: Name,
   catalog: Catalog,
   limit: Int,
   tell: fn(Notice) fails E,
-) {
+) -> Int {
   claim if succeeds and (old self).is_valid(catalog) {
     @has_added_what_was_told(old self, id, catalog)
   }
@@ -282,33 +295,35 @@ fn Subscription.search<E>(
     @stage = :searching
   }
 
-  @find_pairs(catalog, limit, id, tell)
+  looked_at = @find_pairs(catalog, limit, id, tell)
   if @stage is :searching and @paired_through == catalog.revision {
     @stage = :ready
     announce(:ready(id), tell)
   }
+
+  looked_at
 }
 
 fn Subscription.is_done(self, catalog: Catalog) -> Bool {
   @stage is :ready and @paired_through == catalog.revision
 }
 
-// A pair is found from the newer of its two offers.
+// A pair is found from the newer of its two offers. Returns how many offers it looked at.
 fn Subscription.find_pairs<E>(
   edit self,
   catalog: Catalog,
   limit: Int,
   id: Name,
   tell: fn(Notice) fails E,
-) {
+) -> Int {
   spec before = old self
   proved require @stage is not :new
   claim @stage == before.stage
   claim if succeeds and before.is_valid(catalog) { @has_added_what_was_told(before, id, catalog) }
   claim every announce(notice) returned _ { notice is :found(need, _) and need == id }
 
+  var looked_at = 0
   if @need.has_room_for_pairs {
-    var looked_at = 0
     for row in catalog.published_after(@paired_through) {
       invariant every serial: Serial {
         _rest.rows_left().has(serial)
@@ -317,7 +332,7 @@ fn Subscription.find_pairs<E>(
 
       invariant if before.is_valid(catalog) { @has_added_what_was_told(before, id, catalog) }
 
-      if looked_at >= limit { return }
+      if looked_at >= limit { return looked_at }
       serial = row.key()
       looked_at += 1
       looked_at += each_pair(
@@ -337,6 +352,7 @@ fn Subscription.find_pairs<E>(
   }
 
   @paired_through = catalog.revision
+  looked_at
 }
 
 fn each_single<E>(catalog: Catalog, need: Need, id: Name, tell: fn(Notice) fails E) {
