@@ -13,11 +13,12 @@ const offer_count = 100_000     // one supplier's quota
 const withdrawn_count = 12_000  // more than the store's history holds
 const ratings = "size=0603 volts=50"
 
-fn start_broker(port: net.Port) -> exec.Child {
+fn start_broker(port: net.Port, memory: Setting = "2G") -> exec.Child {
   program = Env.get("PROGRAM") else panic("PROGRAM isn't set")
   command = exec.any_program(program, ["--listen", "127.0.0.1:{port}"])
   suppliers = exec.EnvVar { name: "SUPPLIERS", value: "acme:{token}" }
-  :started(broker) = exec.start(command, exec.Start { output: :pipe, settings: [suppliers] })
+  limit = exec.EnvVar { name: "STET_MEMORY", value: memory }
+  :started(broker) = exec.start(command, exec.Start { output: :pipe, settings: [suppliers, limit] })
     else panic("the broker didn't start")
   if Exec.stream(broker, :output)?.next() is none { panic("the broker didn't listen") }
   broker
@@ -132,6 +133,35 @@ fn check_newcomers_are_served(port: net.Port) {
   })
 }
 
+// Buyers who each take all the memory that they may are turned away before it runs out.
+fn check_full_broker(port: net.Port, edit supplier: Connection) {
+  sizes = "size=01005,0201,0402,0603,0805,1206,1210,1812,2010,2220,2512"
+  needs =
+    List.filled_by(1_000, n => "NEED {n.zero_pad(64)} resistor 1G..2G {sizes} volts=1 qty=1\n")
+  supplier.send("SUPPLIER {token}\n")
+  expect_line(edit supplier, "OK acme")
+
+  var sockets = List<net.Conn>()
+  loop {
+    socket = net.connect("127.0.0.1", port)
+    var buyer = listener.wrap_outgoing(socket.id(), 60s)
+    buyer.send("PING\n")
+    if buyer.read_line(1_024) == "BYE full" { break }
+
+    buyer.send("{needs.join("")}CANCEL none\n")
+    expect_count("the largest needs", count_until(edit buyer, "ERR missing"), 2_000)
+    sockets.push(socket)
+  }
+
+  supplier.send("WITHDRAW p100000\n{offer_line(offer_count)}\n")
+  for reply in ["OK", "OK 100k..100k"] { expect_line(edit supplier, reply) }
+  for socket in sockets {
+    var buyer = listener.wrap_outgoing(socket.id(), 60s)
+    buyer.send("PING\n")
+    expect_line(edit buyer, "OK")
+  }
+}
+
 fn main() {
   port = settings.port("PORT") else panic("PORT isn't set")
   first_broker = start_broker(port)
@@ -189,4 +219,8 @@ fn main() {
   })
 
   stop_broker(second_broker)
+
+  small_broker = start_broker(port, memory: "100M")
+  with_client(port, supplier => check_full_broker(port, edit supplier))
+  stop_broker(small_broker)
 }
