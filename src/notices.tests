@@ -110,7 +110,11 @@ fn ModelNeed.matches(self, offers: [ModelOffer]) -> Map<Text, Text> {
 }
 
 // What a buyer knows from the lines that it has been sent.
-type Buyer { held: Map<Text, Map<Text, Text>> = Map(), ready: Set<Text> = Set() }
+type Buyer {
+  held: Map<Text, Map<Text, Text>> = Map(),
+  ready: Set<Text> = Set(),
+  newly_ready: List<(Text, Map<Text, Text>)> = [],  // each with what it held at its READY
+}
 
 fn Buyer.hear(edit self, text: Str) {
   words = text.words().list()
@@ -122,7 +126,10 @@ fn Buyer.hear(edit self, text: Str) {
       held[name] = words[3..].join(" ")
     }
     ["GONE", _, name] => expect held.swap_remove(name) is not none
-    ["READY", id] => expect @ready.add(id)
+    ["READY", id] => {
+      expect @ready.add(id)
+      @newly_ready.push((id, held))
+    }
     else => panic("the line is malformed")
   }
 }
@@ -153,6 +160,7 @@ type World {
   feed: Feed = Feed(),
   buyer: Buyer = Buyer {},
   offers: List<ModelOffer> = [],
+  offers_seen: List<ModelOffer> = [],  // as they were when the feed last caught up
   needs: Map<Text, ModelNeed> = Map(),
 }
 
@@ -268,6 +276,7 @@ fn World.subscribe_or_cancel(edit self, edit rng: Rng) {
   codes = sizes.map(size => size.spell(edit rng)).join(",")
   rest = "size={codes} volts={spell_volts(edit rng, need.volts)} qty={need.quantity}"
   @send("", "NEED {id} {need.kind} {range} {rest} pairs={if need.has_room { "yes" } else { "no" }}")
+  if @needs.is_empty() { @offers_seen = @offers }
   @needs[id] = need
   @buyer.held[id] = Map()
 }
@@ -275,13 +284,19 @@ fn World.subscribe_or_cancel(edit self, edit rng: Rng) {
 // Straight after this, the buyer holds nothing that isn't a match, even in the middle of a search.
 fn World.catch_up(edit self) {
   @feed.catch_up(Frozen.of(copy @catalog), notice => @buyer.hear(line(notice)))
+  @offers_seen = @offers
   for id, need in @needs {
     matches = need.matches(@offers)
     expect @buyer.held.get(id)?.all((name, quote) => matches.get(name) == quote) == true
   }
 }
 
-fn World.search(edit self, limit: Int) { @feed.search(notice => @buyer.hear(line(notice)), limit) }
+// READY comes only after every standing match.
+fn World.search(edit self, limit: Int) {
+  @feed.search(notice => @buyer.hear(line(notice)), limit)
+  for (id, held) in @buyer.newly_ready { expect @needs.get(id)?.matches(@offers_seen) == held }
+  @buyer.newly_ready.clear()
+}
 
 fn World.settle(edit self) {
   @catch_up()
