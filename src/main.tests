@@ -119,6 +119,10 @@ test "a silent connection is dropped, unless it has a need" {
     sign_in("later", "acme")
     publish("later", "a", "4k7")
     expect receive("buyer") == "MATCH n acme/a {details_of_4k7}"
+
+    expect send("buyer", "CANCEL n") == "OK"
+    wait(2m)
+    expect receive("buyer") == "BYE idle"
   })
 }
 
@@ -271,6 +275,32 @@ test "whatever fails, an offer is replaced whole or not at all, and a confirmed 
   })
 }
 
+// Sending an offer again changes nothing, so there's no save of its own to wait for.
+test "a repeated offer isn't confirmed until the first one is on disk" {
+  with_server(() => {
+    sign_in("acme-2", "acme")
+    set_disk_fault(:slow(2s))
+    for who in ["acme", "acme-2"] {
+      expect write_bytes(who, "{offer_line("a", "4k7")}\n", 500ms).bytes() == ""
+    }
+
+    expect write_bytes("acme-2", "", 10s).bytes() == "OK 4.653k..4.747k\n"
+  })
+}
+
+test "whatever fails, an offer that's sent again and confirmed survives a power failure" {
+  with_server(() => {
+    _ = simulate(() => send("acme", offer_line("a", "4k7")))
+    sign_in("again", "acme")
+    publish("again", "a", "4k7")
+
+    power_loss()
+    start([])
+    sign_in("after", "acme")
+    expect send("after", "OFFERS") == "OK 1\na"
+  })
+}
+
 test "whatever fails, a confirmed withdrawal is kept, and takes no other offer with it" {
   with_server(() => {
     for id in ["a", "b"] { publish("acme", id, "4k7") }
@@ -341,10 +371,15 @@ test "a client who sends ahead hears each reply and notice without waiting for i
   })
 }
 
-test "an offer that can't be saved isn't confirmed" {
+test "an offer that can't be saved isn't confirmed or matched, and closes only its own connection" {
   with_server(() => {
+    expect send("buyer", need_line("n", "4k6..4k8")) == "OK\nREADY n"
     set_disk_fault(:full)
-    expect send("acme", offer_line("a", "4k7")) == "ERR down"
+    reply = write_bytes("acme", "{offer_line("a", "4k7")}\nPING\n", 10s)
+    expect reply.bytes() == "ERR down\n"
+    expect reply.is_closed()
+    expect send("buyer", "PING") == "OK"
+
     set_disk_fault(:ok)
     sign_in("after", "acme")
     expect send("after", "OFFERS") == "OK 0"
