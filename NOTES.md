@@ -1,11 +1,15 @@
 # Notes
 
 ## Open questions about the spec
+- **Is `4.6..4.8k` from 4.6 ohms, or from 4.6k?** We read each end by itself, so that buyer is told that a 10 ohm part would do. We could refuse a bare low end wherever the other end's prefix would also make a range, but that refuses `100..470k` too.
+- **Are `10MOHM` and `1mf` safe to accept?** We read them as megohms and millifarads. Some lists in capitals mean milliohms, and some old ones mean microfarads. We could refuse both, as we do `MF`.
 - **Can two parts share the voltage?** We say no. Each part of a pair has to be rated for all of it, since leakage can put nearly all of it across one capacitor in series.
 - **Should a pair be sent if one of its parts would do alone?** We say no. The buyer gets that part as a single match, for at least as long as the pair would have stood.
 - **What is a size?** We take it to be a chip footprint, and a buyer lists those that the board can take. A smaller one isn't assumed to fit. Leaded parts and cans can't be named yet.
 - **Do power, dielectric, drift or price count?** The spec names none of them, so they aren't carried, and a buyer has to check them before ordering.
 - **Who may connect?** Suppliers sign in, so that nobody else can withdraw their offers. Buyers don't, so anyone who can reach the port can see every offer.
+- **Should buyers be limited?** We trust them. On a private network or behind a proxy, one client can hold every connection for good, and a supplier then gets `BYE full` and can't withdraw anything. A buyer who reads very slowly keeps an old version of the catalog in memory, up to about 12 MB for each 100,000 offers, with no limit on how long. The alternatives are to sign buyers in or give suppliers a port of their own, and to disconnect a buyer who is too far behind.
+- **How many pairs does a buyer want?** We send them all. On 100,000 resistors of standard values, `4k65..4k75` gets three million. The alternative is the best few, which needs a rule for what's best.
 
 ## Rules that must always hold
 1. A match stays inside my range at both extremes of its tolerance.
@@ -24,7 +28,9 @@
 - A quote reserves nothing, so several matches or buyers may be quoted the same stock. Each half of a pair comes from one offer, and small stocks aren't pooled. A pair may have two suppliers, and two of the buyer's sizes.
 - A pair's name has the older offer first. Its `worst` is rounded outward, to a nano-ohm or an attofarad.
 - Changing an offer, even just its stock, withdraws its matches and sends those that still hold again. Sending the same offer again, in any notation, changes nothing.
-- There's no limit on matches. On a large catalog, a wide range can have millions of pairs, and they come in no order of merit, sometimes after a long pause. Commands, withdrawals and new singles don't wait for that search to end.
+- There's no limit on matches. On a large catalog, a wide range can have millions of pairs, and they come in no order of merit, sometimes after a long pause. Commands, withdrawals and new singles don't wait for that search to end, and nor do other clients. A buyer's needs take turns at searching.
 - A buyer who falls behind may never hear of an offer that came and went meanwhile. One who reads nothing for a minute while output is waiting is disconnected.
-- A connection with no needs is closed after a minute of silence. A buyer's needs end as soon as it closes its sending side, and it gets no `GONE` for a need that has ended.
+- A connection with no needs is closed after a minute of silence. A buyer's needs end once it has closed its sending side and its requests have been answered, and it gets no `GONE` for a need that has ended.
+- If a client sends ahead and then closes its connection altogether, its later requests may not be run.
+- There's room for one connection for each 2 MB of memory (`STET_MEMORY`, or the machine's), or fewer if the process is short of file descriptors.
 - An offer stands until it's withdrawn, even if its supplier disconnects or is taken out of `SUPPLIERS`. To clear those, the operator signs in under that name.

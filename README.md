@@ -7,7 +7,7 @@ A broker for scarce resistors and capacitors. Suppliers publish offers in whatev
     stet build
     SUPPLIERS=acme:0123456789abcdef tmp/main --listen 127.0.0.1:7000 --data data
 
-`SUPPLIERS` is a list of `name:token` pairs with commas between them. Make each token from 16 random bytes. The connection isn't encrypted, so keep it on a private network or behind a TLS proxy.
+`SUPPLIERS` is a list of `name:token` pairs with commas between them. Make each token from 16 random bytes, since nothing limits guesses from a private network or through a proxy. The connection isn't encrypted, so keep it on a private network or behind a TLS proxy.
 
 ## A session
 Connect with any TCP client. `>` is what's sent, and `<` is what comes back.
@@ -38,7 +38,7 @@ A request is a line of UTF-8, of up to 1,024 bytes. Its `label=value` words can 
 | `OFFER id kind value tol= size= volts= pack= stock=` | `OK low..high`, once it's on disk. It replaces your offer with that id. `pack` and `stock` are in pieces |
 | `WITHDRAW id` | `OK`, once it's on disk |
 | `OFFERS` | `OK n`, and then n lines with your ids |
-| `NEED id kind low..high size= volts= qty= pairs=` | `OK`. The range includes its ends, `size` is a list, and `pairs` is `yes` or `no` (the default) |
+| `NEED id kind low..high size= volts= qty= pairs=` | `OK`. The range includes its ends, and each end needs its own prefix, as in `4.6k..4.8k`. `size` is a list, and `pairs` is `yes` or `no` (the default) |
 | `CANCEL id` | `OK`, and nothing more about that need |
 | `PING` | `OK`, after the `GONE` for every withdrawal that was confirmed before you sent it |
 
@@ -51,7 +51,7 @@ These can come between replies:
 | `READY need` | You've had every standing match, singles first. New ones follow as they're offered |
 | `BYE why` | The broker is closing the connection: `idle`, `too-long`, `full` or `shutdown` |
 
-A rejected request changes nothing, and gets `ERR bad` and the part at fault, `ERR denied` (not signed in), `ERR missing` or `ERR exists` (about the id), or `ERR full` (over 100,000 offers for a supplier, or 1,000 needs on a connection). The connection is closed after `ERR unknown` (not a command), `ERR token`, `ERR later` (too many wrong tokens) and `ERR down` (the change may not have been saved, and it's safe to send it again).
+A rejected request changes nothing, and gets `ERR bad` and the part at fault, `ERR denied` (not signed in), `ERR missing` or `ERR exists` (about the id), or `ERR full` (over 100,000 offers for a supplier, or 1,000 needs on a connection). The connection is closed after `ERR unknown` (not a command), `ERR token`, `ERR later` (too many wrong tokens from a public address) and `ERR down` (the change may not have been saved, and it's safe to send it again).
 
 | Notation | These are the same |
 |-|-|
@@ -83,6 +83,8 @@ The proofs take the store's library at its word, on what a table holds and on wh
 - No request is answered until the buyer has caught up with the catalog as it was after the request was read.
 - These stop where a notice is handed over to be written, and only cover the notices that go through `announce` in src/feed.stet, as all do today. They suppose that each version of the catalog comes from the last by the store's rules, below.
 
+**Output** that has been sent to a connection is flushed at once, even if the client has more requests waiting.
+
 **Saved offers.** The first two are rules of the store. They're proved for every change in the program, and checked again at run time.
 - A change adds or removes only the offers of the supplier in whose name it's made. Getting that name from the token is only tested.
 - An offer is never edited in place, a new one has a new serial, and each change makes a later revision.
@@ -91,8 +93,9 @@ The proofs take the store's library at its word, on what a table holds and on wh
 
 ## What's only tested
 - Splitting a request into its words and fields, and writing and sending each line. A slow model that tries every pair works out every word of each `MATCH`, from requests in mixed notations.
-- That no `MATCH` or `GONE` is sent twice, that a replaced offer's `GONE` comes before its new `MATCH`, and that `READY` comes once and a search ends. These use the same model.
+- That no `MATCH` or `GONE` is sent twice, that a replaced offer's `GONE` comes before its new `MATCH`, and that `READY` comes once, after every standing match, and a search ends. These use the same model.
 - That the steps above add up, in the running broker: it's compared with a plain list while suppliers race and the power fails, and a `PING` is sent while a buyer is behind.
 - That confirmed changes survive a crash, and that a slow buyer holds up nobody else.
-- That a token isn't sent back, logged or saved. The limit on wrong tokens (`ERR later`) and on connections (`BYE full`) is the library's, and isn't tested here.
-- The built broker, with 100,000 offers and with 1,000 needs.
+- That a buyer's searches take short turns, and that none is left waiting.
+- That a token isn't sent back, logged or saved. The limit on wrong tokens (`ERR later`) is the library's, and isn't tested here.
+- The built broker, with 100,000 offers, with 1,000 needs, with 200 buyers searching at once, and with so many buyers that the next gets `BYE full`.
