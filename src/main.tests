@@ -267,6 +267,10 @@ test "whatever fails, an offer is replaced whole or not at all, and a confirmed 
     publish("acme", "a", "1k")
     reply = simulate(() => send("acme", offer_line("a", "4k7")))
 
+    // If the connection was reset, the save may still be going on. A later one ends after it.
+    sign_in("later", "bolt")
+    publish("later", "out-of-range", "2M")
+
     heard = send("buyer", need_line("n", "0..1M"))
     old_details = "single worst=990R..1.01k value=1k size=0603 buy=10000"
     was_saved = heard == "OK\nMATCH n acme/a {details_of_4k7}\nREADY n"
