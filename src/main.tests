@@ -411,6 +411,36 @@ test "a shutdown doesn't wait for an idle client" {
   })
 }
 
+// ## Values that could be misread
+
+fn small_offer(id: Str, part: Str) -> Text {
+  "OFFER {id} {part} size=0603 volts=50 pack=100 stock=10000"
+}
+
+fn small_need(id: Str, part: Str) -> Text { "NEED {id} {part} size=0603 volts=25 qty=100" }
+
+fn offer_ten_ohms() {
+  expect send("acme", small_offer("ten", "resistor 10 tol=1%")) == "OK 9.9R..10.1R"
+}
+
+const match_of_ten = "acme/ten single worst=9.9R..10.1R value=10R size=0603"
+
+test "a range is refused if its high end's prefix may be meant for the low end too" {
+  with_server(() => {
+    offer_ten_ohms()
+    for range in ["4.6..4.8k", "100..470k", "900..1k1", "4,600..4.8kohm", "0.001..5m"] {
+      expect send("buyer", small_need("a", "resistor {range}")) == "ERR bad range"
+    }
+
+    expect send("buyer", small_need("a", "resistor 4.6k..4.8k")) == "OK\nREADY a"
+    for range in ["4.6R..4.8k", "4R6..4k8", "9ohm..1k", "0..4k7", "9..4800", "9..22R", "9..10R5"] {
+      expect send("buyer", small_need("b", "resistor {range}"))
+        == "OK\nMATCH b {match_of_ten} buy=100\nREADY b"
+      expect send("buyer", "CANCEL b") == "OK"
+    }
+  })
+}
+
 // ## The whole broker against a plain list
 
 type Who = acme | bolt
