@@ -100,6 +100,13 @@ fn parse_range(kind: Kind, text: Str) -> Span? {
       and units.means(to, unit_of(kind), span.high)
   }
 
+  // A buyer may write the prefix once, for both ends. The range is then the same on that reading.
+  claim if result is some(span) and text.cut_text("..") is (from, some(to)) {
+    if units.has_no_letters(from) {
+      units.means_with_prefix_of(from, to, unit_of(kind), span.low)
+    }
+  }
+
   // 100...470k might end at 470k or at .470k.
   if text.contains("...") { return none }
 

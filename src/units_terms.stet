@@ -4,13 +4,22 @@ part of units
 
 // Whether the text, as an engineer would read it, is exactly that many of the unit's steps.
 pub spec fn means(text: [u8], unit: Unit, value: Int) -> Bool {
+  means_with_prefix_of(text, text, unit, value)
+}
+
+// The same, but its number takes the prefix of `other`, as the 4.6 may in 4.6..4.8k.
+pub spec fn means_with_prefix_of(text: [u8], other: [u8], unit: Unit, value: Int) -> Bool {
   steps_per_unit = match unit {
     :ohms => 9
     :farads => 18
     :volts => 3
   }
 
-  is_worth(digits_in(text), decimals_in(text), steps_per_unit + power_of(letters_in(text)), value)
+  is_worth(digits_in(text), decimals_in(text), steps_per_unit + power_of(letters_in(other)), value)
+}
+
+pub spec fn has_no_letters(text: [u8]) -> Bool {
+  every c in text { c is '0'..='9' | ',' | '.' }
 }
 
 // Whether the text is a plain number, such as 0.25, that's exactly `value` / 10^places.
