@@ -38,7 +38,7 @@ A request is a line of UTF-8, of up to 1,024 bytes. Its `label=value` words can 
 | `OFFER id kind value tol= size= volts= pack= stock=` | `OK low..high`, once it's on disk. It replaces your offer with that id. `pack` and `stock` are in pieces |
 | `WITHDRAW id` | `OK`, once it's on disk |
 | `OFFERS` | `OK n`, and then n lines with your ids |
-| `NEED id kind low..high size= volts= qty= pairs=` | `OK`. The range includes its ends, and each end needs its own prefix, as in `4.6k..4.8k`. `size` is a list, and `pairs` is `yes` or `no` (the default) |
+| `NEED id kind low..high size= volts= qty= pairs=` | `OK`. The range includes its ends, and each end needs its own prefix, as in `4.6k..4.8k`. If the high end has a prefix that scales it, the low end can't be a bare number other than zero, so write `100R..470k` and not `100..470k`. `size` is a list, and `pairs` is `yes` or `no` (the default) |
 | `CANCEL id` | `OK`, and nothing more about that need |
 | `PING` | `OK`, after the `GONE` for every withdrawal that was confirmed before you sent it |
 

@@ -111,7 +111,7 @@ fn parse_range(kind: Kind, text: Str) -> Span? {
   if text.contains("...") { return none }
 
   (from, to) = text.cut_text("..")
-  (low, high) = (try units.parse(from, kind.unit), try units.parse(try to, kind.unit))
+  (low, high) = try units.parse_ends(from, try to, kind.unit)
   if low <= high { Span { low, high } } else { none }
 }
 

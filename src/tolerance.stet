@@ -96,7 +96,7 @@ fn parse_deviation(kind: Kind, text: Str) -> Deviation? {
   }
 
   // A bare 5 might be percent or ohms.
-  if text.bytes.all(c => c is '0'..='9' | '.' | ',') { return none }
+  if units.is_bare(text) { return none }
   :fixed(try units.parse(text, kind.unit))
 }
 

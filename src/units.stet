@@ -20,6 +20,28 @@ pub type Value = Int where 0 <= it <= max_value
 pub fn parse(text: Str, unit: Unit) -> Value? {
   claim if result is some(value) { means(text, unit, value) }
 
+  (value, _) = try parse_with_exponent(text, unit)
+  value
+}
+
+// Reads the two ends of a range.
+pub fn parse_ends(from: Str, to: Str, unit: Unit) -> (Value, Value)? {
+  low = try parse(from, unit)
+  (high, exponent) = try parse_with_exponent(to, unit)
+
+  // 4.6..4.8k might start at 4.6 ohms or at 4.6k.
+  if is_bare(from) and low != 0 and exponent != 0 { none } else { (low, high) }
+}
+
+// Whether it has neither a prefix nor a unit.
+pub fn is_bare(text: Str) -> Bool { text.bytes.all(c => c is '0'..='9' | '.' | ',') }
+
+// Also returns the power of ten that the value's prefix stands for.
+fn parse_with_exponent(text: Str, unit: Unit) -> (Value, Int)? {
+  claim if result is some((value, exponent)) {
+    means(text, unit, value) and exponent == power_of(letters_in(text))
+  }
+
   body = without_symbol(text, unit)
   number_end = body.bytes.find_where(c => c is not '0'..='9' | '.' | ',') else body.size
   (number, rest) = (body[..number_end], body[number_end..])
@@ -49,7 +71,7 @@ pub fn parse(text: Str, unit: Unit) -> Value? {
   proof digits_around_point(whole, point, fraction, ending)
   proof letters_after_number(number, prefix.bytes + after_prefix.bytes + symbol)
   proof prefix_has_its_power(unit, prefix, after_prefix.bytes + symbol)
-  value
+  (value, exponent)
 }
 
 // Two texts that mean the same, and are both accepted, are read as the same number.

@@ -96,7 +96,7 @@ fn check_most_needs(edit client: Connection) {
 // Each of these needs has billions of pairs, and none of them holds up the next.
 fn check_most_searches(edit client: Connection) {
   for n in 1..=1_000 {
-    client.send("NEED n{n} resistor {100_001 + n}..200k {ratings} qty=10 pairs=yes\n")
+    client.send("NEED n{n} resistor {100_001 + n}R..200k {ratings} qty=10 pairs=yes\n")
   }
 
   for _ in 1..=1_000 { expect_line(edit client, "OK") }
