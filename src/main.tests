@@ -441,6 +441,53 @@ test "a range is refused if its high end's prefix may be meant for the low end t
   })
 }
 
+test "MOHM is refused, since a list in capitals may mean milliohms" {
+  with_server(() => {
+    for (values, reply) in [
+      ("10MOHM 10MOHMS 1M5OHM", "ERR bad value"),
+      ("10Mohm 10MOhm 10MΩ 10M 10MEGOHM", "OK 9.9M..10.1M"),
+      ("10mOHM", "OK 9.9mR..10.1mR"),
+      ("10KOHM", "OK 9.9k..10.1k"),
+    ] {
+      for value in values.words() {
+        expect send("acme", small_offer("m", "resistor {value} tol=1%")) == reply
+      }
+    }
+
+    expect send("acme", small_offer("m", "resistor 100M tol=1MOHM")) == "ERR bad tol"
+    for range in ["1M..10MOHM", "1MOHM..10M"] {
+      expect send("buyer", small_need("c", "resistor {range}")) == "ERR bad range"
+    }
+
+    // What was refused changed nothing.
+    expect send("buyer", small_need("c", "resistor 0..4G"))
+      == "OK\nMATCH c acme/m single worst=9.9k..10.1k value=10k size=0603 buy=100\nREADY c"
+  })
+}
+
+test "mf and a lone f are refused, since they may mean microfarads and femtofarads" {
+  with_server(() => {
+    for (values, reply) in [
+      ("1mf 4m7f 1f", "ERR bad value"),
+      ("1mF 1m", "OK 990uF..1.01mF"),
+      ("1F", "OK 990mF..1.01F"),
+      ("1uf", "OK 990nF..1.01uF"),
+    ] {
+      for value in values.words() {
+        expect send("acme", small_offer("big", "capacitor {value} tol=1%")) == reply
+      }
+    }
+
+    for tolerance in ["1mf", "1f", "+1mf/-1%", "+1%/-1f"] {
+      expect send("acme", small_offer("big", "capacitor 2F tol={tolerance}")) == "ERR bad tol"
+    }
+
+    for range in ["1u..1mf", "1mf..1F", "1u..1f"] {
+      expect send("buyer", small_need("c", "capacitor {range}")) == "ERR bad range"
+    }
+  })
+}
+
 // ## The whole broker against a plain list
 
 type Who = acme | bolt
