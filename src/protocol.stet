@@ -41,6 +41,8 @@ fn parse_offer(supplier: Name, id: Str, kind: Kind, value: Str, rest: [Str]) -> 
     result.kind == kind and units.means(value, unit_of(kind), result.nominal)
   }
 
+  claim if units.is_doubtful(value, unit_of(kind)) { fails }
+
   fields = Fields(rest, ["tol", "size", "volts", "pack", "stock"])
   nominal = units.parse(value, kind.unit) else fail Rejection.bad("value")
   if nominal == 0 { fail Rejection.bad("value") }
@@ -98,6 +100,10 @@ fn parse_range(kind: Kind, text: Str) -> Span? {
     text.cut_text("..") is (from, some(to))
       and units.means(from, unit_of(kind), span.low)
       and units.means(to, unit_of(kind), span.high)
+  }
+
+  claim if result is not none and text.cut_text("..") is (from, some(to)) {
+    not units.is_doubtful(from, unit_of(kind)) and not units.is_doubtful(to, unit_of(kind))
   }
 
   // A buyer may write the prefix once, for both ends. The range is then the same on that reading.

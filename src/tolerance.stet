@@ -91,6 +91,8 @@ fn parse(kind: Kind, text: Str) -> (Deviation, Deviation)? {
 }
 
 fn parse_deviation(kind: Kind, text: Str) -> Deviation? {
+  claim if result is some(:fixed(_)) { not units.is_doubtful(text, kind.unit) }
+
   if text.strip_suffix("%") is some(number) {
     return :per_million(try units.parse_decimal(number, 4))
   }

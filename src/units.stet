@@ -19,6 +19,7 @@ pub type Value = Int where 0 <= it <= max_value
 // mean two things, or can't be held exactly.
 pub fn parse(text: Str, unit: Unit) -> Value? {
   claim if result is some(value) { means(text, unit, value) }
+  claim if is_doubtful(text, unit) { result is none }
 
   (value, _) = try parse_with_exponent(text, unit)
   value

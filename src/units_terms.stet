@@ -22,6 +22,19 @@ pub spec fn has_no_letters(text: [u8]) -> Bool {
   every c in text { c is '0'..='9' | ',' | '.' }
 }
 
+// Whether these letters stand for different values in different lists, whatever the digits are.
+pub spec fn is_doubtful(text: [u8], unit: Unit) -> Bool {
+  match (unit, only_letters(text)) {
+    (:ohms, "MOHM" | "MOHMS") => true  // megohms, or milliohms in a list that's all capitals
+    (:farads, "mf" | "MF") => true     // millifarads, or microfarads in an old list
+    (:farads, "f") => true             // farads or femtofarads
+    (:farads, "") => true              // picofarads, microfarads or a marking code
+    else => false
+  }
+}
+
+spec fn only_letters(text: [u8]) -> [u8] { text.filter(c => c is not '0'..='9' | ',' | '.') }
+
 // Whether the text is a plain number, such as 0.25, that's exactly `value` / 10^places.
 pub spec fn is_decimal_for(text: [u8], places: Int, value: Int) -> Bool {
   (whole, after_dot) = text.cut('.')
