@@ -1,7 +1,6 @@
 # Notes
 
 ## Open questions about the spec
-- **Are `10MOHM` and `1mf` safe to accept?** We read them as megohms and millifarads. Some lists in capitals mean milliohms, and some old ones mean microfarads. We could refuse both, as we do `MF`.
 - **Can two parts share the voltage?** We say no. Each part of a pair has to be rated for all of it, since leakage can put nearly all of it across one capacitor in series.
 - **Should a pair be sent if one of its parts would do alone?** We say no. The buyer gets that part as a single match, for at least as long as the pair would have stood.
 - **What is a size?** We take it to be a chip footprint, and a buyer lists those that the board can take. A smaller one isn't assumed to fit. Leaded parts and cans can't be named yet.
@@ -20,7 +19,7 @@
 7. Once my offer or withdrawal is confirmed, it survives a crash, and nobody else can change it.
 
 ## Other rules
-- A notation that could mean two things is refused: a capacitor's value as a bare number (`104`) or in `MF` or `FF`, a comma that doesn't separate thousands (`4,7k`), a range with three dots (`100...470k`), a range from a bare number other than zero to a value that its prefix scales (`4.6..4.8k`, but not `9..10R5`), a tolerance as a bare number, and the letters B, C, D, F and G on a capacitor of 10 pF or less.
+- A notation that could mean two things is refused: a capacitor's value as a bare number (`104`), in `MF` or `FF`, or with a closing small `f` after the prefix `m` or no prefix (`1mf`, `4m7f`, `1f`), the prefix `M` with `OHM` or `OHMS` all in capitals (`10MOHM`, `1M5OHM`), a comma that doesn't separate thousands (`4,7k`), a range with three dots (`100...470k`), a range from a bare number other than zero to a value that its prefix scales (`4.6..4.8k`, but not `9..10R5`), a tolerance as a bare number, and the letters B, C, D, F and G on a capacitor of 10 pF or less.
 - A resistor's bare number is ohms, and never a marking code, so `472` is 472 ohms. `m` is milli and `M` is mega. A size without `M` is in inches.
 - A value has to be a whole number of nano-ohms, attofarads or millivolts, and at most 4 GΩ or 4 F at its high extreme. Its low extreme has to be above zero, so a zero-ohm jumper can't be offered. A need's range may start at zero.
 - A quantity, a pack or a stock is at most 10^12 pieces. Stock may be zero, and pieces that don't fill a pack aren't quoted.

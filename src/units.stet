@@ -43,6 +43,8 @@ fn parse_with_exponent(text: Str, unit: Unit) -> (Value, Int)? {
     means(text, unit, value) and exponent == power_of(letters_in(text))
   }
 
+  claim if is_doubtful(text, unit) { result is none }
+
   body = without_symbol(text, unit)
   number_end = body.bytes.find_where(c => c is not '0'..='9' | '.' | ',') else body.size
   (number, rest) = (body[..number_end], body[number_end..])
@@ -55,6 +57,9 @@ fn parse_with_exponent(text: Str, unit: Unit) -> (Value, Int)? {
   // In capitals, 1FF is a femtofarad.
   if prefix == "F" and after_prefix.is_empty() { return none }
 
+  symbol = text[body.size..]
+  if is_read_two_ways(prefix, symbol) { return none }
+
   // The decimal point is either a dot or, as in 4k7, the prefix.
   (whole, after_dot) = number.cut('.')
   if after_dot is some(digits) and (digits.is_empty() or not after_prefix.is_empty()) {
@@ -65,13 +70,14 @@ fn parse_with_exponent(text: Str, unit: Unit) -> (Value, Int)? {
   (digits, fraction) = (try without_commas(whole), after_dot else after_prefix)
   value = try scale(digits, fraction, unit.places + exponent)
 
-  spec symbol = text.bytes[body.size..]
   spec point = if after_dot is not none { ".".bytes } else { prefix.bytes }
-  spec ending = if after_dot is not none { prefix.bytes + symbol } else { symbol }
+  spec ending = if after_dot is not none { prefix.bytes + symbol.bytes } else { symbol.bytes }
   prove text.bytes == whole.bytes + point + fraction.bytes + ending
   proof digits_around_point(whole, point, fraction, ending)
-  proof letters_after_number(number, prefix.bytes + after_prefix.bytes + symbol)
-  proof prefix_has_its_power(unit, prefix, after_prefix.bytes + symbol)
+  proof letters_after_number(number, prefix.bytes + after_prefix.bytes + symbol.bytes)
+  proof prefix_has_its_power(unit, prefix, after_prefix.bytes + symbol.bytes)
+  proof letters_among_digits(number, prefix, after_prefix, symbol)
+  proof doubtful_letters_are_known(unit, prefix, symbol)
   (value, exponent)
 }
 
@@ -136,6 +142,7 @@ pub fn parse_decimal(text: Str, places: Int) -> Value? {
 
 fn without_symbol(text: Str, unit: Unit) -> Str {
   claim result.bytes.is_prefix_of(text.bytes) and is_symbol(text.bytes[result.size..])
+  claim are_letters(text.bytes[result.size..])
 
   symbols: List<Str> = match unit {
     :ohms => ["ohms", "ohm", "r", "\u{3a9}", "\u{2126}"]  // Greek omega, and the ohm sign
@@ -146,6 +153,13 @@ fn without_symbol(text: Str, unit: Unit) -> Str {
   lower = text.lower_ascii()
   symbol = symbols.first_where(symbol => lower.ends_with(symbol)) else return text
   text[..text.size - symbol.size]
+}
+
+table is_read_two_ways(prefix: Str, symbol: Str) -> Bool {
+  "M" | "OHM" or "OHMS" => true  // A list in capitals may mean milliohms.
+  "m" | "f"             => true  // An old list may mean microfarads.
+  ""  | "f"             => true  // It may be femtofarads.
+  _   | _               => false
 }
 
 // Case matters only between m and M. MF is left out, since on old parts it means microfarads.

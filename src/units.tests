@@ -19,7 +19,7 @@ test "every spelling of a value gives the same number" {
     expect parse(text, :ohms) == 470_000_000
   }
 
-  for text in ["1M5", "1.5meg", "1,500,000", "1500k", "0.0015G", "1.5MOHM"] {
+  for text in ["1M5", "1.5meg", "1,500,000", "1500k", "0.0015G", "1.5MOhm"] {
     expect parse(text, :ohms) == 1_500_000_000_000_000
   }
 
@@ -42,7 +42,7 @@ test "every spelling of a value gives the same number" {
 }
 
 test "F is still a unit, and a point" {
-  for text in ["1F", "1f", "1F0", "1000mF"] { expect parse(text, :farads) == 10.pow(18) }
+  for text in ["1F", "1F0", "1000mF"] { expect parse(text, :farads) == 10.pow(18) }
 }
 
 test "a value that's malformed or could mean two things is refused" {
@@ -56,7 +56,8 @@ test "a value that's malformed or could mean two things is refused" {
     expect parse(text, :ohms) is none
   }
 
-  for text in ["104", "0.1", "1MF", "1fF", "1FF", "1Ff", "4k7", "47R", "5V"] {
+  expect parse("1.5MOHM", :ohms) is none
+  for text in ["104", "0.1", "1MF", "1f", "1fF", "1FF", "1Ff", "4k7", "47R", "5V"] {
     expect parse(text, :farads) is none
   }
 }

@@ -23,8 +23,10 @@ pub spec fn has_no_letters(text: [u8]) -> Bool {
 }
 
 // Whether these letters stand for different values in different lists, whatever the digits are.
-pub spec fn is_doubtful(text: [u8], unit: Unit) -> Bool {
-  match (unit, only_letters(text)) {
+pub spec fn is_doubtful(text: [u8], unit: Unit) -> Bool { are_doubtful(only_letters(text), unit) }
+
+spec fn are_doubtful(letters: [u8], unit: Unit) -> Bool {
+  match (unit, letters) {
     (:ohms, "MOHM" | "MOHMS") => true  // megohms, or milliohms in a list that's all capitals
     (:farads, "mf" | "MF") => true     // millifarads, or microfarads in an old list
     (:farads, "f") => true             // farads or femtofarads
@@ -126,6 +128,25 @@ proof fn letters_after_number(number: [u8], letters: [u8]) {
 proof fn prefix_has_its_power(unit: Unit, prefix: Str, rest: [u8]) {
   require is_symbol(rest) or (prefix.size > 0 and rest.size > 0 and rest[0] is '0'..='9')
   claim if exponent_of(unit, prefix) is some(exponent) { exponent == power_of(prefix.bytes + rest) }
+}
+
+proof fn letters_among_digits(number: [u8], prefix: [u8], fraction: [u8], symbol: [u8]) {
+  require has_no_letters(number), are_letters(prefix), are_digits(fraction), are_letters(symbol)
+  claim only_letters(number + prefix + fraction + symbol) == prefix + symbol
+
+  prove only_letters(number) == [] and only_letters(fraction) == []
+  prove only_letters(prefix) == prefix and only_letters(symbol) == symbol
+}
+
+proof fn doubtful_letters_are_known(unit: Unit, prefix: Str, symbol: Str) {
+  require exponent_of(unit, prefix) is not none, is_symbol(symbol)
+  claim if are_doubtful(prefix.bytes + symbol.bytes, unit) {
+    is_read_two_ways(prefix, symbol) or (unit is :farads and prefix == "" and symbol == "")
+  }
+}
+
+spec fn are_letters(text: [u8]) -> Bool {
+  every c in text { c is not '0'..='9' | ',' | '.' }
 }
 
 spec fn are_digits(text: [u8]) -> Bool {
