@@ -488,6 +488,22 @@ test "mf and a lone f are refused, since they may mean microfarads and femtofara
   })
 }
 
+test "a capacitor's range may start at a bare zero, and has no other bare number" {
+  with_server(() => {
+    expect send("acme", small_offer("cap", "capacitor 47nf tol=10%")) == "OK 42.3nF..51.7nF"
+    details = "single worst=42.3nF..51.7nF value=47nF size=0603 buy=100"
+    for range in ["0..100n", "0.0..0.1u"] {
+      expect send("buyer", small_need("c", "capacitor {range}"))
+        == "OK\nMATCH c acme/cap {details}\nREADY c"
+      expect send("buyer", "CANCEL c") == "OK"
+    }
+
+    for range in ["40..100n", "0..104", "0..0", "0...1u", "..100n"] {
+      expect send("buyer", small_need("d", "capacitor {range}")) == "ERR bad range"
+    }
+  })
+}
+
 // ## The whole broker against a plain list
 
 type Who = acme | bolt
