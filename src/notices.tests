@@ -221,6 +221,17 @@ fn spell(edit rng: Rng, kind: Str, value: Int) -> Text {
   }
 }
 
+// Either kind's range may start at a bare zero. Other bare numbers are ohms, and one can be the low
+// end only if the high end isn't scaled.
+fn ModelNeed.spell_range(self, edit rng: Rng) -> Text {
+  (low, high) = (spell(edit rng, @kind, @low), spell(edit rng, @kind, @high))
+  match rng.below(3) {
+    0 if @low == 0 => "{pick(edit rng, ["0", "0.0"])}..{high}"
+    1 if @kind == "resistor" => "{@low}..{@high}{pick(edit rng, ["", "R", "R0", "ohm"])}"
+    else => "{low}..{high}"
+  }
+}
+
 // With so few values, many matches are exactly at the end of a range.
 fn World.publish(edit self, edit rng: Rng) {
   (supplier, id) = (pick(edit rng, ["acme", "bolt"]), rng.below(8))
@@ -272,7 +283,7 @@ fn World.subscribe_or_cancel(edit self, edit rng: Rng) {
     has_room: rng.below(4) > 0,
   }
 
-  range = "{spell(edit rng, need.kind, need.low)}..{spell(edit rng, need.kind, need.high)}"
+  range = need.spell_range(edit rng)
   codes = sizes.map(size => size.spell(edit rng)).join(",")
   rest = "size={codes} volts={spell_volts(edit rng, need.volts)} qty={need.quantity}"
   @send("", "NEED {id} {need.kind} {range} {rest} pairs={if need.has_room { "yes" } else { "no" }}")

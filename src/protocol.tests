@@ -48,6 +48,66 @@ test "a rejected need is told which part is at fault" {
   }
 }
 
+// One way to write a value, in billionths of an ohm or in attofarads.
+data Spelling { text: Text, value: Int, is_bare: Bool, is_scaled: Bool, is_clear: Bool }
+
+// Numbers that are written in each way, with each of the kind's usual prefixes and units.
+fn spellings(kind: Kind) -> List<Spelling> {
+  (prefixes, symbols): (List<(Text, Int)>, List<Text>) = match kind {
+    :resistor => (
+      [("", 9), ("R", 9), ("m", 6), ("L", 6), ("k", 12), ("M", 15), ("MEG", 15)],
+      ["", "ohm", "OHM", "OHMS", "Ohms", "Ω"],
+    )
+    :capacitor => ([("", 18), ("m", 15), ("u", 12), ("n", 9), ("P", 6)], ["", "F", "f"])
+  }
+
+  var all = List<Spelling>()
+  for (prefix, places) in prefixes {
+    for symbol in symbols {
+      var numbers: List<(Text, Int)> = [("0{prefix}", 0), ("0.00{prefix}", 0), ("2{prefix}", 20)]
+      numbers.push((".5{prefix}", 5))
+      if prefix != "" { numbers.push(("1{prefix}5", 15)) }
+
+      is_bare = prefix == "" and symbol == ""
+      is_clear = match kind {
+        :resistor => not (prefix == "M" and symbol is "OHM" | "OHMS")
+        :capacitor => not is_bare and not (prefix is "" | "m" and symbol == "f")
+      }
+
+      is_scaled = prefix is not "" | "R"
+      for (number, tenths) in numbers {
+        value = tenths * 10.pow(places - 1)
+        all.push(Spelling { text: number + symbol, value, is_bare, is_scaled, is_clear })
+      }
+    }
+  }
+
+  all
+}
+
+test "a range is accepted just when it's in order and can be read in only one way" {
+  kind = each(Kind.all)
+  ends = spellings(kind)
+  for low in ends {
+    for high in ends {
+      starts_clearly = if not low.is_bare {
+        low.is_clear
+      } else {
+        low.value == 0 or (low.is_clear and not high.is_scaled)
+      }
+
+      is_accepted = starts_clearly
+        and high.is_clear
+        and not high.text.starts_with(".")
+        and low.value <= high.value
+
+      text = "{low.text}..{high.text}"
+      ends_read = parse_range(kind, text).map(span => (Int(span.low), Int(span.high)))
+      expect (text, ends_read) == (text, if is_accepted { (low.value, high.value) } else { none })
+    }
+  }
+}
+
 fn rejection_of(line: Str) -> Text? {
   _ = parse(line, "acme") catch reason { return reason.reply() }
   none
