@@ -102,8 +102,10 @@ fn parse_range(kind: Kind, text: Str) -> Span? {
       and units.means(to, unit_of(kind), span.high)
   }
 
-  claim if result is not none and text.cut_text("..") is (from, some(to)) {
-    not units.is_doubtful(from, unit_of(kind)) and not units.is_doubtful(to, unit_of(kind))
+  // Neither end is in a doubtful form, except that the low end may be a bare zero.
+  claim if result is some(span) and text.cut_text("..") is (from, some(to)) {
+    (not units.is_doubtful(from, unit_of(kind)) or (units.has_no_letters(from) and span.low == 0))
+      and not units.is_doubtful(to, unit_of(kind))
   }
 
   // A buyer may write the prefix once, for both ends. The range is then the same on that reading.

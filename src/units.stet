@@ -27,7 +27,8 @@ pub fn parse(text: Str, unit: Unit) -> Value? {
 
 // Reads the two ends of a range.
 pub fn parse_ends(from: Str, to: Str, unit: Unit) -> (Value, Value)? {
-  low = try parse(from, unit)
+  // A bare zero is zero in any unit.
+  low = if is_bare_zero(from) { 0 } else { try parse(from, unit) }
   (high, exponent) = try parse_with_exponent(to, unit)
 
   // 4.6..4.8k might start at 4.6 ohms or at 4.6k.
@@ -36,6 +37,15 @@ pub fn parse_ends(from: Str, to: Str, unit: Unit) -> (Value, Value)? {
 
 // Whether it has neither a prefix nor a unit.
 pub fn is_bare(text: Str) -> Bool { text.bytes.all(c => c is '0'..='9' | '.' | ',') }
+
+fn is_bare_zero(text: Str) -> Bool {
+  claim if result {
+    has_no_letters(text) and value_of_digits(digits_in(text), 10) == 0
+  }
+
+  proof digits_of_decimal(text)
+  parse_decimal(text, 0) == 0
+}
 
 // Also returns the power of ten that the value's prefix stands for.
 fn parse_with_exponent(text: Str, unit: Unit) -> (Value, Int)? {

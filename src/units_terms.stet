@@ -119,6 +119,21 @@ proof fn digits_around_point(whole: [u8], point: [u8], fraction: [u8], ending: [
   claim decimals_in(text) == fraction.size
 }
 
+proof fn digits_of_decimal(text: [u8]) {
+  spec whole = text.cut('.').0
+  spec fraction = (text.cut('.').1 else [])
+  claim if are_digits(whole + fraction) {
+    has_no_letters(text) and digits_in(text) == whole + fraction
+  }
+
+  if are_digits(whole + fraction) {
+    point: [u8] = if text.has('.') { ['.'] } else { [] }
+    prove are_digits(whole) and are_digits(fraction)
+    prove text == whole + point + fraction
+    prove digits_in(whole) == whole and digits_in(fraction) == fraction
+  }
+}
+
 proof fn letters_after_number(number: [u8], letters: [u8]) {
   require every c in number { c is '0'..='9' | ',' | '.' }
   require letters.size == 0 or letters[0] is not '0'..='9' | ',' | '.'
