@@ -162,8 +162,64 @@ fn check_full_broker(port: net.Port, edit supplier: Connection) {
   }
 }
 
+// Connects a buyer with one need, and returns its socket and the first line that it's sent.
+fn try_buyer(port: net.Port) -> (net.Conn, List<u8>) {
+  socket = net.connect("127.0.0.1", port)
+  var buyer = listener.wrap_outgoing(socket.id(), 60s)
+  buyer.send("NEED n resistor 9..11 {ratings} qty=10\n")
+  reply = buyer.read_line(1_024)
+  if reply == "OK" { _ = count_until(edit buyer, "READY n") }
+  (socket, reply)
+}
+
+// Connects buyers until one is turned away, and returns those that were let in.
+fn fill_with_buyers(port: net.Port) -> List<net.Conn> {
+  var sockets = List<net.Conn>()
+  loop {
+    (socket, reply) = try_buyer(port)
+    if reply == "BYE full" { return sockets }
+    sockets.push(socket)
+  }
+}
+
+fn expect_replies(socket: net.Conn, request: Str, replies: [Str]) {
+  var client = listener.wrap_outgoing(socket.id(), 60s)
+  client.send("{request}\n")
+  for reply in replies { expect_line(edit client, reply) }
+}
+
+// This broker has room for 47 connections, and keeps 6 of them from buyers.
+fn check_room_for_suppliers(port: net.Port) {
+  sign_in = "SUPPLIER {token}\n"
+  expect_replies(net.connect("127.0.0.1", port), sign_in + offer_line(10), ["OK acme", "OK"])
+
+  var buyers = fill_with_buyers(port)
+  expect_count("the buyers who were let in", buyers.size, 41)
+
+  // These stay connected for as long as the broker lets them.
+  var refused = List<net.Conn>()
+  for _ in 0..100 {
+    (socket, reply) = try_buyer(port)
+    if reply != "BYE full" { panic("a buyer too many got {reply.utf8_lossy()}") }
+    refused.push(socket)
+  }
+
+  expect_replies(net.connect("127.0.0.1", port), sign_in + "WITHDRAW p10", ["OK acme", "OK"])
+  for buyer in buyers { expect_replies(buyer, "PING", ["GONE n acme/p10", "OK"]) }
+
+  expect_replies(buyers[0], "NEED o resistor 9..11 {ratings} qty=10", ["OK", "READY o"])
+  expect_replies(buyers[1], "CANCEL n", ["OK"])
+  _ = buyers.pop()
+  _ = tasks.sleep(1s)
+  expect_count("the places that came free", fill_with_buyers(port).size, 2)
+}
+
 fn main() {
   port = settings.port("PORT") else panic("PORT isn't set")
+  fresh_broker = start_broker(port, memory: "100000000")
+  check_room_for_suppliers(port)
+  stop_broker(fresh_broker)
+
   first_broker = start_broker(port)
   supply(port, offer_count, offer_line)
   with_client(port, check_quota)
