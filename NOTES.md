@@ -6,7 +6,6 @@
 - **What is a size?** We take it to be a chip footprint, and a buyer lists those that the board can take. A smaller one isn't assumed to fit. Leaded parts and cans can't be named yet.
 - **Do power, dielectric, drift or price count?** The spec names none of them, so they aren't carried, and a buyer has to check them before ordering.
 - **Who may connect?** Suppliers sign in, so that nobody else can withdraw their offers. Buyers don't, so anyone who can reach the port can see every offer.
-- **Should buyers be limited?** We trust them. On a private network or behind a proxy, one client can hold every connection for good, and a supplier then gets `BYE full` and can't withdraw anything. A buyer who reads very slowly keeps an old version of the catalog in memory, up to about 12 MB for each 100,000 offers, with no limit on how long. The alternatives are to sign buyers in or give suppliers a port of their own, and to disconnect a buyer who is too far behind.
 - **How many pairs does a buyer want?** We send them all. On 100,000 resistors of standard values, `4k65..4k75` gets three million. The alternative is the best few, which needs a rule for what's best.
 
 ## Rules that must always hold
@@ -17,6 +16,7 @@
 5. However a value is written, it reaches the same buyers.
 6. When an offer is withdrawn, so is every match that used it, and no other.
 7. Once my offer or withdrawal is confirmed, it survives a crash, and nobody else can change it.
+8. However many buyers subscribe, a supplier has room to sign in and withdraw.
 
 ## Other rules
 - A notation that could mean two things is refused: a capacitor's value as a bare number (`104`), in `MF` or `FF`, or with a closing small `f` after the prefix `m` or no prefix (`1mf`, `4m7f`, `1f`), the prefix `M` with `OHM` or `OHMS` all in capitals (`10MOHM`, `1M5OHM`), a comma that doesn't separate thousands (`4,7k`), a range with three dots (`100...470k`), a range from a bare number other than zero to a value that its prefix scales (`4.6..4.8k`, but not `9..10R5`), a tolerance as a bare number, and the letters B, C, D, F and G on a capacitor of 10 pF or less.
@@ -30,5 +30,4 @@
 - A buyer who falls behind may never hear of an offer that came and went meanwhile. One who reads nothing for a minute while output is waiting is disconnected.
 - A connection with no needs is closed after a minute of silence. A buyer's needs end once it has closed its sending side and its requests have been answered, and it gets no `GONE` for a need that has ended.
 - If a client sends ahead and then closes its connection altogether, its later requests may not be run.
-- There's room for one connection for each 2 MB of memory (`STET_MEMORY`, or the machine's), or fewer if the process is short of file descriptors.
 - An offer stands until it's withdrawn, even if its supplier disconnects or is taken out of `SUPPLIERS`. To clear those, the operator signs in under that name.

@@ -9,6 +9,8 @@ A broker for scarce resistors and capacitors. Suppliers publish offers in whatev
 
 `SUPPLIERS` is a list of `name:token` pairs with commas between them. Make each token from 16 random bytes, since nothing limits guesses from a private network or through a proxy. The connection isn't encrypted, so keep it on a private network or behind a TLS proxy.
 
+There's room for one connection for each 2 MB of memory (`STET_MEMORY`, or the machine's), or fewer if the process is short of file descriptors. An eighth of that room, rounded up, is kept from buyers, so with room for 47 there can be 41 buyers. A buyer is any connection that holds a need, signed in or not. A valid `NEED` that would make one too many gets `BYE full` in place of its reply. A buyer's place is free again once it cancels its last need or its connection ends. **Clients without needs can still fill the broker on purpose,** and a supplier then gets `BYE full`.
+
 ## A session
 Connect with any TCP client. `>` is what's sent, and `<` is what comes back.
 

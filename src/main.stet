@@ -9,6 +9,7 @@ import tasks
 import server/config
 import server/listener
 import server/saved_state
+import ./buyers { Buyers, Places }
 import ./catalog { database }
 import ./parts { Name }
 import ./talk
@@ -45,7 +46,9 @@ fn run_broker(limits: listener.Options) {
   tokens = read_suppliers()
   data: Path = options.data?.path() else "data"
   with saved_state.Store = database.open_in(data, saved_state.Options {}) {
-    database.upkeep().run(() => run_listener(options.listen, tokens, limits))
+    with Buyers = Places(limits.effective_max_connections()) {
+      database.upkeep().run(() => run_listener(options.listen, tokens, limits))
+    }
   }
 }
 

@@ -4,6 +4,7 @@ import net
 import server/config
 import server/listener { Connection }
 import server/saved_state
+import ./buyers { Buyers, Place }
 import ./catalog { Catalog, database }
 import ./feed { Feed, Notice }
 import ./notices
@@ -22,7 +23,9 @@ pub const options: listener.Options = listener.Options {
   memory_per_connection: 1 << 20,  // As many needs as it may have take about 700 KB.
 }
 
-type Session { supplier: Supplier? = none, feed: Feed = Feed() }
+type Session { supplier: Supplier? = none, feed: Feed = Feed(), place: Place? = none }
+  // A connection has a buyer's place for just as long as it holds a need.
+  claim (@place is none) == @feed.is_empty()
 
 pub fn handle_connection(edit connection: Connection, tokens: config.Tokens) {
   // No request is answered until the notices have been brought up to date since it was read.
@@ -141,11 +144,13 @@ fn Session.respond(edit self, edit connection: Connection, line: [u8], tokens: c
       for chunk in ids.chunks(1_000) { send_now(edit connection, "{chunk.join("\n")}\n") }
     }
     :need(id, need) => {
+      if @place is none { @place = Buyers.admit() else fail listener.EndReason.full }
       @feed.subscribe(id, need, database.state())
       send_now(edit connection, "OK\n")
     }
     :cancel(id) => {
       @feed.cancel(id)
+      if @feed.is_empty() { @place = none }
       send_now(edit connection, "OK\n")
     }
     :ping => send_now(edit connection, "OK\n")

@@ -145,11 +145,19 @@ fn check_full_broker(port: net.Port, edit supplier: Connection) {
   loop {
     socket = net.connect("127.0.0.1", port)
     var buyer = listener.wrap_outgoing(socket.id(), 60s)
-    buyer.send("PING\n")
+    buyer.send("{needs.join("")}CANCEL none\n")
     if buyer.read_line(1_024) == "BYE full" { break }
 
-    buyer.send("{needs.join("")}CANCEL none\n")
-    expect_count("the largest needs", count_until(edit buyer, "ERR missing"), 2_000)
+    expect_count("the largest needs", 1 + count_until(edit buyer, "ERR missing"), 2_000)
+    sockets.push(socket)
+  }
+
+  // Clients without needs can take the rest of the room.
+  loop {
+    socket = net.connect("127.0.0.1", port)
+    var client = listener.wrap_outgoing(socket.id(), 60s)
+    client.send("PING\n")
+    if client.read_line(1_024) == "BYE full" { break }
     sockets.push(socket)
   }
 
