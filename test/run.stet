@@ -196,6 +196,21 @@ fn expect_replies(socket: net.Conn, request: Str, replies: [Str]) {
   for reply in replies { expect_line(edit client, reply) }
 }
 
+// Buyers who send a whole list of needs, and stay connected once they're turned away, don't keep a
+// supplier out either.
+fn check_refused_lists(port: net.Port) {
+  list = List.filled_by(200, n => "NEED n{n} resistor 9..11 {ratings} qty=10").join("\n")
+  var refused = List<net.Conn>()
+  for n in 1..=300 {
+    socket = net.connect("127.0.0.1", port)
+    expect_replies(socket, list, ["BYE full"])
+    refused.push(socket)
+    if n % 10 == 0 {
+      expect_replies(net.connect("127.0.0.1", port), "SUPPLIER {token}", ["OK acme"])
+    }
+  }
+}
+
 // This broker has room for 47 connections, and keeps 6 of them from buyers.
 fn check_room_for_suppliers(port: net.Port) {
   sign_in = "SUPPLIER {token}\n"
@@ -214,6 +229,8 @@ fn check_room_for_suppliers(port: net.Port) {
 
   expect_replies(net.connect("127.0.0.1", port), sign_in + "WITHDRAW p10", ["OK acme", "OK"])
   for buyer in buyers { expect_replies(buyer, "PING", ["GONE n acme/p10", "OK"]) }
+
+  check_refused_lists(port)
 
   expect_replies(buyers[0], "NEED o resistor 9..11 {ratings} qty=10", ["OK", "READY o"])
   expect_replies(buyers[1], "CANCEL n", ["OK"])
