@@ -144,7 +144,7 @@ fn Session.respond(edit self, edit connection: Connection, line: [u8], tokens: c
       for chunk in ids.chunks(1_000) { send_now(edit connection, "{chunk.join("\n")}\n") }
     }
     :need(id, need) => {
-      if @place is none { @place = Buyers.admit() else fail listener.EndReason.full }
+      if @place is none { @place = Buyers.admit() else turn_away(connection.socket) }
       @feed.subscribe(id, need, database.state())
       send_now(edit connection, "OK\n")
     }
@@ -155,6 +155,18 @@ fn Session.respond(edit self, edit connection: Connection, line: [u8], tokens: c
     }
     :ping => send_now(edit connection, "OK\n")
   }
+}
+
+// The listener keeps a closing connection's slot while its client seems to be sending. So this
+// drops the needs that a buyer has sent ahead, or a run of such buyers would keep suppliers out.
+fn turn_away(socket: net.Conn) -> never {
+  var left = feed.max_needs * max_line_size, unread = List<u8>()
+  while Net.read_some(socket, edit unread, left) is :ok(count) and count > 0 {
+    left -= count
+    unread.clear()
+  }
+
+  fail listener.EndReason.full
 }
 
 fn Session.signed_in(self) -> read Supplier { @supplier else fail Rejection.denied }
