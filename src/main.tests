@@ -411,8 +411,6 @@ test "a shutdown doesn't wait for an idle client" {
   })
 }
 
-// ## Values that could be misread
-
 fn small_offer(id: Str, part: Str) -> Text {
   "OFFER {id} {part} size=0603 volts=50 pack=100 stock=10000"
 }
@@ -424,6 +422,17 @@ fn offer_ten_ohms() {
 }
 
 const match_of_ten = "acme/ten single worst=9.9R..10.1R value=10R size=0603"
+
+test "a buyer isn't told that a match is gone while its offer stands" {
+  with_server(() => {
+    offer_ten_ohms()
+    expect send("buyer", "NEED e resistor 9..11 size=0603 volts=25 qty=7777")
+      == "OK\nMATCH e {match_of_ten} buy=7800\nREADY e"
+    expect send("buyer", "PING") == "OK"
+  })
+}
+
+// ## Values that could be misread
 
 test "a range is refused if its high end's prefix may be meant for the low end too" {
   with_server(() => {
