@@ -17,6 +17,7 @@
 6. When an offer is withdrawn, so is every match that used it, and no other.
 7. Once my offer or withdrawal is confirmed, it survives a crash, and nobody else can change it.
 8. However many buyers subscribe, a supplier has room to sign in and withdraw.
+9. I'm never told that a match is gone while its offers still stand.
 
 ## Other rules
 - A notation that could mean two things is refused: a capacitor's value as a bare number (`104`), in `MF` or `FF`, or with a closing small `f` after the prefix `m` or no prefix (`1mf`, `4m7f`, `1f`), the prefix `M` with `OHM` or `OHMS` all in capitals (`10MOHM`, `1M5OHM`), a comma that doesn't separate thousands (`4,7k`), a range with three dots (`100...470k`), a range from a bare number other than zero to a value that its prefix scales (`4.6..4.8k`, but not `9..10R5`), a tolerance as a bare number, and the letters B, C, D, F and G on a capacitor of 10 pF or less.

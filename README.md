@@ -83,7 +83,7 @@ The proofs take the store's library at its word, on what a table holds and on wh
 - When an offer is withdrawn or replaced, the buyer gets a `GONE` for every match that it was sent and that used the offer, and for no other.
 - Every `MATCH` is a real match in the version of the catalog that the buyer has reached. When the search has nothing left to do, the buyer has been sent them all.
 - No request is answered until the buyer has caught up with the catalog as it was after the request was read.
-- These stop where a notice is handed over to be written, and only cover the notices that go through `announce` in src/feed.stet, as all do today. They suppose that each version of the catalog comes from the last by the store's rules, below.
+- These cover every notice that the feed makes, since one that doesn't go through `announce` doesn't compile. They stop where a notice is handed over, so that it's then passed on and written, just once, is only tested. They suppose that each version of the catalog comes from the last by the store's rules, below.
 
 **Output** that has been sent to a connection is flushed at once, even if the client has more requests waiting.
 

@@ -6,6 +6,7 @@
 part feed_terms
 
 import tasks
+import ./announcement { Announcement, announce }
 import ./catalog { Catalog, Serial }
 import ./matching { Match, Need }
 import ./parts { Name, Offer }
@@ -84,7 +85,7 @@ pub fn Feed.cancel(edit self, id: Name) {
 
 // Moves on to a later version of the catalog. What's gone is told first, since a new offer may
 // have the name of one that it replaced. New pairs are left for `search`.
-pub fn Feed.catch_up<E>(edit self, latest: Frozen<Catalog>, tell: fn(Notice) fails E) {
+pub fn Feed.catch_up<E>(edit self, latest: Frozen<Catalog>, tell: fn(Announcement) fails E) {
   spec seen = old @seen
 
   // Withdrawing an offer withdraws every match that used it.
@@ -149,7 +150,7 @@ pub fn Feed.catch_up<E>(edit self, latest: Frozen<Catalog>, tell: fn(Notice) fai
   @seen = latest
 }
 
-fn Feed.tell_of_new_singles<E>(self, latest: Catalog, tell: fn(Notice) fails E) {
+fn Feed.tell_of_new_singles<E>(self, latest: Catalog, tell: fn(Announcement) fails E) {
   claim if succeeds {
     every id, subscription in @subscriptions {
       every found: Match {
@@ -191,7 +192,7 @@ fn Feed.tell_of_new_singles<E>(self, latest: Catalog, tell: fn(Notice) fails E) 
   }
 }
 
-fn Feed.tell_of_loss<E>(self, latest: Catalog, serial: Serial, tell: fn(Notice) fails E) {
+fn Feed.tell_of_loss<E>(self, latest: Catalog, serial: Serial, tell: fn(Announcement) fails E) {
   claim if succeeds {
     every id, subscription in @subscriptions {
       subscription.was_told_of_loss(id, @seen, latest, serial)
@@ -221,7 +222,7 @@ fn Subscription.tell_of_loss<E>(
   latest: Catalog,
   serial: Serial,
   offer: Offer,
-  tell: fn(Notice) fails E,
+  tell: fn(Announcement) fails E,
 ) {
   proved require seen.row(serial) == offer
   claim if succeeds { @was_told_of_loss(id, seen, latest, serial) }
@@ -247,7 +248,7 @@ fn Subscription.tell_of_loss<E>(
 
 // Finds some of the matches that the buyer hasn't been told of. The needs take turns, and the next
 // call goes on from where this one reached the limit. A new need starts at once.
-pub fn Feed.search<E>(edit self, tell: fn(Notice) fails E, limit: Int = turn_size) {
+pub fn Feed.search<E>(edit self, tell: fn(Announcement) fails E, limit: Int = turn_size) {
   // The matches that a buyer is taken to hold are those that it held, and those that it's sent.
   claim if succeeds and (old self).is_valid() {
     @is_valid() and every id, before in old @subscriptions {
@@ -280,7 +281,7 @@ fn Subscription.search<E>(
   id: Name,
   catalog: Catalog,
   limit: Int,
-  tell: fn(Notice) fails E,
+  tell: fn(Announcement) fails E,
 ) -> Int {
   claim if succeeds and (old self).is_valid(catalog) {
     @has_added_what_was_told(old self, id, catalog)
@@ -314,7 +315,7 @@ fn Subscription.find_pairs<E>(
   catalog: Catalog,
   limit: Int,
   id: Name,
-  tell: fn(Notice) fails E,
+  tell: fn(Announcement) fails E,
 ) -> Int {
   spec before = old self
   proved require @stage is not :new
@@ -355,7 +356,7 @@ fn Subscription.find_pairs<E>(
   looked_at
 }
 
-fn each_single<E>(catalog: Catalog, need: Need, id: Name, tell: fn(Notice) fails E) {
+fn each_single<E>(catalog: Catalog, need: Need, id: Name, tell: fn(Announcement) fails E) {
   claim if succeeds {
     every serial: Serial {
       if single_of(catalog, need, serial) is some(found) { was_told(:found(id, found)) }
@@ -410,7 +411,7 @@ fn each_pair<E>(
   offer: Offer,
   includes: fn(Serial) -> Bool,
   as_notice: fn(Match) -> Notice,
-  tell: fn(Notice) fails E,
+  tell: fn(Announcement) fails E,
 ) -> Int {
   proved require catalog.row(serial) == offer
   claim if succeeds {
@@ -479,9 +480,6 @@ fn each_pair<E>(
 
   looked_at
 }
-
-// Every notice goes through here, since a claim can't name the calls of a parameter.
-fn announce<E>(notice: Notice, tell: fn(Notice) fails E) { tell(notice) }
 
 fn let_others_run() {
   if not tasks.yield_now() { fail Interrupted {} }

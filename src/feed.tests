@@ -16,8 +16,8 @@ type Limit = Int where 1 <= it <= 20
 // Returns the need of each match that one call of `search` finds.
 fn search_once(edit feed: Feed, limit: Int) -> List<Name> {
   var needs = List<Name>()
-  feed.search(notice => {
-    if notice is :found(need, _) { needs.push(need) }
+  feed.search(told => {
+    if told.notice is :found(need, _) { needs.push(need) }
   }, limit)
 
   needs

@@ -294,7 +294,7 @@ fn World.subscribe_or_cancel(edit self, edit rng: Rng) {
 
 // Straight after this, the buyer holds nothing that isn't a match, even in the middle of a search.
 fn World.catch_up(edit self) {
-  @feed.catch_up(Frozen.of(copy @catalog), notice => @buyer.hear(line(notice)))
+  @feed.catch_up(Frozen.of(copy @catalog), told => @buyer.hear(line(told.notice)))
   @offers_seen = @offers
   for id, need in @needs {
     matches = need.matches(@offers)
@@ -304,7 +304,7 @@ fn World.catch_up(edit self) {
 
 // READY comes only after every standing match.
 fn World.search(edit self, limit: Int) {
-  @feed.search(notice => @buyer.hear(line(notice)), limit)
+  @feed.search(told => @buyer.hear(line(told.notice)), limit)
   for (id, held) in @buyer.newly_ready { expect @needs.get(id)?.matches(@offers_seen) == held }
   @buyer.newly_ready.clear()
 }

@@ -4,9 +4,10 @@ import net
 import server/config
 import server/listener { Connection }
 import server/saved_state
+import ./announcement { Announcement, announce }
 import ./buyers { Buyers, Place }
 import ./catalog { Catalog, database }
-import ./feed { Feed, Notice }
+import ./feed { Feed }
 import ./notices
 import ./protocol
 import ./rejection { Rejection }
@@ -35,6 +36,10 @@ pub fn handle_connection(edit connection: Connection, tokens: config.Tokens) {
 
   // Nothing that's sent is left waiting for a later search or save.
   claim never uses Connection.send except [send_now]
+
+  // Every notice comes from a step whose claims say what it may be.
+  claim never uses announce except [Feed.catch_up, Feed.search]
+  claim never uses notices.line except [send_later]
 
   var session = Session {}
   loop {
@@ -68,8 +73,8 @@ fn Session.push_notices(edit self, edit connection: Connection) fails listener.E
 
   var unsent = ""
   {
-    @feed.catch_up(database.state(), notice => send_later(edit connection, edit unsent, notice))
-    @feed.search(notice => send_later(edit connection, edit unsent, notice))
+    @feed.catch_up(database.state(), told => send_later(edit connection, edit unsent, told))
+    @feed.search(told => send_later(edit connection, edit unsent, told))
   } catch feed.Interrupted(_) {
     fail listener.EndReason.aborted
   }
@@ -77,8 +82,8 @@ fn Session.push_notices(edit self, edit connection: Connection) fails listener.E
   if not unsent.is_empty() { send_now(edit connection, unsent) }
 }
 
-fn send_later(edit connection: Connection, edit unsent: Text, notice: Notice) {
-  unsent.add(notices.line(notice))
+fn send_later(edit connection: Connection, edit unsent: Text, told: Announcement) {
+  unsent.add(notices.line(told.notice))
   if unsent.size >= write_size {
     send_now(edit connection, unsent)
     unsent.clear()
