@@ -1,12 +1,7 @@
 # Notes
 
 ## Open questions about the spec
-- **Can two parts share the voltage?** We say no. Each part of a pair has to be rated for all of it, since leakage can put nearly all of it across one capacitor in series.
-- **Should a pair be sent if one of its parts would do alone?** We say no. The buyer gets that part as a single match, for at least as long as the pair would have stood.
-- **What is a size?** We take it to be a chip footprint, and a buyer lists those that the board can take. A smaller one isn't assumed to fit. Leaded parts and cans can't be named yet.
-- **Do power, dielectric, drift or price count?** The spec names none of them, so they aren't carried, and a buyer has to check them before ordering.
-- **Who may connect?** Suppliers sign in, so that nobody else can withdraw their offers. Buyers don't, so anyone who can reach the port can see every offer.
-- **How many pairs does a buyer want?** We send them all. On 100,000 resistors of standard values, `4k65..4k75` gets three million. The alternative is the best few, which needs a rule for what's best.
+None.
 
 ## Rules that must always hold
 1. A match stays inside my range at both extremes of its tolerance.
@@ -18,17 +13,22 @@
 7. Once my offer or withdrawal is confirmed, it survives a crash, and nobody else can change it.
 8. However many buyers subscribe, a supplier has room to sign in and withdraw.
 9. I'm never told that a match is gone while its offers still stand.
+10. A value or a range in one of the doubtful forms below is refused, and changes nothing.
 
 ## Other rules
 - A notation that could mean two things is refused: a capacitor's value as a bare number (`104`), in `MF` or `FF`, or with a closing small `f` after the prefix `m` or no prefix (`1mf`, `4m7f`, `1f`), the prefix `M` with `OHM` or `OHMS` all in capitals (`10MOHM`, `1M5OHM`), a comma that doesn't separate thousands (`4,7k`), a range with three dots (`100...470k`), a range from a bare number other than zero to a value that its prefix scales (`4.6..4.8k`, but not `9..10R5`), a tolerance as a bare number, and the letters B, C, D, F and G on a capacitor of 10 pF or less.
 - A resistor's bare number is ohms, and never a marking code, so `472` is 472 ohms. `m` is milli and `M` is mega. A size without `M` is in inches.
 - A value has to be a whole number of nano-ohms, attofarads or millivolts, and at most 4 GΩ or 4 F at its high extreme. Its low extreme has to be above zero, so a zero-ohm jumper can't be offered. A need's range may start at zero, and that end may be bare for either kind (`0..100n`, `0.0..4k7`).
+- A size is a chip footprint, and a smaller one isn't assumed to fit. Leaded parts and cans can't be named.
+- Power, dielectric, drift and price aren't carried, so a buyer has to check them before ordering.
+- Buyers don't sign in, so anyone who can reach the port can see every offer.
 - A quantity, a pack or a stock is at most 10^12 pieces. Stock may be zero, and pieces that don't fill a pack aren't quoted.
 - A quote reserves nothing, so several matches or buyers may be quoted the same stock. Each half of a pair comes from one offer, and small stocks aren't pooled. A pair may have two suppliers, and two of the buyer's sizes.
+- Each part of a pair has to be rated for the whole voltage. No pair is sent if one of its parts would do alone.
 - A pair's name has the older offer first. Its `worst` is rounded outward, to a nano-ohm or an attofarad.
 - Changing an offer, even just its stock, withdraws its matches and sends those that still hold again. Sending the same offer again, in any notation, changes nothing.
-- There's no limit on matches. On a large catalog, a wide range can have millions of pairs, and they come in no order of merit, sometimes after a long pause. Commands, withdrawals and new singles don't wait for that search to end, and nor do other clients. A buyer's needs take turns at searching.
-- A buyer who falls behind may never hear of an offer that came and went meanwhile. One who reads nothing for a minute while output is waiting is disconnected.
+- There's no limit on matches, and every pair is sent. On a large catalog, a wide range can have millions of pairs, and they come in no order of merit, sometimes after a long pause. Commands, withdrawals and new singles don't wait for that search to end, and nor do other clients. A buyer's needs take turns at searching.
+- A buyer who falls behind may never hear of an offer that came and went meanwhile. One who reads nothing for a minute while output is waiting is disconnected. A slow reader has no other limit, though it keeps an old version of the catalog in memory, up to about 12 MB for each 100,000 offers.
 - A connection with no needs is closed after a minute of silence. A buyer's needs end once it has closed its sending side and its requests have been answered, and it gets no `GONE` for a need that has ended.
 - If a client sends ahead and then closes its connection altogether, its later requests may not be run.
 - An offer stands until it's withdrawn, even if its supplier disconnects or is taken out of `SUPPLIERS`. To clear those, the operator signs in under that name.
