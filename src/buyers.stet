@@ -4,6 +4,7 @@ pub shared port Buyers = Places { admit, release }
 
 pub type Places { size: Size, taken: Set<Int> = Set(), last_id: Int = 0 }
   claim @taken.size <= @size
+  claim every id in @taken { id <= @last_id }
 
 // A buyer holds one of these. Dropping it frees the place, even after a panic.
 pub unique type Place { id: Int } cleanup Buyers.release(id)
@@ -18,6 +19,7 @@ pub fn Places.new(room: Size) -> Places {
 
 pub fn Places.admit(edit self) -> Place? {
   claim (result is none) == (old @taken.size == @size)
+  claim if result is some(place) { @taken.has(place.id) and @taken.size == old @taken.size + 1 }
 
   if @taken.size == @size { return none }
   @last_id += 1
