@@ -1,7 +1,7 @@
 # Notes
 
 ## Open questions about the spec
-None.
+- **Will a supplier share a public address with many buyers,** as behind a proxy that isn't on a private network? We suppose not. Once three quarters of the room is taken, the listener turns away a public address that holds many connections, before it can know that the newcomer is a supplier. Its `behind_proxy` option would lift that, but would let any one address fill the broker.
 
 ## Rules that must always hold
 1. A match stays inside my range at both extremes of its tolerance.

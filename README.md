@@ -9,7 +9,7 @@ A broker for scarce resistors and capacitors. Suppliers publish offers in whatev
 
 `SUPPLIERS` is a list of `name:token` pairs with commas between them. Make each token from 16 random bytes, since nothing limits guesses from a private network or through a proxy. The connection isn't encrypted, so keep it on a private network or behind a TLS proxy.
 
-There's room for one connection for each 2 MB of memory (`STET_MEMORY`, or the machine's), or fewer if the process is short of file descriptors. An eighth of that room, rounded up, is kept from buyers, so with room for 47 there can be 41 buyers. A buyer is any connection that holds a need, signed in or not. A valid `NEED` that would make one too many gets `BYE full` in place of its reply. A buyer's place is free again once it cancels its last need or its connection ends. **Clients without needs can still fill the broker on purpose,** and a supplier then gets `BYE full`.
+There's room for one connection for each 2 MB of memory (`STET_MEMORY`, or the machine's), or fewer if the process is short of file descriptors. An eighth of that room, rounded up, is kept from buyers, so with room for 47 there can be 41 buyers. A buyer is any connection that holds a need, signed in or not. A valid `NEED` that would make one too many gets `BYE full` in place of its reply. A buyer's place is free again once it cancels its last need or its connection ends. **Clients without needs can still fill the broker on purpose,** and a supplier then gets `BYE full`. That includes a refused buyer who goes on sending, for the few seconds that its connection takes to close.
 
 ## A session
 Connect with any TCP client. `>` is what's sent, and `<` is what comes back.
@@ -75,7 +75,9 @@ The proofs take the store's library at its word, on what a table holds and on wh
 
 **Notations:**
 - A value, a voltage or the end of a range that's accepted is read as exactly what its digits, point and SI prefix mean. So two that mean the same, if both are accepted, give the same number. A value that the broker writes is exact too.
-- A value that can be held is always accepted in the forms `4.7k` and `4k7`, with `m`, `k`, `M` or `G` for ohms, `p`, `n`, `u` or `m` for farads, and `m` or `k` for volts. That the other forms are accepted, and that ambiguous ones are refused, is only tested.
+- A value that can be held is always accepted in the forms `4.7k` and `4k7`, with `m`, `k`, `M` or `G` for ohms, `p`, `n`, `u` or `m` for farads, and `m` or `k` for volts. That the other forms are accepted is only tested.
+- A value, the end of a range or a tolerance's amount is never accepted if its letters are `MOHM` or `MOHMS`, or on a capacitor, `mf`, `MF`, `f` or none at all. A range may still start at a bare zero. That other ambiguous forms are refused is only tested.
+- A range with a bare low end is only accepted if it would be the same with the high end's prefix on that end too. That the rest are accepted, such as `0..100n`, is only tested.
 - Each of a size's two codes names that size and no other, and they give the same length and width to within 0.2 mm.
 - A tolerance such as `5%`, `±0.25pF` or `+80%/-20%` is read as written, if each side is a percentage with up to four decimals, or an accepted value that starts with a digit. It's then refused only if a part could be under a nano-ohm or an attofarad, or over 4 GΩ or 4 F. Other forms, such as the letters, are only tested.
 
@@ -84,6 +86,8 @@ The proofs take the store's library at its word, on what a table holds and on wh
 - Every `MATCH` is a real match in the version of the catalog that the buyer has reached. When the search has nothing left to do, the buyer has been sent them all.
 - No request is answered until the buyer has caught up with the catalog as it was after the request was read.
 - These cover every notice that the feed makes, since one that doesn't go through `announce` doesn't compile. They stop where a notice is handed over, so that it's then passed on and written, just once, is only tested. They suppose that each version of the catalog comes from the last by the store's rules, below.
+
+**Room for suppliers.** Buyers' places are the room less an eighth, rounded up. A place is given out only if one is free, and is refused only if none is. A connection has a place for just as long as it holds a need. That a place is free again once it's given up, and that a supplier then does get in, are only tested.
 
 **Output** that has been sent to a connection is flushed at once, even if the client has more requests waiting.
 
@@ -98,6 +102,7 @@ The proofs take the store's library at its word, on what a table holds and on wh
 - That no `MATCH` or `GONE` is sent twice, that a replaced offer's `GONE` comes before its new `MATCH`, and that `READY` comes once, after every standing match, and a search ends. These use the same model.
 - That the steps above add up, in the running broker: it's compared with a plain list while suppliers race and the power fails, and a `PING` is sent while a buyer is behind.
 - That confirmed changes survive a crash, and that a slow buyer holds up nobody else.
+- That a supplier can sign in and withdraw while buyers arrive at once, cancel and disconnect, and that a panic frees a buyer's place.
 - That a buyer's searches take short turns, and that none is left waiting.
 - That a token isn't sent back, logged or saved. The limit on wrong tokens (`ERR later`) is the library's, and isn't tested here.
-- The built broker, with 100,000 offers, with 1,000 needs, with 200 buyers searching at once, and with so many buyers that the next gets `BYE full`.
+- The built broker, with 100,000 offers, with 1,000 needs, with 200 buyers searching at once, and with so many buyers that the next gets `BYE full` while a supplier still gets in.
