@@ -127,9 +127,6 @@ proof fn digits_of_decimal(text: [u8]) {
   }
 
   if are_digits(whole + fraction) {
-    point: [u8] = if text.has('.') { ['.'] } else { [] }
-    prove are_digits(whole) and are_digits(fraction)
-    prove text == whole + point + fraction
     prove digits_in(whole) == whole and digits_in(fraction) == fraction
   }
 }
@@ -150,7 +147,6 @@ proof fn letters_among_digits(number: [u8], prefix: [u8], fraction: [u8], symbol
   claim only_letters(number + prefix + fraction + symbol) == prefix + symbol
 
   prove only_letters(number) == [] and only_letters(fraction) == []
-  prove only_letters(prefix) == prefix and only_letters(symbol) == symbol
 }
 
 proof fn doubtful_letters_are_known(unit: Unit, prefix: Str, symbol: Str) {
