@@ -76,7 +76,7 @@ The proofs take the store's library at its word, on what a table holds and on wh
 **Notations:**
 - A value, a voltage or the end of a range that's accepted is read as exactly what its digits, point and SI prefix mean. So two that mean the same, if both are accepted, give the same number. A value that the broker writes is exact too.
 - A value that can be held is always accepted in the forms `4.7k` and `4k7`, with `m`, `k`, `M` or `G` for ohms, `p`, `n`, `u` or `m` for farads, and `m` or `k` for volts. That the other forms are accepted is only tested.
-- A value, the end of a range or a tolerance's amount is never accepted if its letters are `MOHM` or `MOHMS`, or on a capacitor, `mf`, `MF`, `f` or none at all. A range may still start at a bare zero. That other ambiguous forms are refused is only tested.
+- A value, the end of a range or a tolerance's amount is never accepted if its letters are `MOHM` or `MOHMS` on a resistor, or `mf`, `MF`, `f` or none at all on a capacitor. A range may still start at a bare zero. That other ambiguous forms are refused is only tested.
 - A range with a bare low end is only accepted if it would be the same with the high end's prefix on that end too. That the rest are accepted, such as `0..100n`, is only tested.
 - Each of a size's two codes names that size and no other, and they give the same length and width to within 0.2 mm.
 - A tolerance such as `5%`, `±0.25pF` or `+80%/-20%` is read as written, if each side is a percentage with up to four decimals, or an accepted value that starts with a digit. It's then refused only if a part could be under a nano-ohm or an attofarad, or over 4 GΩ or 4 F. Other forms, such as the letters, are only tested.
@@ -87,7 +87,7 @@ The proofs take the store's library at its word, on what a table holds and on wh
 - No request is answered until the buyer has caught up with the catalog as it was after the request was read.
 - These cover every notice that the feed makes, since one that doesn't go through `announce` doesn't compile. They stop where a notice is handed over, so that it's then passed on and written, just once, is only tested. They suppose that each version of the catalog comes from the last by the store's rules, below.
 
-**Room for suppliers.** Buyers' places are the room less an eighth, rounded up. A place is given out only if one is free, and is refused only if none is. A connection has a place for just as long as it holds a need. That a place is free again once it's given up, and that a supplier then does get in, are only tested.
+**Room for suppliers.** Buyers' places are the room less an eighth, rounded up. A place is given out only if one is free, and is refused only if none is. A connection has a place for just as long as it holds a need. Finding how much room there is, freeing a place that's given up, and that a supplier then does get in, are only tested.
 
 **Output** that has been sent to a connection is flushed at once, even if the client has more requests waiting.
 
