@@ -11,6 +11,8 @@ A broker for scarce resistors and capacitors. Suppliers publish offers in whatev
 
 There's room for one connection for each 2 MB of memory (`STET_MEMORY`, or the machine's), or fewer if the process is short of file descriptors. An eighth of that room, rounded up, is kept from buyers, so with room for 47 there can be 41 buyers. A buyer is any connection that holds a need, signed in or not. A valid `NEED` that would make one too many gets `BYE full` in place of its reply. A buyer's place is free again once it cancels its last need or its connection ends. **Clients without needs can still fill the broker on purpose,** and a supplier then gets `BYE full`. That includes a refused buyer who goes on sending, for the few seconds that its connection takes to close.
 
+**A supplier mustn't share a public address with many buyers,** as it would behind a proxy that isn't on a private network. Once three quarters of the room is taken, a public address that holds many connections is turned away, before the broker can know that the newcomer is a supplier.
+
 ## A session
 Connect with any TCP client. `>` is what's sent, and `<` is what comes back.
 
