@@ -34,12 +34,12 @@ Connect with any TCP client. `>` is what's sent, and `<` is what comes back.
        buyer< GONE r12 acme/a+acme/b
 
 ## The protocol
-A request is a line of UTF-8, of up to 1,024 bytes. Its `label=value` words can be in any order, and only `pairs` may be left out. A kind is `resistor` or `capacitor`. An id is 1 to 64 ASCII letters, digits, `-`, `_` or `.`. Replies come in order, so you can send ahead, as long as you keep reading.
+A request is a line of UTF-8, of up to 1,024 bytes. Its `label=value` words can be in any order, and only `price` and `pairs` may be left out. A kind is `resistor` or `capacitor`. An id is 1 to 64 ASCII letters, digits, `-`, `_` or `.`. Replies come in order, so you can send ahead, as long as you keep reading.
 
 | Request | Reply |
 |-|-|
 | `SUPPLIER token` | `OK name`. The next three need this first |
-| `OFFER id kind value tol= size= volts= pack= stock=` | `OK low..high`, once it's on disk. It replaces your offer with that id. `pack` and `stock` are in pieces |
+| `OFFER id kind value tol= size= volts= pack= stock= price=` | `OK low..high`, once it's on disk. It replaces your offer with that id. `pack` and `stock` are in pieces |
 | `WITHDRAW id` | `OK`, once it's on disk |
 | `OFFERS` | `OK n`, and then n lines with your ids |
 | `NEED id kind low..high size= volts= qty= pairs=` | `OK`. The range includes its ends, and each end needs its own prefix, as in `4.6k..4.8k`. If the high end has a prefix that scales it, the low end can't be a bare number other than zero, so write `100R..470k` and not `100..470k`. `size` is a list, and `pairs` is `yes` or `no` (the default) |
@@ -64,6 +64,11 @@ A rejected request changes nothing, and gets `ERR bad` and the part at fault, `E
 | Voltage | `6.3` `6.3V` `6V3` `6300mV` |
 | Tolerance | `5%` `±5%` `+/-5%` `J`; `+80%/-20%` `Z`. It can also be an amount, such as `0.25pF` |
 | Size | `0603` `1608M`. The sizes are 01005, 0201, 0402, 0603, 0805, 1206, 1210, 1812, 2010, 2220 and 2512 |
+
+### Prices
+A broker has one currency, which the operator chooses, and no line names it.
+
+`price=0.01,1000:0.004,5000:0.002` is the price of one piece, and then up to ten quantity breaks. A price is digits, perhaps with a point and one to six decimals. It's above zero and at most 1,000,000. A break's pieces are digits, from 2 to 10^12, and more than the previous break's. Prices needn't fall.
 
 ## What's proved
 The proofs take the store's library at its word, on what a table holds and on when a change is on disk. They don't rule out a panic.

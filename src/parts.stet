@@ -1,4 +1,5 @@
 // What suppliers offer.
+import ./prices { Prices }
 import ./units { Unit, Value }
 
 pub table Kind | unit: Unit {
@@ -64,4 +65,5 @@ pub data Offer {
   volts: Value,
   pack: Pieces,
   stock: Stock,  // in pieces, and not packs
+  prices: Prices? = none,
 } where extremes.low > 0

@@ -1,6 +1,7 @@
 // Parses a line into a request. README.md lists the commands.
 import ./matching { Need }
 import ./parts { Footprint, Kind, Name, Offer, Pieces, Span, Stock }
+import ./prices { Break, Price, Prices }
 import ./rejection { Rejection }
 import ./tolerance
 import ./units { Value }
@@ -43,7 +44,7 @@ fn parse_offer(supplier: Name, id: Str, kind: Kind, value: Str, rest: [Str]) -> 
 
   claim if units.is_doubtful(value, unit_of(kind)) { fails }
 
-  fields = Fields(rest, ["tol", "size", "volts", "pack", "stock"])
+  fields = Fields(rest, ["tol", "size", "volts", "pack", "stock", "price"])
   nominal = units.parse(value, kind.unit) else fail Rejection.bad("value")
   if nominal == 0 { fail Rejection.bad("value") }
 
@@ -57,6 +58,7 @@ fn parse_offer(supplier: Name, id: Str, kind: Kind, value: Str, rest: [Str]) -> 
     volts: fields.read("volts", parse_volts),
     pack: fields.read("pack", parse_pieces),
     stock: fields.read("stock", text => Stock.of(try text.parse_digits(10))),
+    prices: fields.read_optional("price", parse_prices),
   }
 }
 
@@ -68,7 +70,7 @@ fn parse_need(kind: Kind, range: Str, rest: [Str]) -> Need {
     sizes: fields.read("size", parse_sizes),
     volts: fields.read("volts", parse_volts),
     quantity: fields.read("qty", parse_pieces),
-    has_room_for_pairs: fields.values.has("pairs") and fields.read("pairs", parse_yes_or_no),
+    has_room_for_pairs: fields.read_optional("pairs", parse_yes_or_no) else false,
   }
 }
 
@@ -89,6 +91,10 @@ fn Fields.new(words: [Str], labels: [Str]) -> Fields {
 fn Fields.read<T: Owned>(self, label: Str, parse_value: fn(Str) -> T?) -> T {
   text = @values.get(label) else fail Rejection.bad(label)
   parse_value(text) else fail Rejection.bad(label)
+}
+
+fn Fields.read_optional<T: Owned>(self, label: Str, parse_value: fn(Str) -> T?) -> T? {
+  if @values.has(label) { @read(label, parse_value) } else { none }
 }
 
 fn parse_id(word: Str) -> Name { Name.of(word) else fail Rejection.bad("id") }
@@ -145,6 +151,30 @@ fn parse_volts(text: Str) -> Value? {
 }
 
 fn parse_pieces(text: Str) -> Pieces? { Pieces.of(try text.parse_digits(10)) }
+
+// Reads a price and its quantity breaks, such as 0.01,1000:0.004,5000:0.002.
+fn parse_prices(text: Str) -> Prices? {
+  items = text.split(',').list()
+  var breaks = List<Break>()
+  for item in items[1..] { breaks.push(try parse_break(item)) }
+  if breaks.size > prices.max_breaks or not prices.are_rising(breaks) { return none }
+  Prices { first: try parse_price(items[0]), breaks }
+}
+
+fn parse_break(text: Str) -> Break? {
+  (count, price) = text.cut(':')
+  pieces = try parse_pieces(count)
+  if pieces < 2 { none } else { Break { pieces, price: try parse_price(try price) } }
+}
+
+fn parse_price(text: Str) -> Price? {
+  claim if result is some(price) { units.is_decimal_for(text, 6, price) }
+
+  (whole, fraction) = text.cut('.')
+  if whole.is_empty() { return none }
+  if fraction is some(digits) and digits.size is not 1..=prices.places { return none }
+  Price.of(try units.parse_decimal(text, prices.places))
+}
 
 table parse_yes_or_no(text: Str) -> Bool? {
   "yes" => true

@@ -25,6 +25,32 @@ test "a rejected offer is told which part is at fault" {
   }
 }
 
+test "prices are read in millionths, however they're written" {
+  text = each("0.01,1000:0.004", "0.0100,1000:0.004000", "00.01,01000:0.0040")
+  expect parse_prices(text)
+    == Prices { first: 10_000, breaks: [Break { pieces: 1_000, price: 4_000 }] }
+}
+
+// A price and that many breaks.
+fn with_breaks(count: Int) -> Text { "1" + List.filled_by(count, i => ",{i + 2}:1").join("") }
+
+test "prices may reach their limits, and needn't fall" {
+  for text in ["0.000001", "1000000.000000", "1,2:3,1000000000000:1000000", with_breaks(10)] {
+    expect rejection_of("{offer_line} price={text}") is none
+  }
+}
+
+test "any other price is refused" {
+  alone = "0 0.000000 .5 1. 0,01 $1 +1 -1 1e3 1k 1.2.3 0.0000001 0.0100000 1000000.01 100:0.01"
+  breaks = "1:0.005 100:0 100:0.005,100:0.004 500:0.005,100:0.004 100 100: :1 +9:1 9:1:1 9:.5 9:1,"
+  texts = ["", "1,", "9".repeat(40), "1,1000000000001:1", with_breaks(11)]
+    + alone.words().map(text => "{text}")
+    + breaks.words().map(text => "0.01,{text}")
+  for text in texts {
+    expect (text, rejection_of("{offer_line} price={text}")) == (text, "ERR bad price")
+  }
+}
+
 const need_line = "NEED n resistor 4k6..4k8 size=0402,0603 volts=50 qty=1200"
 
 test "a need is the same however it's written" {
