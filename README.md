@@ -50,7 +50,7 @@ These can come between replies:
 
 | Notice | Meaning |
 |-|-|
-| `MATCH need name wiring worst= value= size= buy=` | The wiring is `single`, `series` or `parallel`. The name is `acme/a`, `acme/a+bolt/b`, or `acme/a*2` for two of the same part. `worst` is the extremes of the whole match. The last three have an item for each offer in the name, and `buy` is in pieces |
+| `MATCH need name wiring worst= value= size= buy= cost=` | The wiring is `single`, `series` or `parallel`. The name is `acme/a`, `acme/a+bolt/b`, or `acme/a*2` for two of the same part. `worst` is the extremes of the whole match. The next three have an item for each offer in the name, and `buy` is in pieces. `cost` is the total, and is left out unless every offer in the name has a price |
 | `GONE need name` | That match is withdrawn |
 | `READY need` | You've had every standing match, singles first. New ones follow as they're offered |
 | `BYE why` | The broker is closing the connection: `idle`, `too-long`, `full` or `shutdown` |
@@ -69,6 +69,8 @@ A rejected request changes nothing, and gets `ERR bad` and the part at fault, `E
 A broker has one currency, which the operator chooses, and no line names it.
 
 `price=0.01,1000:0.004,5000:0.002` is the price of one piece, and then up to ten quantity breaks. A price is digits, perhaps with a point and one to six decimals. It's above zero and at most 1,000,000. A break's pieces are digits, from 2 to 10^12, and more than the previous break's. Prices needn't fall.
+
+Every piece costs the price of the last break that `buy` reaches, or else the first price. Two of the same part are one purchase. You're quoted the cheapest whole packs that cover your need and are in stock, even if fewer would do, and of equal costs the fewest. From an offer with no price, you're quoted the fewest. A cost is exact, with two decimals or as many more as it takes.
 
 ## What's proved
 The proofs take the store's library at its word, on what a table holds and on when a change is on disk. They don't rule out a panic.

@@ -1,5 +1,6 @@
 // Decides what would do a buyer's job. No other module can make a Match.
 import ./parts { Footprint, Kind, Offer, Pieces, Span }
+import ./prices { Cost }
 import ./units { Value }
 import ./wiring { Wiring, is_within }
 
@@ -13,13 +14,14 @@ pub data Need {
 }
 
 // What to order from one offer.
-pub data Lot { offer: Offer, pieces: Int }
+pub data Lot { offer: Offer, pieces: Pieces }
 
 // A single part has no wiring. A pair has one lot if both of its parts come from the same offer.
 pub type Match {
   pub readonly wiring: Wiring?,
   pub readonly extremes: Span,
   pub readonly lots: List<Lot>,
+  pub readonly cost: Cost?,  // It has one if all of its offers have prices.
 }
 
 pub fn single(need: Need, offer: Offer) -> Match? {
@@ -30,6 +32,7 @@ pub fn single(need: Need, offer: Offer) -> Match? {
       and found.extremes == offer.extremes
       and found.lots.size == 1
       and is_quote(found.lots[0], offer, need.quantity)
+      and is_total(found.cost, found.lots)
   }
 
   // No part that's within its tolerance is outside the buyer's range.
@@ -40,7 +43,9 @@ pub fn single(need: Need, offer: Offer) -> Match? {
   }
 
   if not has_ratings(need, offer) or not need.range.covers(offer.extremes) { return none }
-  Match { wiring: none, extremes: offer.extremes, lots: [try quote(offer, need.quantity)] }
+  pieces = try quote(offer, need.quantity)
+  lots: List<Lot> = [Lot { offer, pieces }]
+  Match { wiring: none, extremes: offer.extremes, lots, cost: cost_of(offer, pieces) }
 }
 
 // a and b may be the same offer. If either would do alone, the pair is left out.
@@ -56,6 +61,7 @@ pub fn pair(need: Need, a: Offer, b: Offer) -> Match? {
     found.lots.size == (if a == b { 1 } else { 2 })
       and is_quote(found.lots[0], a, wanted)
       and is_quote(found.lots[found.lots.size - 1], b, wanted)
+      and is_total(found.cost, found.lots)
   }
 
   claim if result is some(found) {
@@ -69,13 +75,15 @@ pub fn pair(need: Need, a: Offer, b: Offer) -> Match? {
 
   if not (may_be_half(need, a) and may_be_half(need, b)) { return none }
   (way, extremes) = try (wired(need, :series, a, b) else wired(need, :parallel, a, b))
-  lots: List<Lot> = if a == b {
-    [try quote(a, 2 * need.quantity)]
-  } else {
-    [try quote(a, need.quantity), try quote(b, need.quantity)]
+  if a == b {
+    pieces = try quote(a, 2 * need.quantity)
+    lots: List<Lot> = [Lot { offer: a, pieces }]
+    return Match { wiring: way, extremes, lots, cost: cost_of(a, pieces) }
   }
 
-  Match { wiring: way, extremes, lots }
+  (of_a, of_b) = (try quote(a, need.quantity), try quote(b, need.quantity))
+  lots: List<Lot> = [Lot { offer: a, pieces: of_a }, Lot { offer: b, pieces: of_b }]
+  Match { wiring: way, extremes, lots, cost: prices.total(cost_of(a, of_a), cost_of(b, of_b)) }
 }
 
 // Wherever each part is within its tolerance, the pair is inside the extremes that the buyer was
@@ -126,12 +134,16 @@ fn has_ratings(need: Need, offer: Offer) -> Bool {
   offer.kind == need.kind and need.sizes.has(offer.size) and offer.volts >= need.volts
 }
 
-fn quote(offer: Offer, wanted: Int) -> Lot? {
+// Returns how many pieces to buy.
+fn quote(offer: Offer, wanted: Int) -> Pieces? {
   require 1 <= wanted <= 2 * parts.max_pieces
 
-  pieces = wanted.round_up(offer.pack)
-  if pieces > offer.stock { none } else { Lot { offer, pieces } }
+  fewest = wanted.round_up(offer.pack)
+  if fewest > offer.stock { return none }
+  offer.prices?.cheapest(fewest, offer.pack, offer.stock) else fewest
 }
+
+fn cost_of(offer: Offer, pieces: Pieces) -> Cost? { offer.prices?.cost(pieces) }
 
 // ## The terms that the claims use
 
@@ -161,10 +173,32 @@ spec fn has_packs(offer: Offer, wanted: Int) -> Bool {
   offer.stock / offer.pack * offer.pack >= wanted
 }
 
-// The lot is whole packs that are in stock and cover what's wanted, with no pack to spare.
+// The pieces are whole packs that are in stock and cover what's wanted.
+spec fn would_cover(pieces: Int, offer: Offer, wanted: Int) -> Bool {
+  pieces % offer.pack == 0 and wanted <= pieces <= offer.stock
+}
+
+// The lot would cover what's wanted. Any other that would costs more, or the same for more pieces.
+// Without a price, it has no pack to spare.
 spec fn is_quote(lot: Lot, offer: Offer, wanted: Int) -> Bool {
   lot.offer == offer
-    and lot.pieces % offer.pack == 0
-    and wanted <= lot.pieces <= offer.stock
-    and lot.pieces - offer.pack < wanted
+    and would_cover(lot.pieces, offer, wanted)
+    and if offer.prices is some(list) {
+      every other: Pieces {
+        if would_cover(other, offer, wanted) { prices.is_no_worse(list, lot.pieces, other) }
+      }
+    } else {
+      lot.pieces - offer.pack < wanted
+    }
+}
+
+// The cost is that of the one lot or of both, or none if one of them has no price.
+spec fn is_total(cost: Cost?, lots: [Lot]) -> Bool {
+  (first, last) = (lots[0], lots[lots.size - 1])
+  if first.offer.prices is some(one) and last.offer.prices is some(other) {
+    rest = if lots.size == 1 { 0 } else { prices.cost_by_list(other, last.pieces) }
+    cost is some(total) and total == prices.cost_by_list(one, first.pieces) + rest
+  } else {
+    cost is none
+  }
 }

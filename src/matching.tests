@@ -30,7 +30,7 @@ test "a quote is whole packs, and loose pieces in stock don't count" {
 }
 
 fn shown(found: Match?) -> Text? {
-  Match { wiring: way, extremes, lots } = try found
+  Match { wiring: way, extremes, lots, .. } = try found
   pieces = lots.map(lot => lot.pieces)
   "{(try way).name} {extremes.show(lots[0].offer.kind.unit)} {pieces}"
 }

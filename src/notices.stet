@@ -1,6 +1,7 @@
 // Writes the lines that a buyer is sent. README.md explains them.
 import ./feed { Notice }
 import ./matching { Lot, Match }
+import ./prices
 import ./units
 
 pub fn line(notice: Notice) -> Text {
@@ -22,7 +23,8 @@ fn details(found: Match) -> Text {
   sizes = for_each_lot(found, lot => lot.offer.size.inch)
   pieces = for_each_lot(found, lot => "{lot.pieces}")
   wiring = found.wiring?.name else "single"
-  "{wiring} worst={found.extremes.show(unit)} value={values} size={sizes} buy={pieces}"
+  cost = if found.cost is some(total) { " cost={prices.show(total)}" } else { "" }
+  "{wiring} worst={found.extremes.show(unit)} value={values} size={sizes} buy={pieces}{cost}"
 }
 
 fn for_each_lot(found: Match, show: fn(Lot) -> Text) -> Text { found.lots.map(show).join(",") }

@@ -17,6 +17,7 @@ data ModelOffer {
   volts: Int,
   pack: Int,
   stock: Int,
+  prices: List<(Int, Int)>,  // in thousandths, from that many pieces on
 }
 
 data ModelNeed {
@@ -29,12 +30,35 @@ data ModelNeed {
   has_room: Bool,
 }
 
+// In thousandths.
+fn ModelOffer.cost(self, pieces: Int) -> Int? {
+  var cost: Int? = none
+  for (from, price) in @prices {
+    if pieces >= from { cost = pieces * price }
+  }
+
+  cost
+}
+
 // Returns how many pieces to buy, or none if the offer won't do whatever its value is.
 fn ModelNeed.pieces(self, offer: ModelOffer, per_board: Int) -> Int? {
   if offer.kind != @kind or not @sizes.has(offer.size) or offer.volts < @volts { return none }
-  var pieces = 0
-  while pieces < @quantity * per_board { pieces += offer.pack }
-  if pieces <= offer.stock { pieces } else { none }
+  var choices = List<Int>()
+  for pieces in 0..=offer.stock {
+    if pieces % offer.pack == 0 and pieces >= @quantity * per_board { choices.push(pieces) }
+  }
+
+  choices.min_by(pieces => (offer.cost(pieces) else 0, pieces))
+}
+
+fn total_cost(used: [ModelOffer], pieces: [Int]) -> Int? {
+  var total = 0
+  for at, offer in used { total += try offer.cost(pieces[at]) }
+  total
+}
+
+fn with_three_decimals(thousandths: Int) -> Text {
+  "{thousandths / 1000}.{(thousandths % 1000).zero_pad(3)}"
 }
 
 // Both extremes, in hundredths.
@@ -82,11 +106,13 @@ fn ModelNeed.worst(self, way: Str, used: [ModelOffer]) -> (Int, Int) {
 }
 
 // All of a MATCH line that follows the name.
-fn ModelNeed.details(self, way: Str, used: [ModelOffer], pieces: Str) -> Text {
+fn ModelNeed.details(self, way: Str, used: [ModelOffer], pieces: [Int]) -> Text {
   (low, high) = @worst(way, used)
   values = used.map(offer => @written(offer.value * 1_000_000_000)).join(",")
   sizes = used.map(offer => offer.size).join(",")
-  "{way} worst={@written(low)}..{@written(high)} value={values} size={sizes} buy={pieces}"
+  buy = pieces.map(count => "{count}").join(",")
+  cost = total_cost(used, pieces).map(sum => " cost={with_three_decimals(sum).trim_suffix("0")}")
+  "{way} worst={@written(low)}..{@written(high)} value={values} size={sizes} buy={buy}{cost else ""}"
 }
 
 // Returns the details of each match, by its name. The offers are oldest first.
@@ -94,14 +120,14 @@ fn ModelNeed.matches(self, offers: [ModelOffer]) -> Map<Text, Text> {
   var all = Map<Text, Text>()
   for at, a in offers {
     pieces = @pieces(a, 1) else continue
-    if @accepts_alone(a) { all[a.name] = @details("single", [a], "{pieces}") }
+    if @accepts_alone(a) { all[a.name] = @details("single", [a], [pieces]) }
     if @wiring(a, a) is some(way) and @pieces(a, 2) is some(both) {
-      all["{a.name}*2"] = @details(way, [a], "{both}")
+      all["{a.name}*2"] = @details(way, [a], [both])
     }
 
     for b in offers[at + 1..] {
       if @wiring(a, b) is some(way) and @pieces(b, 1) is some(others) {
-        all["{a.name}+{b.name}"] = @details(way, [a, b], "{pieces},{others}")
+        all["{a.name}+{b.name}"] = @details(way, [a, b], [pieces, others])
       }
     }
   }
@@ -232,6 +258,27 @@ fn ModelNeed.spell_range(self, edit rng: Rng) -> Text {
   }
 }
 
+// With so few prices, many costs tie. They may rise as well as fall.
+fn pick_prices(edit rng: Rng) -> List<(Int, Int)> {
+  var all = List<(Int, Int)>(), from = 1
+  for _ in 0..rng.below(5) {
+    all.push((from, pick(edit rng, [5, 10, 10, 20, 25, 400])))
+    from += 1 + rng.below(12)
+  }
+
+  all
+}
+
+fn ModelOffer.spell_prices(self, edit rng: Rng) -> Text {
+  var text = ""
+  for (from, price) in @prices {
+    text.add(if from == 1 { " price=" } else { ",{from}:" })
+    text.add(with_three_decimals(price) + "0".repeat(rng.below(4)))
+  }
+
+  text
+}
+
 // With so few values, many matches are exactly at the end of a range.
 fn World.publish(edit self, edit rng: Rng) {
   (supplier, id) = (pick(edit rng, ["acme", "bolt"]), rng.below(8))
@@ -245,11 +292,13 @@ fn World.publish(edit self, edit rng: Rng) {
     volts: pick(edit rng, [25, 50, 50]),
     pack: pick(edit rng, [1, 4, 5]),
     stock: pick(edit rng, [9, 12, 40, 40]),
+    prices: pick_prices(edit rng),
   }
 
   value = "{spell(edit rng, offer.kind, offer.value)} tol={spell_percent(edit rng, offer.percent)}"
   ratings = "size={size.spell(edit rng)} volts={spell_volts(edit rng, offer.volts)}"
-  @send(supplier, "OFFER {id} {offer.kind} {value} {ratings} pack={offer.pack} stock={offer.stock}")
+  terms = "pack={offer.pack} stock={offer.stock}{offer.spell_prices(edit rng)}"
+  @send(supplier, "OFFER {id} {offer.kind} {value} {ratings} {terms}")
   if @offers.has(offer) { return }
   @offers.retain(other => other.name != offer.name)
   @offers.push(offer)

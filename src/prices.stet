@@ -1,5 +1,5 @@
 // What a supplier charges. Every amount is a whole number of millionths of the broker's currency.
-import ./parts { Pieces }
+import ./parts { Pieces, Stock }
 
 pub const places = 6
 pub const max_breaks = 10
@@ -17,4 +17,55 @@ pub fn are_rising(breaks: [Break]) -> Bool {
   every later in 0..breaks.size {
     every earlier in 0..later { breaks[earlier].pieces < breaks[later].pieces }
   }
+}
+
+// What some pieces cost. It can be too large for an Int.
+pub type Cost = i128
+
+pub fn Prices.cost(self, pieces: Pieces) -> Cost {
+  claim result == cost_by_list(self, pieces)
+
+  price = @breaks.last_where(step => step.pieces <= pieces)?.price else @first
+  Cost(pieces) * price
+}
+
+// Returns the cheapest whole packs in stock that hold at least `fewest` pieces, and of those the
+// fewest. Between two breaks more pieces only cost more, so it tries just the first pack at each.
+pub fn Prices.cheapest(self, fewest: Pieces, pack: Pieces, stock: Stock) -> Pieces {
+  require fewest <= stock
+
+  var best = fewest
+  for step in @breaks {
+    pieces = step.pieces.round_up(pack)
+    if fewest < pieces <= stock and @cost(pieces) < @cost(best) { best = pieces }
+  }
+
+  best
+}
+
+// Two purchases have a total only if each has a cost.
+pub fn total(a: Cost?, b: Cost?) -> Cost? { (try a) + (try b) }
+
+// Writes a cost exactly, with two decimals or as many more as it takes.
+pub fn show(cost: Cost) -> Text {
+  require cost >= 0
+
+  one = 10.pow(places)
+  var decimals = Int(cost % one).zero_pad(places)
+  while decimals.size > 2 and decimals.ends_with("0") { _ = decimals.pop() }
+  "{cost / one}.{decimals}"
+}
+
+// ## The terms that the claims use
+
+// Every piece costs the price of the last break that the purchase reaches, or else the first price.
+pub spec fn cost_by_list(prices: Prices, pieces: Int) -> Int {
+  reached = prices.breaks.count(step => pieces >= step.pieces)
+  pieces * (if reached == 0 { prices.first } else { prices.breaks[reached - 1].price })
+}
+
+// Buying `pieces` costs less than buying `other`, or the same and it's no more.
+pub spec fn is_no_worse(prices: Prices, pieces: Int, other: Int) -> Bool {
+  cost_by_list(prices, pieces) < cost_by_list(prices, other)
+    or (cost_by_list(prices, pieces) == cost_by_list(prices, other) and pieces <= other)
 }
