@@ -11,6 +11,7 @@ import ./catalog { Catalog, Serial }
 import ./matching { Match, Need }
 import ./parts { Name, Offer }
 import ./rejection { Rejection }
+import ./pacing
 
 pub const max_needs = 1_000
 
@@ -19,9 +20,6 @@ pub const max_needs = 1_000
 const turn_size = 1_000
 
 pub type Notice = found(need: Name, Match) | gone(need: Name, Match) | ready(need: Name)
-
-// The connection's task was canceled, and the feed can't be used again.
-pub data Interrupted {}
 
 // Once it's past :new, the buyer holds every single match in the catalog that the feed has seen,
 // and every pair there whose two serials are at most `paired_through`.
@@ -133,7 +131,7 @@ pub fn Feed.catch_up<E>(edit self, latest: Frozen<Catalog>, tell: fn(Announcemen
     }
 
     @tell_of_loss(latest, serial, tell)
-    let_others_run()
+    pacing.let_others_run()
   }
 
   @tell_of_new_singles(latest, tell)
@@ -188,7 +186,7 @@ fn Feed.tell_of_new_singles<E>(self, latest: Catalog, tell: fn(Announcement) fai
       if single is some(found) { announce(:found(id, found), tell) }
     }
 
-    let_others_run()
+    pacing.let_others_run()
   }
 }
 
@@ -348,7 +346,7 @@ fn Subscription.find_pairs<E>(
       spec earlier = self
       @paired_through = serial
       proof if before.is_valid(catalog) { next_offer_adds_its_pairs(earlier, self, catalog) }
-      let_others_run()
+      pacing.let_others_run()
     }
   }
 
@@ -397,7 +395,7 @@ fn each_single<E>(catalog: Catalog, need: Need, id: Name, tell: fn(Announcement)
       single = matching.single(need, offer)
       prove identical(single, single_of(catalog, need, row.key()))
       if single is some(found) { announce(:found(id, found), tell) }
-      let_others_run()
+      pacing.let_others_run()
     }
   }
 }
@@ -463,7 +461,7 @@ fn each_pair<E>(
       }
 
       looked_at += 1
-      let_others_run()
+      pacing.let_others_run()
       if not includes(row.key()) { continue }
 
       partner = row.value()
@@ -479,8 +477,4 @@ fn each_pair<E>(
   }
 
   looked_at
-}
-
-fn let_others_run() {
-  if not tasks.yield_now() { fail Interrupted {} }
 }

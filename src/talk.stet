@@ -12,6 +12,7 @@ import ./notices
 import ./protocol
 import ./rejection { Rejection }
 import ./supplier { Supplier, sign_in }
+import ./pacing
 
 const max_line_size = 1_024
 const write_size = 32 << 10  // Notices are gathered into writes of about this many bytes.
@@ -75,7 +76,7 @@ fn Session.push_notices(edit self, edit connection: Connection) fails listener.E
   {
     @feed.catch_up(database.state(), told => send_later(edit connection, edit unsent, told))
     @feed.search(told => send_later(edit connection, edit unsent, told))
-  } catch feed.Interrupted(_) {
+  } catch pacing.Interrupted(_) {
     fail listener.EndReason.aborted
   }
 
