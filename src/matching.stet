@@ -122,6 +122,19 @@ pub proof fn no_partner_is_missed(need: Need, a: Offer, b: Offer) {
   }
 }
 
+// All that decides whether an offer pairs with another one, and at what cost. It's much quicker to
+// compare two of these than to make a Match.
+pub data Half { extremes: Span, cost: Cost? }
+
+pub fn half(need: Need, offer: Offer) -> Half? {
+  if not may_be_half(need, offer) { return none }
+  Half { extremes: offer.extremes, cost: cost_of(offer, try quote(offer, need.quantity)) }
+}
+
+pub fn go_together(need: Need, a: Half, b: Half) -> Bool {
+  wiring.fit_either_way(need.range, a.extremes, b.extremes)
+}
+
 fn may_be_half(need: Need, offer: Offer) -> Bool {
   need.has_room_for_pairs and not need.range.covers(offer.extremes) and has_ratings(need, offer)
 }

@@ -1,6 +1,7 @@
 // Offers and needs for tests to start from.
 import ./matching { Need }
 import ./parts { Footprint, Kind, Name, Offer, Span }
+import ./prices { Price, Prices }
 import ./tolerance
 import ./units { Value }
 
@@ -21,6 +22,10 @@ pub fn offer(id: Name, value: Str, tol: Str = "1%", kind: Kind = :resistor) -> O
     pack: 100,
     stock: 1_000,
   }
+}
+
+pub fn priced(id: Name, value: Str, price: Price) -> Offer {
+  Offer { ..offer(id, value), prices: Prices { first: price } }
 }
 
 pub fn need(low: Str, high: Str, kind: Kind = :resistor) -> Need {

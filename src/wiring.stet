@@ -32,6 +32,15 @@ pub fn extremes_within(range: Span, kind: Kind, wiring: Wiring, a: Span, b: Span
   if range.low <= low and high <= range.high { Span { low, high } } else { none }
 }
 
+// Whether the two are in range at both extremes, in series or in parallel. It doesn't divide, since
+// a search may ask it millions of times.
+pub fn fit_either_way(range: Span, a: Span, b: Span) -> Bool {
+  (lows, highs) = (a.low + b.low, a.high + b.high)
+  (range.low <= lows and highs <= range.high)
+    or (i128(range.low) * lows <= i128(a.low) * b.low
+      and i128(a.high) * b.high <= i128(range.high) * highs)
+}
+
 // For a part that isn't in range alone, returns where the low extreme of a second such part has to
 // be for the two to be in range together.
 pub fn partner_lows(range: Span, own: Span) -> Span? {
