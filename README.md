@@ -34,7 +34,7 @@ Connect with any TCP client. `>` is what's sent, and `<` is what comes back.
        buyer< GONE r12 acme/a+acme/b
 
 ## The protocol
-A request is a line of UTF-8, of up to 1,024 bytes. Its `label=value` words can be in any order, and only `price` and `pairs` may be left out. A kind is `resistor` or `capacitor`. An id is 1 to 64 ASCII letters, digits, `-`, `_` or `.`. Replies come in order, so you can send ahead, as long as you keep reading.
+A request is a line of UTF-8, of up to 1,024 bytes. Its `label=value` words can be in any order, and only `price`, `pairs` and `best` may be left out. A kind is `resistor` or `capacitor`. An id is 1 to 64 ASCII letters, digits, `-`, `_` or `.`. Replies come in order, so you can send ahead, as long as you keep reading.
 
 | Request | Reply |
 |-|-|
@@ -42,7 +42,7 @@ A request is a line of UTF-8, of up to 1,024 bytes. Its `label=value` words can 
 | `OFFER id kind value tol= size= volts= pack= stock= price=` | `OK low..high`, once it's on disk. It replaces your offer with that id. `pack` and `stock` are in pieces |
 | `WITHDRAW id` | `OK`, once it's on disk |
 | `OFFERS` | `OK n`, and then n lines with your ids |
-| `NEED id kind low..high size= volts= qty= pairs=` | `OK`. The range includes its ends, and each end needs its own prefix, as in `4.6k..4.8k`. If the high end has a prefix that scales it, the low end can't be a bare number other than zero, so write `100R..470k` and not `100..470k`. `size` is a list, and `pairs` is `yes` or `no` (the default) |
+| `NEED id kind low..high size= volts= qty= pairs= best=` | `OK`. The range includes its ends, and each end needs its own prefix, as in `4.6k..4.8k`. If the high end has a prefix that scales it, the low end can't be a bare number other than zero, so write `100R..470k` and not `100..470k`. `size` is a list, and `pairs` is `yes` or `no` (the default). `best` asks for a shortlist of 1 to 20 matches |
 | `CANCEL id` | `OK`, and nothing more about that need |
 | `PING` | `OK`, after the `GONE` for every withdrawal that was confirmed before you sent it |
 
@@ -52,7 +52,8 @@ These can come between replies:
 |-|-|
 | `MATCH need name wiring worst= value= size= buy= cost=` | The wiring is `single`, `series` or `parallel`. The name is `acme/a`, `acme/a+bolt/b`, or `acme/a*2` for two of the same part. `worst` is the extremes of the whole match. The next three have an item for each offer in the name, and `buy` is in pieces. `cost` is the total, and is left out unless every offer in the name has a price |
 | `GONE need name` | That match is withdrawn |
-| `READY need` | You've had every standing match, singles first. New ones follow as they're offered |
+| `OUTBID need name` | That match still stands, but is off your shortlist. You get no `GONE` for it, and it may return as a new `MATCH` |
+| `READY need` | You've had every standing match, singles first. New ones follow as they're offered. With `best`, it means that your shortlist is right, and it comes again after each update |
 | `BYE why` | The broker is closing the connection: `idle`, `too-long`, `full` or `shutdown` |
 
 A rejected request changes nothing, and gets `ERR bad` and the part at fault, `ERR denied` (not signed in), `ERR missing` or `ERR exists` (about the id), or `ERR full` (over 100,000 offers for a supplier, or 1,000 needs on a connection). The connection is closed after `ERR unknown` (not a command), `ERR token`, `ERR later` (too many wrong tokens from a public address) and `ERR down` (the change may not have been saved, and it's safe to send it again).
@@ -71,6 +72,25 @@ A broker has one currency, which the operator chooses, and no line names it.
 `price=0.01,1000:0.004,5000:0.002` is the price of one piece, and then up to ten quantity breaks. A price is digits, perhaps with a point and one to six decimals. It's above zero and at most 1,000,000. A break's pieces are digits, from 2 to 10^12, and more than the previous break's. Prices needn't fall.
 
 Every piece costs the price of the last break that `buy` reaches, or else the first price. Two of the same part are one purchase. You're quoted the cheapest whole packs that cover your need and are in stock, even if fewer would do, and of equal costs the fewest. From an offer with no price, you're quoted the fewest. A cost is exact, with two decimals or as many more as it takes.
+
+### Shortlists
+With `best=3`, you hold just the three best matches, or all if there are fewer:
+
+1. Lower cost comes first. Matches without a cost come last, and tie.
+2. Then singles come before pairs.
+3. Then the match whose newer offer is older, and then the one whose other offer is older. Two of the same part count that offer twice, and a replaced offer is new.
+
+No match is sent until the search has ended, but a `GONE` doesn't wait for it. An update is its `OUTBID`s, then its `MATCH`es, each in rank order, and then `READY`. Matches that stay aren't sent again. Several changes may share an update, and one that leaves the list as it was sends nothing.
+
+       buyer> NEED r7 resistor 4k6..4k8 size=0603 volts=25 qty=100 best=1
+       buyer< OK
+       buyer< MATCH r7 acme/d single worst=4.653k..4.747k value=4.7k size=0603 buy=100 cost=2.00
+       buyer< READY r7
+    supplier> OFFER e resistor 4k7 tol=1% size=0603 volts=50 pack=100 stock=900 price=0.02,200:0.009
+    supplier< OK 4.653k..4.747k
+       buyer< OUTBID r7 acme/d
+       buyer< MATCH r7 acme/e single worst=4.653k..4.747k value=4.7k size=0603 buy=200 cost=1.80
+       buyer< READY r7
 
 ## What's proved
 The proofs take the store's library at its word, on what a table holds and on when a change is on disk. They don't rule out a panic.

@@ -3,14 +3,16 @@
 // A feed doesn't remember the matches that it has sent. It keeps the version of the catalog that
 // they came from, which is shared with the store, and works them out again when an offer is
 // withdrawn. So nothing queues up for a slow buyer, and no supplier waits for one.
-part feed_terms
+part feed_shortlist, feed_terms
 
 import tasks
 import ./announcement { Announcement, announce }
 import ./catalog { Catalog, Serial }
 import ./matching { Match, Need }
 import ./parts { Name, Offer }
+import ./ranking { Serials }
 import ./rejection { Rejection }
+import ./search { Search }
 import ./pacing
 
 pub const max_needs = 1_000
@@ -19,11 +21,22 @@ pub const max_needs = 1_000
 // and finished the pairs of the one in hand. Then the buyer's commands and withdrawals get a turn.
 const turn_size = 1_000
 
-pub type Notice = found(need: Name, Match) | gone(need: Name, Match) | ready(need: Name)
+pub type Notice =
+  | found(need: Name, Match)
+  | gone(need: Name, Match)
+  | outbid(need: Name, Match)
+  | ready(need: Name)
 
 // Once it's past :new, the buyer holds every single match in the catalog that the feed has seen,
-// and every pair there whose two serials are at most `paired_through`.
-type Subscription { need: Need, stage: Stage = :new, paired_through: Serial = 0 }
+// and every pair there whose two serials are at most `paired_through`. But if it has a shortlist,
+// it holds only what's on that.
+type Subscription {
+  need: Need,
+  stage: Stage = :new,
+  paired_through: Serial = 0,
+  shortlist: Shortlist? = none,
+}
+
 type Stage = new | searching | ready
 
 pub type Feed {
@@ -68,7 +81,8 @@ pub fn Feed.subscribe(edit self, id: Name, need: Need, latest: Frozen<Catalog>) 
   if @subscriptions.has(id) { fail Rejection.exists }
   if @subscriptions.size >= max_needs { fail Rejection.full }
   if @is_empty() { @seen = latest }
-  @subscriptions[id] = Subscription { need }
+  shortlist = need.best.map(size => Shortlist { search: Search(size) })
+  @subscriptions[id] = Subscription { need, shortlist }
 }
 
 pub fn Feed.cancel(edit self, id: Name) {
@@ -82,7 +96,8 @@ pub fn Feed.cancel(edit self, id: Name) {
 }
 
 // Moves on to a later version of the catalog. What's gone is told first, since a new offer may
-// have the name of one that it replaced. New pairs are left for `search`.
+// have the name of one that it replaced. New pairs, and whatever is new to a shortlist, are left
+// for `search`.
 pub fn Feed.catch_up<E>(edit self, latest: Frozen<Catalog>, tell: fn(Announcement) fails E) {
   spec seen = old @seen
 
@@ -181,7 +196,7 @@ fn Feed.tell_of_new_singles<E>(self, latest: Catalog, tell: fn(Announcement) fai
         }
       }
 
-      if subscription.stage is :new { continue }
+      if subscription.stage is :new or subscription.shortlist is not none { continue }
       single = matching.single(subscription.need, offer)
       if single is some(found) { announce(:found(id, found), tell) }
     }
@@ -229,6 +244,10 @@ fn Subscription.tell_of_loss<E>(
   }
 
   if @stage is :new { return }
+  if @shortlist is some(list) {
+    return list.tell_of_loss(id, @need, seen, latest, serial, tell)
+  }
+
   if matching.single(@need, offer) is some(found) { announce(:gone(id, found), tell) }
   if serial > @paired_through { return }
 
@@ -264,7 +283,11 @@ pub fn Feed.search<E>(edit self, tell: fn(Announcement) fails E, limit: Int = tu
   var at = 0, looked_at = 0
   for id, edit subscription in @subscriptions {
     if subscription.stage is :new or (at >= first and looked_at < limit) {
-      looked_at += subscription.search(id, @seen, limit, tell)
+      looked_at += if subscription.shortlist is none {
+        subscription.search(id, @seen, limit, tell)
+      } else {
+        subscription.search_for_best(id, @seen, limit, tell)
+      }
     } else if at >= first and @next_to_search == 0 {
       @next_to_search = at
     }
@@ -304,7 +327,8 @@ fn Subscription.search<E>(
 }
 
 fn Subscription.is_done(self, catalog: Catalog) -> Bool {
-  @stage is :ready and @paired_through == catalog.revision
+  @stage is :ready
+    and (@shortlist?.search.is_done(catalog) else (@paired_through == catalog.revision))
 }
 
 // A pair is found from the newer of its two offers. Returns how many offers it looked at.

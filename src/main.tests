@@ -586,6 +586,108 @@ test "prices survive a power failure" {
   })
 }
 
+// ## Shortlists
+
+test "a shortlist's size is from 1 to 20" {
+  with_server(() => {
+    for size in ["0", "21", "two", ""] {
+      expect send("buyer", need_of_4k7("n", "qty=1 best={size}")) == "ERR bad best"
+    }
+
+    for size in ["1", "20"] {
+      expect send("buyer", need_of_4k7(size, "qty=1 best={size}")) == "OK\nREADY {size}"
+    }
+  })
+}
+
+const ten_packs = "pack=100 stock=1000"
+
+fn offer_five_parts() {
+  offer_at("acme", "a", "4k7", "{ten_packs} price=0.02")
+  offer_at("bolt", "b", "4k7", "{ten_packs} price=0.01")
+  offer_at("acme", "c", "4k7", ten_packs)
+  offer_at("acme", "h", "2k35", "{ten_packs} price=0.006,200:0.005")
+  offer_at("bolt", "k", "2k37", "{ten_packs} price=0.007")
+}
+
+fn one_pack(name: Str, cost: Str) -> Text { "{name} {single_4k7} buy=100 cost={cost}" }
+
+const two_of_h = "acme/h*2 series worst=4.653k..4.747k value=2.35k size=0603 buy=200 cost=1.00"
+const two_of_k = "bolt/k*2 series worst=4.6926k..4.7874k value=2.37k size=0603 buy=200 cost=1.40"
+const h_and_k = "acme/h+bolt/k series worst=4.6728k..4.7672k value=2.35k,2.37k size=0603,0603 buy=100,100 cost=1.30"
+
+// The reply to a NEED whose first list has these matches.
+fn first_list(id: Str, matches: [Text]) -> Text {
+  "OK\n{matches.map(found => "MATCH {id} {found}\n").join("")}READY {id}"
+}
+
+test "a shortlist has the best matches in rank order, or all of them if there are fewer" {
+  with_server(() => {
+    offer_five_parts()
+    ranked: List<Text> = [
+      one_pack("bolt/b", "1.00"),
+      two_of_h,
+      h_and_k,
+      two_of_k,
+      one_pack("acme/a", "2.00"),
+      "acme/c {single_4k7} buy=100",
+    ]
+
+    expect send("buyer", need_of_4k7("w", "qty=100 pairs=yes best=20")) == first_list("w", ranked)
+    expect send("buyer", "CANCEL w") == "OK"
+    expect send("buyer", need_of_4k7("t", "qty=100 pairs=yes best=3"))
+      == first_list("t", ranked[..3])
+  })
+}
+
+test "a shortlist follows offers as they come and go, and is the same after a crash" {
+  with_server(() => {
+    offer_five_parts()
+    subscribe = need_of_4k7("t", "qty=100 pairs=yes best=3")
+    _ = send("buyer", subscribe)
+    for (id, price, heard) in [
+      ("d", "0.009", "OUTBID t acme/h+bolt/k\nMATCH t {one_pack("bolt/d", "0.90")}\nREADY t"),
+      ("e", "0.01", "OUTBID t acme/h*2\nMATCH t {one_pack("bolt/e", "1.00")}\nREADY t"),
+      ("f", "0.01", ""),
+    ] {
+      offer_at("bolt", id, "4k7", "{ten_packs} price={price}")
+      expect receive("buyer") == heard
+    }
+
+    for (supplier, id, heard) in [
+      ("bolt", "f", ""),
+      ("bolt", "d", "GONE t bolt/d\nMATCH t {two_of_h}\nREADY t"),
+      ("acme", "h", "GONE t acme/h*2\nMATCH t {two_of_k}\nREADY t"),
+    ] {
+      expect send(supplier, "WITHDRAW {id}") == "OK"
+      expect receive("buyer") == heard
+    }
+
+    offer_at("bolt", "b", "4k7", "{ten_packs} price=0.03")
+    expect receive("buyer") == "GONE t bolt/b\nMATCH t {one_pack("acme/a", "2.00")}\nREADY t"
+
+    power_loss()
+    start([])
+    expect send("after", subscribe)
+      == first_list("t", [one_pack("bolt/e", "1.00"), two_of_k, one_pack("acme/a", "2.00")])
+  })
+}
+
+test "the least and greatest costs are exact, and READY comes even if a GONE has no replacement" {
+  with_server(() => {
+    offer_five_parts()
+    offer_at("acme", "z", "4k7", "pack=1 stock=1000000000000 price=0.000001,8:999999.999999")
+    expect send("buyer", need_of_4k7("u", "qty=7 best=1"))
+      == first_list("u", ["acme/z {single_4k7} buy=7 cost=0.000007"])
+    expect send("buyer", "CANCEL u") == "OK"
+    expect send("buyer", need_of_4k7("v", "qty=1000000000000 best=1"))
+      == first_list("v", ["acme/z {single_4k7} buy=1000000000000 cost=999999999999000000.00"])
+
+    expect send("acme", "WITHDRAW z") == "OK"
+    expect receive("buyer") == "GONE v acme/z\nREADY v"
+  })
+}
+
 // ## Room for suppliers
 
 type RoomSize = Int where 1 <= it <= 18

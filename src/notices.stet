@@ -8,6 +8,7 @@ pub fn line(notice: Notice) -> Text {
   match notice {
     :found(need, found) => "MATCH {need} {name(found)} {details(found)}\n"
     :gone(need, found) => "GONE {need} {name(found)}\n"
+    :outbid(need, found) => "OUTBID {need} {name(found)}\n"
     :ready(need) => "READY {need}\n"
   }
 }

@@ -2,6 +2,7 @@
 import ./matching { Need }
 import ./parts { Footprint, Kind, Name, Offer, Pieces, Span, Stock }
 import ./prices { Break, Price, Prices }
+import ./ranking { ListSize }
 import ./rejection { Rejection }
 import ./tolerance
 import ./units { Value }
@@ -63,7 +64,7 @@ fn parse_offer(supplier: Name, id: Str, kind: Kind, value: Str, rest: [Str]) -> 
 }
 
 fn parse_need(kind: Kind, range: Str, rest: [Str]) -> Need {
-  fields = Fields(rest, ["size", "volts", "qty", "pairs"])
+  fields = Fields(rest, ["size", "volts", "qty", "pairs", "best"])
   Need {
     kind,
     range: parse_range(kind, range) else fail Rejection.bad("range"),
@@ -71,6 +72,7 @@ fn parse_need(kind: Kind, range: Str, rest: [Str]) -> Need {
     volts: fields.read("volts", parse_volts),
     quantity: fields.read("qty", parse_pieces),
     has_room_for_pairs: fields.read_optional("pairs", parse_yes_or_no) else false,
+    best: fields.read_optional("best", text => ListSize.of(try text.parse_digits(10))),
   }
 }
 

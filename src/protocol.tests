@@ -69,6 +69,8 @@ test "a rejected need is told which part is at fault" {
     ("volts=50", "", "ERR bad volts"),
     ("=1200", "=0", "ERR bad qty"),
     ("=1200", "=1200 pairs=2", "ERR bad pairs"),
+    ("=1200", "=1200 best=+5", "ERR bad best"),
+    ("=1200", "=1200 best=1.0", "ERR bad best"),
   ] {
     expect rejection_of(need_line.replace(good, bad)) == reply
   }

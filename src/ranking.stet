@@ -1,5 +1,5 @@
 // Ranks a need's matches, and keeps the best few.
-import ./catalog { Serial }
+import ./catalog { Catalog, Serial }
 import ./prices { Cost }
 
 // How many matches a buyer wants to hold.
@@ -7,6 +7,10 @@ pub type ListSize = Int where 1 <= it <= 20
 
 // The offers of a match. A single, or two of the same part, has one serial twice.
 pub data Serials { older: Serial, newer: Serial }
+
+pub fn Serials.are_in(self, catalog: Catalog) -> Bool {
+  catalog.has(@older) and catalog.has(@newer)
+}
 
 pub data Rank { cost: Cost?, is_pair: Bool, serials: Serials }
 

@@ -28,7 +28,7 @@ pub fn Search.is_done(self, catalog: Catalog) -> Bool {
 
 // Goes through about `limit` more offers, and returns how many it looked at with their partners.
 pub fn Search.take_turn(edit self, catalog: Catalog, need: Need, limit: Int) -> Int {
-  @leaders.retain(serials => catalog.has(serials.older) and catalog.has(serials.newer))
+  @leaders.retain(serials => serials.are_in(catalog))
   looked_at = @advance(catalog, need, limit)
   if @searched_through < catalog.revision or @is_done(catalog) { return looked_at }
 
