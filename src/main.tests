@@ -688,6 +688,41 @@ test "the least and greatest costs are exact, and READY comes even if a GONE has
   })
 }
 
+// Follows a shortlist's lines, and returns the names that are held after them.
+fn held_after(lines: Str, size: Int) -> List<Text> {
+  var held = Set<Text>()
+  for line in lines.lines() {
+    match line.words().list() {
+      ["MATCH", _, name, ..] => expect held.add(name) and held.size <= size
+      ["GONE" | "OUTBID", _, name] => expect held.swap_remove(name)
+      else => expect line is "OK" | "READY t"
+    }
+  }
+
+  held.keys().sorted()
+}
+
+test "each buyer ends with the best when suppliers and buyers all act at once" {
+  with_server(() => {
+    offer_five_parts()
+    subscribe = need_of_4k7("t", "qty=100 pairs=yes best=2")
+    early = send("early", subscribe)
+    (late, _, _) = simulate(
+      only: [],
+      () => tasks.all(
+        () => send("late", subscribe),
+        () => offer_at("acme", "d", "4k7", "{ten_packs} price=0.009"),
+        () => expect send("bolt", "WITHDRAW b") == "OK",
+      ),
+    )
+
+    for (buyer, first) in [("early", early), ("late", late)] {
+      heard = "{first}\n{receive(buyer)}".trim_end()
+      expect heard.ends_with("READY t") and held_after(heard, 2) == ["acme/d", "acme/h*2"]
+    }
+  })
+}
+
 // ## Room for suppliers
 
 type RoomSize = Int where 1 <= it <= 18

@@ -18,6 +18,7 @@ data ModelOffer {
   pack: Int,
   stock: Int,
   prices: List<(Int, Int)>,  // in thousandths, from that many pieces on
+  number: Int = 0,           // A newer offer has a higher one.
 }
 
 data ModelNeed {
@@ -28,7 +29,11 @@ data ModelNeed {
   volts: Int,
   quantity: Int,
   has_room: Bool,
+  best: Int?,
 }
+
+// `used` has the older offer first.
+data ModelMatch { name: Text, way: Text, used: List<ModelOffer>, pieces: List<Int> }
 
 // In thousandths.
 fn ModelOffer.cost(self, pieces: Int) -> Int? {
@@ -115,19 +120,27 @@ fn ModelNeed.details(self, way: Str, used: [ModelOffer], pieces: [Int]) -> Text 
   "{way} worst={@written(low)}..{@written(high)} value={values} size={sizes} buy={buy}{cost else ""}"
 }
 
-// Returns the details of each match, by its name. The offers are oldest first.
-fn ModelNeed.matches(self, offers: [ModelOffer]) -> Map<Text, Text> {
-  var all = Map<Text, Text>()
+// The offers are oldest first.
+fn ModelNeed.every_match(self, offers: [ModelOffer]) -> List<ModelMatch> {
+  var all = List<ModelMatch>()
   for at, a in offers {
     pieces = @pieces(a, 1) else continue
-    if @accepts_alone(a) { all[a.name] = @details("single", [a], [pieces]) }
+    if @accepts_alone(a) {
+      all.push(ModelMatch { name: a.name, way: "single", used: [a], pieces: [pieces] })
+    }
+
     if @wiring(a, a) is some(way) and @pieces(a, 2) is some(both) {
-      all["{a.name}*2"] = @details(way, [a], [both])
+      all.push(ModelMatch { name: "{a.name}*2", way, used: [a], pieces: [both] })
     }
 
     for b in offers[at + 1..] {
       if @wiring(a, b) is some(way) and @pieces(b, 1) is some(others) {
-        all["{a.name}+{b.name}"] = @details(way, [a, b], [pieces, others])
+        all.push(ModelMatch {
+          name: "{a.name}+{b.name}",
+          way,
+          used: [a, b],
+          pieces: [pieces, others],
+        })
       }
     }
   }
@@ -135,16 +148,67 @@ fn ModelNeed.matches(self, offers: [ModelOffer]) -> Map<Text, Text> {
   all
 }
 
+// Returns the details of each match, by its name.
+fn ModelNeed.matches(self, offers: [ModelOffer]) -> Map<Text, Text> {
+  Map.of(@every_match(offers), found => (found.name, @details(found.way, found.used, found.pieces)))
+}
+
+fn ModelNeed.shortlist(self, offers: [ModelOffer]) -> List<ModelMatch> {
+  var ranked = @every_match(offers)
+  ranked.sort_by(
+    found => (
+      total_cost(found.used, found.pieces) else Int.max_value(),
+      found.way != "single",
+      found.used[found.used.size - 1].number,
+      found.used[0].number,
+    )
+  )
+
+  ranked.truncate(@best else panic("the need has a shortlist"))
+  ranked
+}
+
+// Works out every line that a need with a shortlist should be sent.
+type ModelShortlist {
+  held: List<ModelMatch> = [],
+  is_owed_ready: Bool = true,
+  heard: List<Text> = [],  // since the last step
+}
+
+fn ModelShortlist.expect_gone(edit self, id: Str, offers: [ModelOffer]) {
+  lost = @held.filter(found => not found.used.all(offer => offers.has(offer)))
+  expect replace(edit @heard, []).sorted() == lost.map(found => "GONE {id} {found.name}\n").sorted()
+  @held.retain(found => not lost.has(found))
+  if not lost.is_empty() { @is_owed_ready = true }
+}
+
+// A search that hasn't ended sends nothing, and one that has sends a whole update.
+fn ModelShortlist.expect_update(edit self, id: Str, need: ModelNeed, offers: [ModelOffer]) {
+  if @heard.is_empty() { return }
+  best = need.shortlist(offers)
+  expect @is_owed_ready or best != @held
+
+  outbid = @held.filter(found => not best.has(found)).map(found => "OUTBID {id} {found.name}\n")
+  added = best
+    .filter(found => not @held.has(found))
+    .map(found => "MATCH {id} {found.name} {need.details(found.way, found.used, found.pieces)}\n")
+  expect @heard == outbid + added + ["READY {id}\n"]
+  self = ModelShortlist { held: best, is_owed_ready: false }
+}
+
 // What a buyer knows from the lines that it has been sent.
 type Buyer {
   held: Map<Text, Map<Text, Text>> = Map(),
   ready: Set<Text> = Set(),
   newly_ready: List<(Text, Map<Text, Text>)> = [],  // each with what it held at its READY
+  shortlists: Map<Text, ModelShortlist> = Map(),
 }
 
 fn Buyer.hear(edit self, text: Str) {
   words = text.words().list()
   expect text == "{words.join(" ")}\n"
+  if edit @shortlists.get(words[1]) is some(list) { return list.heard.push(text) }
+
   edit held = @held.get(words[1]) else panic("the buyer has no such need")
   match words[..] {
     ["MATCH", _, name, ..] => {
@@ -187,6 +251,7 @@ type World {
   buyer: Buyer = Buyer {},
   offers: List<ModelOffer> = [],
   offers_seen: List<ModelOffer> = [],  // as they were when the feed last caught up
+  offers_made: Int = 0,
   needs: Map<Text, ModelNeed> = Map(),
 }
 
@@ -293,13 +358,15 @@ fn World.publish(edit self, edit rng: Rng) {
     pack: pick(edit rng, [1, 4, 5]),
     stock: pick(edit rng, [9, 12, 40, 40]),
     prices: pick_prices(edit rng),
+    number: @offers_made,
   }
 
   value = "{spell(edit rng, offer.kind, offer.value)} tol={spell_percent(edit rng, offer.percent)}"
   ratings = "size={size.spell(edit rng)} volts={spell_volts(edit rng, offer.volts)}"
   terms = "pack={offer.pack} stock={offer.stock}{offer.spell_prices(edit rng)}"
   @send(supplier, "OFFER {id} {offer.kind} {value} {ratings} {terms}")
-  if @offers.has(offer) { return }
+  if @offers.any(other => ModelOffer { ..other, number: offer.number } == offer) { return }
+  @offers_made += 1
   @offers.retain(other => other.name != offer.name)
   @offers.push(offer)
 }
@@ -312,11 +379,13 @@ fn World.withdraw(edit self, edit rng: Rng) {
 }
 
 fn World.subscribe_or_cancel(edit self, edit rng: Rng) {
-  id = "n{rng.below(3)}"
+  at = rng.below(6)
+  id = "n{at}"
   if @needs.swap_remove(id) is not none {
     @send("", "CANCEL {id}")
     _ = @buyer.held.swap_remove(id)
     _ = @buyer.ready.swap_remove(id)
+    _ = @buyer.shortlists.swap_remove(id)
     return
   }
 
@@ -330,22 +399,30 @@ fn World.subscribe_or_cancel(edit self, edit rng: Rng) {
     volts: pick(edit rng, [25, 25, 50]),
     quantity: pick(edit rng, [1, 5, 9]),
     has_room: rng.below(4) > 0,
+    best: if at < 3 { none } else { pick(edit rng, [1, 1, 2, 3, 5, 20]) },
   }
 
   range = need.spell_range(edit rng)
   codes = sizes.map(size => size.spell(edit rng)).join(",")
-  rest = "size={codes} volts={spell_volts(edit rng, need.volts)} qty={need.quantity}"
+  best = need.best.map(size => " best={size}") else ""
+  rest = "size={codes} volts={spell_volts(edit rng, need.volts)} qty={need.quantity}{best}"
   @send("", "NEED {id} {need.kind} {range} {rest} pairs={if need.has_room { "yes" } else { "no" }}")
   if @needs.is_empty() { @offers_seen = @offers }
   @needs[id] = need
-  @buyer.held[id] = Map()
+  if need.best is none {
+    @buyer.held[id] = Map()
+  } else {
+    @buyer.shortlists[id] = ModelShortlist {}
+  }
 }
 
 // Straight after this, the buyer holds nothing that isn't a match, even in the middle of a search.
 fn World.catch_up(edit self) {
   @feed.catch_up(Frozen.of(copy @catalog), told => @buyer.hear(line(told.notice)))
   @offers_seen = @offers
+  for id, edit list in @buyer.shortlists { list.expect_gone(id, @offers) }
   for id, need in @needs {
+    if need.best is not none { continue }
     matches = need.matches(@offers)
     expect @buyer.held.get(id)?.all((name, quote) => matches.get(name) == quote) == true
   }
@@ -356,26 +433,33 @@ fn World.search(edit self, limit: Int) {
   @feed.search(told => @buyer.hear(line(told.notice)), limit)
   for (id, held) in @buyer.newly_ready { expect @needs.get(id)?.matches(@offers_seen) == held }
   @buyer.newly_ready.clear()
+  for id, need in @needs {
+    if edit @buyer.shortlists.get(id) is some(list) { list.expect_update(id, need, @offers_seen) }
+  }
 }
 
 fn World.settle(edit self) {
   @catch_up()
   while @feed.is_searching() { @search(3) }
   for id, need in @needs {
-    expect @buyer.ready.has(id)
-    expect @buyer.held.get(id) == need.matches(@offers)
+    if @buyer.shortlists.get(id) is some(list) {
+      expect not list.is_owed_ready and list.held == need.shortlist(@offers)
+    } else {
+      expect @buyer.ready.has(id)
+      expect @buyer.held.get(id) == need.matches(@offers)
+    }
   }
 }
 
 test "a buyer holds exactly the model's matches, however its feed lags" (seed: u64) {
   var rng = random.new(seed), world = World(edit rng)
-  for _ in 0..120 {
-    match rng.below(20) {
+  for _ in 0..135 {
+    match rng.below(22) {
       0..=8 => world.publish(edit rng)
       9..=10 => world.withdraw(edit rng)
-      11..=12 => world.subscribe_or_cancel(edit rng)
-      13..=14 => world.catch_up()
-      15..=18 => world.search(1 + rng.below(6))
+      11..=14 => world.subscribe_or_cancel(edit rng)
+      15..=16 => world.catch_up()
+      17..=20 => world.search(1 + rng.below(6))
       else => world.settle()
     }
   }
