@@ -126,15 +126,23 @@ pub proof fn no_partner_is_missed(need: Need, a: Offer, b: Offer) {
 
 // All that decides whether an offer pairs with another one, and at what cost. It's much quicker to
 // compare two of these than to make a Match.
-pub data Half { extremes: Span, cost: Cost? }
+pub data Half { low: Value, high: Value, cost: Cost? }
 
 pub fn half(need: Need, offer: Offer) -> Half? {
   if not may_be_half(need, offer) { return none }
-  Half { extremes: offer.extremes, cost: cost_of(offer, try quote(offer, need.quantity)) }
+  cost = cost_of(offer, try quote(offer, need.quantity))
+  Half { low: offer.extremes.low, high: offer.extremes.high, cost }
 }
 
 pub fn go_together(need: Need, a: Half, b: Half) -> Bool {
-  wiring.fit_either_way(need.range, a.extremes, b.extremes)
+  wiring.fit_either_way(need.range, (a.low, b.low), (a.high, b.high))
+}
+
+// Returns one that goes with whatever either of these does, for no more. It may be too good to be a
+// real part, with its low extreme above its high one.
+pub fn Half.best_of_both(self, other: Half) -> Half {
+  cost = if prices.is_cheaper(other.cost, @cost) { other.cost } else { @cost }
+  Half { low: max(@low, other.low), high: min(@high, other.high), cost }
 }
 
 fn may_be_half(need: Need, offer: Offer) -> Bool {

@@ -46,6 +46,12 @@ pub fn Prices.cheapest(self, fewest: Pieces, pack: Pieces, stock: Stock) -> Piec
 // Two purchases have a total only if each has a cost.
 pub fn total(a: Cost?, b: Cost?) -> Cost? { (try a) + (try b) }
 
+// Any cost is less than none.
+pub fn is_cheaper(cost: Cost?, other: Cost?) -> Bool {
+  amount = cost else return false
+  if other is some(more) { amount < more } else { true }
+}
+
 // Writes a cost exactly, with two decimals or as many more as it takes.
 pub fn show(cost: Cost) -> Text {
   require cost >= 0

@@ -15,15 +15,9 @@ pub fn Serials.are_in(self, catalog: Catalog) -> Bool {
 pub data Rank { cost: Cost?, is_pair: Bool, serials: Serials }
 
 pub fn Rank.beats(self, other: Rank) -> Bool {
-  if @cost != other.cost { return is_cheaper(@cost, other.cost) }
+  if @cost != other.cost { return prices.is_cheaper(@cost, other.cost) }
   if @is_pair != other.is_pair { return other.is_pair }
   (@serials.newer, @serials.older) < (other.serials.newer, other.serials.older)
-}
-
-// Any cost is less than none.
-pub fn is_cheaper(cost: Cost?, other: Cost?) -> Bool {
-  amount = cost else return false
-  if other is some(more) { amount < more } else { true }
 }
 
 // The best of the ranks that it has been given, in order. It has all of them that beat `cutoff`,

@@ -159,58 +159,62 @@ fn add_pairs(edit board: Board, catalog: Catalog, need: Need, take seekers: List
   looked_at
 }
 
-// What's true of every seeker in a group.
-data Bounds { lows: Span, cheapest: prices.Cost?, oldest: Serial, newest: Serial }
-
-fn Bounds.new(group: [Seeker]) -> Bounds {
-  require not group.is_empty()
-
-  Seeker { serial, half, lows } = group[0]
-  var bounds = Bounds { lows, cheapest: half.cost, oldest: serial, newest: serial }
-  for seeker in group {
-    bounds.lows = Span {
-      low: min(bounds.lows.low, seeker.lows.low),
-      high: max(bounds.lows.high, seeker.lows.high),
-    }
-
-    if ranking.is_cheaper(seeker.half.cost, bounds.cheapest) { bounds.cheapest = seeker.half.cost }
-    bounds.oldest = min(bounds.oldest, seeker.serial)
-    bounds.newest = max(bounds.newest, seeker.serial)
-  }
-
-  bounds
+// Some seekers, and enough about them to rule out most partners for all of them at once.
+data Bundle {
+  seekers: [Seeker],
+  lows: Span,
+  ideal: Half,  // None of them is cheaper, or has a higher low extreme or a lower high one.
+  oldest: Serial,
+  newest: Serial,
 }
 
-fn add_pairs_of_group(edit board: Board, catalog: Catalog, need: Need, group: [Seeker]) -> Int {
-  bounds = Bounds(group)
-  var looked_at = 0
-  for size in need.sizes {
-    for row in catalog.with_low_in(need.kind, size, bounds.lows) {
-      looked_at += 1
-      let_others_run()
-      if row.key() >= bounds.newest { continue }
+const bundle_size = 32
 
-      partner = matching.half(need, row.value()) else continue
-      at_best = pair_rank(prices.total(bounds.cheapest, partner.cost), row.key(), bounds.oldest)
-      if board.admits(at_best) {
-        add_pairs_of_partner(edit board, need, group, row.key(), partner)
-      }
-    }
+fn Bundle.new(seekers: [Seeker]) -> Bundle {
+  require not seekers.is_empty()
+
+  first = seekers[0]
+  var lows = first.lows, ideal = first.half, oldest = first.serial, newest = first.serial
+  for seeker in seekers {
+    lows = Span { low: min(lows.low, seeker.lows.low), high: max(lows.high, seeker.lows.high) }
+    ideal = ideal.best_of_both(seeker.half)
+    oldest = min(oldest, seeker.serial)
+    newest = max(newest, seeker.serial)
   }
 
-  looked_at
+  Bundle { seekers, lows, ideal, oldest, newest }
 }
 
-fn add_pairs_of_partner(
-  edit board: Board,
-  need: Need,
-  group: [Seeker],
-  serial: Serial,
-  partner: Half,
-) {
-  for seeker in group {
+// Whether one of these seekers might make a pair with that partner that the board would take.
+fn Bundle.may_place(self, board: Board, need: Need, serial: Serial, partner: Half) -> Bool {
+  matching.go_together(need, partner, @ideal)
+    and board.admits(pair_rank(prices.total(partner.cost, @ideal.cost), serial, @oldest))
+}
+
+fn Bundle.add_pairs(self, edit board: Board, need: Need, serial: Serial, partner: Half) {
+  if not @may_place(board, need, serial, partner) { return }
+  for seeker in @seekers {
     if serial < seeker.serial and matching.go_together(need, partner, seeker.half) {
       board.add(pair_rank(prices.total(partner.cost, seeker.half.cost), serial, seeker.serial))
     }
   }
+}
+
+fn add_pairs_of_group(edit board: Board, catalog: Catalog, need: Need, group: [Seeker]) -> Int {
+  whole = Bundle(group)
+  bundles = group.chunks(bundle_size).map(seekers => Bundle(seekers))
+  var looked_at = 0
+  for size in need.sizes {
+    for row in catalog.with_low_in(need.kind, size, whole.lows) {
+      looked_at += 1
+      let_others_run()
+      if row.key() >= whole.newest { continue }
+
+      partner = matching.half(need, row.value()) else continue
+      if not whole.may_place(board, need, row.key(), partner) { continue }
+      for bundle in bundles { bundle.add_pairs(edit board, need, row.key(), partner) }
+    }
+  }
+
+  looked_at
 }

@@ -53,6 +53,22 @@ test "a search ends with the best matches, however the catalog changes between i
   expect search.leaders == best_by_trying_all(catalog, need, size)
 }
 
+test "one turn finds the best among hundreds of offers, most of which just miss" (
+  size: ListSize,
+  seed: u64,
+) {
+  need = samples.need("4k6", "4k8")
+  var rng = random.new(seed), catalog = Catalog(), search = Search(size)
+  for i in 0..200 {
+    value = if i % 2 == 0 { 2_250 + rng.below(200) } else { 9_000 + rng.below(800) }
+    offer = samples.offer("{i}", "{value}", if rng.below(20) == 0 { "1.9%" } else { "2.2%" })
+    catalog.publish(Offer { ..offer, prices: prices.Prices { first: 1 + rng.below(30) } })
+  }
+
+  _ = search.take_turn(catalog, need, 200)
+  expect search.leaders == best_by_trying_all(catalog, need, size)
+}
+
 // Every one of the 200 oldest offers pairs with each of the 200 next, and the last is the cheapest.
 // The oldest are dear enough to be ruled out at a glance, or only just too dear.
 test "steady changes to dear offers don't keep a search from ending, or make its turns long" {

@@ -32,13 +32,13 @@ pub fn extremes_within(range: Span, kind: Kind, wiring: Wiring, a: Span, b: Span
   if range.low <= low and high <= range.high { Span { low, high } } else { none }
 }
 
-// Whether the two are in range at both extremes, in series or in parallel. It doesn't divide, since
-// a search may ask it millions of times.
-pub fn fit_either_way(range: Span, a: Span, b: Span) -> Bool {
-  (lows, highs) = (a.low + b.low, a.high + b.high)
-  (range.low <= lows and highs <= range.high)
-    or (i128(range.low) * lows <= i128(a.low) * b.low
-      and i128(a.high) * b.high <= i128(range.high) * highs)
+// Whether two parts with these extremes are in range, in series or in parallel. It doesn't divide,
+// since a search may ask it millions of times.
+pub fn fit_either_way(range: Span, lows: (Value, Value), highs: (Value, Value)) -> Bool {
+  (low_sum, high_sum) = (lows.0 + lows.1, highs.0 + highs.1)
+  (range.low <= low_sum and high_sum <= range.high)
+    or (i128(range.low) * low_sum <= i128(lows.0) * lows.1
+      and i128(highs.0) * highs.1 <= i128(range.high) * high_sum)
 }
 
 // For a part that isn't in range alone, returns where the low extreme of a second such part has to
