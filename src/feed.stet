@@ -400,10 +400,10 @@ fn each_single<E>(catalog: Catalog, need: Need, id: Name, tell: fn(Announcement)
     }
   }
 
-  for size in need.sizes {
+  for at, size in need.sizes {
     invariant every serial: Serial {
       if single_of(catalog, need, serial) is some(found) and catalog.row(serial) is some(offer) {
-        _rest.has(offer.size) or was_told(:found(id, found))
+        need.sizes[at..].has(offer.size) or was_told(:found(id, found))
       }
     }
 
@@ -466,12 +466,12 @@ fn each_pair<E>(
 
   lows = matching.partner_lows(need, offer) else return 0
   var looked_at = 0
-  for size in need.sizes {
+  for at, size in need.sizes {
     invariant every other: Serial {
       if includes(other)
           and pair_of(catalog, need, serial, other) is some(found)
           and catalog.row(other) is some(partner) {
-        _rest.has(partner.size) or was_told(as_notice(found))
+        need.sizes[at..].has(partner.size) or was_told(as_notice(found))
       }
     }
 

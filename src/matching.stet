@@ -5,10 +5,13 @@ import ./ranking { ListSize }
 import ./units { Value }
 import ./wiring { Wiring, is_within }
 
+// A Set of every size would take as much memory as half of a full shortlist.
+pub type Sizes = List<Footprint> where it.all(size => it.count(other => other == size) == 1)
+
 pub data Need {
   kind: Kind,
   range: Span,
-  sizes: Set<Footprint>,
+  sizes: Sizes,
   volts: Value,
   quantity: Pieces,
   has_room_for_pairs: Bool = false,

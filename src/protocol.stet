@@ -1,5 +1,5 @@
 // Parses a line into a request. README.md lists the commands.
-import ./matching { Need }
+import ./matching { Need, Sizes }
 import ./parts { Footprint, Kind, Name, Offer, Pieces, Span, Stock }
 import ./prices { Break, Price, Prices }
 import ./ranking { ListSize }
@@ -131,9 +131,9 @@ fn parse_range(kind: Kind, text: Str) -> Span? {
   if low <= high { Span { low, high } } else { none }
 }
 
-fn parse_sizes(text: Str) -> Set<Footprint>? {
-  var sizes = Set<Footprint>()
-  for size in text.split(',') { sizes.add(try parse_size(size)) }
+fn parse_sizes(text: Str) -> Sizes? {
+  var sizes = List<Footprint>()
+  for size in text.split(',') { sizes.push_unique(try parse_size(size)) }
   sizes
 }
 

@@ -32,7 +32,7 @@ pub fn need(low: Str, high: Str, kind: Kind = :resistor) -> Need {
   Need {
     kind,
     range: Span { low: value_of(kind, low), high: value_of(kind, high) },
-    sizes: Set.of([Footprint.chip_0402, Footprint.chip_0603]),
+    sizes: [Footprint.chip_0402, Footprint.chip_0603],
     volts: 50_000,
     quantity: 250,
     has_room_for_pairs: true,

@@ -22,7 +22,7 @@ pub const options: listener.Options = listener.Options {
   shutdown_timeout: 4s,
   queues_new_callers: false,  // A search may last for hours, so nobody can wait for one to end.
   files_per_connection: 0,
-  memory_per_connection: 1 << 20,  // As many needs as it may have take about 700 KB.
+  memory_per_connection: 1 << 20,  // As many full shortlists as it may have take about 1,000 KB.
 }
 
 type Session { supplier: Supplier? = none, feed: Feed = Feed(), place: Place? = none }

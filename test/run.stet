@@ -134,10 +134,10 @@ fn check_newcomers_are_served(port: net.Port) {
 }
 
 // Buyers who each take all the memory that they may are turned away before it runs out.
-fn check_full_broker(port: net.Port, edit supplier: Connection) {
+fn check_full_broker(port: net.Port, edit supplier: Connection, part: Str, lines_each: Int) {
   sizes = "size=01005,0201,0402,0603,0805,1206,1210,1812,2010,2220,2512"
   needs =
-    List.filled_by(1_000, n => "NEED {n.zero_pad(64)} resistor 1G..2G {sizes} volts=1 qty=1\n")
+    List.filled_by(1_000, n => "NEED {n.zero_pad(64)} resistor {part} {sizes} volts=1 qty=1\n")
   supplier.send("SUPPLIER {token}\n")
   expect_line(edit supplier, "OK acme")
 
@@ -148,7 +148,11 @@ fn check_full_broker(port: net.Port, edit supplier: Connection) {
     buyer.send("{needs.join("")}CANCEL none\n")
     if buyer.read_line(1_024) == "BYE full" { break }
 
-    expect_count("the largest needs", 1 + count_until(edit buyer, "ERR missing"), 2_000)
+    expect_count(
+      "the largest needs",
+      1 + count_until(edit buyer, "ERR missing"),
+      1_000 * lines_each,
+    )
     sockets.push(socket)
   }
 
@@ -302,6 +306,11 @@ fn main() {
   stop_broker(second_broker)
 
   small_broker = start_broker(port, memory: "100M")
-  with_client(port, supplier => check_full_broker(port, edit supplier))
+  with_client(port, supplier => check_full_broker(port, edit supplier, "1G..2G", 2))
   stop_broker(small_broker)
+
+  // Each need holds a full shortlist.
+  listing_broker = start_broker(port, memory: "100M")
+  with_client(port, supplier => check_full_broker(port, edit supplier, "20000..20030 best=20", 22))
+  stop_broker(listing_broker)
 }
