@@ -163,6 +163,8 @@ fn has_ratings(need: Need, offer: Offer) -> Bool {
 // Returns how many pieces to buy.
 fn quote(offer: Offer, wanted: Int) -> Pieces? {
   require 1 <= wanted <= 2 * parts.max_pieces
+  claim (result is not none) == has_packs(offer, wanted)
+  claim if result is some(pieces) { is_quote(Lot { offer, pieces }, offer, wanted) }
 
   fewest = wanted.round_up(offer.pack)
   if fewest > offer.stock { return none }

@@ -32,12 +32,40 @@ pub fn Prices.cost(self, pieces: Pieces) -> Cost {
 // Returns the cheapest whole packs in stock that hold at least `fewest` pieces, and of those the
 // fewest. Between two breaks more pieces only cost more, so it tries just the first pack at each.
 pub fn Prices.cheapest(self, fewest: Pieces, pack: Pieces, stock: Stock) -> Pieces {
-  require fewest <= stock
+  require fewest <= stock, fewest % pack == 0
+  claim result % pack == 0 and fewest <= result <= stock
+  claim every other: Pieces {
+    if other % pack == 0 and fewest <= other <= stock { is_no_worse(self, result, other) }
+  }
 
   var best = fewest
-  for step in @breaks {
+  for at, step in @breaks {
+    invariant best % pack == 0 and fewest <= best <= stock
+    invariant best == fewest or (at > 0 and best <= @breaks[at - 1].pieces.round_up(pack))
+    invariant is_no_worse(self, best, fewest)
+    invariant every earlier in @breaks[..at] {
+      if fewest < earlier.pieces.round_up(pack) <= stock {
+        is_no_worse(self, best, earlier.pieces.round_up(pack))
+      }
+    }
+
     pieces = step.pieces.round_up(pack)
     if fewest < pieces <= stock and @cost(pieces) < @cost(best) { best = pieces }
+  }
+
+  prove every other: Pieces {
+    if other % pack == 0 and fewest <= other <= stock { is_no_worse(self, best, other) }
+  } by {
+    if @breaks.last_where(step => step.pieces <= other) is some(step) {
+      start = max(fewest, step.pieces.round_up(pack))
+      prove start <= other
+      prove price_by_list(self, start) == price_by_list(self, other)
+      prove is_no_worse(self, start, other)
+      prove is_no_worse(self, best, start)
+    } else {
+      prove price_by_list(self, fewest) == price_by_list(self, other)
+      prove is_no_worse(self, fewest, other)
+    }
   }
 
   best
@@ -66,8 +94,12 @@ pub fn show(cost: Cost) -> Text {
 
 // Every piece costs the price of the last break that the purchase reaches, or else the first price.
 pub spec fn cost_by_list(prices: Prices, pieces: Int) -> Int {
-  reached = prices.breaks.count(step => pieces >= step.pieces)
-  pieces * (if reached == 0 { prices.first } else { prices.breaks[reached - 1].price })
+  pieces * price_by_list(prices, pieces)
+}
+
+spec fn price_by_list(prices: Prices, pieces: Int) -> Int {
+  at = prices.breaks.find_last_where(step => pieces >= step.pieces) else return prices.first
+  prices.breaks[at].price
 }
 
 // Buying `pieces` costs less than buying `other`, or the same and it's no more.
