@@ -209,9 +209,16 @@ pub fn Catalog.with_low_in(
 
 pub spec fn Catalog.row(self, serial: Serial) -> Offer? { @offers.row(serial) }
 
-// A new catalog has this, and the store's rules keep it.
+// Each offer has just one serial, from 1 to the revision. A new catalog has this, and the store's
+// rules keep it.
 pub spec fn Catalog.is_numbered(self) -> Bool {
-  @revision >= 0 and every serial: Serial { @row(serial) is none or 1 <= serial <= @revision }
+  @revision >= 0
+    and every serial: Serial { @row(serial) is none or 1 <= serial <= @revision }
+    and every one: Serial {
+      every other: Serial {
+        @row(one) is none or @row(one) != @row(other) or one == other
+      }
+    }
 }
 
 pub proof fn new_catalog_is_numbered() { claim Catalog {}.is_numbered() }

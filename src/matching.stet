@@ -1,6 +1,6 @@
 // Decides what would do a buyer's job. No other module can make a Match.
 import ./parts { Footprint, Kind, Offer, Pieces, Span }
-import ./prices { Cost }
+import ./prices { Cost, LotCost }
 import ./ranking { ListSize }
 import ./units { Value }
 import ./wiring { Wiring, is_within }
@@ -129,9 +129,11 @@ pub proof fn no_partner_is_missed(need: Need, a: Offer, b: Offer) {
 
 // All that decides whether an offer pairs with another one, and at what cost. It's much quicker to
 // compare two of these than to make a Match.
-pub data Half { low: Value, high: Value, cost: Cost? }
+pub data Half { low: Value, high: Value, cost: LotCost? }
 
 pub fn half(need: Need, offer: Offer) -> Half? {
+  claim if result is some(part) { part.low > 0 }
+
   if not may_be_half(need, offer) { return none }
   cost = cost_of(offer, try quote(offer, need.quantity))
   Half { low: offer.extremes.low, high: offer.extremes.high, cost }
@@ -144,8 +146,29 @@ pub fn go_together(need: Need, a: Half, b: Half) -> Bool {
 // Returns one that goes with whatever either of these does, for no more. It may be too good to be a
 // real part, with its low extreme above its high one.
 pub fn Half.best_of_both(self, other: Half) -> Half {
+  claim result.is_as_good_as(self) and result.is_as_good_as(other)
+
   cost = if prices.is_cheaper(other.cost, @cost) { other.cost } else { @cost }
   Half { low: max(@low, other.low), high: min(@high, other.high), cost }
+}
+
+// Two different offers pair just when their halves go together, and at the total of their costs.
+pub proof fn halves_decide(need: Need, a: Offer, b: Offer) {
+  require a != b
+  claim (pair(need, a, b) is not none)
+    == (half(need, a) is some(x) and half(need, b) is some(y) and go_together(need, x, y))
+  claim if pair(need, a, b) is some(found)
+      and half(need, a) is some(x)
+      and half(need, b) is some(y) {
+    found.cost == prices.total(x.cost, y.cost)
+  }
+
+  wiring.fitting_is_being_within(need.range, need.kind, a.extremes, b.extremes)
+}
+
+pub proof fn better_half_goes_too(need: Need, partner: Half, half: Half, better: Half) {
+  require better.is_as_good_as(half), partner.low > 0
+  claim if go_together(need, partner, half) { go_together(need, partner, better) }
 }
 
 fn may_be_half(need: Need, offer: Offer) -> Bool {
@@ -171,7 +194,7 @@ fn quote(offer: Offer, wanted: Int) -> Pieces? {
   offer.prices?.cheapest(fewest, offer.pack, offer.stock) else fewest
 }
 
-fn cost_of(offer: Offer, pieces: Pieces) -> Cost? { offer.prices?.cost(pieces) }
+fn cost_of(offer: Offer, pieces: Pieces) -> LotCost? { offer.prices?.cost(pieces) }
 
 // ## The terms that the claims use
 
@@ -229,4 +252,8 @@ spec fn is_total(cost: Cost?, lots: [Lot]) -> Bool {
   } else {
     cost is none
   }
+}
+
+pub spec fn Half.is_as_good_as(self, other: Half) -> Bool {
+  @low >= other.low and @high <= other.high and not prices.is_cheaper(other.cost, @cost)
 }

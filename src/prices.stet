@@ -22,7 +22,10 @@ pub fn are_rising(breaks: [Break]) -> Bool {
 // What some pieces cost. It can be too large for an Int.
 pub type Cost = i128
 
-pub fn Prices.cost(self, pieces: Pieces) -> Cost {
+// What one offer's pieces cost, which is at most the most pieces at the highest price.
+pub type LotCost = Cost where 0 <= it <= 1_000_000_000_000_000_000_000_000
+
+pub fn Prices.cost(self, pieces: Pieces) -> LotCost {
   claim result == cost_by_list(self, pieces)
 
   price = @breaks.last_where(step => step.pieces <= pieces)?.price else @first
@@ -72,7 +75,7 @@ pub fn Prices.cheapest(self, fewest: Pieces, pack: Pieces, stock: Stock) -> Piec
 }
 
 // Two purchases have a total only if each has a cost.
-pub fn total(a: Cost?, b: Cost?) -> Cost? { (try a) + (try b) }
+pub fn total(a: LotCost?, b: LotCost?) -> Cost? { (try a) + (try b) }
 
 // Any cost is less than none.
 pub fn is_cheaper(cost: Cost?, other: Cost?) -> Bool {

@@ -6,7 +6,7 @@ import ./prices { Cost }
 pub type ListSize = Int where 1 <= it <= 20
 
 // The offers of a match. A single, or two of the same part, has one serial twice.
-pub data Serials { older: Serial, newer: Serial }
+pub data Serials { older: Serial, newer: Serial } where older <= newer
 
 pub fn Serials.are_in(self, catalog: Catalog) -> Bool {
   catalog.has(@older) and catalog.has(@newer)
@@ -15,6 +15,8 @@ pub fn Serials.are_in(self, catalog: Catalog) -> Bool {
 pub data Rank { cost: Cost?, is_pair: Bool, serials: Serials }
 
 pub fn Rank.beats(self, other: Rank) -> Bool {
+  claim result == comes_before(self, other)
+
   if @cost != other.cost { return prices.is_cheaper(@cost, other.cost) }
   if @is_pair != other.is_pair { return other.is_pair }
   (@serials.newer, @serials.older) < (other.serials.newer, other.serials.older)
@@ -22,16 +24,62 @@ pub fn Rank.beats(self, other: Rank) -> Bool {
 
 // The best of the ranks that it has been given, in order. It has all of them that beat `cutoff`,
 // which is the best one that there was no room for.
-pub type Board { size: ListSize, pub readonly ranks: List<Rank> = [], pub readonly cutoff: Rank? }
+pub type Board {
+  pub readonly size: ListSize,
+  pub readonly ranks: List<Rank> = [],
+  pub readonly cutoff: Rank?,
+}
+  claim @ranks.size <= @size
+  claim every rank in @ranks { is_above(rank, @cutoff) }
+  claim every later in 0..@ranks.size {
+    every earlier in 0..later { comes_before(@ranks[earlier], @ranks[later]) }
+  }
 
 pub fn Board.new(size: ListSize, cutoff: Rank?) -> Board { Board { size, cutoff } }
 
 pub fn Board.admits(self, rank: Rank) -> Bool {
+  claim result == is_above(rank, @cutoff)
+
   if @cutoff is some(cutoff) { rank.beats(cutoff) } else { true }
 }
 
 pub fn Board.add(edit self, rank: Rank) {
+  claim @has_dealt_with(rank) and @follows(old self)
+  claim every kept in @ranks { kept == rank or (old @ranks).has(kept) }
+
   if not @admits(rank) or @ranks.has(rank) { return }
   @ranks.insert(@ranks.find_where(other => rank.beats(other)) else @ranks.size, rank)
   if @ranks.size > @size { @cutoff = @ranks.pop() }
+}
+
+// ## The terms that the claims use
+
+// Lower cost comes first, and no cost last. Then singles, and then age.
+pub spec fn comes_before(a: Rank, b: Rank) -> Bool {
+  match (a.cost, b.cost) {
+    (some(x), some(y)) if x != y => x < y
+    (some(_), none) => true
+    (none, some(_)) => false
+    _ if a.is_pair != b.is_pair => not a.is_pair
+    _ if a.serials.newer != b.serials.newer => a.serials.newer < b.serials.newer
+    else => a.serials.older < b.serials.older
+  }
+}
+
+pub spec fn is_above(rank: Rank, cutoff: Rank?) -> Bool {
+  if cutoff is some(last) { comes_before(rank, last) } else { true }
+}
+
+// Adding it would change nothing.
+pub spec fn Board.has_dealt_with(self, rank: Rank) -> Bool {
+  @ranks.has(rank) or not is_above(rank, @cutoff)
+}
+
+// The cutoff has only risen, and only by filling the board, and nothing above it was lost.
+pub spec fn Board.follows(self, earlier: Board) -> Bool {
+  @size == earlier.size
+    and @ranks.size >= earlier.ranks.size
+    and (@cutoff == earlier.cutoff
+      or (@ranks.size > 0 and @cutoff is some(last) and is_above(last, earlier.cutoff)))
+    and every rank in earlier.ranks { @has_dealt_with(rank) }
 }

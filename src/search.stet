@@ -2,17 +2,19 @@
 //
 // It goes through the offers from oldest to newest, and finds each pair from its newer offer. So a
 // new offer is just more to go through, and only losing one of the best can make it start again.
+part search_terms
+
 import ./catalog { Catalog, Serial }
 import ./matching { Half, Match, Need }
 import ./pacing { let_others_run }
-import ./parts { Offer, Span }
+import ./parts { Footprint, Offer, Span }
 import ./prices
 import ./ranking { Board, ListSize, Rank, Serials }
 
 // `leaders` is in rank order, and has every match that beats `cutoff` among the offers up to
 // `searched_through`. A connection may have a thousand of these, so it keeps no more than serials.
 pub type Search {
-  size: ListSize,
+  pub readonly size: ListSize,
   pub readonly leaders: List<Serials> = [],
   cutoff: Rank? = none,
   searched_through: Serial = 0,
@@ -28,7 +30,12 @@ pub fn Search.is_done(self, catalog: Catalog) -> Bool {
 
 // Goes through about `limit` more offers, and returns how many it looked at with their partners.
 pub fn Search.take_turn(edit self, catalog: Catalog, need: Need, limit: Int) -> Int {
+  claim @size == old @size
+  claim if succeeds and (old self).is_valid(catalog, need) { @is_valid(catalog, need) }
+
+  spec before = self
   @leaders.retain(serials => serials.are_in(catalog))
+  prove if before.is_valid(catalog, need) { @is_valid(catalog, need) }
   looked_at = @advance(catalog, need, limit)
   if @searched_through < catalog.revision or @is_done(catalog) { return looked_at }
 
@@ -39,6 +46,12 @@ pub fn Search.take_turn(edit self, catalog: Catalog, need: Need, limit: Int) -> 
 }
 
 fn Search.advance(edit self, catalog: Catalog, need: Need, limit: Int) -> Int {
+  proved require every serials in @leaders { serials.are_in(catalog) }
+  spec before = old self
+  spec was_valid = before.is_valid(catalog, need)
+  claim @size == before.size
+  claim if succeeds and was_valid { @is_valid(catalog, need) }
+
   // A turn makes up for the changes since the last, so that it gains on a busy supplier.
   changes = if @searched_through == 0 { 0 } else { catalog.revision - @revision }
   @revision = catalog.revision
@@ -50,20 +63,43 @@ fn Search.advance(edit self, catalog: Catalog, need: Need, limit: Int) -> Int {
     add_next_offers(edit board, catalog, need, @searched_through, limit + min(changes, 10 * limit))
   }
 
+  prove if was_valid {
+    @searched_through <= through <= catalog.revision
+      and is_sound(board, catalog, need)
+      and has_seen(board, catalog, need, @searched_through, through)
+  }
+
   @searched_through = through
   if board.ranks.is_empty() { return looked_at }
 
-  for serials in @leaders {
-    board.add(rank_of(match_of(catalog, need, serials), serials))
-  }
-
+  spec found = board
+  add_each(edit board, catalog, need, @leaders)
   @leaders = board.ranks.map(rank => rank.serials)
   @cutoff = board.cutoff
+  proof if was_valid {
+    merging_misses_nothing(before, found, board, catalog, need, through)
+    board_makes_valid_search(self, board, catalog, need)
+  }
+
   looked_at
+}
+
+fn add_each(edit board: Board, catalog: Catalog, need: Need, matches: [Serials]) {
+  claim has_grown(board, old board, catalog, need)
+  claim every serials in matches { has_tried(board, catalog, need, serials) }
+
+  for at, serials in matches {
+    invariant has_grown(board, old board, catalog, need)
+    invariant every earlier in matches[..at] { has_tried(board, catalog, need, earlier) }
+
+    board.add(rank_of(match_of(catalog, need, serials), serials))
+  }
 }
 
 // The serials have to be those of a match in this catalog.
 pub fn match_of(catalog: Catalog, need: Need, serials: Serials) -> Match {
+  claim match_at(catalog, need, serials) == result
+
   (older, newer) = (catalog.offer(serials.older), catalog.offer(serials.newer))
   found = if serials.older == serials.newer {
     from_one_offer(need, newer)
@@ -83,18 +119,53 @@ fn rank_of(found: Match, serials: Serials) -> Rank {
   Rank { cost: found.cost, is_pair: found.wiring is not none, serials }
 }
 
-fn add_by_itself(edit board: Board, need: Need, serial: Serial, offer: Offer) {
+fn add_by_itself(edit board: Board, catalog: Catalog, need: Need, serial: Serial, offer: Offer) {
+  proved require catalog.row(serial) == offer
+  claim has_grown(board, old board, catalog, need)
+  claim has_tried(board, catalog, need, Serials { older: serial, newer: serial })
+
   found = from_one_offer(need, offer) else return
   board.add(rank_of(found, Serials { older: serial, newer: serial }))
 }
 
 // Returns how many offers it looked at.
 fn add_every_single(edit board: Board, catalog: Catalog, need: Need) -> Int {
+  proved require not need.has_room_for_pairs
+  claim has_grown(board, old board, catalog, need)
+  claim if succeeds {
+    every serials: Serials { has_tried(board, catalog, need, serials) }
+  }
+
+  prove every serials: Serials {
+    if rank_at(catalog, need, serials) is not none {
+      serials.older == serials.newer
+        and catalog.row(serials.newer) is some(offer)
+        and offer.kind == need.kind
+        and need.sizes.has(offer.size)
+        and need.range.low <= offer.extremes.low <= need.range.high
+    }
+  }
+
   var looked_at = 0
-  for size in need.sizes {
+  for at, size in need.sizes {
+    invariant has_grown(board, old board, catalog, need)
+    invariant every serials: Serials {
+      if catalog.row(serials.newer) is some(offer) and need.sizes[..at].has(offer.size) {
+        has_tried(board, catalog, need, serials)
+      }
+    }
+
+    spec before = board
     for row in catalog.with_low_in(need.kind, size, need.range) {
+      invariant has_grown(board, before, catalog, need)
+      invariant every serials: Serials {
+        if catalog.row(serials.newer)?.size == size {
+          _rest.rows_left().has(serials.newer) or has_tried(board, catalog, need, serials)
+        }
+      }
+
       looked_at += 1
-      add_by_itself(edit board, need, row.key(), row.value())
+      add_by_itself(edit board, catalog, need, row.key(), row.value())
       let_others_run()
     }
   }
@@ -114,8 +185,22 @@ fn add_next_offers(
   after: Serial,
   count: Int,
 ) -> (Serial, Int) {
+  claim if succeeds and catalog.is_numbered() and after <= catalog.revision {
+    after <= result.0 <= catalog.revision
+      and has_grown(board, old board, catalog, need)
+      and has_seen(board, catalog, need, after, result.0)
+  }
+
   var seekers = List<Seeker>(), through = catalog.revision, looked_at = 0
   for row in catalog.published_after(after) {
+    invariant through == catalog.revision and has_grown(board, old board, catalog, need)
+    invariant every seeker in seekers { seeker.is_true(catalog, need) }
+    invariant every serial: Serial {
+      if catalog.is_numbered() and serial > after and not _rest.rows_left().has(serial) {
+        has_tried_or_left(board, catalog, need, serial, seekers)
+      }
+    }
+
     serial = row.key()
     if looked_at >= count {
       through = serial - 1
@@ -124,39 +209,107 @@ fn add_next_offers(
 
     looked_at += 1
     let_others_run()
-    offer = row.value()
-    add_by_itself(edit board, need, serial, offer)
-    half = matching.half(need, offer) else continue
-    if not board.admits(pair_rank(half.cost, 0, serial)) { continue }
-    if matching.partner_lows(need, offer) is some(lows) {
-      seekers.push(Seeker { serial, half, lows })
+    spec earlier = (board, seekers)
+    look_at(edit board, edit seekers, catalog, need, serial, row.value())
+    prove every other: Serial {
+      if has_tried_or_left(earlier.0, catalog, need, other, earlier.1) {
+        has_tried_or_left(board, catalog, need, other, seekers)
+      }
     }
   }
 
-  (through, looked_at + add_pairs(edit board, catalog, need, seekers))
-}
-
-fn pair_rank(cost: prices.Cost?, older: Serial, newer: Serial) -> Rank {
-  Rank { cost, is_pair: true, serials: Serials { older, newer } }
-}
-
-// Seekers whose spans overlap share one pass over their partners, so however many there are, no
-// offer is read twice. Returns how many offers it looked at.
-fn add_pairs(edit board: Board, catalog: Catalog, need: Need, take seekers: List<Seeker>) -> Int {
   seekers.sort_by_int(seeker => seeker.lows.low)
+  prove every serial: Serial {
+    if catalog.is_numbered() and after < serial <= through {
+      has_tried_or_left(board, catalog, need, serial, seekers)
+    }
+  }
+
+  spec unpaired = board
+  looked_at += add_pairs(edit board, catalog, need, seekers)
+  proof if catalog.is_numbered() {
+    seekers_finish_the_job(board, unpaired, catalog, need, seekers)
+  }
+
+  (through, looked_at)
+}
+
+// Adds the match that an offer makes by itself, and makes it a seeker unless it's too dear.
+fn look_at(
+  edit board: Board,
+  edit seekers: List<Seeker>,
+  catalog: Catalog,
+  need: Need,
+  serial: Serial,
+  offer: Offer,
+) {
+  proved require catalog.row(serial) == offer
+  claim has_grown(board, old board, catalog, need)
+  claim every seeker in old seekers { seekers.has(seeker) }
+  claim every seeker in seekers { (old seekers).has(seeker) or seeker.is_true(catalog, need) }
+  claim if catalog.is_numbered() { has_tried_or_left(board, catalog, need, serial, seekers) }
+
+  prove every serials: Serials {
+    if catalog.is_numbered()
+        and serials.older < serials.newer
+        and serials.newer == serial
+        and rank_at(catalog, need, serials) is some(rank) {
+      matching.partner_lows(need, offer) is not none
+        and matching.half(need, offer) is some(half)
+        and ranking.comes_before(best_pair_rank(half.cost, serial), rank)
+    }
+  } by {
+    pair_is_of_halves(catalog, need, serials)
+  }
+
+  add_by_itself(edit board, catalog, need, serial, offer)
+  half = matching.half(need, offer) else return
+  if not board.admits(best_pair_rank(half.cost, serial)) { return }
+  if matching.partner_lows(need, offer) is some(lows) {
+    seekers.push(Seeker { serial, half, lows })
+  }
+}
+
+// It beats every pair that costs at least that much, and whose newer offer is at least that new.
+fn best_pair_rank(cost: prices.Cost?, newer: Serial) -> Rank {
+  Rank { cost, is_pair: true, serials: Serials { older: min(0, newer), newer } }
+}
+
+// Neighbors whose spans overlap share one pass over their partners. So if the seekers are sorted,
+// no offer is read twice, however many there are. Returns how many offers it looked at.
+fn add_pairs(edit board: Board, catalog: Catalog, need: Need, seekers: [Seeker]) -> Int {
+  proved require every seeker in seekers { seeker.is_true(catalog, need) }
+  claim if succeeds and catalog.is_numbered() {
+    has_grown(board, old board, catalog, need) and has_paired(board, catalog, need, seekers)
+  }
+
   var start = 0, looked_at = 0
   while start < seekers.size {
-    var end = start + 1, reach = seekers[start].lows.high
-    while end < seekers.size and seekers[end].lows.low <= reach {
-      reach = max(reach, seekers[end].lows.high)
-      end += 1
+    invariant 0 <= start <= seekers.size
+    invariant if catalog.is_numbered() {
+      has_grown(board, old board, catalog, need)
+        and has_paired(board, catalog, need, seekers[..start])
     }
 
+    end = end_of_group(seekers, start)
     looked_at += add_pairs_of_group(edit board, catalog, need, seekers[start..end])
     start = end
   }
 
   looked_at
+}
+
+fn end_of_group(seekers: [Seeker], start: Int) -> Int {
+  require 0 <= start < seekers.size
+  claim start < result <= seekers.size
+
+  var end = start + 1, reach = seekers[start].lows.high
+  while end < seekers.size and seekers[end].lows.low <= reach {
+    reach = max(reach, seekers[end].lows.high)
+    end += 1
+  }
+
+  end
 }
 
 // Some seekers, and enough about them to rule out most partners for all of them at once.
@@ -172,10 +325,13 @@ const bundle_size = 32
 
 fn Bundle.new(seekers: [Seeker]) -> Bundle {
   require not seekers.is_empty()
+  claim result.seekers == seekers and result.is_true()
 
   first = seekers[0]
   var lows = first.lows, ideal = first.half, oldest = first.serial, newest = first.serial
-  for seeker in seekers {
+  for at, seeker in seekers {
+    invariant Bundle { seekers: seekers[..at], lows, ideal, oldest, newest }.is_true()
+
     lows = Span { low: min(lows.low, seeker.lows.low), high: max(lows.high, seeker.lows.high) }
     ideal = ideal.best_of_both(seeker.half)
     oldest = min(oldest, seeker.serial)
@@ -186,35 +342,167 @@ fn Bundle.new(seekers: [Seeker]) -> Bundle {
 }
 
 // Whether one of these seekers might make a pair with that partner that the board would take.
-fn Bundle.may_place(self, board: Board, need: Need, serial: Serial, partner: Half) -> Bool {
+fn Bundle.may_place(self, board: Board, need: Need, partner: Half) -> Bool {
   matching.go_together(need, partner, @ideal)
-    and board.admits(pair_rank(prices.total(partner.cost, @ideal.cost), serial, @oldest))
+    and board.admits(best_pair_rank(prices.total(partner.cost, @ideal.cost), @oldest))
+}
+
+// Returns the rank of this seeker's pair with an older offer, if they make one.
+fn Seeker.rank_with(self, need: Need, serial: Serial, partner: Half) -> Rank? {
+  if serial >= @serial or not matching.go_together(need, partner, @half) { return none }
+  serials = Serials { older: serial, newer: @serial }
+  Rank { cost: prices.total(partner.cost, @half.cost), is_pair: true, serials }
 }
 
 fn Bundle.add_pairs(self, edit board: Board, need: Need, serial: Serial, partner: Half) {
-  if not @may_place(board, need, serial, partner) { return }
-  for seeker in @seekers {
-    if serial < seeker.serial and matching.go_together(need, partner, seeker.half) {
-      board.add(pair_rank(prices.total(partner.cost, seeker.half.cost), serial, seeker.serial))
-    }
+  proved require @is_true()
+  claim has_added_only(board, old board, need, @seekers, serial, partner)
+  claim if serial > 0 and partner.low > 0 { has_added_all(board, need, @seekers, serial, partner) }
+
+  proof bundle_rules_out_safely(self, board, need, serial, partner)
+  if not @may_place(board, need, partner) { return }
+  for at, seeker in @seekers {
+    invariant has_added_only(board, old board, need, @seekers, serial, partner)
+    invariant has_added_all(board, need, @seekers[..at], serial, partner)
+
+    if seeker.rank_with(need, serial, partner) is some(rank) { board.add(rank) }
   }
 }
 
-fn add_pairs_of_group(edit board: Board, catalog: Catalog, need: Need, group: [Seeker]) -> Int {
-  whole = Bundle(group)
-  bundles = group.chunks(bundle_size).map(seekers => Bundle(seekers))
-  var looked_at = 0
-  for size in need.sizes {
-    for row in catalog.with_low_in(need.kind, size, whole.lows) {
-      looked_at += 1
-      let_others_run()
-      if row.key() >= whole.newest { continue }
+// A group's seekers, all together and in bundles of neighbors.
+data Group { whole: Bundle, bundles: List<Bundle> }
 
-      partner = matching.half(need, row.value()) else continue
-      if not whole.may_place(board, need, row.key(), partner) { continue }
-      for bundle in bundles { bundle.add_pairs(edit board, need, row.key(), partner) }
+fn Group.new(seekers: [Seeker]) -> Group {
+  claim result.whole.seekers == seekers and result.is_true()
+
+  var bundles = List<Bundle>(), start = 0
+  while start < seekers.size {
+    invariant 0 <= start <= seekers.size
+    invariant every bundle in bundles {
+      bundle.is_true() and every seeker in bundle.seekers { seekers.has(seeker) }
     }
+
+    invariant every seeker in seekers[..start] {
+      any bundle in bundles { bundle.seekers.has(seeker) }
+    }
+
+    end = min(start + bundle_size, seekers.size)
+    bundles.push(Bundle(seekers[start..end]))
+    start = end
+  }
+
+  Group { whole: Bundle(seekers), bundles }
+}
+
+fn Group.add_pairs(self, edit board: Board, need: Need, serial: Serial, partner: Half) {
+  proved require @is_true()
+  claim has_added_only(board, old board, need, @whole.seekers, serial, partner)
+  claim if serial > 0 and partner.low > 0 {
+    has_added_all(board, need, @whole.seekers, serial, partner)
+  }
+
+  proof bundle_rules_out_safely(@whole, board, need, serial, partner)
+  if not @whole.may_place(board, need, partner) { return }
+  for at, bundle in @bundles {
+    invariant has_added_only(board, old board, need, @whole.seekers, serial, partner)
+    invariant every earlier in @bundles[..at] {
+      if serial > 0 and partner.low > 0 {
+        has_added_all(board, need, earlier.seekers, serial, partner)
+      }
+    }
+
+    bundle.add_pairs(edit board, need, serial, partner)
+  }
+}
+
+fn add_pairs_of_group(edit board: Board, catalog: Catalog, need: Need, seekers: [Seeker]) -> Int {
+  proved require every seeker in seekers { seeker.is_true(catalog, need) }
+  claim if succeeds and catalog.is_numbered() {
+    has_grown(board, old board, catalog, need) and has_paired(board, catalog, need, seekers)
+  }
+
+  group = Group(seekers)
+  proof if catalog.is_numbered() { partners_are_in_reach(group.whole, catalog, need) }
+  var looked_at = 0
+  for at, size in need.sizes {
+    invariant if catalog.is_numbered() {
+      has_grown(board, old board, catalog, need) and every serial: Serial {
+        if catalog.row(serial) is some(offer) and need.sizes[..at].has(offer.size) {
+          has_met(board, catalog, need, seekers, serial)
+        }
+      }
+    }
+
+    spec earlier = board
+    looked_at += group.add_pairs_with_size(edit board, catalog, need, size)
+    proof what_was_met_stays_so(board, earlier, catalog, need, seekers)
   }
 
   looked_at
+}
+
+// Returns how many offers it looked at.
+fn Group.add_pairs_with_size(
+  self,
+  edit board: Board,
+  catalog: Catalog,
+  need: Need,
+  size: Footprint,
+) -> Int {
+  spec seekers = @whole.seekers
+  proved require @is_true(), every seeker in seekers { seeker.is_true(catalog, need) }
+  claim if succeeds and catalog.is_numbered() {
+    has_grown(board, old board, catalog, need) and every serial: Serial {
+      if catalog.row(serial)?.size == size { has_met(board, catalog, need, seekers, serial) }
+    }
+  }
+
+  proof if catalog.is_numbered() { partners_are_in_reach(@whole, catalog, need) }
+  var looked_at = 0
+  for row in catalog.with_low_in(need.kind, size, @whole.lows) {
+    invariant every serial: Serial {
+      if _rest.rows_left().get(serial) is some(offer) { catalog.row(serial) == offer }
+    }
+
+    invariant if catalog.is_numbered() { has_grown(board, old board, catalog, need) }
+    invariant every serial: Serial {
+      if catalog.is_numbered() and catalog.row(serial)?.size == size {
+        _rest.rows_left().has(serial) or has_met(board, catalog, need, seekers, serial)
+      }
+    }
+
+    looked_at += 1
+    let_others_run()
+    spec earlier = board
+    if row.key() < @whole.newest {
+      @add_pairs_with(edit board, catalog, need, row.key(), row.value())
+    }
+
+    proof what_was_met_stays_so(board, earlier, catalog, need, seekers)
+  }
+
+  looked_at
+}
+
+fn Group.add_pairs_with(
+  self,
+  edit board: Board,
+  catalog: Catalog,
+  need: Need,
+  serial: Serial,
+  offer: Offer,
+) {
+  spec seekers = @whole.seekers
+  proved require @is_true(), every seeker in seekers { seeker.is_true(catalog, need) }
+  proved require catalog.row(serial) == offer
+  claim if catalog.is_numbered() {
+    has_grown(board, old board, catalog, need) and has_met(board, catalog, need, seekers, serial)
+  }
+
+  proof if catalog.is_numbered() { partners_are_in_reach(@whole, catalog, need) }
+  partner = matching.half(need, offer) else return
+  @add_pairs(edit board, need, serial, partner)
+  proof if catalog.is_numbered() {
+    halves_make_the_pairs(board, old board, catalog, need, seekers, serial, partner)
+  }
 }

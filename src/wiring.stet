@@ -122,3 +122,17 @@ pub proof fn partner_is_in_reach(range: Span, kind: Kind, wiring: Wiring, a: Spa
     prove b.high <= partner_that_lowers(a.high, range.high)
   }
 }
+
+pub proof fn fitting_is_being_within(range: Span, kind: Kind, a: Span, b: Span) {
+  require a.low > 0, b.low > 0
+  claim fit_either_way(range, (a.low, b.low), (a.high, b.high)) == any way: Wiring {
+    is_within(range, kind, way, a.low, b.low) and is_within(range, kind, way, a.high, b.high)
+  }
+
+  prove a.low * b.low * (a.high + b.high) <= a.high * b.high * (a.low + b.low)
+  prove fit_either_way(range, (a.low, b.low), (a.high, b.high))
+    == ((is_within(range, kind, :series, a.low, b.low)
+        and is_within(range, kind, :series, a.high, b.high))
+      or (is_within(range, kind, :parallel, a.low, b.low)
+        and is_within(range, kind, :parallel, a.high, b.high)))
+}

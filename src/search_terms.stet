@@ -1,0 +1,354 @@
+// The terms that the search's claims use, and lemmas about them.
+part of search
+
+pub spec fn match_at(catalog: Catalog, need: Need, serials: Serials) -> Match? {
+  (older, newer) = (try catalog.row(serials.older), try catalog.row(serials.newer))
+  if serials.older == serials.newer and matching.single(need, newer) is some(found) {
+    found
+  } else {
+    matching.pair(need, older, newer)
+  }
+}
+
+pub spec fn rank_at(catalog: Catalog, need: Need, serials: Serials) -> Rank? {
+  opaque
+  found = try match_at(catalog, need, serials)
+  Rank { cost: found.cost, is_pair: found.wiring is not none, serials }
+}
+
+// If both are matches, the first has the better rank.
+spec fn is_ahead(catalog: Catalog, need: Need, first: Serials, second: Serials) -> Bool {
+  if rank_at(catalog, need, first) is some(a) and rank_at(catalog, need, second) is some(b) {
+    ranking.comes_before(a, b)
+  } else {
+    true
+  }
+}
+
+spec fn is_in_order(list: [Serials], catalog: Catalog, need: Need) -> Bool {
+  every later in 0..list.size {
+    every earlier in 0..later { is_ahead(catalog, need, list[earlier], list[later]) }
+  }
+}
+
+// The list is of matches in rank order. One is left out only if the list is full of better ones.
+pub spec fn are_the_best(list: [Serials], size: Int, catalog: Catalog, need: Need) -> Bool {
+  list.size <= size
+    and is_in_order(list, catalog, need)
+    and (every listed in list { rank_at(catalog, need, listed) is not none })
+    and every other: Serials {
+      if rank_at(catalog, need, other) is not none and not list.has(other) {
+        list.size == size and every listed in list { is_ahead(catalog, need, listed, other) }
+      }
+    }
+}
+
+// A leader's offers may have been withdrawn since the last turn.
+pub spec fn Search.is_valid(self, catalog: Catalog, need: Need) -> Bool {
+  catalog.is_numbered()
+    and 0 <= @searched_through <= catalog.revision
+    and @leaders.size <= @size
+    and is_in_order(@leaders, catalog, need)
+    and (every serials in @leaders {
+      if serials.are_in(catalog) {
+        rank_at(catalog, need, serials) is some(rank) and ranking.is_above(rank, @cutoff)
+      } else {
+        serials.newer <= catalog.revision and @searched_through < catalog.revision
+      }
+    })
+    and every serials: Serials {
+      if rank_at(catalog, need, serials) is some(rank) and serials.newer <= @searched_through {
+        @leaders.has(serials) or not ranking.is_above(rank, @cutoff)
+      }
+    }
+}
+
+pub proof fn new_search_is_valid(size: ListSize, catalog: Catalog, need: Need) {
+  claim if catalog.is_numbered() { Search(size).is_valid(catalog, need) }
+}
+
+pub proof fn finished_search_has_the_best(search: Search, catalog: Catalog, need: Need) {
+  require search.is_valid(catalog, need), search.is_done(catalog)
+  claim are_the_best(search.leaders, search.size, catalog, need)
+}
+
+pub proof fn search_stays_valid(search: Search, seen: Catalog, latest: Catalog, need: Need) {
+  require search.is_valid(seen, need), latest.follows(seen), latest.is_numbered()
+  claim search.is_valid(latest, need)
+
+  prove every serials: Serials {
+    if serials.newer <= seen.revision {
+      if serials.are_in(latest) {
+        serials.are_in(seen) and rank_at(latest, need, serials) == rank_at(seen, need, serials)
+      } else {
+        rank_at(latest, need, serials) is none
+      }
+    }
+  }
+}
+
+// ## The board during a turn
+
+spec fn is_sound(board: Board, catalog: Catalog, need: Need) -> Bool {
+  every rank in board.ranks { rank_at(catalog, need, rank.serials) == rank }
+}
+
+// It has been given nothing but real matches since then.
+spec fn has_grown(board: Board, earlier: Board, catalog: Catalog, need: Need) -> Bool {
+  board.follows(earlier)
+    and (if is_sound(earlier, catalog, need) { is_sound(board, catalog, need) })
+}
+
+spec fn has_tried(board: Board, catalog: Catalog, need: Need, serials: Serials) -> Bool {
+  if rank_at(catalog, need, serials) is some(rank) { board.has_dealt_with(rank) } else { true }
+}
+
+// It has tried every match whose newer offer is in that range.
+spec fn has_seen(board: Board, catalog: Catalog, need: Need, after: Int, through: Int) -> Bool {
+  every serials: Serials {
+    if after < serials.newer <= through { has_tried(board, catalog, need, serials) }
+  }
+}
+
+proof fn what_was_tried_stays_so(board: Board, earlier: Board, catalog: Catalog, need: Need) {
+  claim every serials: Serials {
+    if board.follows(earlier) and has_tried(earlier, catalog, need, serials) {
+      has_tried(board, catalog, need, serials)
+    }
+  }
+}
+
+proof fn merging_misses_nothing(
+  search: Search,
+  found: Board,
+  merged: Board,
+  catalog: Catalog,
+  need: Need,
+  through: Int,
+) {
+  require search.is_valid(catalog, need)
+  require found.follows(Board(search.size, search.cutoff)), merged.follows(found)
+  require has_seen(found, catalog, need, search.searched_through, through)
+  require every serials in search.leaders { has_tried(merged, catalog, need, serials) }
+  claim has_seen(merged, catalog, need, 0, through)
+}
+
+proof fn board_makes_valid_search(search: Search, board: Board, catalog: Catalog, need: Need) {
+  require catalog.is_numbered(), 0 <= search.searched_through <= catalog.revision
+  require search.size == board.size, search.cutoff == board.cutoff
+  require search.leaders == board.ranks.map(rank => rank.serials)
+  require is_sound(board, catalog, need)
+  require has_seen(board, catalog, need, 0, search.searched_through)
+  claim search.is_valid(catalog, need)
+}
+
+// ## Seekers and their partners
+
+spec fn Seeker.is_true(self, catalog: Catalog, need: Need) -> Bool {
+  catalog.row(@serial) is some(offer)
+    and matching.half(need, offer) == @half
+    and matching.partner_lows(need, offer) == @lows
+}
+
+spec fn Bundle.is_true(self) -> Bool {
+  every seeker in @seekers {
+    @lows.covers(seeker.lows)
+      and @ideal.is_as_good_as(seeker.half)
+      and @oldest <= seeker.serial <= @newest
+  }
+}
+
+spec fn Group.is_true(self) -> Bool {
+  @whole.is_true()
+    and (every bundle in @bundles {
+      bundle.is_true() and every seeker in bundle.seekers { @whole.seekers.has(seeker) }
+    })
+    and every seeker in @whole.seekers {
+      any bundle in @bundles { bundle.seekers.has(seeker) }
+    }
+}
+
+// It has tried the matches whose newer offer is this one, except any that are left to a seeker.
+spec fn has_tried_or_left(
+  board: Board,
+  catalog: Catalog,
+  need: Need,
+  serial: Serial,
+  seekers: [Seeker],
+) -> Bool {
+  every serials: Serials {
+    serials.newer != serial
+      or has_tried(board, catalog, need, serials)
+      or (serials.older < serial and any seeker in seekers { seeker.serial == serial })
+  }
+}
+
+// It has tried the seekers' pairs with one older offer.
+spec fn has_met(
+  board: Board,
+  catalog: Catalog,
+  need: Need,
+  seekers: [Seeker],
+  older: Serial,
+) -> Bool {
+  every seeker in seekers {
+    if older < seeker.serial {
+      has_tried(board, catalog, need, Serials { older, newer: seeker.serial })
+    }
+  }
+}
+
+spec fn has_paired(board: Board, catalog: Catalog, need: Need, seekers: [Seeker]) -> Bool {
+  every older: Serial { has_met(board, catalog, need, seekers, older) }
+}
+
+spec fn has_added_all(
+  board: Board,
+  need: Need,
+  seekers: [Seeker],
+  serial: Serial,
+  partner: Half,
+) -> Bool {
+  every seeker in seekers {
+    if seeker.rank_with(need, serial, partner) is some(rank) { board.has_dealt_with(rank) }
+  }
+}
+
+spec fn has_added_only(
+  board: Board,
+  earlier: Board,
+  need: Need,
+  seekers: [Seeker],
+  serial: Serial,
+  partner: Half,
+) -> Bool {
+  board.follows(earlier) and every rank in board.ranks {
+    earlier.ranks.has(rank)
+      or any seeker in seekers { seeker.rank_with(need, serial, partner) == rank }
+  }
+}
+
+proof fn what_was_met_stays_so(
+  board: Board,
+  earlier: Board,
+  catalog: Catalog,
+  need: Need,
+  seekers: [Seeker],
+) {
+  claim every older: Serial {
+    if board.follows(earlier) and has_met(earlier, catalog, need, seekers, older) {
+      has_met(board, catalog, need, seekers, older)
+    }
+  }
+
+  what_was_tried_stays_so(board, earlier, catalog, need)
+}
+
+proof fn seekers_finish_the_job(
+  board: Board,
+  earlier: Board,
+  catalog: Catalog,
+  need: Need,
+  seekers: [Seeker],
+) {
+  require board.follows(earlier), has_paired(board, catalog, need, seekers)
+  claim every serials: Serials {
+    if has_tried_or_left(earlier, catalog, need, serials.newer, seekers) {
+      has_tried(board, catalog, need, serials)
+    }
+  } by {
+    what_was_tried_stays_so(board, earlier, catalog, need)
+    prove has_met(board, catalog, need, seekers, serials.older)
+  }
+}
+
+proof fn pair_is_of_halves(catalog: Catalog, need: Need, serials: Serials) {
+  require catalog.is_numbered(), serials.older < serials.newer
+  claim if catalog.row(serials.older) is some(a) and catalog.row(serials.newer) is some(b) {
+    if matching.half(need, a) is some(x)
+        and matching.half(need, b) is some(y)
+        and matching.go_together(need, x, y) {
+      rank_at(catalog, need, serials)
+          == Rank { cost: prices.total(x.cost, y.cost), is_pair: true, serials }
+        and a.kind == need.kind
+        and need.sizes.has(a.size)
+        and matching.partner_lows(need, b) is some(lows)
+        and lows.low <= a.extremes.low <= lows.high
+    } else {
+      rank_at(catalog, need, serials) is none
+    }
+  } else {
+    rank_at(catalog, need, serials) is none
+  }
+
+  if catalog.row(serials.older) is some(a) and catalog.row(serials.newer) is some(b) {
+    matching.halves_decide(need, a, b)
+    matching.no_partner_is_missed(need, b, a)
+  }
+}
+
+proof fn bundle_rules_out_safely(
+  bundle: Bundle,
+  board: Board,
+  need: Need,
+  serial: Serial,
+  partner: Half,
+) {
+  require bundle.is_true()
+  claim if serial > 0 and partner.low > 0 and not bundle.may_place(board, need, partner) {
+    has_added_all(board, need, bundle.seekers, serial, partner)
+  }
+
+  prove every seeker in bundle.seekers {
+    if partner.low > 0 and matching.go_together(need, partner, seeker.half) {
+      matching.go_together(need, partner, bundle.ideal)
+    }
+  } by {
+    matching.better_half_goes_too(need, partner, seeker.half, bundle.ideal)
+  }
+}
+
+proof fn partners_are_in_reach(bundle: Bundle, catalog: Catalog, need: Need) {
+  require catalog.is_numbered(), bundle.is_true()
+  require every seeker in bundle.seekers { seeker.is_true(catalog, need) }
+  claim every older: Serial {
+    every seeker in bundle.seekers {
+      if older < seeker.serial
+          and rank_at(catalog, need, Serials { older, newer: seeker.serial }) is not none {
+        older < bundle.newest
+          and catalog.row(older) is some(offer)
+          and offer.kind == need.kind
+          and need.sizes.has(offer.size)
+          and bundle.lows.low <= offer.extremes.low <= bundle.lows.high
+          and matching.half(need, offer) is not none
+      }
+    }
+  } by {
+    pair_is_of_halves(catalog, need, Serials { older, newer: seeker.serial })
+  }
+}
+
+proof fn halves_make_the_pairs(
+  board: Board,
+  earlier: Board,
+  catalog: Catalog,
+  need: Need,
+  seekers: [Seeker],
+  serial: Serial,
+  partner: Half,
+) {
+  require catalog.is_numbered(), every seeker in seekers { seeker.is_true(catalog, need) }
+  require catalog.row(serial) is some(offer) and matching.half(need, offer) == partner
+  require has_added_only(board, earlier, need, seekers, serial, partner)
+  require has_added_all(board, need, seekers, serial, partner)
+  claim has_grown(board, earlier, catalog, need) and has_met(board, catalog, need, seekers, serial)
+
+  prove every seeker in seekers {
+    if serial < seeker.serial {
+      seeker.rank_with(need, serial, partner)
+        == rank_at(catalog, need, Serials { older: serial, newer: seeker.serial })
+    }
+  } by {
+    pair_is_of_halves(catalog, need, Serials { older: serial, newer: seeker.serial })
+  }
+}
