@@ -53,16 +53,34 @@ pub fn Feed.revision(self) -> Int { @seen.revision }
 
 // Whether `search` has anything to do.
 pub fn Feed.is_searching(self) -> Bool {
-  // Once it hasn't, each need holds every match in the catalog.
+  // Once it hasn't, each need holds every match in the catalog, or else the best of them.
   claim if @is_valid() and not result {
     every _, subscription in @subscriptions {
-      every one: Serial {
+      subscription.need.best is not none or every one: Serial {
         subscription.held_single(@seen, one) == single_of(@seen, subscription.need, one)
           and every other: Serial {
             subscription.held_pair(@seen, one, other)
               == pair_of(@seen, subscription.need, one, other)
           }
       }
+    }
+  }
+
+  claim if @is_valid() and not result {
+    every _, subscription in @subscriptions {
+      subscription.need.best is none or subscription.has_the_best(@seen)
+    }
+  }
+
+  prove every _, subscription in @subscriptions {
+    if subscription.is_valid(@seen)
+        and subscription.is_done(@seen)
+        and subscription.need.best is not none {
+      subscription.has_the_best(@seen)
+    }
+  } by {
+    if subscription.shortlist is some(list) {
+      search.finished_search_has_the_best(list.search, @seen, subscription.need)
     }
   }
 
@@ -160,6 +178,14 @@ pub fn Feed.catch_up<E>(edit self, latest: Frozen<Catalog>, tell: fn(Announcemen
     }
   }
 
+  prove every _, subscription in @subscriptions {
+    if subscription.is_valid(seen) and latest.follows(seen) and latest.is_numbered() {
+      subscription.is_valid(latest)
+    }
+  } by {
+    subscription_stays_valid(subscription, seen, latest)
+  }
+
   @seen = latest
 }
 
@@ -181,7 +207,7 @@ fn Feed.tell_of_new_singles<E>(self, latest: Catalog, tell: fn(Announcement) fai
   for row in latest.published_after(@seen.revision) {
     invariant every serial: Serial {
       every id, subscription in @subscriptions {
-        if serial > @seen.revision and subscription.held_single(latest, serial) is some(found) {
+        if serial > @seen.revision and subscription.told_at_once(latest, serial) is some(found) {
           _rest.rows_left().has(serial) or was_told(:found(id, found))
         }
       }
@@ -191,7 +217,7 @@ fn Feed.tell_of_new_singles<E>(self, latest: Catalog, tell: fn(Announcement) fai
     prove identical(latest.row(row.key()), some(offer))
     for id, subscription in @subscriptions {
       invariant every other, done in @subscriptions {
-        if done.held_single(latest, row.key()) is some(found) {
+        if done.told_at_once(latest, row.key()) is some(found) {
           _rest.has(other) or was_told(:found(other, found))
         }
       }
@@ -244,10 +270,7 @@ fn Subscription.tell_of_loss<E>(
   }
 
   if @stage is :new { return }
-  if @shortlist is some(list) {
-    return list.tell_of_loss(id, @need, seen, latest, serial, tell)
-  }
-
+  if @shortlist is not none { return @tell_of_listed_loss(id, seen, latest, serial, tell) }
   if matching.single(@need, offer) is some(found) { announce(:gone(id, found), tell) }
   if serial > @paired_through { return }
 
@@ -266,17 +289,38 @@ fn Subscription.tell_of_loss<E>(
 // Finds some of the matches that the buyer hasn't been told of. The needs take turns, and the next
 // call goes on from where this one reached the limit. A new need starts at once.
 pub fn Feed.search<E>(edit self, tell: fn(Announcement) fails E, limit: Int = turn_size) {
-  // The matches that a buyer is taken to hold are those that it held, and those that it's sent.
+  // The matches that a buyer is taken to hold are those that it held, and those that it's sent,
+  // less any that were outbid.
   claim if succeeds and (old self).is_valid() {
     @is_valid() and every id, before in old @subscriptions {
-      @subscriptions.get(id) is some(after) and after.has_added_what_was_told(before, id, @seen)
+      @subscriptions.get(id) is some(after)
+        and if before.need.best is none {
+          after.has_added_what_was_told(before, id, @seen)
+        } else {
+          after.has_swapped_what_was_told(before, id, @seen)
+        }
+    }
+  }
+
+  // At each READY, a shortlist is exactly the best matches.
+  claim if succeeds and (old self).is_valid() {
+    every id, subscription in @subscriptions {
+      if subscription.need.best is not none and was_told(:ready(id)) {
+        subscription.has_the_best(@seen)
+      }
+    }
+  }
+
+  claim every announce(notice) returned _ {
+    if notice is :outbid(id, _) {
+      (old @subscriptions).get(id) is some(before) and before.shortlist is not none
     }
   }
 
   // It withdraws nothing, and stays on one version of the catalog.
   claim identical(@seen, old @seen)
   claim every announce(notice) returned _ {
-    notice is :found(id, _) | :ready(id) and (old @subscriptions).has(id)
+    notice is :found(id, _) | :outbid(id, _) | :ready(id) and (old @subscriptions).has(id)
   }
 
   first = replace(edit @next_to_search, 0)
@@ -304,6 +348,7 @@ fn Subscription.search<E>(
   limit: Int,
   tell: fn(Announcement) fails E,
 ) -> Int {
+  proved require @shortlist is none
   claim if succeeds and (old self).is_valid(catalog) {
     @has_added_what_was_told(old self, id, catalog)
   }
@@ -340,7 +385,7 @@ fn Subscription.find_pairs<E>(
   tell: fn(Announcement) fails E,
 ) -> Int {
   spec before = old self
-  proved require @stage is not :new
+  proved require @stage is not :new, @shortlist is none
   claim @stage == before.stage
   claim if succeeds and before.is_valid(catalog) { @has_added_what_was_told(before, id, catalog) }
   claim every announce(notice) returned _ { notice is :found(need, _) and need == id }

@@ -5,46 +5,42 @@ part of feed
 // offers are all in the catalog that the feed has seen.
 type Shortlist { search: Search, sent: List<Serials> = [] }
 
-fn Shortlist.tell_of_loss<E>(
+fn Subscription.tell_of_listed_loss<E>(
   self,
   id: Name,
-  need: Need,
   seen: Catalog,
   latest: Catalog,
   serial: Serial,
   tell: fn(Announcement) fails E,
 ) {
-  for serials in @sent {
-    // If both of a pair's offers are withdrawn, it goes with the older one.
-    is_lost = serials.older == serial or (serials.newer == serial and latest.has(serials.older))
-    if is_lost and serials.are_in(seen) {
-      announce(:gone(id, search.match_of(seen, need, serials)), tell)
+  proved require @stage is not :new
+  claim if succeeds { @was_told_of_loss(id, seen, latest, serial) }
+  claim every announce(notice) returned _ {
+    notice is :gone(need, found) and need == id and @holds_using(found, seen, serial)
+  }
+
+  list = @shortlist else panic("the need has a shortlist")
+  for at, serials in list.sent {
+    invariant every earlier in list.sent[..at] {
+      if goes_with(earlier, serial, latest)
+          and search.match_at(seen, @need, earlier) is some(found) {
+        was_told(:gone(id, found))
+      }
+    }
+
+    if goes_with(serials, serial, latest) and serials.are_in(seen) {
+      found = search.match_of(seen, @need, serials)
+      prove @held_single(seen, serial) == found
+        or @held_pair(seen, serial, serials.older) == found
+        or @held_pair(seen, serial, serials.newer) == found
+      announce(:gone(id, found), tell)
     }
   }
 }
 
-// Swaps the list that the buyer holds for the one that the search has found. What's pushed off goes
-// first, so that the buyer never holds too many.
-fn Shortlist.send<E>(
-  edit self,
-  id: Name,
-  need: Need,
-  catalog: Catalog,
-  tell: fn(Announcement) fails E,
-) {
-  for serials in @sent {
-    if not @search.leaders.has(serials) and serials.are_in(catalog) {
-      announce(:outbid(id, search.match_of(catalog, need, serials)), tell)
-    }
-  }
-
-  for serials in @search.leaders {
-    if not @sent.has(serials) {
-      announce(:found(id, search.match_of(catalog, need, serials)), tell)
-    }
-  }
-
-  @sent = @search.leaders
+// If both of a pair's offers are withdrawn, it goes with the older one.
+fn goes_with(serials: Serials, withdrawn: Serial, latest: Catalog) -> Bool {
+  serials.older == withdrawn or (serials.newer == withdrawn and latest.has(serials.older))
 }
 
 // Takes a turn at a shortlist's search, and sends nothing until that's done. Returns how many
@@ -56,16 +52,105 @@ fn Subscription.search_for_best<E>(
   limit: Int,
   tell: fn(Announcement) fails E,
 ) -> Int {
-  if @is_done(catalog) { return 0 }
-  if @stage is :new { @stage = :searching }
-
-  edit list = @shortlist else panic("the need has a shortlist")
-  looked_at = list.search.take_turn(catalog, @need, limit)
-  if list.search.is_done(catalog) and (@stage is :searching or list.sent != list.search.leaders) {
-    list.send(id, @need, catalog, tell)
-    @stage = :ready
-    announce(:ready(id), tell)
+  spec before = old self
+  claim if succeeds and before.is_valid(catalog) {
+    @has_swapped_what_was_told(before, id, catalog)
+      and (if was_told(:ready(id)) { @has_the_best(catalog) })
   }
 
+  claim every announce(notice) returned _ {
+    notice is :found(need, _) | :outbid(need, _) | :ready(need) and need == id
+  }
+
+  if @is_done(catalog) { return 0 }
+  edit list = @shortlist else panic("the need has a shortlist")
+  looked_at = list.search.take_turn(catalog, @need, limit)
+  if list.search.is_done(catalog) and (@stage is not :ready or list.sent != list.search.leaders) {
+    proof if before.is_valid(catalog) {
+      search.finished_search_has_the_best(list.search, catalog, @need)
+    }
+
+    send_update(id, @need, catalog, list.sent, list.search.leaders, tell)
+    list.sent = list.search.leaders
+    @stage = :ready
+  } else if @stage is :new {
+    @stage = :searching
+  }
+
+  proof shortlist_holds_what_is_listed(before, catalog)
+  proof shortlist_holds_what_is_listed(self, catalog)
   looked_at
+}
+
+// Swaps the list that the buyer holds for another.
+fn send_update<E>(
+  id: Name,
+  need: Need,
+  catalog: Catalog,
+  held: [Serials],
+  best: [Serials],
+  tell: fn(Announcement) fails E,
+) {
+  claim if succeeds and catalog.is_numbered() {
+    every found: Match {
+      was_told(:outbid(id, found))
+          == (is_listed(found, held, catalog, need) and not is_listed(found, best, catalog, need))
+        and was_told(:found(id, found))
+          == (is_listed(found, best, catalog, need) and not is_listed(found, held, catalog, need))
+    }
+  }
+
+  claim every announce(notice) returned _ {
+    notice is :found(to, _) | :outbid(to, _) | :ready(to) and to == id
+  }
+
+  // Every OUTBID comes before any MATCH, so the buyer never holds too many, and READY comes last.
+  claim before announce(notice) {
+    every announce(earlier) returned _ {
+      earlier is :outbid(_, _) or (earlier is :found(_, _) and notice is not :outbid(_, _))
+    }
+  }
+
+  proof if catalog.is_numbered() { match_has_one_place(catalog, need) }
+  each_left_out(held, best, catalog, need, found => :outbid(id, found), tell)
+  each_left_out(best, held, catalog, need, found => :found(id, found), tell)
+  announce(:ready(id), tell)
+}
+
+// Visits the matches of one list that still stand, and that the other list leaves out.
+fn each_left_out<E>(
+  list: [Serials],
+  other: [Serials],
+  catalog: Catalog,
+  need: Need,
+  as_notice: fn(Match) -> Notice,
+  tell: fn(Announcement) fails E,
+) {
+  claim if succeeds {
+    every serials in list {
+      if not other.has(serials) and search.match_at(catalog, need, serials) is some(found) {
+        was_told(as_notice(found))
+      }
+    }
+  }
+
+  claim every announce(notice) returned _ {
+    any serials in list {
+      not other.has(serials)
+        and search.match_at(catalog, need, serials) is some(found)
+        and notice == as_notice(found)
+    }
+  }
+
+  for at, serials in list {
+    invariant every earlier in list[..at] {
+      if not other.has(earlier) and search.match_at(catalog, need, earlier) is some(found) {
+        was_told(as_notice(found))
+      }
+    }
+
+    if not other.has(serials) and serials.are_in(catalog) {
+      announce(as_notice(search.match_of(catalog, need, serials)), tell)
+    }
+  }
 }

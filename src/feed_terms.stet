@@ -1,4 +1,4 @@
-// The terms that the feed's claims use, and a lemma about them.
+// The terms that the feed's claims use, and lemmas about them.
 part of feed
 
 spec fn was_told(notice: Notice) -> Bool { announce(notice) returned _ }
@@ -18,7 +18,18 @@ spec fn Feed.is_valid(self) -> Bool {
 }
 
 spec fn Subscription.is_valid(self, seen: Catalog) -> Bool {
-  seen.is_numbered() and 0 <= @paired_through <= (if @stage is :new { 0 } else { seen.revision })
+  seen.is_numbered()
+    and 0 <= @paired_through <= (if @stage is :new { 0 } else { seen.revision })
+    and @shortlist?.search.size == @need.best
+    and (if @shortlist is some(list) { list.is_valid(seen, @need, @stage) })
+}
+
+spec fn Shortlist.is_valid(self, seen: Catalog, need: Need, stage: Stage) -> Bool {
+  @search.is_valid(seen, need)
+    and @sent.size <= @search.size
+    and (every serials in @sent { serials.newer <= seen.revision })
+    and (stage is :ready or @sent.size == 0)
+    and (if stage is :ready and @search.is_done(seen) { @sent == @search.leaders })
 }
 
 // Every other need is as it was, and still has the same withdrawals to hear of.
@@ -32,12 +43,19 @@ spec fn Feed.has_left_others_alone(self, before: Feed, id: Name) -> Bool {
 
 // ## The matches that a buyer is taken to hold
 
+spec fn Subscription.leaves_out(self, one: Serial, other: Serial) -> Bool {
+  @shortlist is some(list)
+    and not list.sent.has(Serials { older: min(one, other), newer: max(one, other) })
+}
+
 spec fn Subscription.held_single(self, seen: Catalog, serial: Serial) -> Match? {
-  if @stage is :new { none } else { single_of(seen, @need, serial) }
+  if @stage is :new or @leaves_out(serial, serial) { none } else { single_of(seen, @need, serial) }
 }
 
 spec fn Subscription.held_pair(self, seen: Catalog, one: Serial, other: Serial) -> Match? {
-  if @stage is :new or max(one, other) > @paired_through {
+  if @stage is :new
+      or @leaves_out(one, other)
+      or (@shortlist is none and max(one, other) > @paired_through) {
     none
   } else {
     pair_of(seen, @need, one, other)
@@ -76,8 +94,13 @@ spec fn Subscription.keeps(self, found: Match, seen: Catalog, latest: Catalog) -
 // The match is a new offer that would do alone.
 spec fn Subscription.gains(self, found: Match, seen: Catalog, latest: Catalog) -> Bool {
   any serial: Serial {
-    serial > seen.revision and @held_single(latest, serial) == found
+    serial > seen.revision and @told_at_once(latest, serial) == found
   }
+}
+
+// A shortlist leaves a new offer to its search.
+spec fn Subscription.told_at_once(self, latest: Catalog, serial: Serial) -> Match? {
+  if @stage is :new or @shortlist is not none { none } else { single_of(latest, @need, serial) }
 }
 
 // It was told of the matches that go with this withdrawn offer.
@@ -105,7 +128,7 @@ spec fn Subscription.has_added_what_was_told(
   id: Name,
   seen: Catalog,
 ) -> Bool {
-  identical(@need, before.need) and @is_valid(seen) and every found: Match {
+  identical(@need, before.need) and @shortlist is none and @is_valid(seen) and every found: Match {
     @holds(found, seen) == (before.holds(found, seen) or was_told(:found(id, found)))
   }
 }
@@ -114,6 +137,7 @@ proof fn next_offer_adds_its_pairs(before: Subscription, after: Subscription, se
   spec serial = after.paired_through
 
   require identical(before.need, after.need), before.stage == after.stage, after.stage is not :new
+  require before.shortlist is none, after.shortlist is none
   require before.paired_through < serial
   require every between: Serial {
     if before.paired_through < between < serial { seen.row(between) is none }
@@ -124,5 +148,80 @@ proof fn next_offer_adds_its_pairs(before: Subscription, after: Subscription, se
       == (before.holds(found, seen) or any other: Serial {
         other <= serial and pair_of(seen, after.need, serial, other) == found
       })
+  }
+}
+
+// ## Shortlists
+
+spec fn is_listed(found: Match, list: [Serials], catalog: Catalog, need: Need) -> Bool {
+  any serials in list { search.match_at(catalog, need, serials) == found }
+}
+
+// The need has a shortlist, and what it was last sent is the best in this catalog.
+spec fn Subscription.has_the_best(self, seen: Catalog) -> Bool {
+  @shortlist is some(list)
+    and @need.best is some(size)
+    and search.are_the_best(list.sent, size, seen, @need)
+}
+
+// It was sent a MATCH for just what it has gained, and an OUTBID for just what it has lost.
+spec fn Subscription.has_swapped_what_was_told(
+  self,
+  before: Subscription,
+  id: Name,
+  seen: Catalog,
+) -> Bool {
+  identical(@need, before.need) and @is_valid(seen) and every found: Match {
+    was_told(:found(id, found)) == (@holds(found, seen) and not before.holds(found, seen))
+      and was_told(:outbid(id, found)) == (before.holds(found, seen) and not @holds(found, seen))
+  }
+}
+
+proof fn shortlist_holds_what_is_listed(subscription: Subscription, seen: Catalog) {
+  claim every found: Match {
+    if subscription.shortlist is some(list)
+        and (subscription.stage is :ready or list.sent.size == 0) {
+      subscription.holds(found, seen) == is_listed(found, list.sent, seen, subscription.need)
+    }
+  } by {
+    if subscription.shortlist is some(list) and subscription.stage is :ready {
+      prove every serials in list.sent {
+        if search.match_at(seen, subscription.need, serials) == found {
+          subscription.holds_using(found, seen, serials.older)
+        }
+      } by {
+        prove subscription.held_single(seen, serials.older) == found
+          or subscription.held_pair(seen, serials.older, serials.newer) == found
+      }
+    }
+  }
+}
+
+proof fn match_has_one_place(catalog: Catalog, need: Need) {
+  require catalog.is_numbered()
+  claim every one: Serials {
+    every other: Serials {
+      if search.match_at(catalog, need, one) is some(found)
+          and search.match_at(catalog, need, other) == found {
+        one == other
+      }
+    }
+  }
+
+  prove every serials: Serials {
+    if search.match_at(catalog, need, serials) is some(found) {
+      found.lots.size > 0
+        and catalog.row(serials.older) == found.lots[0].offer
+        and catalog.row(serials.newer) == found.lots[found.lots.size - 1].offer
+    }
+  }
+}
+
+proof fn subscription_stays_valid(subscription: Subscription, seen: Catalog, latest: Catalog) {
+  require subscription.is_valid(seen), latest.follows(seen), latest.is_numbered()
+  claim subscription.is_valid(latest)
+
+  if subscription.shortlist is some(list) {
+    search.search_stays_valid(list.search, seen, latest, subscription.need)
   }
 }
