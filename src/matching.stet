@@ -106,6 +106,21 @@ pub proof fn pair_stays_in_range(need: Need, a: Offer, b: Offer, x: Value, y: Va
   }
 }
 
+// A buyer can't pay less than its quote by asking for more than it needs.
+pub proof fn asking_for_more_saves_nothing(need: Need, more: Pieces, a: Offer, b: Offer) {
+  require more >= need.quantity
+
+  spec padded = Need { ..need, quantity: more }
+
+  claim if single(padded, a)?.cost is some(other) {
+    single(need, a)?.cost is some(quoted) and quoted <= other
+  }
+
+  claim if pair(padded, a, b)?.cost is some(other) {
+    pair(need, a, b)?.cost is some(quoted) and quoted <= other
+  }
+}
+
 // Returns where the low extreme of an offer has to be for it to pair with `a`, or none if no offer
 // can. It only narrows the search, and `pair` decides.
 pub fn partner_lows(need: Need, a: Offer) -> Span? {
