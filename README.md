@@ -1,6 +1,6 @@
 # Substitute Parts Wire
 
-A broker for scarce resistors and capacitors. Suppliers publish offers in whatever notation they use. Buyers subscribe with a range, sizes, a voltage and a quantity, and hear of every part that would do the job, and of every pair if they have room for two. Offers are saved. A need lasts as long as its connection.
+A broker for scarce resistors and capacitors. Suppliers publish offers in whatever notation they use. Buyers subscribe with a range, sizes, a voltage and a quantity, and hear of every part that would do the job, and of every pair if they have room for two, or of just the cheapest few. Offers are saved, with their prices. A need lasts as long as its connection.
 
 ## Running it
 
@@ -82,6 +82,8 @@ With `best=3`, you hold just the three best matches, or all if there are fewer:
 
 No match is sent until the search has ended, but a `GONE` doesn't wait for it. An update is its `OUTBID`s, then its `MATCH`es, each in rank order, and then `READY`. Matches that stay aren't sent again. Several changes may share an update, and one that leaves the list as it was sends nothing.
 
+A search takes turns with your commands and other needs. A turn goes through about 1,000 offers, and up to 10,000 more to make up for changes since the last, and reads each of their possible partners once. With no room for pairs, the first turn finds all the singles. Losing a match from the list can start the search again.
+
        buyer> NEED r7 resistor 4k6..4k8 size=0603 volts=25 qty=100 best=1
        buyer< OK
        buyer< MATCH r7 acme/d single worst=4.653k..4.747k value=4.7k size=0603 buy=100 cost=2.00
@@ -98,7 +100,8 @@ The proofs take the store's library at its word, on what a table holds and on wh
 **Matches,** given a need and offers that have been read into numbers:
 - A part or a pair that's matched is inside the buyer's range wherever each part is within its tolerance. The arithmetic is exact.
 - Each part is of the buyer's kind and one of its sizes, and is rated for the whole voltage. A pair is only matched for a buyer with room.
-- Each quantity is the fewest whole packs that cover the need, and is in stock. Two of the same part have to cover it twice.
+- Each quantity is whole packs that cover the need, and is in stock. Two of the same part have to cover it twice. From an offer with no price, it's the fewest such packs.
+- From a priced offer, no other such packs cost less, or the same for fewer. A match has a cost just when all of its offers have prices, and it's exactly what its packs cost. Asking for more pieces never makes a match cost less.
 - Whatever meets those rules is accepted, except a pair in which one part would do alone.
 - An offer's extremes, and a pair's `worst`, take in the whole tolerance, and less than a nano-ohm or an attofarad more.
 
@@ -107,12 +110,15 @@ The proofs take the store's library at its word, on what a table holds and on wh
 - A value that can be held is always accepted in the forms `4.7k` and `4k7`, with `m`, `k`, `M` or `G` for ohms, `p`, `n`, `u` or `m` for farads, and `m` or `k` for volts. That the other forms are accepted is only tested.
 - A value, the end of a range or a tolerance's amount is never accepted if its letters are `MOHM` or `MOHMS` on a resistor, or `mf`, `MF`, `f` or none at all on a capacitor. A range may still start at a bare zero. That other ambiguous forms are refused is only tested.
 - A range with a bare low end is only accepted if it would be the same with the high end's prefix on that end too. That the rest are accepted, such as `0..100n`, is only tested.
+- Each price that's accepted is read as exactly what its digits mean. Which are accepted, and reading the breaks, are only tested.
 - Each of a size's two codes names that size and no other, and they give the same length and width to within 0.2 mm.
 - A tolerance such as `5%`, `±0.25pF` or `+80%/-20%` is read as written, if each side is a percentage with up to four decimals, or an accepted value that starts with a digit. It's then refused only if a part could be under a nano-ohm or an attofarad, or over 4 GΩ or 4 F. Other forms, such as the letters, are only tested.
 
 **What a buyer is told,** for each step in which its needs catch up with the catalog or search it:
-- When an offer is withdrawn or replaced, the buyer gets a `GONE` for every match that it was sent and that used the offer, and for no other.
-- Every `MATCH` is a real match in the version of the catalog that the buyer has reached. When the search has nothing left to do, the buyer has been sent them all.
+- When an offer is withdrawn or replaced, the buyer gets a `GONE` for every match that it holds and that used the offer, and for no other.
+- Every `MATCH` is a real match in the version of the catalog that the buyer has reached. When the search has nothing left to do, a need without `best` has been sent them all.
+- At each `READY`, and whenever the search has nothing left to do, a shortlist is exactly the best matches in that version, by the three rules above.
+- An update has a `MATCH` for just what joins the shortlist, and an `OUTBID` for just what leaves it and still stands. Every `OUTBID` comes before any `MATCH`, and `READY` comes last, so the buyer never holds more than it asked for. A need without `best` gets no `OUTBID`.
 - No request is answered until the buyer has caught up with the catalog as it was after the request was read.
 - These cover every notice that the feed makes, since one that doesn't go through `announce` doesn't compile. They stop where a notice is handed over, so that it's then passed on and written, just once, is only tested. They suppose that each version of the catalog comes from the last by the store's rules, below.
 
@@ -127,11 +133,12 @@ The proofs take the store's library at its word, on what a table holds and on wh
 - `OK` is sent for an offer or a withdrawal only after the store has saved it.
 
 ## What's only tested
-- Splitting a request into its words and fields, and writing and sending each line. A slow model that tries every pair works out every word of each `MATCH`, from requests in mixed notations.
-- That no `MATCH` or `GONE` is sent twice, that a replaced offer's `GONE` comes before its new `MATCH`, and that `READY` comes once, after every standing match, and a search ends. These use the same model.
+- Splitting a request into its words and fields, and writing and sending each line. A slow model that tries every pair works out every word of each `MATCH`, including how its cost is written, from requests in mixed notations.
+- That no `MATCH` or `GONE` is sent twice, that a replaced offer's `GONE` comes before its new `MATCH`, that without `best` `READY` comes once, after every standing match, and that a search ends. These use the same model.
+- That a shortlist's lines are sent in rank order, that every update ends with `READY`, even one for a `GONE` alone, and that a change that leaves the list as it was sends nothing. These use that model too.
 - That the steps above add up, in the running broker: it's compared with a plain list while suppliers race and the power fails, and a `PING` is sent while a buyer is behind.
 - That confirmed changes survive a crash, and that a slow buyer holds up nobody else.
 - That a supplier can sign in and withdraw while buyers arrive at once, cancel and disconnect, and that a panic frees a buyer's place.
-- That a buyer's searches take short turns, and that none is left waiting.
+- That a buyer's searches take short turns, that none is left waiting, and that changes to dear offers don't keep a shortlist's search from ending. That it's quicker than sending every match was only measured by hand.
 - That a token isn't sent back, logged or saved. The limit on wrong tokens (`ERR later`) is the library's, and isn't tested here.
-- The built broker, with 100,000 offers, with 1,000 needs, with 200 buyers searching at once, and with so many buyers that the next gets `BYE full` while a supplier still gets in.
+- The built broker, with 100,000 offers, with 1,000 needs, with 200 buyers searching at once, with a shortlist of two billion pairs while a supplier keeps changing offers, and with so many buyers that the next gets `BYE full` while a supplier still gets in.
