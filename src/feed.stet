@@ -72,18 +72,6 @@ pub fn Feed.is_searching(self) -> Bool {
     }
   }
 
-  prove every _, subscription in @subscriptions {
-    if subscription.is_valid(@seen)
-        and subscription.is_done(@seen)
-        and subscription.need.best is not none {
-      subscription.has_the_best(@seen)
-    }
-  } by {
-    if subscription.shortlist is some(list) {
-      search.finished_search_has_the_best(list.search, @seen, subscription.need)
-    }
-  }
-
   @subscriptions.any((_, subscription) => not subscription.is_done(@seen))
 }
 
@@ -436,33 +424,10 @@ fn each_single<E>(catalog: Catalog, need: Need, id: Name, tell: fn(Announcement)
     }
   }
 
-  prove every serial: Serial {
-    if single_of(catalog, need, serial) is not none {
-      catalog.row(serial) is some(offer)
-        and offer.kind == need.kind
-        and need.sizes.has(offer.size)
-        and need.range.low <= offer.extremes.low <= need.range.high
-    }
-  }
-
-  for at, size in need.sizes {
-    invariant every serial: Serial {
-      if single_of(catalog, need, serial) is some(found) and catalog.row(serial) is some(offer) {
-        need.sizes[at..].has(offer.size) or was_told(:found(id, found))
-      }
-    }
-
+  for size in need.sizes {
     for row in catalog.with_low_in(need.kind, size, need.range) {
-      invariant every serial: Serial {
-        if single_of(catalog, need, serial) is some(found) and catalog.row(serial)?.size == size {
-          _rest.rows_left().has(serial) or was_told(:found(id, found))
-        }
-      }
-
       offer = row.value()
-      prove identical(catalog.row(row.key()), some(offer))
       single = matching.single(need, offer)
-      prove identical(single, single_of(catalog, need, row.key()))
       if single is some(found) { announce(:found(id, found), tell) }
       pacing.let_others_run()
     }

@@ -142,13 +142,7 @@ fn each_left_out<E>(
     }
   }
 
-  for at, serials in list {
-    invariant every earlier in list[..at] {
-      if not other.has(earlier) and search.match_at(catalog, need, earlier) is some(found) {
-        was_told(as_notice(found))
-      }
-    }
-
+  for serials in list {
     if not other.has(serials) and serials.are_in(catalog) {
       announce(as_notice(search.match_of(catalog, need, serials)), tell)
     }

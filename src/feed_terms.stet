@@ -207,14 +207,6 @@ proof fn match_has_one_place(catalog: Catalog, need: Need) {
       }
     }
   }
-
-  prove every serials: Serials {
-    if search.match_at(catalog, need, serials) is some(found) {
-      found.lots.size > 0
-        and catalog.row(serials.older) == found.lots[0].offer
-        and catalog.row(serials.newer) == found.lots[found.lots.size - 1].offer
-    }
-  }
 }
 
 proof fn subscription_stays_valid(subscription: Subscription, seen: Catalog, latest: Catalog) {

@@ -33,9 +33,7 @@ pub fn Search.take_turn(edit self, catalog: Catalog, need: Need, limit: Int) -> 
   claim @size == old @size
   claim if succeeds and (old self).is_valid(catalog, need) { @is_valid(catalog, need) }
 
-  spec before = self
   @leaders.retain(serials => serials.are_in(catalog))
-  prove if before.is_valid(catalog, need) { @is_valid(catalog, need) }
   looked_at = @advance(catalog, need, limit)
   if @searched_through < catalog.revision or @is_done(catalog) { return looked_at }
 
@@ -63,12 +61,6 @@ fn Search.advance(edit self, catalog: Catalog, need: Need, limit: Int) -> Int {
     add_next_offers(edit board, catalog, need, @searched_through, limit + min(changes, 10 * limit))
   }
 
-  prove if was_valid {
-    @searched_through <= through <= catalog.revision
-      and is_sound(board, catalog, need)
-      and has_seen(board, catalog, need, @searched_through, through)
-  }
-
   @searched_through = through
   if board.ranks.is_empty() { return looked_at }
 
@@ -78,7 +70,6 @@ fn Search.advance(edit self, catalog: Catalog, need: Need, limit: Int) -> Int {
   @cutoff = board.cutoff
   proof if was_valid {
     merging_misses_nothing(before, found, board, catalog, need, through)
-    board_makes_valid_search(self, board, catalog, need)
   }
 
   looked_at
@@ -148,16 +139,13 @@ fn add_every_single(edit board: Board, catalog: Catalog, need: Need) -> Int {
 
   var looked_at = 0
   for at, size in need.sizes {
-    invariant has_grown(board, old board, catalog, need)
     invariant every serials: Serials {
       if catalog.row(serials.newer) is some(offer) and need.sizes[..at].has(offer.size) {
         has_tried(board, catalog, need, serials)
       }
     }
 
-    spec before = board
     for row in catalog.with_low_in(need.kind, size, need.range) {
-      invariant has_grown(board, before, catalog, need)
       invariant every serials: Serials {
         if catalog.row(serials.newer)?.size == size {
           _rest.rows_left().has(serials.newer) or has_tried(board, catalog, need, serials)
@@ -193,7 +181,6 @@ fn add_next_offers(
 
   var seekers = List<Seeker>(), through = catalog.revision, looked_at = 0
   for row in catalog.published_after(after) {
-    invariant through == catalog.revision and has_grown(board, old board, catalog, need)
     invariant every seeker in seekers { seeker.is_true(catalog, need) }
     invariant every serial: Serial {
       if catalog.is_numbered() and serial > after and not _rest.rows_left().has(serial) {
@@ -249,6 +236,7 @@ fn look_at(
   claim every seeker in seekers { (old seekers).has(seeker) or seeker.is_true(catalog, need) }
   claim if catalog.is_numbered() { has_tried_or_left(board, catalog, need, serial, seekers) }
 
+  // No pair costs less than one of its halves.
   prove every serials: Serials {
     if catalog.is_numbered()
         and serials.older < serials.newer
@@ -285,12 +273,6 @@ fn add_pairs(edit board: Board, catalog: Catalog, need: Need, seekers: [Seeker])
 
   var start = 0, looked_at = 0
   while start < seekers.size {
-    invariant 0 <= start <= seekers.size
-    invariant if catalog.is_numbered() {
-      has_grown(board, old board, catalog, need)
-        and has_paired(board, catalog, need, seekers[..start])
-    }
-
     end = end_of_group(seekers, start)
     looked_at += add_pairs_of_group(edit board, catalog, need, seekers[start..end])
     start = end
@@ -329,9 +311,7 @@ fn Bundle.new(seekers: [Seeker]) -> Bundle {
 
   first = seekers[0]
   var lows = first.lows, ideal = first.half, oldest = first.serial, newest = first.serial
-  for at, seeker in seekers {
-    invariant Bundle { seekers: seekers[..at], lows, ideal, oldest, newest }.is_true()
-
+  for seeker in seekers {
     lows = Span { low: min(lows.low, seeker.lows.low), high: max(lows.high, seeker.lows.high) }
     ideal = ideal.best_of_both(seeker.half)
     oldest = min(oldest, seeker.serial)
@@ -361,10 +341,7 @@ fn Bundle.add_pairs(self, edit board: Board, need: Need, serial: Serial, partner
 
   proof bundle_rules_out_safely(self, board, need, serial, partner)
   if not @may_place(board, need, partner) { return }
-  for at, seeker in @seekers {
-    invariant has_added_only(board, old board, need, @seekers, serial, partner)
-    invariant has_added_all(board, need, @seekers[..at], serial, partner)
-
+  for seeker in @seekers {
     if seeker.rank_with(need, serial, partner) is some(rank) { board.add(rank) }
   }
 }
@@ -377,7 +354,6 @@ fn Group.new(seekers: [Seeker]) -> Group {
 
   var bundles = List<Bundle>(), start = 0
   while start < seekers.size {
-    invariant 0 <= start <= seekers.size
     invariant every bundle in bundles {
       bundle.is_true() and every seeker in bundle.seekers { seekers.has(seeker) }
     }
@@ -401,10 +377,8 @@ fn Group.add_pairs(self, edit board: Board, need: Need, serial: Serial, partner:
     has_added_all(board, need, @whole.seekers, serial, partner)
   }
 
-  proof bundle_rules_out_safely(@whole, board, need, serial, partner)
   if not @whole.may_place(board, need, partner) { return }
   for at, bundle in @bundles {
-    invariant has_added_only(board, old board, need, @whole.seekers, serial, partner)
     invariant every earlier in @bundles[..at] {
       if serial > 0 and partner.low > 0 {
         has_added_all(board, need, earlier.seekers, serial, partner)
@@ -433,9 +407,7 @@ fn add_pairs_of_group(edit board: Board, catalog: Catalog, need: Need, seekers: 
       }
     }
 
-    spec earlier = board
     looked_at += group.add_pairs_with_size(edit board, catalog, need, size)
-    proof what_was_met_stays_so(board, earlier, catalog, need, seekers)
   }
 
   looked_at
@@ -499,7 +471,6 @@ fn Group.add_pairs_with(
     has_grown(board, old board, catalog, need) and has_met(board, catalog, need, seekers, serial)
   }
 
-  proof if catalog.is_numbered() { partners_are_in_reach(@whole, catalog, need) }
   partner = matching.half(need, offer) else return
   @add_pairs(edit board, need, serial, partner)
   proof if catalog.is_numbered() {

@@ -110,14 +110,6 @@ spec fn has_seen(board: Board, catalog: Catalog, need: Need, after: Int, through
   }
 }
 
-proof fn what_was_tried_stays_so(board: Board, earlier: Board, catalog: Catalog, need: Need) {
-  claim every serials: Serials {
-    if board.follows(earlier) and has_tried(earlier, catalog, need, serials) {
-      has_tried(board, catalog, need, serials)
-    }
-  }
-}
-
 proof fn merging_misses_nothing(
   search: Search,
   found: Board,
@@ -131,15 +123,6 @@ proof fn merging_misses_nothing(
   require has_seen(found, catalog, need, search.searched_through, through)
   require every serials in search.leaders { has_tried(merged, catalog, need, serials) }
   claim has_seen(merged, catalog, need, 0, through)
-}
-
-proof fn board_makes_valid_search(search: Search, board: Board, catalog: Catalog, need: Need) {
-  require catalog.is_numbered(), 0 <= search.searched_through <= catalog.revision
-  require search.size == board.size, search.cutoff == board.cutoff
-  require search.leaders == board.ranks.map(rank => rank.serials)
-  require is_sound(board, catalog, need)
-  require has_seen(board, catalog, need, 0, search.searched_through)
-  claim search.is_valid(catalog, need)
 }
 
 // ## Seekers and their partners
@@ -240,8 +223,6 @@ proof fn what_was_met_stays_so(
       has_met(board, catalog, need, seekers, older)
     }
   }
-
-  what_was_tried_stays_so(board, earlier, catalog, need)
 }
 
 proof fn seekers_finish_the_job(
@@ -256,9 +237,6 @@ proof fn seekers_finish_the_job(
     if has_tried_or_left(earlier, catalog, need, serials.newer, seekers) {
       has_tried(board, catalog, need, serials)
     }
-  } by {
-    what_was_tried_stays_so(board, earlier, catalog, need)
-    prove has_met(board, catalog, need, seekers, serials.older)
   }
 }
 
@@ -297,14 +275,6 @@ proof fn bundle_rules_out_safely(
   require bundle.is_true()
   claim if serial > 0 and partner.low > 0 and not bundle.may_place(board, need, partner) {
     has_added_all(board, need, bundle.seekers, serial, partner)
-  }
-
-  prove every seeker in bundle.seekers {
-    if partner.low > 0 and matching.go_together(need, partner, seeker.half) {
-      matching.go_together(need, partner, bundle.ideal)
-    }
-  } by {
-    matching.better_half_goes_too(need, partner, seeker.half, bundle.ideal)
   }
 }
 

@@ -125,10 +125,6 @@ proof fn digits_of_decimal(text: [u8]) {
   claim if are_digits(whole + fraction) {
     has_no_letters(text) and digits_in(text) == whole + fraction
   }
-
-  if are_digits(whole + fraction) {
-    prove digits_in(whole) == whole and digits_in(fraction) == fraction
-  }
 }
 
 proof fn letters_after_number(number: [u8], letters: [u8]) {
