@@ -1,8 +1,7 @@
 # Notes
 
 ## Open questions about the spec
-- **Is a break that repeats the price before it a respelling?** We suppose not, so going from `0.01` to `0.01,100:0.01` replaces the offer, though no cost changes.
-- **How much is bought from the priced half of a pair whose other half has no price?** We suppose the cheapest packs, as from any priced offer. So `buy` can be more than the need takes, on a line with no `cost` to show why.
+None.
 
 ## Rules that must always hold
 1. A match stays inside my range at both extremes of its tolerance.
@@ -16,7 +15,9 @@
 9. I'm never told that a match is gone while its offers still stand.
 10. A value or a range in one of the doubtful forms below is refused, and changes nothing.
 11. At each `READY`, my shortlist is exactly the best matches in the catalog that I've caught up with, and I never hold more than I asked for.
-12. A quoted cost is exactly what those packs cost, and no other whole packs in stock from those offers would cover my need for less.
+12. A quoted cost is exactly what those packs cost, and no other whole packs in stock from those offers would meet their minimums and cover my need for less.
+13. I'm never quoted fewer pieces from an offer than its minimum.
+14. An offer with no minimum is quoted just as it would be if there were no minimums.
 
 ## Other rules
 - A notation that could mean two things is refused: a capacitor's value as a bare number (`104`), in `MF` or `FF`, or with a closing small `f` after the prefix `m` or no prefix (`1mf`, `4m7f`, `1f`), the prefix `M` with `OHM` or `OHMS` all in capitals (`10MOHM`, `1M5OHM`), a comma that doesn't separate thousands (`4,7k`), a range with three dots (`100...470k`), a range from a bare number other than zero to a value that its prefix scales (`4.6..4.8k`, but not `9..10R5`), a tolerance as a bare number, and the letters B, C, D, F and G on a capacitor of 10 pF or less.
@@ -26,10 +27,12 @@
 - Power, dielectric and drift aren't carried, so a buyer has to check them before ordering.
 - Buyers don't sign in, so anyone who can reach the port can see every offer, and what it costs.
 - A quantity, a pack or a stock is at most 10^12 pieces. Stock may be zero, and pieces that don't fill a pack aren't quoted.
+- A minimum needn't be whole packs, or in stock. If the whole packs in stock don't reach it, the offer is accepted and stands, but matches nothing.
+- The priced half of a pair is quoted at its cheapest even if the other half has no price. So `buy` can be more than the need takes, on a line with no `cost` to show why.
 - A quote reserves nothing, so several matches or buyers may be quoted the same stock. Each half of a pair comes from one offer, and small stocks aren't pooled. A pair may have two suppliers, and two of the buyer's sizes.
 - Each part of a pair has to be rated for the whole voltage. No pair is sent if one of its parts would do alone.
 - A pair's name has the older offer first. Its `worst` is rounded outward, to a nano-ohm or an attofarad.
-- Changing an offer, even just its stock or its price, withdraws its matches and sends those that still hold again. Sending the same offer again, in any notation, changes nothing.
+- Changing an offer, even just its stock, its price or its minimum, withdraws its matches and sends those that still hold again. That's so even if no quote would differ, as when a break is added that repeats the price before it. Sending the same offer again, in any notation, changes nothing.
 - Without `best`, there's no limit on matches, and every pair is sent. On a large catalog, a wide range can have millions of pairs, and they come in no order of merit, sometimes after a long pause. Commands, withdrawals and new singles don't wait for that search to end, and nor do other clients. A buyer's needs take turns at searching.
 - A shortlist's search holds up no command, other need or other client. It takes no longer than sending every match would, and steady changes to offers that are too dear for the list don't hold `READY` off. So a reply, even to `PING`, can come between a `GONE` and its replacement.
 - A buyer who falls behind may never hear of an offer that came and went meanwhile. One who reads nothing for a minute while output is waiting is disconnected. A slow reader has no other limit, though it keeps an old version of the catalog in memory, up to about 12 MB for each 100,000 offers.
