@@ -723,6 +723,23 @@ test "each buyer ends with the best when suppliers and buyers all act at once" {
   })
 }
 
+// ## Minimum orders
+
+const fifty_packs = "pack=100 stock=5000"
+
+test "an offer with a bad minimum changes nothing" {
+  with_server(() => {
+    offer_at("acme", "a", "4k7", "{fifty_packs} min=200")
+    _ = send("buyer", need_of_4k7("p", "qty=250"))
+    line = "OFFER a resistor 4k7 tol=1% size=0603 volts=50 {fifty_packs}"
+    for minimum in ["", "0", "-5", "2.5", "1k", "1000000000001"] {
+      expect send("acme", "{line} min={minimum}") == "ERR bad min"
+    }
+
+    expect receive("buyer") == ""
+  })
+}
+
 // ## Room for suppliers
 
 type RoomSize = Int where 1 <= it <= 18

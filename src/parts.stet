@@ -66,4 +66,5 @@ pub data Offer {
   pack: Pieces,
   stock: Stock,  // in pieces, and not packs
   prices: Prices? = none,
+  minimum: Pieces = 1,  // The supplier won't sell fewer pieces than this.
 } where extremes.low > 0

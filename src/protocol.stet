@@ -45,7 +45,7 @@ fn parse_offer(supplier: Name, id: Str, kind: Kind, value: Str, rest: [Str]) -> 
 
   claim if units.is_doubtful(value, unit_of(kind)) { fails }
 
-  fields = Fields(rest, ["tol", "size", "volts", "pack", "stock", "price"])
+  fields = Fields(rest, ["tol", "size", "volts", "pack", "stock", "price", "min"])
   nominal = units.parse(value, kind.unit) else fail Rejection.bad("value")
   if nominal == 0 { fail Rejection.bad("value") }
 
@@ -60,6 +60,7 @@ fn parse_offer(supplier: Name, id: Str, kind: Kind, value: Str, rest: [Str]) -> 
     pack: fields.read("pack", parse_pieces),
     stock: fields.read("stock", text => Stock.of(try text.parse_digits(10))),
     prices: fields.read_optional("price", parse_prices),
+    minimum: fields.read_optional("min", parse_pieces) else 1,
   }
 }
 

@@ -51,6 +51,24 @@ test "any other price is refused" {
   }
 }
 
+test "a minimum is read in pieces, and needn't be whole packs or in stock" {
+  for (text, pieces) in [("1", 1), ("250", 250), ("0250", 250), ("1000000000000", 10.pow(12))] {
+    :offer(offer) = parse("{offer_line} min={text}", "acme") else panic("it's an offer")
+    expect offer.minimum == pieces
+  }
+}
+
+test "leaving the minimum out is the same as min=1" {
+  expect parse(offer_line, "acme") == parse("{offer_line} min=1", "acme")
+}
+
+test "any other minimum is refused" {
+  others = "0 00 -5 +5 2.5 5.0 1k 1e3 1,000 1_000 0x10 ５ 5=5 1000000000001 {"9".repeat(40)}"
+  for word in ["min", "min="] + others.words().map(text => "min={text}") {
+    expect (word, rejection_of("{offer_line} {word}")) == (word, "ERR bad min")
+  }
+}
+
 const need_line = "NEED n resistor 4k6..4k8 size=0402,0603 volts=50 qty=1200"
 
 test "a need is the same however it's written" {
