@@ -1,8 +1,8 @@
 // These tests run the real main on a simulated network, disk and clock.
 import tasks
 import server/scenarios {
-  checkpoint, close, count_writes_containing, power_loss, send_sigterm, set_disk_fault, start, wait,
-  write_bytes,
+  checkpoint, close, count_writes_containing, kill, power_loss, send_sigterm, set_disk_fault, start,
+  wait, write_bytes,
 }
 
 with scenarios
@@ -726,6 +726,75 @@ test "each buyer ends with the best when suppliers and buyers all act at once" {
 // ## Minimum orders
 
 const fifty_packs = "pack=100 stock=5000"
+
+test "a buyer who needs fewer than the minimum is quoted the minimum" {
+  with_server(() => {
+    offer_at("acme", "a", "4k7", "{fifty_packs} min=500")
+    for (quantity, pieces) in [(501, 600), (500, 500), (250, 500)] {
+      expect send("buyer", need_of_4k7("p", "qty={quantity}"))
+        == "OK\nMATCH p acme/a {single_4k7} buy={pieces}\nREADY p"
+      expect send("buyer", "CANCEL p") == "OK"
+    }
+  })
+}
+
+const a_is_replaced = "GONE p acme/a\nMATCH p acme/a {single_4k7}"
+
+test "changing a minimum replaces the offer even if the quote is the same, and min=1 is none" {
+  with_server(() => {
+    offer_at("acme", "a", "4k7", "{fifty_packs} min=500")
+    _ = send("buyer", need_of_4k7("p", "qty=250"))
+    for (terms, heard) in [
+      ("min=800", "{a_is_replaced} buy=800"),
+      ("min=1", "{a_is_replaced} buy=300"),
+      ("", ""),
+      ("min=200", "{a_is_replaced} buy=300"),
+      ("min=5001", "GONE p acme/a"),
+    ] {
+      offer_at("acme", "a", "4k7", "{fifty_packs} {terms}")
+      expect receive("buyer") == heard
+    }
+
+    expect send("acme", "OFFERS") == "OK 1\na"
+  })
+}
+
+test "a priced offer is quoted at its cheapest from the minimum up" {
+  with_server(() => {
+    offer_at("acme", "a", "4k7", "{fifty_packs} min=200")
+    _ = send("buyer", need_of_4k7("p", "qty=250"))
+    for (minimum, quote) in [
+      (400, "buy=400 cost=4.00"),
+      (500, "buy=1000 cost=4.00"),
+      (1200, "buy=1200 cost=4.80"),
+    ] {
+      offer_at("acme", "a", "4k7", "{fifty_packs} {two_prices} min={minimum}")
+      expect receive("buyer") == "{a_is_replaced} {quote}"
+    }
+  })
+}
+
+test "a shortlist goes by the cost of what's bought, and minimums survive a crash" {
+  with_server(() => {
+    offer_at("acme", "h", "2k35", "{fifty_packs} price=0.005 min=300")
+    offer_at("bolt", "k", "2k37", "{fifty_packs} price=0.007")
+    h_twice = "acme/h*2 series worst=4.653k..4.747k value=2.35k size=0603 buy=300 cost=1.50"
+    mixed = "acme/h+bolt/k series worst=4.6728k..4.7672k value=2.35k,2.37k size=0603,0603"
+    subscribe = need_of_4k7("t", "qty=100 pairs=yes best=3")
+    expect send("buyer", subscribe)
+      == first_list("t", [two_of_k, h_twice, "{mixed} buy=300,100 cost=2.20"])
+
+    offer_at("bolt", "b", "4k7", "{fifty_packs} price=0.001 min=3000")
+    expect receive("buyer") == ""
+    offer_at("bolt", "b", "4k7", "{fifty_packs} price=0.001 min=1000")
+    b_alone = "bolt/b {single_4k7} buy=1000 cost=1.00"
+    expect receive("buyer") == "OUTBID t acme/h+bolt/k\nMATCH t {b_alone}\nREADY t"
+
+    if each(true, false) { kill() } else { power_loss() }
+    start([])
+    expect send("after", subscribe) == first_list("t", [b_alone, two_of_k, h_twice])
+  })
+}
 
 test "an offer with a bad minimum changes nothing" {
   with_server(() => {

@@ -204,7 +204,7 @@ fn quote(offer: Offer, wanted: Int) -> Pieces? {
   claim (result is not none) == has_packs(offer, wanted)
   claim if result is some(pieces) { is_quote(Lot { offer, pieces }, offer, wanted) }
 
-  fewest = wanted.round_up(offer.pack)
+  fewest = max(wanted, offer.minimum).round_up(offer.pack)
   if fewest > offer.stock { return none }
   offer.prices?.cheapest(fewest, offer.pack, offer.stock) else fewest
 }
@@ -234,18 +234,19 @@ spec fn is_inside_wired(need: Need, way: Wiring, a: Offer, b: Offer) -> Bool {
     and is_within(need.range, need.kind, way, a.extremes.high, b.extremes.high)
 }
 
-// The whole packs that are in stock hold enough.
+// The whole packs that are in stock hold enough for the buyer, and for the supplier's minimum.
 spec fn has_packs(offer: Offer, wanted: Int) -> Bool {
-  offer.stock / offer.pack * offer.pack >= wanted
+  in_packs = offer.stock / offer.pack * offer.pack
+  in_packs >= wanted and in_packs >= offer.minimum
 }
 
-// The pieces are whole packs that are in stock and cover what's wanted.
+// The pieces are whole packs that are in stock, are for sale and cover what's wanted.
 spec fn would_cover(pieces: Int, offer: Offer, wanted: Int) -> Bool {
-  pieces % offer.pack == 0 and wanted <= pieces <= offer.stock
+  pieces % offer.pack == 0 and wanted <= pieces <= offer.stock and pieces >= offer.minimum
 }
 
 // The lot would cover what's wanted. Any other that would costs more, or the same for more pieces.
-// Without a price, it has no pack to spare.
+// Without a price, one pack fewer would be too few for the buyer or for the supplier.
 spec fn is_quote(lot: Lot, offer: Offer, wanted: Int) -> Bool {
   lot.offer == offer
     and would_cover(lot.pieces, offer, wanted)
@@ -254,7 +255,7 @@ spec fn is_quote(lot: Lot, offer: Offer, wanted: Int) -> Bool {
         if would_cover(other, offer, wanted) { prices.is_no_worse(list, lot.pieces, other) }
       }
     } else {
-      lot.pieces - offer.pack < wanted
+      lot.pieces - offer.pack < wanted or lot.pieces - offer.pack < offer.minimum
     }
 }
 

@@ -15,8 +15,9 @@ test "a part has to be of the right kind and size, and rated for the voltage" {
   expect single(wanted, Offer { ..part, volts: 49_999 }) is none
 }
 
-fn pieces_quoted(quantity: Pieces, stock: parts.Stock) -> Int? {
-  found = try single(Need { ..need("4k", "5k"), quantity }, Offer { ..offer("a", "4k7"), stock })
+fn pieces_quoted(quantity: Pieces, stock: parts.Stock, minimum: Pieces = 1) -> Int? {
+  part = Offer { ..offer("a", "4k7"), stock, minimum }
+  found = try single(Need { ..need("4k", "5k"), quantity }, part)
   found.lots[0].pieces
 }
 
@@ -27,6 +28,15 @@ test "a quote is whole packs, and loose pieces in stock don't count" {
   expect pieces_quoted(201, 299) is none
   expect pieces_quoted(1, 0) is none
   expect pieces_quoted(parts.max_pieces, parts.max_pieces) == parts.max_pieces
+}
+
+test "a quote is raised to whole packs that meet the minimum, if those are in stock" {
+  expect pieces_quoted(1, 1_000, minimum: 100) == 100
+  expect pieces_quoted(1, 1_000, minimum: 101) == 200
+  expect pieces_quoted(1, 1_000, minimum: 1_000) == 1_000
+  expect pieces_quoted(1, 1_000, minimum: 1_001) is none
+  expect pieces_quoted(1, 299, minimum: 250) is none
+  expect pieces_quoted(1, parts.max_pieces, minimum: parts.max_pieces) == parts.max_pieces
 }
 
 fn shown(found: Match?) -> Text? {
@@ -61,6 +71,18 @@ test "two of the same part take twice the stock" {
   (enough, short) = (Offer { ..part, stock: 500 }, Offer { ..part, stock: 499 })
   expect shown(pair(wanted, enough, enough)) == "parallel 4.95k..5.05k [500]"
   expect pair(wanted, short, short) is none
+}
+
+test "each half of a pair has its own minimum, and two of the same part meet theirs together" {
+  wanted = need("4k6", "4k8")
+  (a, b) = (Offer { ..offer("a", "2k35"), minimum: 400 }, offer("b", "2k35"))
+  expect shown(pair(wanted, a, b)) == "series 4.653k..4.747k [400, 300]"
+  expect shown(pair(wanted, b, a)) == "series 4.653k..4.747k [300, 400]"
+  expect shown(pair(wanted, a, a)) == "series 4.653k..4.747k [500]"
+
+  (high, too_high) = (Offer { ..a, minimum: 700 }, Offer { ..a, minimum: 1_001 })
+  expect shown(pair(wanted, high, high)) == "series 4.653k..4.747k [700]"
+  expect pair(wanted, too_high, too_high) is none and pair(wanted, b, too_high) is none
 }
 
 test "a pair needs room on the board, and all of the voltage on each part" {

@@ -18,7 +18,8 @@ data ModelOffer {
   pack: Int,
   stock: Int,
   prices: List<(Int, Int)>,  // in thousandths, from that many pieces on
-  number: Int = 0,           // A newer offer has a higher one.
+  minimum: Int?,
+  number: Int = 0,  // A newer offer has a higher one.
 }
 
 data ModelNeed {
@@ -49,7 +50,7 @@ fn ModelOffer.cost(self, pieces: Int) -> Int? {
 fn ModelNeed.pieces(self, offer: ModelOffer, per_board: Int) -> Int? {
   if offer.kind != @kind or not @sizes.has(offer.size) or offer.volts < @volts { return none }
   var choices = List<Int>()
-  for pieces in 0..=offer.stock {
+  for pieces in (offer.minimum else 0)..=offer.stock {
     if pieces % offer.pack == 0 and pieces >= @quantity * per_board { choices.push(pieces) }
   }
 
@@ -344,6 +345,10 @@ fn ModelOffer.spell_prices(self, edit rng: Rng) -> Text {
   text
 }
 
+fn ModelOffer.spell_minimum(self, edit rng: Rng) -> Text {
+  if @minimum is some(pieces) { " min={pieces}" } else { pick(edit rng, ["", " min=1"]) }
+}
+
 // With so few values, many matches are exactly at the end of a range.
 fn World.publish(edit self, edit rng: Rng) {
   (supplier, id) = (pick(edit rng, ["acme", "bolt"]), rng.below(8))
@@ -358,13 +363,15 @@ fn World.publish(edit self, edit rng: Rng) {
     pack: pick(edit rng, [1, 4, 5]),
     stock: pick(edit rng, [9, 12, 40, 40]),
     prices: pick_prices(edit rng),
+    minimum: if rng.below(2) == 0 { none } else { pick(edit rng, [2, 5, 9, 11, 18, 25, 40]) },
     number: @offers_made,
   }
 
   value = "{spell(edit rng, offer.kind, offer.value)} tol={spell_percent(edit rng, offer.percent)}"
   ratings = "size={size.spell(edit rng)} volts={spell_volts(edit rng, offer.volts)}"
   terms = "pack={offer.pack} stock={offer.stock}{offer.spell_prices(edit rng)}"
-  @send(supplier, "OFFER {id} {offer.kind} {value} {ratings} {terms}")
+  minimum = offer.spell_minimum(edit rng)
+  @send(supplier, "OFFER {id} {offer.kind} {value} {ratings} {terms}{minimum}")
   if @offers.any(other => ModelOffer { ..other, number: offer.number } == offer) { return }
   @offers_made += 1
   @offers.retain(other => other.name != offer.name)
