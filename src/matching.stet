@@ -28,6 +28,8 @@ pub type Match {
   pub readonly lots: List<Lot>,
   pub readonly cost: Cost?,  // It has one if all of its offers have prices.
 }
+  // No buyer is quoted an order that the supplier would turn down as too small.
+  claim every lot in @lots { lot.pieces >= lot.offer.minimum }
 
 pub fn single(need: Need, offer: Offer) -> Match? {
   claim (result is not none)
@@ -118,6 +120,37 @@ pub proof fn asking_for_more_saves_nothing(need: Need, more: Pieces, a: Offer, b
 
   claim if pair(padded, a, b)?.cost is some(other) {
     pair(need, a, b)?.cost is some(quoted) and quoted <= other
+  }
+}
+
+// A buyer who would be sold more is never left out for needing fewer.
+pub proof fn needing_fewer_loses_nothing(need: Need, more: Pieces, a: Offer, b: Offer) {
+  require more >= need.quantity
+
+  spec padded = Need { ..need, quantity: more }
+
+  claim if single(padded, a) is not none { single(need, a) is not none }
+  claim if pair(padded, a, b) is not none { pair(need, a, b) is not none }
+}
+
+// An offer with no minimum is quoted by its packs, stock and prices alone. This spells that out, so
+// that a slip in how the other claims' terms treat a minimum can't hide here too.
+pub proof fn no_minimum_changes_nothing(offer: Offer, wanted: Int) {
+  require offer.minimum == 1, 1 <= wanted <= 2 * parts.max_pieces
+
+  spec fewest = wanted.round_up(offer.pack)
+
+  claim (quote(offer, wanted) is not none) == (fewest <= offer.stock)
+  claim if quote(offer, wanted) is some(pieces) {
+    if offer.prices is some(list) {
+      pieces % offer.pack == 0 and wanted <= pieces <= offer.stock and every other: Pieces {
+        if other % offer.pack == 0 and wanted <= other <= offer.stock {
+          prices.is_no_worse(list, pieces, other)
+        }
+      }
+    } else {
+      pieces == fewest
+    }
   }
 }
 
