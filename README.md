@@ -1,6 +1,6 @@
 # Substitute Parts Wire
 
-A broker for scarce resistors and capacitors. Suppliers publish offers in whatever notation they use. Buyers subscribe with a range, sizes, a voltage and a quantity, and hear of every part that would do the job, and of every pair if they have room for two, or of just the cheapest few. Offers are saved, with their prices. A need lasts as long as its connection.
+A broker for scarce resistors and capacitors. Suppliers publish offers in whatever notation they use. Buyers subscribe with a range, sizes, a voltage and a quantity, and hear of every part that would do the job, and of every pair if they have room for two, or of just the cheapest few. Offers are saved, with their prices and minimum orders. A need lasts as long as its connection.
 
 ## Running it
 
@@ -34,12 +34,12 @@ Connect with any TCP client. `>` is what's sent, and `<` is what comes back.
        buyer< GONE r12 acme/a+acme/b
 
 ## The protocol
-A request is a line of UTF-8, of up to 1,024 bytes. Its `label=value` words can be in any order, and only `price`, `pairs` and `best` may be left out. A kind is `resistor` or `capacitor`. An id is 1 to 64 ASCII letters, digits, `-`, `_` or `.`. Replies come in order, so you can send ahead, as long as you keep reading.
+A request is a line of UTF-8, of up to 1,024 bytes. Its `label=value` words can be in any order, and only `price`, `min`, `pairs` and `best` may be left out. A kind is `resistor` or `capacitor`. An id is 1 to 64 ASCII letters, digits, `-`, `_` or `.`. Replies come in order, so you can send ahead, as long as you keep reading.
 
 | Request | Reply |
 |-|-|
 | `SUPPLIER token` | `OK name`. The next three need this first |
-| `OFFER id kind value tol= size= volts= pack= stock= price=` | `OK low..high`, once it's on disk. It replaces your offer with that id. `pack` and `stock` are in pieces |
+| `OFFER id kind value tol= size= volts= pack= stock= price= min=` | `OK low..high`, once it's on disk. It replaces your offer with that id. `pack`, `stock` and `min` are in pieces |
 | `WITHDRAW id` | `OK`, once it's on disk |
 | `OFFERS` | `OK n`, and then n lines with your ids |
 | `NEED id kind low..high size= volts= qty= pairs= best=` | `OK`. The range includes its ends, and each end needs its own prefix, as in `4.6k..4.8k`. If the high end has a prefix that scales it, the low end can't be a bare number other than zero, so write `100R..470k` and not `100..470k`. `size` is a list, and `pairs` is `yes` or `no` (the default). `best` asks for a shortlist of 1 to 20 matches |
@@ -71,7 +71,19 @@ A broker has one currency, which the operator chooses, and no line names it.
 
 `price=0.01,1000:0.004,5000:0.002` is the price of one piece, and then up to ten quantity breaks. A price is digits, perhaps with a point and one to six decimals. It's above zero and at most 1,000,000. A break's pieces are digits, from 2 to 10^12, and more than the previous break's. Prices needn't fall.
 
-Every piece costs the price of the last break that `buy` reaches, or else the first price. Two of the same part are one purchase. You're quoted the cheapest whole packs that cover your need and are in stock, even if fewer would do, and of equal costs the fewest. From an offer with no price, you're quoted the fewest. A cost is exact, with two decimals or as many more as it takes.
+Every piece costs the price of the last break that `buy` reaches, or else the first price. Two of the same part are one purchase. You're quoted the cheapest whole packs that cover your need, meet the offer's minimum and are in stock, even if fewer would do, and of equal costs the fewest. From an offer with no price, you're quoted the fewest. A cost is exact, with two decimals or as many more as it takes.
+
+### Minimum orders
+`min=500` means that the supplier won't sell fewer than 500 pieces from that offer. It's digits, from 1 to 10^12, and anything else gets `ERR bad min`. Leaving it out is the same as `min=1`, and so is an offer that was saved before there were minimums. Changing it replaces the offer, even if no quote would differ.
+
+If you need fewer, you still get the match, with `buy` raised to whole packs that meet the minimum. `cost`, and so the match's place on a shortlist, go by what's bought. Each half of a pair has its own offer's minimum, and two of the same part meet theirs together. An offer whose whole packs in stock don't reach its minimum is accepted, but matches nothing.
+
+    supplier> OFFER f resistor 4k7 tol=1% size=0603 volts=50 pack=100 stock=5000 price=0.01 min=450
+    supplier< OK 4.653k..4.747k
+       buyer> NEED r9 resistor 4k6..4k8 size=0603 volts=25 qty=250
+       buyer< OK
+       buyer< MATCH r9 acme/f single worst=4.653k..4.747k value=4.7k size=0603 buy=500 cost=5.00
+       buyer< READY r9
 
 ### Shortlists
 With `best=3`, you hold just the three best matches, or all if there are fewer:
@@ -100,9 +112,10 @@ The proofs take the store's library at its word, on what a table holds and on wh
 **Matches,** given a need and offers that have been read into numbers:
 - A part or a pair that's matched is inside the buyer's range wherever each part is within its tolerance. The arithmetic is exact.
 - Each part is of the buyer's kind and one of its sizes, and is rated for the whole voltage. A pair is only matched for a buyer with room.
-- Each quantity is whole packs that cover the need, and is in stock. Two of the same part have to cover it twice. From an offer with no price, it's the fewest such packs.
+- Each quantity is whole packs that cover the need, is in stock, and is never under its offer's minimum. Two of the same part have to cover the need twice, and meet the minimum once. From an offer with no price, it's the fewest such packs.
 - From a priced offer, no other such packs cost less, or the same for fewer. A match has a cost just when all of its offers have prices, and it's exactly what its packs cost. Asking for more pieces never makes a match cost less.
-- Whatever meets those rules is accepted, except a pair in which one part would do alone.
+- Whatever meets those rules is accepted, except a pair in which one part would do alone. Needing fewer pieces never loses a buyer a match.
+- An offer with no minimum is quoted by its packs, stock and prices alone, as it was before there were minimums.
 - An offer's extremes, and a pair's `worst`, take in the whole tolerance, and less than a nano-ohm or an attofarad more.
 
 **Notations:**
@@ -133,12 +146,12 @@ The proofs take the store's library at its word, on what a table holds and on wh
 - `OK` is sent for an offer or a withdrawal only after the store has saved it.
 
 ## What's only tested
-- Splitting a request into its words and fields, and writing and sending each line. A slow model that tries every pair works out every word of each `MATCH`, including how its cost is written, from requests in mixed notations.
+- Splitting a request into its words and fields, reading `min`, and writing and sending each line. A slow model that tries every pair works out every word of each `MATCH`, including how its cost is written, from requests in mixed notations.
 - That no `MATCH` or `GONE` is sent twice, that a replaced offer's `GONE` comes before its new `MATCH`, that without `best` `READY` comes once, after every standing match, and that a search ends. These use the same model.
 - That a shortlist's lines are sent in rank order, that every update ends with `READY`, even one for a `GONE` alone, and that a change that leaves the list as it was sends nothing. These use that model too.
 - That the steps above add up, in the running broker: it's compared with a plain list while suppliers race and the power fails, and a `PING` is sent while a buyer is behind.
-- That confirmed changes survive a crash, and that a slow buyer holds up nobody else.
+- That confirmed changes, with their prices and minimums, survive a crash, and that a slow buyer holds up nobody else.
 - That a supplier can sign in and withdraw while buyers arrive at once, cancel and disconnect, and that a panic frees a buyer's place.
 - That a buyer's searches take short turns, that none is left waiting, and that changes to dear offers don't keep a shortlist's search from ending. That it's quicker than sending every match was only measured by hand.
 - That a token isn't sent back, logged or saved. The limit on wrong tokens (`ERR later`) is the library's, and isn't tested here.
-- The built broker, with 100,000 offers, with 1,000 needs, with 200 buyers searching at once, with a shortlist of two billion pairs while a supplier keeps changing offers, and with so many buyers that the next gets `BYE full` while a supplier still gets in.
+- The built broker, with 100,000 offers, with the largest minimums on all of them, with 1,000 needs, with 200 buyers searching at once, with a shortlist of two billion pairs while a supplier keeps changing offers, and with so many buyers that the next gets `BYE full` while a supplier still gets in.
