@@ -107,51 +107,50 @@ A search takes turns with your commands and other needs. A turn goes through abo
        buyer< READY r7
 
 ## What's proved
-The proofs take the store's library at its word, on what a table holds and on when a change is on disk. They don't rule out a panic.
+The proofs take the store's library at its word, on what a table holds, on when a change is on disk, and that every change goes through the store's rules. They don't rule out a panic, and they don't say how soon anything is sent. On a large catalog that can be minutes or more, as REVIEWS.md shows.
 
 **Matches,** given a need and offers that have been read into numbers:
 - A part or a pair that's matched is inside the buyer's range wherever each part is within its tolerance. The arithmetic is exact.
 - Each part is of the buyer's kind and one of its sizes, and is rated for the whole voltage. A pair is only matched for a buyer with room.
 - Each quantity is whole packs that cover the need, is in stock, and is never under its offer's minimum. Two of the same part have to cover the need twice, and meet the minimum once. From an offer with no price, it's the fewest such packs.
 - From a priced offer, no other such packs cost less, or the same for fewer. A match has a cost just when all of its offers have prices, and it's exactly what its packs cost. Asking for more pieces never makes a match cost less.
-- Whatever meets those rules is accepted, except a pair in which one part would do alone. Needing fewer pieces never loses a buyer a match.
-- An offer with no minimum is quoted by its packs, stock and prices alone, as it was before there were minimums.
+- Whatever meets those rules counts as a match, except a pair in which one part would do alone. Needing fewer pieces never loses a buyer a match.
+- An offer with no minimum is quoted by its packs, stock and prices alone.
 - An offer's extremes, and a pair's `worst`, take in the whole tolerance, and less than a nano-ohm or an attofarad more.
 
-**Notations:**
+**Notations,** for one word at a time. That each word then reaches the right field, and that the request as a whole is accepted, are only tested.
 - A value, a voltage or the end of a range that's accepted is read as exactly what its digits, point and SI prefix mean. So two that mean the same, if both are accepted, give the same number. A value that the broker writes is exact too.
 - A value that can be held is always accepted in the forms `4.7k` and `4k7`, with `m`, `k`, `M` or `G` for ohms, `p`, `n`, `u` or `m` for farads, and `m` or `k` for volts. That the other forms are accepted is only tested.
 - A value, the end of a range or a tolerance's amount is never accepted if its letters are `MOHM` or `MOHMS` on a resistor, or `mf`, `MF`, `f` or none at all on a capacitor. A range may still start at a bare zero. That other ambiguous forms are refused is only tested.
 - A range with a bare low end is only accepted if it would be the same with the high end's prefix on that end too. That the rest are accepted, such as `0..100n`, is only tested.
 - Each price that's accepted is read as exactly what its digits mean. Which are accepted, and reading the breaks, are only tested.
 - Each of a size's two codes names that size and no other, and they give the same length and width to within 0.2 mm.
-- A tolerance such as `5%`, `±0.25pF` or `+80%/-20%` is read as written, if each side is a percentage with up to four decimals, or an accepted value that starts with a digit. It's then refused only if a part could be under a nano-ohm or an attofarad, or over 4 GΩ or 4 F. Other forms, such as the letters, are only tested.
+- A tolerance such as `5%`, `±0.25pF` or `+80%/-20%` is read as written. That's proved where each side is a percentage with up to four decimals, or an accepted value that starts with a digit and has a prefix or a unit. It's then refused only if a part could be under a nano-ohm or an attofarad, or over 4 GΩ or 4 F. Other forms, such as `J`, are only tested.
 
-**What a buyer is told,** for each step in which its needs catch up with the catalog or search it:
+**What a buyer is told.** Each change makes a new version of the catalog, and a buyer may be some versions behind. These rules are proved for each step in which it catches up or searches, and cover every `MATCH`, `GONE`, `OUTBID` and `READY` that the broker makes. That the steps add up, and that each line is then written just once, are only tested.
 - When an offer is withdrawn or replaced, the buyer gets a `GONE` for every match that it holds and that used the offer, and for no other.
 - Every `MATCH` is a real match in the version of the catalog that the buyer has reached. When the search has nothing left to do, a need without `best` has been sent them all.
-- At each `READY`, and whenever the search has nothing left to do, a shortlist is exactly the best matches in that version, by the three rules above.
+- At each `READY`, and whenever the search has nothing left to do, a shortlist is exactly the best matches in that version, by the three rules under Shortlists.
 - An update has a `MATCH` for just what joins the shortlist, and an `OUTBID` for just what leaves it and still stands. Every `OUTBID` comes before any `MATCH`, and `READY` comes last, so the buyer never holds more than it asked for. A need without `best` gets no `OUTBID`.
-- No request is answered until the buyer has caught up with the catalog as it was after the request was read.
-- These cover every notice that the feed makes, since one that doesn't go through `announce` doesn't compile. They stop where a notice is handed over, so that it's then passed on and written, just once, is only tested. They suppose that each version of the catalog comes from the last by the store's rules, below.
+- A reply comes only after the `GONE`s for every change that was saved before the request was read. New pairs and a shortlist's update may still be to come.
 
 **Room for suppliers.** Buyers' places are the room less an eighth, rounded up. A place is given out only if one is free, and is refused only if none is. A connection has a place for just as long as it holds a need. Finding how much room there is, freeing a place that's given up, and that a supplier then does get in, are only tested.
 
-**Output** that has been sent to a connection is flushed at once, even if the client has more requests waiting.
+**Sending ahead.** What the broker writes to a client goes out at once, even if that client has more requests waiting.
 
 **Saved offers.** The first two are rules of the store. They're proved for every change in the program, and checked again at run time.
 - A change adds or removes only the offers of the supplier in whose name it's made. Getting that name from the token is only tested.
 - An offer is never edited in place, a new one has a new serial, and each change makes a later revision.
 - A withdrawal removes the named offer and no other. A new offer replaces only the one with its supplier and id.
-- `OK` is sent for an offer or a withdrawal only after the store has saved it.
+- `OK` is sent for an offer or a withdrawal only after the store has reported a successful save. That the change is then there after a crash is only tested.
 
 ## What's only tested
-- Splitting a request into its words and fields, reading `min`, and writing and sending each line. A slow model that tries every pair works out every word of each `MATCH`, including how its cost is written, from requests in mixed notations.
+- Splitting a request into its words and fields, reading `pack`, `stock`, `min`, `qty`, `pairs` and `best`, and writing and sending each line. A slow model that tries every pair works out every word of each `MATCH`, including how its cost is written, from requests in mixed notations.
 - That no `MATCH` or `GONE` is sent twice, that a replaced offer's `GONE` comes before its new `MATCH`, that without `best` `READY` comes once, after every standing match, and that a search ends. These use the same model.
 - That a shortlist's lines are sent in rank order, that every update ends with `READY`, even one for a `GONE` alone, and that a change that leaves the list as it was sends nothing. These use that model too.
 - That the steps above add up, in the running broker: it's compared with a plain list while suppliers race and the power fails, and a `PING` is sent while a buyer is behind.
 - That confirmed changes, with their prices and minimums, survive a crash, and that a slow buyer holds up nobody else.
 - That a supplier can sign in and withdraw while buyers arrive at once, cancel and disconnect, and that a panic frees a buyer's place.
-- That a buyer's searches take short turns, that none is left waiting, and that changes to dear offers don't keep a shortlist's search from ending. That it's quicker than sending every match was only measured by hand.
+- That a buyer's searches take short turns, that none is left waiting, and that changes to dear offers don't keep one shortlist's search from ending. With many shortlists on a connection they can, as REVIEWS.md shows. That a shortlist is quicker than sending every match was only measured by hand.
 - That a token isn't sent back, logged or saved. The limit on wrong tokens (`ERR later`) is the library's, and isn't tested here.
 - The built broker, with 100,000 offers, with the largest minimums on all of them, with 1,000 needs, with 200 buyers searching at once, with a shortlist of two billion pairs while a supplier keeps changing offers, and with so many buyers that the next gets `BYE full` while a supplier still gets in.
