@@ -432,6 +432,29 @@ test "a buyer isn't told that a match is gone while its offer stands" {
   })
 }
 
+// ## Blank lines
+
+test "a buyer's blank lines get no reply, and it keeps its needs" {
+  with_server(() => {
+    expect send("buyer", need_of_4k7("n", "qty=100")) == "OK\nREADY n"
+    expect send("buyer", "\n\r\n  \t\nPING") == "OK"
+    offer_at("acme", "a", "4k7", fifty_packs)
+    expect receive("buyer") == "MATCH n acme/a {single_4k7} buy=100"
+  })
+}
+
+test "a supplier's list goes on after a gap" {
+  with_server(() => {
+    offer = "OFFER a resistor 4k7 tol=1% size=0603 volts=50 {fifty_packs}"
+    list = "\nSUPPLIER acme-0123456789abcdef\n{offer}\n\n\nWITHDRAW a\n\nOFFERS"
+    expect send("file", list) == "OK acme\nOK 4.653k..4.747k\nOK\nOK 0"
+
+    reply = write_bytes("file", "HELLO\n", 1s)
+    expect reply.bytes() == "ERR unknown\n"
+    expect reply.is_closed()
+  })
+}
+
 // ## Values that could be misread
 
 test "a range is refused if its high end's prefix may be meant for the low end too" {
