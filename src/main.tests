@@ -455,6 +455,53 @@ test "a supplier's list goes on after a gap" {
   })
 }
 
+type Space = space | tab
+type Spaces = List<Space> where it.size <= 4
+
+// `before` picks the line of the session that it comes before.
+data Gap { before: u8, spaces: Spaces, ends_in_cr_lf: Bool }
+
+type Gaps = List<Gap> where it.size <= 8
+
+fn Gap.line(self) -> Text {
+  @spaces.map(space => if space is :tab { "\t" } else { " " }).join("")
+    + if @ends_in_cr_lf { "\r\n" } else { "\n" }
+}
+
+test "a session is the same wherever it has blank lines" (gaps: Gaps) {
+  session: List<(Text, Text)> = [
+    ("OFFERS", "ERR denied"),
+    ("SUPPLIER acme-0123456789abcdef", "OK acme"),
+    (need_line("n", "4k6..4k8"), "OK\nREADY n"),
+    (offer_line("a", "4k7"), "OK 4.653k..4.747k\nMATCH n acme/a {details_of_4k7}"),
+    ("WITHDRAW a", "OK\nGONE n acme/a"),
+    ("CANCEL n", "OK"),
+    ("PING", "OK"),
+  ]
+
+  var sent = ""
+  for at, (request, _) in session {
+    for gap in gaps.filter(gap => gap.before % session.size == at) { sent.add(gap.line()) }
+    sent.add("{request}\n")
+  }
+
+  with_server(() => {
+    reply = write_bytes("client", sent, 10s)
+    expect reply.bytes() == session.map(((_, heard)) => "{heard}\n").join("")
+    expect not reply.is_closed()
+  })
+}
+
+test "a line with anything but spaces and tabs in it isn't blank" {
+  byte = u8(each(0..=255))
+  if byte is ' ' | '\t' | '\n' { return }
+  with_server(() => {
+    reply = write_bytes("stranger", concat([" ", [byte], "\t\nPING\n"]), 1s)
+    expect reply.bytes() == "ERR unknown\n"
+    expect reply.is_closed()
+  })
+}
+
 // ## Values that could be misread
 
 test "a range is refused if its high end's prefix may be meant for the low end too" {
