@@ -18,6 +18,7 @@ None.
 12. A quoted cost is exactly what those packs cost, and no other whole packs in stock from those offers would meet their minimums and cover my need for less.
 13. I'm never quoted fewer pieces from an offer than its minimum.
 14. An offer with no minimum is quoted just as it would be if there were no minimums.
+15. A blank line changes nothing about my session.
 
 ## Other rules
 - A notation that could mean two things is refused: a capacitor's value as a bare number (`104`), in `MF` or `FF`, or with a closing small `f` after the prefix `m` or no prefix (`1mf`, `4m7f`, `1f`), the prefix `M` with `OHM` or `OHMS` all in capitals (`10MOHM`, `1M5OHM`), a comma that doesn't separate thousands (`4,7k`), a range with three dots (`100...470k`), a range from a bare number other than zero to a value that its prefix scales (`4.6..4.8k`, but not `9..10R5`), a tolerance as a bare number, and the letters B, C, D, F and G on a capacitor of 10 pF or less.
@@ -36,6 +37,7 @@ None.
 - Without `best`, there's no limit on matches, and every pair is sent. On a large catalog, a wide range can have millions of pairs, and they come in no order of merit, sometimes after a long pause. Commands, withdrawals and new singles don't wait for that search to end, and nor do other clients. A buyer's needs take turns at searching.
 - A shortlist's search holds up no command, other need or other client. It takes no longer than sending every match would, and steady changes to offers that are too dear for the list don't hold `READY` off. So a reply, even to `PING`, can come between a `GONE` and its replacement.
 - A buyer who falls behind may never hear of an offer that came and went meanwhile. One who reads nothing for a minute while output is waiting is disconnected. A slow reader has no other limit, though it keeps an old version of the catalog in memory, up to about 12 MB for each 100,000 offers.
+- A blank line has the limit of any other line, 1,024 bytes, and doesn't count as silence.
 - A connection with no needs is closed after a minute of silence. A buyer's needs end once it has closed its sending side and its requests have been answered, and it gets no `GONE` for a need that has ended.
 - If a client sends ahead and then closes its connection altogether, its later requests may not be run.
 - An offer stands until it's withdrawn, even if its supplier disconnects or is taken out of `SUPPLIERS`. To clear those, the operator signs in under that name.

@@ -34,7 +34,7 @@ Connect with any TCP client. `>` is what's sent, and `<` is what comes back.
        buyer< GONE r12 acme/a+acme/b
 
 ## The protocol
-A request is a line of UTF-8, of up to 1,024 bytes. Its `label=value` words can be in any order, and only `price`, `min`, `pairs` and `best` may be left out. A kind is `resistor` or `capacitor`. An id is 1 to 64 ASCII letters, digits, `-`, `_` or `.`. Replies come in order, so you can send ahead, as long as you keep reading.
+A request is a line of UTF-8, of up to 1,024 bytes. Its `label=value` words can be in any order, and only `price`, `min`, `pairs` and `best` may be left out. A kind is `resistor` or `capacitor`. An id is 1 to 64 ASCII letters, digits, `-`, `_` or `.`. Replies come in order, so you can send ahead, as long as you keep reading. A line that's empty, or has only spaces and tabs, is skipped and gets no reply.
 
 | Request | Reply |
 |-|-|

@@ -16,6 +16,9 @@ pub type Request =
   | cancel(id: Name)
   | ping
 
+// Such a line isn't a request, and gets no reply. The library's `is_blank` allows other characters.
+pub fn is_blank(line: [u8]) -> Bool { line.all(byte => byte is ' ' | '\t') }
+
 // `supplier` is who the client has signed in as. A supplier's requests can't be built without it.
 pub fn parse(line: [u8], supplier: Name?) -> Request {
   text = line.utf8() else fail Rejection.unknown

@@ -46,6 +46,7 @@ pub fn handle_connection(edit connection: Connection, tokens: config.Tokens) {
   loop {
     session.push_notices(edit connection)
     line = session.wait_for_line(edit connection) else continue
+    if protocol.is_blank(line) { continue }
 
     // So a buyer who gets a reply has heard of every withdrawal that was confirmed before it asked.
     session.push_notices(edit connection)
