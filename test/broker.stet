@@ -5,11 +5,12 @@ import tasks
 import server/listener { Connection }
 
 pub const token: Literal = "0123456789abcdef"
+pub const bolt_token: Literal = "fedcba9876543210"
 
-pub fn start_broker(port: net.Port, memory: Setting = "2G") -> exec.Child {
+pub fn start_broker(port: net.Port, memory: Setting = "2G", folder: Str = "data") -> exec.Child {
   program = Env.get("PROGRAM") else panic("PROGRAM isn't set")
-  command = exec.any_program(program, ["--listen", "127.0.0.1:{port}"])
-  suppliers = exec.EnvVar { name: "SUPPLIERS", value: "acme:{token}" }
+  command = exec.any_program(program, ["--listen", "127.0.0.1:{port}", "--data", folder])
+  suppliers = exec.EnvVar { name: "SUPPLIERS", value: "acme:{token},bolt:{bolt_token}" }
   limit = exec.EnvVar { name: "STET_MEMORY", value: memory }
   :started(broker) = exec.start(command, exec.Start { output: :pipe, settings: [suppliers, limit] })
     else panic("the broker didn't start")
