@@ -1,3 +1,5 @@
+import random
+import ./pacing { Pace }
 import ./samples
 
 test "a connection's needs have a quota" {
@@ -52,4 +54,53 @@ test "a call of search is short however many needs there are, and none is left w
   }
 
   expect heard.all((_, found) => found == pair_count)
+}
+
+// ## How much work a buyer waits for
+
+// Why an offer that's the right value for many others pairs with none of them.
+type Flaw = too_loose | low_voltage | out_of_stock
+
+// Offers that nearly make 4k7 together, in series or in parallel. A few of them have no flaw.
+fn near_miss(edit rng: random.Rng, id: Int, flaw: Flaw, is_parallel: Bool) -> Offer {
+  is_first_half = rng.below(2) == 0
+  value = match (is_parallel, is_first_half) {
+    (false, true) => 1_000 + rng.below(50)
+    (false, false) => 3_650 + rng.below(50)
+    (true, true) => 7_000 + rng.below(50)
+    (true, false) => 14_200 + rng.below(50)
+  }
+
+  sound = samples.offer("{id}", "{value}", "0.1%")
+  if rng.below(300) == 0 { return sound }
+  match flaw {
+    :too_loose => samples.offer("{id}", "{value}", "{if is_first_half { 2.2 } else { 2.3 }}%")
+    :low_voltage => if is_first_half { sound } else { Offer { ..sound, volts: 16_000 } }
+    :out_of_stock => if is_first_half { sound } else { Offer { ..sound, stock: 0 } }
+  }
+}
+
+// The work has to be in proportion to the offers that it's about, and to the lines that it sends.
+fn expect_work_in_proportion(offer_count: Int, work: fn(fn(Announcement))) {
+  before = Pace.steps()
+  var lines = 0
+  work(_ => { lines += 1 })
+  expect Pace.steps() - before <= 20 * (offer_count + lines)
+}
+
+test "a buyer doesn't wait while offers are tried with partners that won't do" (
+  flaw: Flaw,
+  is_parallel: Bool,
+  seed: u64,
+) {
+  offer_count = 600
+  var rng = random.new(seed), catalog = Catalog(), feed = Feed()
+  for id in 0..offer_count { catalog.publish(near_miss(edit rng, id, flaw, is_parallel)) }
+  feed.subscribe("n", samples.need("4k6", "4k8"), Frozen.of(copy catalog))
+  expect_work_in_proportion(offer_count, tell => {
+    while feed.is_searching() { feed.search(tell) }
+  })
+
+  for id in 0..offer_count { catalog.publish(near_miss(edit rng, id, flaw, is_parallel)) }
+  expect_work_in_proportion(offer_count, tell => feed.catch_up(Frozen.of(copy catalog), tell))
 }
