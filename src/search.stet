@@ -10,6 +10,7 @@ import ./pacing { let_others_run }
 import ./parts { Footprint, Offer, Span }
 import ./prices
 import ./ranking { Board, ListSize, Rank, Serials }
+import ./seekers { Bundle, Seeker, end_of_group }
 
 // `leaders` is in rank order, and has every match that beats `cutoff` among the offers up to
 // `searched_through`. A connection may have a thousand of these, so it keeps no more than serials.
@@ -161,9 +162,6 @@ fn add_every_single(edit board: Board, catalog: Catalog, need: Need) -> Int {
   looked_at
 }
 
-// An offer whose pairs with older ones may be good enough. Their low extremes are in `lows`.
-data Seeker { serial: Serial, half: Half, lows: Span }
-
 // Adds the matches whose newer offer is one of the next `count`. Returns the serial that it has got
 // through, and how many offers it looked at.
 fn add_next_offers(
@@ -263,8 +261,7 @@ fn best_pair_rank(cost: prices.Cost?, newer: Serial) -> Rank {
   Rank { cost, is_pair: true, serials: Serials { older: min(0, newer), newer } }
 }
 
-// Neighbors whose spans overlap share one pass over their partners. So if the seekers are sorted,
-// no offer is read twice, however many there are. Returns how many offers it looked at.
+// The seekers should be sorted by their spans. Returns how many offers it looked at.
 fn add_pairs(edit board: Board, catalog: Catalog, need: Need, seekers: [Seeker]) -> Int {
   proved require every seeker in seekers { seeker.is_true(catalog, need) }
   claim if succeeds and catalog.is_numbered() {
@@ -281,111 +278,50 @@ fn add_pairs(edit board: Board, catalog: Catalog, need: Need, seekers: [Seeker])
   looked_at
 }
 
-fn end_of_group(seekers: [Seeker], start: Int) -> Int {
-  require 0 <= start < seekers.size
-  claim start < result <= seekers.size
-
-  var end = start + 1, reach = seekers[start].lows.high
-  while end < seekers.size and seekers[end].lows.low <= reach {
-    reach = max(reach, seekers[end].lows.high)
-    end += 1
-  }
-
-  end
-}
-
-// Some seekers, and enough about them to rule out most partners for all of them at once.
-data Bundle {
-  seekers: [Seeker],
-  lows: Span,
-  ideal: Half,  // None of them is cheaper, or has a higher low extreme or a lower high one.
-  oldest: Serial,
-  newest: Serial,
-}
-
-const bundle_size = 32
-
-fn Bundle.new(seekers: [Seeker]) -> Bundle {
-  require not seekers.is_empty()
-  claim result.seekers == seekers and result.is_true()
-
-  first = seekers[0]
-  var lows = first.lows, ideal = first.half, oldest = first.serial, newest = first.serial
-  for seeker in seekers {
-    lows = Span { low: min(lows.low, seeker.lows.low), high: max(lows.high, seeker.lows.high) }
-    ideal = ideal.best_of_both(seeker.half)
-    oldest = min(oldest, seeker.serial)
-    newest = max(newest, seeker.serial)
-  }
-
-  Bundle { seekers, lows, ideal, oldest, newest }
-}
-
 // Whether one of these seekers might make a pair with that partner that the board would take.
-fn Bundle.may_place(self, board: Board, need: Need, partner: Half) -> Bool {
-  matching.go_together(need, partner, @ideal)
-    and board.admits(best_pair_rank(prices.total(partner.cost, @ideal.cost), @oldest))
+fn may_place(bundle: Bundle, board: Board, need: Need, partner: Half) -> Bool {
+  matching.go_together(need, partner, bundle.ideal)
+    and board.admits(best_pair_rank(prices.total(partner.cost, bundle.ideal.cost), bundle.oldest))
 }
 
-// Returns the rank of this seeker's pair with an older offer, if they make one.
-fn Seeker.rank_with(self, need: Need, serial: Serial, partner: Half) -> Rank? {
-  if serial >= @serial or not matching.go_together(need, partner, @half) { return none }
-  serials = Serials { older: serial, newer: @serial }
-  Rank { cost: prices.total(partner.cost, @half.cost), is_pair: true, serials }
+// Returns the rank of a seeker's pair with an older offer, if they make one.
+fn rank_with(seeker: Seeker, need: Need, serial: Serial, partner: Half) -> Rank? {
+  if serial >= seeker.serial or not matching.go_together(need, partner, seeker.half) { return none }
+  serials = Serials { older: serial, newer: seeker.serial }
+  Rank { cost: prices.total(partner.cost, seeker.half.cost), is_pair: true, serials }
 }
 
-fn Bundle.add_pairs(self, edit board: Board, need: Need, serial: Serial, partner: Half) {
-  proved require @is_true()
-  claim has_added_only(board, old board, need, @seekers, serial, partner)
-  claim if serial > 0 and partner.low > 0 { has_added_all(board, need, @seekers, serial, partner) }
-
-  proof bundle_rules_out_safely(self, board, need, serial, partner)
-  if not @may_place(board, need, partner) { return }
-  for seeker in @seekers {
-    if seeker.rank_with(need, serial, partner) is some(rank) { board.add(rank) }
-  }
-}
-
-// A group's seekers, all together and in bundles of neighbors.
-data Group { whole: Bundle, bundles: List<Bundle> }
-
-fn Group.new(seekers: [Seeker]) -> Group {
-  claim result.whole.seekers == seekers and result.is_true()
-
-  var bundles = List<Bundle>(), start = 0
-  while start < seekers.size {
-    invariant every bundle in bundles {
-      bundle.is_true() and every seeker in bundle.seekers { seekers.has(seeker) }
-    }
-
-    invariant every seeker in seekers[..start] {
-      any bundle in bundles { bundle.seekers.has(seeker) }
-    }
-
-    end = min(start + bundle_size, seekers.size)
-    bundles.push(Bundle(seekers[start..end]))
-    start = end
-  }
-
-  Group { whole: Bundle(seekers), bundles }
-}
-
-fn Group.add_pairs(self, edit board: Board, need: Need, serial: Serial, partner: Half) {
-  proved require @is_true()
-  claim has_added_only(board, old board, need, @whole.seekers, serial, partner)
+fn add_pairs_of_bundle(
+  edit board: Board,
+  need: Need,
+  bundle: Bundle,
+  serial: Serial,
+  partner: Half,
+) {
+  proved require bundle.is_true()
+  claim has_added_only(board, old board, need, bundle.seekers, serial, partner)
   claim if serial > 0 and partner.low > 0 {
-    has_added_all(board, need, @whole.seekers, serial, partner)
+    has_added_all(board, need, bundle.seekers, serial, partner)
   }
 
-  if not @whole.may_place(board, need, partner) { return }
-  for at, bundle in @bundles {
-    invariant every earlier in @bundles[..at] {
+  proof bundle_rules_out_safely(bundle, board, need, serial, partner)
+  if not may_place(bundle, board, need, partner) { return }
+  if bundle.parts.is_empty() {
+    for seeker in bundle.seekers {
+      if rank_with(seeker, need, serial, partner) is some(rank) { board.add(rank) }
+    }
+
+    return
+  }
+
+  for at, part in bundle.parts {
+    invariant every earlier in bundle.parts[..at] {
       if serial > 0 and partner.low > 0 {
         has_added_all(board, need, earlier.seekers, serial, partner)
       }
     }
 
-    bundle.add_pairs(edit board, need, serial, partner)
+    add_pairs_of_bundle(edit board, need, part, serial, partner)
   }
 }
 
@@ -395,8 +331,8 @@ fn add_pairs_of_group(edit board: Board, catalog: Catalog, need: Need, seekers: 
     has_grown(board, old board, catalog, need) and has_paired(board, catalog, need, seekers)
   }
 
-  group = Group(seekers)
-  proof if catalog.is_numbered() { partners_are_in_reach(group.whole, catalog, need) }
+  group = Bundle(seekers)
+  proof if catalog.is_numbered() { partners_are_in_reach(group, catalog, need) }
   var looked_at = 0
   for at, size in need.sizes {
     invariant if catalog.is_numbered() {
@@ -407,31 +343,31 @@ fn add_pairs_of_group(edit board: Board, catalog: Catalog, need: Need, seekers: 
       }
     }
 
-    looked_at += group.add_pairs_with_size(edit board, catalog, need, size)
+    looked_at += add_pairs_with_size(edit board, catalog, need, group, size)
   }
 
   looked_at
 }
 
 // Returns how many offers it looked at.
-fn Group.add_pairs_with_size(
-  self,
+fn add_pairs_with_size(
   edit board: Board,
   catalog: Catalog,
   need: Need,
+  group: Bundle,
   size: Footprint,
 ) -> Int {
-  spec seekers = @whole.seekers
-  proved require @is_true(), every seeker in seekers { seeker.is_true(catalog, need) }
+  spec seekers = group.seekers
+  proved require group.is_true(), every seeker in seekers { seeker.is_true(catalog, need) }
   claim if succeeds and catalog.is_numbered() {
     has_grown(board, old board, catalog, need) and every serial: Serial {
       if catalog.row(serial)?.size == size { has_met(board, catalog, need, seekers, serial) }
     }
   }
 
-  proof if catalog.is_numbered() { partners_are_in_reach(@whole, catalog, need) }
+  proof if catalog.is_numbered() { partners_are_in_reach(group, catalog, need) }
   var looked_at = 0
-  for row in catalog.with_low_in(need.kind, size, @whole.lows) {
+  for row in catalog.with_low_in(need.kind, size, group.lows) {
     invariant every serial: Serial {
       if _rest.rows_left().get(serial) is some(offer) { catalog.row(serial) == offer }
     }
@@ -446,8 +382,8 @@ fn Group.add_pairs_with_size(
     looked_at += 1
     let_others_run()
     spec earlier = board
-    if row.key() < @whole.newest {
-      @add_pairs_with(edit board, catalog, need, row.key(), row.value())
+    if row.key() < group.newest {
+      add_pairs_with(edit board, catalog, need, group, row.key(), row.value())
     }
 
     proof what_was_met_stays_so(board, earlier, catalog, need, seekers)
@@ -456,23 +392,23 @@ fn Group.add_pairs_with_size(
   looked_at
 }
 
-fn Group.add_pairs_with(
-  self,
+fn add_pairs_with(
   edit board: Board,
   catalog: Catalog,
   need: Need,
+  group: Bundle,
   serial: Serial,
   offer: Offer,
 ) {
-  spec seekers = @whole.seekers
-  proved require @is_true(), every seeker in seekers { seeker.is_true(catalog, need) }
+  spec seekers = group.seekers
+  proved require group.is_true(), every seeker in seekers { seeker.is_true(catalog, need) }
   proved require catalog.row(serial) == offer
   claim if catalog.is_numbered() {
     has_grown(board, old board, catalog, need) and has_met(board, catalog, need, seekers, serial)
   }
 
   partner = matching.half(need, offer) else return
-  @add_pairs(edit board, need, serial, partner)
+  add_pairs_of_bundle(edit board, need, group, serial, partner)
   proof if catalog.is_numbered() {
     halves_make_the_pairs(board, old board, catalog, need, seekers, serial, partner)
   }

@@ -127,30 +127,6 @@ proof fn merging_misses_nothing(
 
 // ## Seekers and their partners
 
-spec fn Seeker.is_true(self, catalog: Catalog, need: Need) -> Bool {
-  catalog.row(@serial) is some(offer)
-    and matching.half(need, offer) == @half
-    and matching.partner_lows(need, offer) == @lows
-}
-
-spec fn Bundle.is_true(self) -> Bool {
-  every seeker in @seekers {
-    @lows.covers(seeker.lows)
-      and @ideal.is_as_good_as(seeker.half)
-      and @oldest <= seeker.serial <= @newest
-  }
-}
-
-spec fn Group.is_true(self) -> Bool {
-  @whole.is_true()
-    and (every bundle in @bundles {
-      bundle.is_true() and every seeker in bundle.seekers { @whole.seekers.has(seeker) }
-    })
-    and every seeker in @whole.seekers {
-      any bundle in @bundles { bundle.seekers.has(seeker) }
-    }
-}
-
 // It has tried the matches whose newer offer is this one, except any that are left to a seeker.
 spec fn has_tried_or_left(
   board: Board,
@@ -193,7 +169,7 @@ spec fn has_added_all(
   partner: Half,
 ) -> Bool {
   every seeker in seekers {
-    if seeker.rank_with(need, serial, partner) is some(rank) { board.has_dealt_with(rank) }
+    if rank_with(seeker, need, serial, partner) is some(rank) { board.has_dealt_with(rank) }
   }
 }
 
@@ -207,7 +183,7 @@ spec fn has_added_only(
 ) -> Bool {
   board.follows(earlier) and every rank in board.ranks {
     earlier.ranks.has(rank)
-      or any seeker in seekers { seeker.rank_with(need, serial, partner) == rank }
+      or any seeker in seekers { rank_with(seeker, need, serial, partner) == rank }
   }
 }
 
@@ -273,7 +249,7 @@ proof fn bundle_rules_out_safely(
   partner: Half,
 ) {
   require bundle.is_true()
-  claim if serial > 0 and partner.low > 0 and not bundle.may_place(board, need, partner) {
+  claim if serial > 0 and partner.low > 0 and not may_place(bundle, board, need, partner) {
     has_added_all(board, need, bundle.seekers, serial, partner)
   }
 }
@@ -315,7 +291,7 @@ proof fn halves_make_the_pairs(
 
   prove every seeker in seekers {
     if serial < seeker.serial {
-      seeker.rank_with(need, serial, partner)
+      rank_with(seeker, need, serial, partner)
         == rank_at(catalog, need, Serials { older: serial, newer: seeker.serial })
     }
   } by {
