@@ -133,6 +133,8 @@ pub fn Catalog.ids_of(self, supplier: Name) -> List<Name> {
   @offers.all_with_key(it => it.supplier, supplier).map(row => row.value().id)
 }
 
+pub fn Catalog.size(self) -> Size { @offers.size() }
+
 pub fn Catalog.has(self, serial: Serial) -> Bool { @offers.has(serial) }
 
 pub fn Catalog.offer(self, serial: Serial) -> Offer {

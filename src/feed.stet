@@ -3,7 +3,7 @@
 // A feed doesn't remember the matches that it has sent. It keeps the version of the catalog that
 // they came from, which is shared with the store, and works them out again when an offer is
 // withdrawn. So nothing queues up for a slow buyer, and no supplier waits for one.
-part feed_shortlist, feed_terms
+part feed_pairs, feed_shortlist, feed_terms
 
 import tasks
 import ./announcement { Announcement, announce }
@@ -13,12 +13,14 @@ import ./parts { Name, Offer }
 import ./ranking { Serials }
 import ./rejection { Rejection }
 import ./search { Search }
+import ./seekers { Seeker }
 import ./pacing
+import ./sieve { Couple }
 
 pub const max_needs = 1_000
 
-// A wide range can have millions of pairs, so a search stops once it has looked at this many offers
-// and finished the pairs of the one in hand. Then the buyer's commands and withdrawals get a turn.
+// A wide range can have millions of pairs, so a search stops once it has sent this many and
+// finished the pairs of the offer in hand. Then the buyer's commands and withdrawals get a turn.
 const turn_size = 1_000
 
 pub type Notice =
@@ -34,6 +36,7 @@ type Subscription {
   need: Need,
   stage: Stage = :new,
   paired_through: Serial = 0,
+  has_had_pairs: Bool = false,  // Until it has, no withdrawal has any to take away.
   shortlist: Shortlist? = none,
 }
 
@@ -143,6 +146,7 @@ pub fn Feed.catch_up<E>(edit self, latest: Frozen<Catalog>, tell: fn(Announcemen
   if @is_empty() or latest.revision == @seen.revision { return }
 
   withdrawn = latest.withdrawn_since(@seen)
+  var halves = List<Serial>()
   for at, serial in withdrawn {
     invariant every announce(notice) returned _ { notice is :gone(_, _) }
     invariant every earlier in withdrawn[..at] {
@@ -151,8 +155,14 @@ pub fn Feed.catch_up<E>(edit self, latest: Frozen<Catalog>, tell: fn(Announcemen
       }
     }
 
-    @tell_of_loss(latest, serial, tell)
+    offer = @seen.offer(serial)
+    @tell_of_loss(latest, serial, offer, tell)
+    if @subscriptions.any((_, it) => it.may_hold_pairs_of(serial, offer)) { halves.push(serial) }
     pacing.let_others_run()
+  }
+
+  for id, subscription in @subscriptions {
+    subscription.tell_of_lost_pairs(id, @seen, latest, halves, tell)
   }
 
   @tell_of_new_singles(latest, tell)
@@ -219,7 +229,14 @@ fn Feed.tell_of_new_singles<E>(self, latest: Catalog, tell: fn(Announcement) fai
   }
 }
 
-fn Feed.tell_of_loss<E>(self, latest: Catalog, serial: Serial, tell: fn(Announcement) fails E) {
+fn Feed.tell_of_loss<E>(
+  self,
+  latest: Catalog,
+  serial: Serial,
+  offer: Offer,
+  tell: fn(Announcement) fails E,
+) {
+  proved require @seen.row(serial) == offer
   claim if succeeds {
     every id, subscription in @subscriptions {
       subscription.was_told_of_loss(id, @seen, latest, serial)
@@ -232,7 +249,6 @@ fn Feed.tell_of_loss<E>(self, latest: Catalog, serial: Serial, tell: fn(Announce
       and subscription.holds_using(found, @seen, serial)
   }
 
-  offer = @seen.offer(serial)
   for id, subscription in @subscriptions {
     invariant every other, done in @subscriptions {
       _rest.has(other) or done.was_told_of_loss(other, @seen, latest, serial)
@@ -260,18 +276,6 @@ fn Subscription.tell_of_loss<E>(
   if @stage is :new { return }
   if @shortlist is not none { return @tell_of_listed_loss(id, seen, latest, serial, tell) }
   if matching.single(@need, offer) is some(found) { announce(:gone(id, found), tell) }
-  if serial > @paired_through { return }
-
-  // If both of a pair's offers are withdrawn, it goes with the older one.
-  _ = each_pair(
-    seen,
-    @need,
-    serial,
-    offer,
-    partner => partner <= @paired_through and (partner >= serial or latest.has(partner)),
-    found => :gone(id, found),
-    tell,
-  )
 }
 
 // Finds some of the matches that the buyer hasn't been told of. The needs take turns, and the next
@@ -345,70 +349,30 @@ fn Subscription.search<E>(
     notice is :found(need, _) | :ready(need) and need == id
   }
 
-  if @stage is :new {
+  is_new = @stage is :new
+  if is_new {
     each_single(catalog, @need, id, tell)
     @stage = :searching
   }
 
-  looked_at = @find_pairs(catalog, limit, id, tell)
+  // It wastes about as many looks as a sift would take, before it turns to one. A first turn stays
+  // shorter than that, since a buyer may have sent a thousand needs ahead.
+  batch_size = min(10 * limit, seekers.batch_size)
+  patience = if is_new { limit } else { min(batch_size, catalog.size()) }
+  var tally = @find_pairs(catalog, limit, patience, id, tell)
+  if not is_new and tally.sent < limit { @sift(edit tally, catalog, batch_size, limit, id, tell) }
+
   if @stage is :searching and @paired_through == catalog.revision {
     @stage = :ready
     announce(:ready(id), tell)
   }
 
-  looked_at
+  tally.looked_at
 }
 
 fn Subscription.is_done(self, catalog: Catalog) -> Bool {
   @stage is :ready
     and (@shortlist?.search.is_done(catalog) else (@paired_through == catalog.revision))
-}
-
-// A pair is found from the newer of its two offers. Returns how many offers it looked at.
-fn Subscription.find_pairs<E>(
-  edit self,
-  catalog: Catalog,
-  limit: Int,
-  id: Name,
-  tell: fn(Announcement) fails E,
-) -> Int {
-  spec before = old self
-  proved require @stage is not :new, @shortlist is none
-  claim @stage == before.stage
-  claim if succeeds and before.is_valid(catalog) { @has_added_what_was_told(before, id, catalog) }
-  claim every announce(notice) returned _ { notice is :found(need, _) and need == id }
-
-  var looked_at = 0
-  if @need.has_room_for_pairs {
-    for row in catalog.published_after(@paired_through) {
-      invariant every serial: Serial {
-        _rest.rows_left().has(serial)
-          == (serial > @paired_through and catalog.row(serial) is not none)
-      }
-
-      invariant if before.is_valid(catalog) { @has_added_what_was_told(before, id, catalog) }
-
-      if looked_at >= limit { return looked_at }
-      serial = row.key()
-      looked_at += 1
-      looked_at += each_pair(
-        catalog,
-        @need,
-        serial,
-        row.value(),
-        other => other <= serial,
-        found => :found(id, found),
-        tell,
-      )
-      spec earlier = self
-      @paired_through = serial
-      proof if before.is_valid(catalog) { next_offer_adds_its_pairs(earlier, self, catalog) }
-      pacing.let_others_run()
-    }
-  }
-
-  @paired_through = catalog.revision
-  looked_at
 }
 
 fn each_single<E>(catalog: Catalog, need: Need, id: Name, tell: fn(Announcement) fails E) {
@@ -432,83 +396,4 @@ fn each_single<E>(catalog: Catalog, need: Need, id: Name, tell: fn(Announcement)
       pacing.let_others_run()
     }
   }
-}
-
-// Visits the pairs of one offer with the partners that `includes` accepts, and returns how many
-// offers it looked at. The older offer comes first, so a pair has one name however it's reached.
-fn each_pair<E>(
-  catalog: Catalog,
-  need: Need,
-  serial: Serial,
-  offer: Offer,
-  includes: fn(Serial) -> Bool,
-  as_notice: fn(Match) -> Notice,
-  tell: fn(Announcement) fails E,
-) -> Int {
-  proved require catalog.row(serial) == offer
-  claim if succeeds {
-    every other: Serial {
-      if includes(other) and pair_of(catalog, need, serial, other) is some(found) {
-        was_told(as_notice(found))
-      }
-    }
-  }
-
-  claim every announce(notice) returned _ {
-    any other: Serial {
-      includes(other)
-        and pair_of(catalog, need, serial, other) is some(found)
-        and notice == as_notice(found)
-    }
-  }
-
-  prove every other: Serial {
-    if pair_of(catalog, need, serial, other) is not none {
-      catalog.row(other) is some(partner)
-        and need.kind == partner.kind
-        and need.sizes.has(partner.size)
-        and matching.partner_lows(need, offer) is some(lows)
-        and lows.low <= partner.extremes.low <= lows.high
-    }
-  } by {
-    if catalog.row(other) is some(partner) { matching.no_partner_is_missed(need, offer, partner) }
-  }
-
-  lows = matching.partner_lows(need, offer) else return 0
-  var looked_at = 0
-  for at, size in need.sizes {
-    invariant every other: Serial {
-      if includes(other)
-          and pair_of(catalog, need, serial, other) is some(found)
-          and catalog.row(other) is some(partner) {
-        need.sizes[at..].has(partner.size) or was_told(as_notice(found))
-      }
-    }
-
-    for row in catalog.with_low_in(need.kind, size, lows) {
-      invariant every other: Serial {
-        if includes(other)
-            and pair_of(catalog, need, serial, other) is some(found)
-            and catalog.row(other)?.size == size {
-          _rest.rows_left().has(other) or was_told(as_notice(found))
-        }
-      }
-
-      looked_at += 1
-      pacing.let_others_run()
-      if not includes(row.key()) { continue }
-
-      partner = row.value()
-      pair = if row.key() < serial {
-        matching.pair(need, partner, offer)
-      } else {
-        matching.pair(need, offer, partner)
-      }
-
-      prove pair == pair_of(catalog, need, serial, row.key())
-      if pair is some(found) { announce(as_notice(found), tell) }
-    }
-  }
-
-  looked_at
 }

@@ -62,7 +62,13 @@ test "a call of search is short however many needs there are, and none is left w
 type Flaw = too_loose | low_voltage | out_of_stock
 
 // Offers that nearly make 4k7 together, in series or in parallel. A few of them have no flaw.
-fn near_miss(edit rng: random.Rng, id: Int, flaw: Flaw, is_parallel: Bool) -> Offer {
+fn near_miss(
+  edit rng: random.Rng,
+  id: Int,
+  flaw: Flaw,
+  is_parallel: Bool,
+  sound_one_in: Int = 300,
+) -> Offer {
   is_first_half = rng.below(2) == 0
   value = match (is_parallel, is_first_half) {
     (false, true) => 1_000 + rng.below(50)
@@ -72,7 +78,7 @@ fn near_miss(edit rng: random.Rng, id: Int, flaw: Flaw, is_parallel: Bool) -> Of
   }
 
   sound = samples.offer("{id}", "{value}", "0.1%")
-  if rng.below(300) == 0 { return sound }
+  if rng.below(sound_one_in) == 0 { return sound }
   match flaw {
     :too_loose => samples.offer("{id}", "{value}", "{if is_first_half { 2.2 } else { 2.3 }}%")
     :low_voltage => if is_first_half { sound } else { Offer { ..sound, volts: 16_000 } }
@@ -103,4 +109,66 @@ test "a buyer doesn't wait while offers are tried with partners that won't do" (
 
   for id in 0..offer_count { catalog.publish(near_miss(edit rng, id, flaw, is_parallel)) }
   expect_work_in_proportion(offer_count, tell => feed.catch_up(Frozen.of(copy catalog), tell))
+}
+
+// ## Pairs that are found many offers at a time
+
+fn every_pair(catalog: Catalog, need: Need) -> Set<Text> {
+  offers = catalog.published_after(0).values()
+  var names = Set<Text>()
+  for at, newer in offers {
+    for older in offers[..at + 1] {
+      if matching.pair(need, older, newer) is some(found) { names.add(ids_in(found)) }
+    }
+  }
+
+  names
+}
+
+fn ids_in(found: Match) -> Text { found.lots.map(lot => lot.offer.id).join("+") }
+
+fn hear(edit held: Set<Text>, told: Announcement) {
+  match told.notice {
+    :found(_, found) => expect held.add(ids_in(found))
+    :gone(_, found) => expect held.swap_remove(ids_in(found))
+    else => expect told.notice is :ready(_)
+  }
+}
+
+test "among many near misses, a buyer hears once of each pair, and once of its end" (
+  flaw: Flaw,
+  limit: Limit,
+  seed: u64,
+) {
+  need = samples.need("4k6", "4k8")
+  var rng = random.new(seed), catalog = Catalog(), feed = Feed(), held = Set<Text>()
+  feed.subscribe("n", need, Frozen.of(copy catalog))
+  for _ in 0..4 {
+    for _ in 0..rng.below(80) {
+      offer = near_miss(edit rng, rng.below(100), flaw, rng.below(2) == 0, sound_one_in: 12)
+      catalog.publish(offer)
+    }
+
+    feed.catch_up(Frozen.of(copy catalog), told => hear(edit held, told))
+    for _ in 0..rng.below(8) { feed.search(told => hear(edit held, told), limit) }
+  }
+
+  while feed.is_searching() { feed.search(told => hear(edit held, told), limit) }
+  expect held == every_pair(catalog, need)
+}
+
+test "a buyer hears once of each lost pair, when there are too many for one pass to keep" {
+  need = samples.need("4k6", "4k8")
+  var catalog = Catalog(), feed = Feed(), held = Set<Text>()
+  for i in 0..200 { catalog.publish(samples.offer("{i}", "2350")) }
+  feed.subscribe("n", need, Frozen.of(copy catalog))
+  while feed.is_searching() { feed.search(told => hear(edit held, told)) }
+  expect held.size > 2 * seekers.batch_size
+
+  for i in 0..200 {
+    if i % 20 > 0 { catalog.withdraw("acme", "{i}") }
+  }
+
+  feed.catch_up(Frozen.of(copy catalog), told => hear(edit held, told))
+  expect held == every_pair(catalog, need)
 }

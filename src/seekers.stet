@@ -9,6 +9,12 @@ pub const batch_size = 10_000
 // The low extremes of its partners are in `lows`.
 pub data Seeker { serial: Serial, half: Half, lows: Span }
 
+// Returns none if the offer can't be half of any pair.
+pub fn of(need: Need, serial: Serial, offer: Offer) -> Seeker? {
+  lows = try matching.partner_lows(need, offer)
+  Seeker { serial, half: try matching.half(need, offer), lows }
+}
+
 // Neighbors whose spans overlap are a group, and share one pass over their partners. So if the
 // seekers are sorted by their spans, no offer is read twice, however many there are.
 pub fn end_of_group(seekers: [Seeker], start: Int) -> Int {
@@ -39,7 +45,7 @@ const few = 16
 pub fn Bundle.new(seekers: [Seeker]) -> Bundle {
   require not seekers.is_empty()
   claim result.seekers == seekers and result.is_true()
-  claim terminates
+  claim terminates  // allow(deep-input): each call halves the seekers
 
   first = seekers[0]
   var lows = first.lows, ideal = first.half, oldest = first.serial, newest = first.serial
