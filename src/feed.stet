@@ -279,8 +279,14 @@ fn Subscription.tell_of_loss<E>(
 }
 
 // Finds some of the matches that the buyer hasn't been told of. The needs take turns, and the next
-// call goes on from where this one reached the limit. A new need starts at once.
-pub fn Feed.search<E>(edit self, tell: fn(Announcement) fails E, limit: Int = turn_size) {
+// call goes on from where this one reached the limit. A new need starts at once, and if
+// `is_brief`, no other gets a turn.
+pub fn Feed.search<E>(
+  edit self,
+  tell: fn(Announcement) fails E,
+  limit: Int = turn_size,
+  is_brief: Bool = false,
+) {
   // The matches that a buyer is taken to hold are those that it held, and those that it's sent,
   // less any that were outbid.
   claim if succeeds and (old self).is_valid() {
@@ -315,7 +321,7 @@ pub fn Feed.search<E>(edit self, tell: fn(Announcement) fails E, limit: Int = tu
     notice is :found(id, _) | :outbid(id, _) | :ready(id) and (old @subscriptions).has(id)
   }
 
-  first = replace(edit @next_to_search, 0)
+  first = if is_brief { @subscriptions.size } else { replace(edit @next_to_search, 0) }
   var at = 0, looked_at = 0
   for id, edit subscription in @subscriptions {
     if subscription.stage is :new or (at >= first and looked_at < limit) {

@@ -56,6 +56,25 @@ test "a call of search is short however many needs there are, and none is left w
   expect heard.all((_, found) => found == pair_count)
 }
 
+test "a brief call of search starts the new needs, and takes no other's turn away" {
+  var catalog = Catalog(), feed = Feed(), heard = List<Name>()
+  for i in 0..12 { catalog.publish(samples.offer("{i}", "2350")) }
+  for id in ["a", "b"] {
+    feed.subscribe(id, samples.need("4k6", "4k8"), Frozen.of(copy catalog))
+    feed.search(told => {
+      if told.notice is :found(need, _) { heard.push(need) }
+    }, 1, is_brief: true)
+  }
+
+  for _ in 0..3 {
+    heard.extend(search_once(edit feed, 1))
+    feed.search(_ => panic("no need is new"), 1, is_brief: true)
+  }
+
+  heard.dedup()
+  expect heard == ["a", "b", "a", "b", "a"]
+}
+
 // ## How much work a buyer waits for
 
 // Why an offer that's the right value for many others pairs with none of them.

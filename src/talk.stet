@@ -16,6 +16,7 @@ import ./pacing
 
 const max_line_size = 1_024
 const write_size = 32 << 10  // Notices are gathered into writes of about this many bytes.
+const short_turn = 1ms
 
 pub const options: listener.Options = listener.Options {
   request_read_timeout: 30s,
@@ -25,7 +26,12 @@ pub const options: listener.Options = listener.Options {
   memory_per_connection: 1 << 20,  // As many full shortlists as it may have take about 1,000 KB.
 }
 
-type Session { supplier: Supplier? = none, feed: Feed = Feed(), place: Place? = none }
+type Session {
+  supplier: Supplier? = none,
+  feed: Feed = Feed(),
+  place: Place? = none,
+  next_turn: MonotonicTime,  // Until then, waiting requests come first.
+}
   // A connection has a buyer's place for just as long as it holds a need.
   claim (@place is none) == @feed.is_empty()
 
@@ -42,7 +48,7 @@ pub fn handle_connection(edit connection: Connection, tokens: config.Tokens) {
   claim never uses announce except [Feed.catch_up, Feed.search]
   claim never uses notices.line except [send_later]
 
-  var session = Session {}
+  var session = Session { next_turn: Clock.monotonic() }
   loop {
     session.push_notices(edit connection)
     line = session.wait_for_line(edit connection) else continue
@@ -76,7 +82,13 @@ fn Session.push_notices(edit self, edit connection: Connection) fails listener.E
   var unsent = ""
   {
     @feed.catch_up(database.state(), told => send_later(edit connection, edit unsent, told))
-    @feed.search(told => send_later(edit connection, edit unsent, told))
+
+    // Requests that were sent ahead don't each wait for a long turn. They share the time equally.
+    start = Clock.monotonic()
+    is_brief = connection.buffered_size() > 0 and start < @next_turn
+    @feed.search(told => send_later(edit connection, edit unsent, told), is_brief: is_brief)
+    end = Clock.monotonic()
+    if not is_brief and end - start > short_turn { @next_turn = end + (end - start) }
   } catch pacing.Interrupted(_) {
     fail listener.EndReason.aborted
   }

@@ -3,7 +3,7 @@ import net
 import settings
 import tasks
 import server/listener
-import ./broker { bolt_token, token }
+import ./broker { bolt_token, token, with_client }
 import ./shortage {
   Buyer, Sender, any_size, expect_within, list_size, needs, resistor, with_fresh_broker,
 }
@@ -41,7 +41,19 @@ fn check_withdrawal_after_refresh(port: net.Port) {
   if not buyer.held.is_empty() { panic("the buyer still holds {buyer.held.size} matches") }
 }
 
+// Each of these has a long search to make.
+fn check_needs_sent_ahead(port: net.Port) {
+  with_client(port, client => {
+    var buyer = Buyer {}
+    client.send(needs(1_000, any_size))
+    buyer.read_until(edit client, 10s, "the OKs for 1,000 needs", it => it.replies == 1_000)
+  })
+}
+
 fn main() {
   port = settings.port("PORT") else panic("PORT isn't set")
-  with_fresh_broker(port, "withdrawal", () => check_withdrawal_after_refresh(port))
+  with_fresh_broker(port, "withdrawal", () => {
+    check_withdrawal_after_refresh(port)
+    check_needs_sent_ahead(port)
+  })
 }
