@@ -5,7 +5,7 @@ import tasks
 import server/listener
 import ./broker { bolt_token, token, with_client }
 import ./shortage {
-  Buyer, Sender, any_size, expect_within, list_size, needs, resistor, with_fresh_broker,
+  Buyer, Sender, any_size, capacitor, expect_within, list_size, needs, resistor, with_fresh_broker,
 }
 
 // No two of these are tight enough to make a pair, but each is nearly right for hundreds of others.
@@ -50,10 +50,27 @@ fn check_needs_sent_ahead(port: net.Port) {
   })
 }
 
+fn check_ready_while_other_kind_changes(port: net.Port) {
+  (acme, bolt) = (Sender { token }, Sender { token: bolt_token, connections: 100, ahead: 10 })
+  acme.send(port, 480, i => resistor(i, "tol=1%"))
+  bolt.send(port, 20_000, i => capacitor(i))
+  tasks.cancel_when(
+    () => with_client(port, client => {
+      var buyer = Buyer {}
+      client.send(needs(1_000, "size=0603"))
+      buyer.read_until(edit client, 20s, "1,000 READYs", it => it.ready.size == 1_000)
+      if buyer.held.size != 13_929 { panic("the buyer holds {buyer.held.size} matches") }
+    }),
+    () => bolt.keep_refreshing(port, 20_000, capacitor),
+  )
+}
+
 fn main() {
   port = settings.port("PORT") else panic("PORT isn't set")
   with_fresh_broker(port, "withdrawal", () => {
     check_withdrawal_after_refresh(port)
     check_needs_sent_ahead(port)
   })
+
+  with_fresh_broker(port, "other-kind", () => check_ready_while_other_kind_changes(port))
 }

@@ -18,6 +18,10 @@ pub fn resistor(i: Int, terms: Str, stock: Int = 5_000) -> Text {
   "OFFER p{i} resistor {value} size={size} volts=50 pack=100 stock={stock} {terms}"
 }
 
+pub fn capacitor(i: Int, stock: Int = 5_000) -> Text {
+  "OFFER c{i} capacitor {e24[i % 24]}n tol=10% size=0603 volts=50 pack=100 stock={stock}"
+}
+
 pub const any_size = "size=0402,0603,0805,1206"
 
 // Needs with room for pairs, which go round the E24 values from 1k to 9k1, give or take 2%.
@@ -51,6 +55,18 @@ pub fn Sender.send(self, port: net.Port, count: Int, command: concurrent fn(Int)
       for _ in first..end { expect_line(edit client, "OK") }
     }
   }))
+}
+
+// Sends a list over and over, each time with more stock, until it's canceled.
+pub fn Sender.keep_refreshing(
+  self,
+  port: net.Port,
+  size: Int,
+  offer: concurrent fn(Int, Int) -> Text,
+) {
+  @send(port, 1_000 * size, i => offer(i % size, 5_001 + i / size)) catch e {
+    if not tasks.is_canceled() { panic("a change failed: {e}") }
+  }
 }
 
 pub fn expect_within(limit: Duration, what: Str, taken: Duration) {
