@@ -191,3 +191,53 @@ test "a buyer hears once of each lost pair, when there are too many for one pass
   feed.catch_up(Frozen.of(copy catalog), told => hear(edit held, told))
   expect held == every_pair(catalog, need)
 }
+
+// ## READY while offers keep changing
+
+// What a supplier's list is to the buyer.
+type Stream = other_kind | other_size | near_misses | singles | halves
+
+fn Stream.offer(self, i: Int) -> Offer {
+  match self {
+    :other_kind => samples.offer("{i}", "47n", "10%", :capacitor)
+    :other_size => Offer { ..samples.offer("{i}", "2k35"), size: :chip_1206 }
+    :near_misses => samples.offer("{i}", "2k35", "5%")
+    :singles => samples.offer("{i}", "4k7")
+    :halves => samples.offer("{i}", if i % 10 == 0 { "2k35" } else { "1G" })
+  }
+}
+
+const list_size = 120
+
+type FewNeeds = Int where 1 <= it <= 4
+type ShortLimit = Int where 1 <= it <= 4
+type Changes = Int where 1 <= it <= list_size
+
+// The supplier sends its list over and over, and makes that many changes before each call.
+test "each need gets its READY, however many offers change between its turns" (
+  stream: Stream,
+  count: FewNeeds,
+  limit: ShortLimit,
+  changes: Changes,
+) {
+  var catalog = Catalog(), feed = Feed(), ready = Set<Name>(), sent = 0, calls = 0
+  catalog.publish(samples.offer("standing", "2k35"))
+  for i in 0..list_size { catalog.publish(stream.offer(i)) }
+  for i in 0..count {
+    feed.subscribe("n{i}", samples.need("4k6", "4k8"), Frozen.of(copy catalog))
+  }
+
+  while ready.size < count {
+    calls += 1
+    expect calls <= count * list_size / limit
+    for _ in 0..changes {
+      sent += 1
+      catalog.publish(Offer { ..stream.offer(sent % list_size), stock: 1_000 + sent })
+    }
+
+    feed.catch_up(Frozen.of(copy catalog), _ => {})
+    feed.search(told => {
+      if told.notice is :ready(id) { ready.add(id) }
+    }, limit)
+  }
+}

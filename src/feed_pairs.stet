@@ -135,7 +135,6 @@ fn Subscription.tell_of_lost_batch<E>(
   batch: [Seeker],
   tell: fn(Announcement) fails E,
 ) {
-  // allow(deep-input): each call halves the batch
   claim terminates
 
   if batch is [only] {
@@ -165,6 +164,8 @@ fn Subscription.tell_of_lost_batch<E>(
   }
 
   middle = batch.size / 2
+
+  // allow(deep-input): each call halves the batch
   @tell_of_lost_batch(id, seen, latest, batch[..middle], tell)
   @tell_of_lost_batch(id, seen, latest, batch[middle..], tell)
 }

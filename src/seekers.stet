@@ -45,7 +45,7 @@ const few = 16
 pub fn Bundle.new(seekers: [Seeker]) -> Bundle {
   require not seekers.is_empty()
   claim result.seekers == seekers and result.is_true()
-  claim terminates  // allow(deep-input): each call halves the seekers
+  claim terminates
 
   first = seekers[0]
   var lows = first.lows, ideal = first.half, oldest = first.serial, newest = first.serial
@@ -60,6 +60,7 @@ pub fn Bundle.new(seekers: [Seeker]) -> Bundle {
   parts: List<Bundle> = if seekers.size <= few {
     []
   } else {
+    // allow(deep-input): each call halves the seekers
     [Bundle(seekers[..middle]), Bundle(seekers[middle..])]
   }
 
