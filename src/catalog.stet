@@ -18,6 +18,7 @@ data OfferIndexes {
   name: store.Index<(Name, Name)>,
   supplier: store.Index<Name>,
   shelf: store.Index<Shelf>,
+  shelf_number: store.Index<Int>,
 }
 
 OfferIndexes is store.Indexes<Serial, Offer> {
@@ -25,6 +26,7 @@ OfferIndexes is store.Indexes<Serial, Offer> {
     @name.add_unique((offer.supplier, offer.id))
     @supplier.add(offer.supplier)
     @shelf.add((shelf_number(offer.kind, offer.size), offer.extremes.low))
+    @shelf_number.add(shelf_number(offer.kind, offer.size))
   }
 }
 
@@ -147,6 +149,20 @@ pub fn Catalog.published_after(self, revision: Int) -> store.Iter<Serial, Offer>
   }
 
   @offers.all().after(revision)
+}
+
+// Whether any offer of that kind, and of one of those sizes, was published after the revision.
+pub fn Catalog.has_newer(self, kind: Kind, sizes: [Footprint], revision: Int) -> Bool {
+  claim result or every serial: Serial {
+    if @row(serial) is some(offer) and serial > revision {
+      offer.kind != kind or not sizes.has(offer.size)
+    }
+  }
+
+  sizes.any(size => {
+    shelf = @offers.all_with_key(it => it.shelf_number, shelf_number(kind, size))
+    not shelf.after(revision).limit(1).keys().is_empty()
+  })
 }
 
 // Returns the offers of an earlier version that aren't in this one, oldest first.

@@ -37,6 +37,7 @@ type Subscription {
   stage: Stage = :new,
   paired_through: Serial = 0,
   has_had_pairs: Bool = false,  // Until it has, no withdrawal has any to take away.
+  revision: Int = 0,            // the catalog's, at its last turn
   shortlist: Shortlist? = none,
 }
 
@@ -45,7 +46,8 @@ type Stage = new | searching | ready
 pub type Feed {
   subscriptions: Map<Name, Subscription> = Map(),
   seen: Frozen<Catalog> = Frozen.of(Catalog()),
-  next_to_search: Int = 0,  // a position in `subscriptions`
+  next_to_search: Int = 0,         // a position in `subscriptions`
+  losses: Map<Name, Int> = Map(),  // how many pairs each need has lost since its last turn
 }
 
 pub fn Feed.new() -> Feed { Feed {} }
@@ -99,6 +101,7 @@ pub fn Feed.cancel(edit self, id: Name) {
   claim @has_left_others_alone(old self, id) and not @subscriptions.has(id)
 
   if @subscriptions.swap_remove(id) is none { fail Rejection.missing }
+  _ = @losses.swap_remove(id)
 
   // An empty feed isn't kept up to date, so it mustn't keep an old catalog in memory.
   if @is_empty() { self = Feed() }
@@ -162,7 +165,9 @@ pub fn Feed.catch_up<E>(edit self, latest: Frozen<Catalog>, tell: fn(Announcemen
   }
 
   for id, subscription in @subscriptions {
-    subscription.tell_of_lost_pairs(id, @seen, latest, halves, tell)
+    var tally = Tally {}
+    subscription.tell_of_lost_pairs(edit tally, id, @seen, latest, halves, tell)
+    if tally.sent > 0 { @losses.get_or_insert(id, 0) += tally.sent }
   }
 
   @tell_of_new_singles(latest, tell)
@@ -326,7 +331,7 @@ pub fn Feed.search<E>(
   for id, edit subscription in @subscriptions {
     if subscription.stage is :new or (at >= first and looked_at < limit) {
       looked_at += if subscription.shortlist is none {
-        subscription.search(id, @seen, limit, tell)
+        subscription.search(id, @seen, limit, @losses.swap_remove(id) else 0, tell)
       } else {
         subscription.search_for_best(id, @seen, limit, tell)
       }
@@ -344,6 +349,7 @@ fn Subscription.search<E>(
   id: Name,
   catalog: Catalog,
   limit: Int,
+  lost: Int,
   tell: fn(Announcement) fails E,
 ) -> Int {
   proved require @shortlist is none
@@ -355,19 +361,18 @@ fn Subscription.search<E>(
     notice is :found(need, _) | :ready(need) and need == id
   }
 
-  is_new = @stage is :new
-  if is_new {
+  var tally = Tally {}
+  if @stage is :new {
     each_single(catalog, @need, id, tell)
     @stage = :searching
+
+    // A first turn has no sift, since a buyer may have sent a thousand needs ahead.
+    @find_pairs(edit tally, catalog, limit, limit, id, tell)
+  } else {
+    @take_turn(edit tally, catalog, limit, lost, id, tell)
   }
 
-  // It wastes about as many looks as a sift would take, before it turns to one. A first turn stays
-  // shorter than that, since a buyer may have sent a thousand needs ahead.
-  batch_size = min(10 * limit, seekers.batch_size)
-  patience = if is_new { limit } else { min(batch_size, catalog.size()) }
-  var tally = @find_pairs(catalog, limit, patience, id, tell)
-  if not is_new and tally.sent < limit { @sift(edit tally, catalog, batch_size, limit, id, tell) }
-
+  @revision = catalog.revision
   if @stage is :searching and @paired_through == catalog.revision {
     @stage = :ready
     announce(:ready(id), tell)

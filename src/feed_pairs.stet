@@ -1,32 +1,56 @@
 // What a buyer is told of the pairs of a need that wants them all.
 part of feed
 
-// How many offers some work has looked at, and how many pairs it has sent.
-data Tally { looked_at: Int = 0, sent: Int = 0 }
+// How many offers some work has gone through, how many it has looked at with their partners, and
+// how many pairs it has sent.
+data Tally { offers: Int = 0, looked_at: Int = 0, sent: Int = 0 }
 
 // Going an offer at a time is the quickest way, so long as one look in 32 finds a pair.
 fn Tally.wasted(self) -> Int { @looked_at - 32 * @sent }
 
 // ## Searching
 
-// A pair is found from the newer of its two offers. This goes an offer at a time, until it has sent
-// `most` pairs or wasted `patience` looks.
+// A turn makes up twice over for the offers that have changed and the pairs that were lost since
+// the last, so that it gains on a busy supplier. But it sends no more than a hundred turns' worth,
+// since a need may have billions of pairs.
+fn Subscription.take_turn<E>(
+  edit self,
+  edit tally: Tally,
+  catalog: Catalog,
+  limit: Int,
+  lost: Int,
+  id: Name,
+  tell: fn(Announcement) fails E,
+) {
+  changes = catalog.revision - @revision
+  most = min(limit + 2 * lost, 100 * limit)
+  batch_size = min(10 * limit, seekers.batch_size)
+  while @paired_through < catalog.revision and tally.offers <= 2 * changes and tally.sent < most {
+    // It wastes about as many looks as a sift would take, before it turns to one.
+    @find_pairs(edit tally, catalog, most, min(batch_size, catalog.size()), id, tell)
+    if tally.sent < most { @sift(edit tally, catalog, batch_size, most, id, tell) }
+  }
+}
+
+// A pair is found from the newer of its two offers. This goes an offer at a time, until the turn
+// has sent `most` pairs or this has wasted `patience` looks.
 fn Subscription.find_pairs<E>(
   edit self,
+  edit tally: Tally,
   catalog: Catalog,
   most: Int,
   patience: Int,
   id: Name,
   tell: fn(Announcement) fails E,
-) -> Tally {
+) {
   spec before = old self
   proved require @stage is not :new, @shortlist is none
   claim @stage == before.stage
   claim if succeeds and before.is_valid(catalog) { @has_added_what_was_told(before, id, catalog) }
   claim every announce(notice) returned _ { notice is :found(need, _) and need == id }
 
-  var tally = Tally {}
-  if @need.has_room_for_pairs {
+  give_up_at = tally.wasted() + patience
+  if @need.has_room_for_pairs and catalog.has_newer(@need.kind, @need.sizes, @paired_through) {
     for row in catalog.published_after(@paired_through) {
       invariant every serial: Serial {
         _rest.rows_left().has(serial)
@@ -35,8 +59,9 @@ fn Subscription.find_pairs<E>(
 
       invariant if before.is_valid(catalog) { @has_added_what_was_told(before, id, catalog) }
 
-      if tally.sent >= most or tally.wasted() >= patience { return tally }
+      if tally.sent >= most or tally.wasted() >= give_up_at { return }
       serial = row.key()
+      tally.offers += 1
       tally.looked_at += 1
       each_pair(
         edit tally,
@@ -57,7 +82,6 @@ fn Subscription.find_pairs<E>(
   }
 
   @paired_through = catalog.revision
-  tally
 }
 
 // Goes through the next `count` offers all at once, or fewer if the turn would send over `most`
@@ -84,14 +108,13 @@ fn Subscription.sift<E>(
   }
 
   while through > @paired_through {
-    room = most - tally.sent
+    room = min(most - tally.sent, seekers.batch_size)
     few = sieve.couples(catalog, @need, batch, through, (own, other) => other <= own, room)
     if few is some(couples) {
-      each_couple(catalog, @need, couples, found => :found(id, found), tell)
+      each_couple(edit tally, catalog, @need, couples, found => :found(id, found), tell)
+      tally.offers += catalog.published_after(@paired_through).through(through).count()
       @paired_through = through
-      tally.looked_at += couples.size
-      tally.sent += couples.size
-      if not couples.is_empty() { @has_had_pairs = true }
+      if tally.sent > 0 { @has_had_pairs = true }
     } else {
       through = @paired_through + (through - @paired_through) / 4
       batch.retain(seeker => seeker.serial <= through)
@@ -107,6 +130,7 @@ fn Subscription.may_hold_pairs_of(self, serial: Serial, offer: Offer) -> Bool {
 
 fn Subscription.tell_of_lost_pairs<E>(
   self,
+  edit tally: Tally,
   id: Name,
   seen: Catalog,
   latest: Catalog,
@@ -122,13 +146,14 @@ fn Subscription.tell_of_lost_pairs<E>(
       pacing.let_others_run()
     }
 
-    @tell_of_lost_batch(id, seen, latest, batch, tell)
+    @tell_of_lost_batch(edit tally, id, seen, latest, batch, tell)
   }
 }
 
 // A batch's pairs are kept until its pass has ended, so one that has many is split.
 fn Subscription.tell_of_lost_batch<E>(
   self,
+  edit tally: Tally,
   id: Name,
   seen: Catalog,
   latest: Catalog,
@@ -138,7 +163,6 @@ fn Subscription.tell_of_lost_batch<E>(
   claim terminates
 
   if batch is [only] {
-    var tally = Tally {}
     return each_pair(
       edit tally,
       seen,
@@ -160,14 +184,14 @@ fn Subscription.tell_of_lost_batch<E>(
     seekers.batch_size,
   )
   if few is some(couples) {
-    return each_couple(seen, @need, couples, found => :gone(id, found), tell)
+    return each_couple(edit tally, seen, @need, couples, found => :gone(id, found), tell)
   }
 
   middle = batch.size / 2
 
   // allow(deep-input): each call halves the batch
-  @tell_of_lost_batch(id, seen, latest, batch[..middle], tell)
-  @tell_of_lost_batch(id, seen, latest, batch[middle..], tell)
+  @tell_of_lost_batch(edit tally, id, seen, latest, batch[..middle], tell)
+  @tell_of_lost_batch(edit tally, id, seen, latest, batch[middle..], tell)
 }
 
 // If both of a pair's offers are withdrawn, it goes with the older one.
@@ -178,6 +202,7 @@ fn loses_with(withdrawn: Serial, partner: Serial, latest: Catalog) -> Bool {
 // ## Telling of pairs
 
 fn each_couple<E>(
+  edit tally: Tally,
   catalog: Catalog,
   need: Need,
   couples: [Couple],
@@ -187,7 +212,12 @@ fn each_couple<E>(
   for couple in couples {
     (older, newer) = (min(couple.seeker, couple.partner), max(couple.seeker, couple.partner))
     pair = matching.pair(need, catalog.offer(older), catalog.offer(newer))
-    if pair is some(found) { announce(as_notice(found), tell) }
+    if pair is some(found) {
+      announce(as_notice(found), tell)
+      tally.sent += 1
+    }
+
+    tally.looked_at += 1
     pacing.let_others_run()
   }
 }
