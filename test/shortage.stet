@@ -41,8 +41,9 @@ pub fn with_fresh_broker<E>(port: net.Port, name: Str, run: fn() fails E) {
   stop_broker(server)
 }
 
-// A supplier, and how it sends a list: on how many connections, and how many lines ahead on each.
-pub data Sender { token: Text, connections: Int = 1, ahead: Int = 1_000 }
+// A supplier, and how it sends a list: on how many connections, how many lines ahead on each, and
+// how long it waits after those.
+pub data Sender { token: Text, connections: Int = 1, ahead: Int = 1_000, pause: Duration = 0s }
 
 // Sends the commands for 0 up to `count`, and returns once each has had its OK.
 pub fn Sender.send(self, port: net.Port, count: Int, command: concurrent fn(Int) -> Text) {
@@ -53,6 +54,7 @@ pub fn Sender.send(self, port: net.Port, count: Int, command: concurrent fn(Int)
       end = min(first + @ahead, count)
       client.send(List.filled_by(end - first, i => "{command(first + i)}\n").join(""))
       for _ in first..end { expect_line(edit client, "OK") }
+      if @pause > 0s { _ = tasks.sleep(@pause) }
     }
   }))
 }
