@@ -105,3 +105,36 @@ test "a change that's too dear costs a finished search one look" {
   expect search.take_turn(catalog, need, 100) == 1
   expect search.is_done(catalog)
 }
+
+type Limit = Int where 6 <= it <= 15
+
+// Whatever leads is withdrawn before each turn, and may be offered again at a higher price.
+test "a search keeps ending with the best, though it keeps losing them" (
+  size: ListSize,
+  limit: Limit,
+  is_offered_again: Bool,
+  seed: u64,
+) {
+  (need, offer_count) = (samples.need("4k6", "4k8"), 100)
+  var rng = random.new(seed), catalog = Catalog(), search = Search(size), waited = 0
+  for i in 0..offer_count {
+    catalog.publish(samples.priced("{i}", values[rng.below(values.size)], 1 + rng.below(3)))
+  }
+
+  for turn in 0..40 {
+    if search.leaders.first() is some(best) {
+      lost = catalog.offer(best.older)
+      catalog.withdraw("acme", lost.id)
+      if is_offered_again {
+        catalog.publish(Offer { ..lost, prices: prices.Prices { first: 4 + turn } })
+      }
+    }
+
+    _ = search.take_turn(catalog, need, limit)
+    waited = if search.is_done(catalog) { 0 } else { waited + 1 }
+    expect waited <= offer_count / limit + 1
+    if waited == 0 {
+      expect search.leaders == best_by_trying_all(catalog, need, size)
+    }
+  }
+}
