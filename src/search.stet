@@ -19,7 +19,8 @@ pub type Search {
   pub readonly leaders: List<Serials> = [],
   cutoff: Rank? = none,
   searched_through: Serial = 0,
-  revision: Int = 0,  // the catalog's, at the last turn
+  revision: Int = 0,         // the catalog's, at the last turn
+  is_settled: Bool = false,  // Since it last started, a turn has ended with nothing left to do.
 }
 
 pub fn Search.new(size: ListSize) -> Search { Search { size } }
@@ -36,12 +37,20 @@ pub fn Search.take_turn(edit self, catalog: Catalog, need: Need, limit: Int) -> 
 
   @leaders.retain(serials => serials.are_in(catalog))
   looked_at = @advance(catalog, need, limit)
-  if @searched_through < catalog.revision or @is_done(catalog) { return looked_at }
+  if @searched_through < catalog.revision { return looked_at }
+  if @is_done(catalog) {
+    @is_settled = true
+    return looked_at
+  }
 
   // The next best was cut off. Starting again any sooner would let changes to dear offers, which
   // lead until better ones are found, keep a search from ending.
+  //
+  // Unless it had settled, the best are going faster than turns can find them. So this time it goes
+  // through the whole catalog in one turn, during which that can't change.
+  count = if @is_settled { limit } else { catalog.size() }
   self = Search(@size)
-  looked_at + @advance(catalog, need, limit)
+  looked_at + @advance(catalog, need, count)
 }
 
 fn Search.advance(edit self, catalog: Catalog, need: Need, limit: Int) -> Int {
@@ -51,15 +60,25 @@ fn Search.advance(edit self, catalog: Catalog, need: Need, limit: Int) -> Int {
   claim @size == before.size
   claim if succeeds and was_valid { @is_valid(catalog, need) }
 
-  // A turn makes up for the changes since the last, so that it gains on a busy supplier.
+  // A turn makes up for the changes since the last, and the more there were, the more it gains.
   changes = if @searched_through == 0 { 0 } else { catalog.revision - @revision }
   @revision = catalog.revision
 
-  var board = Board(@size, @cutoff)
-  (through, looked_at) = if @searched_through == 0 and not need.has_room_for_pairs {
-    (catalog.revision, add_every_single(edit board, catalog, need))
-  } else {
-    add_next_offers(edit board, catalog, need, @searched_through, limit + min(changes, 10 * limit))
+  var board = Board(@size, @cutoff), through = @searched_through, looked_at = 0
+  if not catalog.has_newer(need.kind, need.sizes, through) {
+    through = catalog.revision
+  } else if through == 0 and not need.has_room_for_pairs {
+    looked_at = add_every_single(edit board, catalog, need)
+    through = catalog.revision
+  }
+
+  var left = changes + max(limit, changes / 3)
+  while left > 0 and through < catalog.revision {
+    count = min(left, seekers.batch_size)
+    (reached, looks) = add_next_offers(edit board, catalog, need, through, count)
+    through = reached
+    looked_at += looks
+    left -= count
   }
 
   @searched_through = through
