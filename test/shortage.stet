@@ -36,7 +36,7 @@ pub fn needs(count: Int, terms: Str) -> Text {
 }
 
 pub fn with_fresh_broker<E>(port: net.Port, name: Str, run: fn() fails E) {
-  server = start_broker(port, folder: name)
+  server = start_broker(port, memory: "8G", folder: name)
   run()
   stop_broker(server)
 }
