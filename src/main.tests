@@ -4,6 +4,7 @@ import server/scenarios {
   checkpoint, close, count_writes_containing, kill, power_loss, send_sigterm, set_disk_fault, start,
   wait, write_bytes,
 }
+import ./pacing { Pace }
 
 with scenarios
 
@@ -996,6 +997,48 @@ test "however buyers come and go, they get all but an eighth of the room, and a 
         audience.visit(visit)
         audience.supply()
       }
+    },
+  )
+}
+
+// ## Buyers who want other parts
+
+type Unwanted = kind | size | voltage | quantity | range
+
+data Bystander { reason: Unwanted, has_room: Bool, has_shortlist: Bool }
+
+type Bystanders = List<Bystander> where it.size <= 10
+
+// It has no use for a 4k7 resistor from `offer_line`, alone or in a pair.
+fn Bystander.need_line(self) -> Text {
+  part = match @reason {
+    :kind => "capacitor 90n..110n size=0603 volts=50 qty=1"
+    :size => "resistor 4k6..4k8 size=0402,0805 volts=50 qty=1"
+    :voltage => "resistor 4k6..4k8 size=0603 volts=100 qty=1"
+    :quantity => "resistor 4k6..4k8 size=0603 volts=50 qty=20001"
+    :range => "resistor 4k69..4k71 size=0603 volts=50 qty=1"
+  }
+
+  pairs = if @has_room { "yes" } else { "no" }
+  "NEED n {part} pairs={pairs}{if @has_shortlist { " best=5" } else { "" }}"
+}
+
+test "a change costs no step for any buyer who has no use for the part" (buyers: Bystanders) {
+  scenarios.run(
+    // Unlike main, this shares the test's Pace.
+    () => {
+      run_broker(talk.options) catch _ { return 1 }
+      0
+    },
+    settings: ["--listen", "127.0.0.1:8090", suppliers],
+    () => {
+      sign_in("acme", "acme")
+      for at, buyer in buyers { expect send("buyer{at}", buyer.need_line()) == "OK\nREADY n" }
+      before = Pace.steps()
+      for value in ["4k7", "4k71"] { publish("acme", "a", value) }
+      expect send("acme", "WITHDRAW a") == "OK"
+      wait(1s)
+      expect Pace.steps() == before
     },
   )
 }
