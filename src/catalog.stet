@@ -1,4 +1,5 @@
 // The standing offers, which are all that the broker saves.
+import tasks
 import server/saved_state
 import server/store
 import ./parts { Footprint, Kind, Name, Offer, Span }
@@ -39,6 +40,12 @@ pub type Catalog {
 pub Catalog is store.Tables
 
 pub const database = saved_state.Database<Catalog>.new()
+
+// Waits until a version other than that one is on disk. Returns false if the task is canceled.
+pub fn wait_for_change(revision: Int) -> Bool {
+  store.on_sync.wait_until(forever, () => database.state().revision != revision)
+    and not tasks.is_canceled()
+}
 
 pub fn Catalog.new() -> Catalog { Catalog {} }
 

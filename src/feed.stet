@@ -9,6 +9,7 @@ import tasks
 import ./announcement { Announcement, announce }
 import ./catalog { Catalog, Serial }
 import ./matching { Match, Need }
+import ./news { Edition }
 import ./parts { Name, Offer }
 import ./ranking { Serials }
 import ./rejection { Rejection }
@@ -107,6 +108,24 @@ pub fn Feed.cancel(edit self, id: Name) {
   if @is_empty() { self = Feed() }
 }
 
+// Moves on to an edition's catalog without reading it, if there can be nothing in it to tell or to
+// search. Otherwise it leaves that to `catch_up`.
+pub fn Feed.pass_over(edit self, edition: Edition) {
+  if @is_empty() or @seen.revision != edition.earlier_revision or @is_searching() { return }
+  for _, subscription in @subscriptions {
+    if edition.changed.any(offer => matching.may_use(subscription.need, offer)) { return }
+  }
+
+  for _, edit subscription in @subscriptions { subscription.pass_over(edition.catalog) }
+  @seen = edition.catalog
+}
+
+fn Subscription.pass_over(edit self, latest: Catalog) {
+  if edit @shortlist is some(list) { return list.search.pass_over(latest) }
+  @paired_through = latest.revision
+  @revision = latest.revision
+}
+
 // Moves on to a later version of the catalog. What's gone is told first, since a new offer may
 // have the name of one that it replaced. New pairs, and whatever is new to a shortlist, are left
 // for `search`.
@@ -144,9 +163,9 @@ pub fn Feed.catch_up<E>(edit self, latest: Frozen<Catalog>, tell: fn(Announcemen
     notice is :found(id, _) | :gone(id, _) and @subscriptions.has(id)
   }
 
-  claim if succeeds and not @is_empty() { @seen.revision == latest.revision }
+  claim if succeeds and not @is_empty() { @seen.revision == max(latest.revision, seen.revision) }
 
-  if @is_empty() or latest.revision == @seen.revision { return }
+  if @is_empty() or latest.revision <= @seen.revision { return }
 
   withdrawn = latest.withdrawn_since(@seen)
   var halves = List<Serial>()

@@ -11,6 +11,7 @@ import server/listener
 import server/saved_state
 import ./buyers { Buyers, Places }
 import ./catalog { database }
+import ./news { Desk, News }
 import ./parts { Name }
 import ./talk
 
@@ -36,6 +37,7 @@ fn run_listener(address: net.Address, tokens: config.Tokens, limits: listener.Op
     port => Console.line("listening on {address.line_with_port(port)}"),
     connection => talk.handle_connection(edit connection, tokens),
     talk.send_goodbye,
+    background: news.keep_publishing,
   )
   if not has_listened { tasks.quit(1) }
 }
@@ -46,7 +48,7 @@ fn run_broker(limits: listener.Options) {
   tokens = read_suppliers()
   data: Path = options.data?.path() else "data"
   with saved_state.Store = database.open_in(data, saved_state.Options {}) {
-    with Buyers = Places(limits.effective_max_connections()) {
+    with Buyers = Places(limits.effective_max_connections()), News = Desk(database.state()) {
       database.upkeep().run(() => run_listener(options.listen, tokens, limits))
     }
   }

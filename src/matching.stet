@@ -175,6 +175,12 @@ pub proof fn no_partner_is_missed(need: Need, a: Offer, b: Offer) {
   }
 }
 
+// If this is false, the offer is in none of the need's matches.
+pub fn may_use(need: Need, offer: Offer) -> Bool {
+  offer.kind == need.kind
+    and (single(need, offer) is not none or partner_lows(need, offer) is not none)
+}
+
 // All that decides whether an offer pairs with another one, and at what cost. It's much quicker to
 // compare two of these than to make a Match.
 pub data Half { low: Value, high: Value, cost: LotCost? }

@@ -4,6 +4,7 @@
 import random { Rng }
 import ./catalog { Catalog }
 import ./feed { Feed }
+import ./news { Edition }
 import ./protocol
 import ./parts
 import ./samples
@@ -248,6 +249,7 @@ type World {
   usual_size: ModelSize,
   other_size: ModelSize,
   catalog: Catalog = Catalog(),
+  published: Catalog = Catalog(),  // as of the last edition
   feed: Feed = Feed(),
   buyer: Buyer = Buyer {},
   offers: List<ModelOffer> = [],
@@ -425,7 +427,9 @@ fn World.subscribe_or_cancel(edit self, edit rng: Rng) {
 
 // Straight after this, the buyer holds nothing that isn't a match, even in the middle of a search.
 fn World.catch_up(edit self) {
-  @feed.catch_up(Frozen.of(copy @catalog), told => @buyer.hear(line(told.notice)))
+  edition = Edition(replace(edit @published, copy @catalog), Frozen.of(copy @catalog))
+  @feed.pass_over(edition)
+  @feed.catch_up(edition.catalog, told => @buyer.hear(line(told.notice)))
   @offers_seen = @offers
   for id, edit list in @buyer.shortlists { list.expect_gone(id, @offers) }
   for id, need in @needs {

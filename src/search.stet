@@ -30,6 +30,12 @@ pub fn Search.is_done(self, catalog: Catalog) -> Bool {
   @searched_through == catalog.revision and (@cutoff is none or @leaders.size == @size)
 }
 
+// Moves a finished search on to a later catalog, in which no offer that it may use has changed.
+pub fn Search.pass_over(edit self, catalog: Catalog) {
+  @searched_through = catalog.revision
+  @revision = catalog.revision
+}
+
 // Goes through about `limit` more offers, and returns how many it looked at with their partners.
 pub fn Search.take_turn(edit self, catalog: Catalog, need: Need, limit: Int) -> Int {
   claim @size == old @size

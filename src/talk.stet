@@ -8,6 +8,7 @@ import ./announcement { Announcement, announce }
 import ./buyers { Buyers, Place }
 import ./catalog { Catalog, database }
 import ./feed { Feed }
+import ./news { News }
 import ./notices
 import ./protocol
 import ./rejection { Rejection }
@@ -50,7 +51,7 @@ pub fn handle_connection(edit connection: Connection, tokens: config.Tokens) {
 
   var session = Session { next_turn: Clock.monotonic() }
   loop {
-    session.push_notices(edit connection)
+    session.push_news(edit connection)
     line = session.wait_for_line(edit connection) else continue
     if protocol.is_blank(line) { continue }
 
@@ -79,9 +80,25 @@ fn Session.push_notices(edit self, edit connection: Connection) fails listener.E
     }
   }
 
+  @push_through(edit connection, database.state())
+}
+
+// Between requests, a buyer keeps in step with the editions.
+fn Session.push_news(edit self, edit connection: Connection) fails listener.EndReason {
+  edition = News.latest()
+  @feed.pass_over(edition)
+  @push_through(edit connection, edition.catalog)
+}
+
+fn Session.push_through(edit self, edit connection: Connection, latest: Frozen<Catalog>)
+    fails listener.EndReason {
+  claim if succeeds {
+    any Feed.catch_up(latest: reached) returned _ { identical(reached, latest) }
+  }
+
   var unsent = ""
   {
-    @feed.catch_up(database.state(), told => send_later(edit connection, edit unsent, told))
+    @feed.catch_up(latest, told => send_later(edit connection, edit unsent, told))
 
     // Requests that were sent ahead don't each wait for a long turn. They share the time equally.
     start = Clock.monotonic()
@@ -125,11 +142,11 @@ fn Session.wait_for_line(self, edit connection: Connection) -> List<u8>? {
 
   connection.idle_timeout = forever  // A buyer may only listen. TCP keepalive drops a dead one.
   (revision, is_searching) = (@feed.revision(), @feed.is_searching())
-  news = database.watch(catalog => catalog.revision != revision) catch _ {
-    fail listener.EndReason.aborted
-  }
-
-  connection.read_line_or(max_line_size, news.key, () => is_searching or news.is_due())
+  connection.read_line_or(
+    max_line_size,
+    news.published,
+    () => is_searching or News.latest().catalog.revision > revision,
+  )
 }
 
 fn Session.respond(edit self, edit connection: Connection, line: [u8], tokens: config.Tokens) {
