@@ -342,6 +342,24 @@ test "a buyer who stops reading holds up nobody, and catches up later" {
   })
 }
 
+test "the time that a search waits for its reader isn't taken from other searches" {
+  with_server(() => {
+    for i in 0..60 { publish("acme", "{i}", "2350") }
+    expect send("quick", need_line("n", "990R..1k1") + " best=1") == "OK\nREADY n"
+    _ = write_bytes("slow", need_line("pairs", "4k6..4k8") + " pairs=yes\n", 0s)
+    wait(30s)
+    publish("acme", "other", "1G")
+    expect receive("slow").ends_with("READY pairs")
+
+    for _ in 0..2 {
+      publish("bolt", "a", "1k")
+      expect receive("quick").ends_with("READY n")
+      expect send("bolt", "WITHDRAW a") == "OK"
+      expect receive("quick") == "GONE n bolt/a\nREADY n"
+    }
+  })
+}
+
 test "a reply comes after the GONE of every withdrawal that was confirmed before the request" {
   with_server(() => {
     ids = List.filled_by(1_000, i => i.zero_pad(64))

@@ -47,6 +47,8 @@ fn Desk.publish(edit self, edition: Frozen<Edition>) {
   published.wake_all()
 }
 
+pub fn is_after(revision: Int) -> Bool { News.latest().catalog.revision > revision }
+
 // Waking the buyers takes time too. So after a short burst, editions are spaced to give that a
 // fifth of the time, but are never held back for longer than this.
 const longest_gap = 100ms

@@ -13,11 +13,10 @@ import ./notices
 import ./protocol
 import ./rejection { Rejection }
 import ./supplier { Supplier, sign_in }
-import ./pacing
+import ./pacing { Rest }
 
 const max_line_size = 1_024
 const write_size = 32 << 10  // Notices are gathered into writes of about this many bytes.
-const short_turn = 1ms
 
 pub const options: listener.Options = listener.Options {
   request_read_timeout: 30s,
@@ -27,12 +26,7 @@ pub const options: listener.Options = listener.Options {
   memory_per_connection: 1 << 20,  // As many full shortlists as it may have take about 1,000 KB.
 }
 
-type Session {
-  supplier: Supplier? = none,
-  feed: Feed = Feed(),
-  place: Place? = none,
-  next_turn: MonotonicTime,  // Until then, waiting requests come first.
-}
+type Session { supplier: Supplier? = none, feed: Feed = Feed(), place: Place? = none, rest: Rest }
   // A connection has a buyer's place for just as long as it holds a need.
   claim (@place is none) == @feed.is_empty()
 
@@ -49,7 +43,7 @@ pub fn handle_connection(edit connection: Connection, tokens: config.Tokens) {
   claim never uses announce except [Feed.catch_up, Feed.search]
   claim never uses notices.line except [send_later]
 
-  var session = Session { next_turn: Clock.monotonic() }
+  var session = Session { rest: Rest(Clock.monotonic()) }
   loop {
     session.push_news(edit connection)
     line = session.wait_for_line(edit connection) else continue
@@ -96,28 +90,36 @@ fn Session.push_through(edit self, edit connection: Connection, latest: Frozen<C
     any Feed.catch_up(latest: reached) returned _ { identical(reached, latest) }
   }
 
-  var unsent = ""
+  var output = Output {}
   {
-    @feed.catch_up(latest, told => send_later(edit connection, edit unsent, told))
+    @feed.catch_up(latest, told => send_later(edit connection, edit output, told))
 
-    // Requests that were sent ahead don't each wait for a long turn. They share the time equally.
     start = Clock.monotonic()
-    is_brief = connection.buffered_size() > 0 and start < @next_turn
-    @feed.search(told => send_later(edit connection, edit unsent, told), is_brief: is_brief)
-    end = Clock.monotonic()
-    if not is_brief and end - start > short_turn { @next_turn = end + (end - start) }
+    is_brief = @rest.time_left(start, connection.buffered_size() > 0) > 0s
+    takes_turn = not is_brief and @feed.is_searching()
+    output.waited = 0s
+    @feed.search(told => send_later(edit connection, edit output, told), is_brief: is_brief)
+    if takes_turn {
+      end = Clock.monotonic()
+      @rest.begin(end, end - start - output.waited, database.state().revision)
+    }
   } catch pacing.Interrupted(_) {
     fail listener.EndReason.aborted
   }
 
-  if not unsent.is_empty() { send_now(edit connection, unsent) }
+  if not output.unsent.is_empty() { send_now(edit connection, output.unsent) }
 }
 
-fn send_later(edit connection: Connection, edit unsent: Text, told: Announcement) {
-  unsent.add(notices.line(told.notice))
-  if unsent.size >= write_size {
-    send_now(edit connection, unsent)
-    unsent.clear()
+// The notices that haven't been written yet, and how long writing the others took.
+data Output { unsent: Text = "", waited: Duration = 0s }
+
+fn send_later(edit connection: Connection, edit output: Output, told: Announcement) {
+  output.unsent.add(notices.line(told.notice))
+  if output.unsent.size >= write_size {
+    start = Clock.monotonic()
+    send_now(edit connection, output.unsent)
+    output.unsent.clear()
+    output.waited += Clock.monotonic() - start
   }
 }
 
@@ -142,10 +144,15 @@ fn Session.wait_for_line(self, edit connection: Connection) -> List<u8>? {
 
   connection.idle_timeout = forever  // A buyer may only listen. TCP keepalive drops a dead one.
   (revision, is_searching) = (@feed.revision(), @feed.is_searching())
+  rest = @rest.time_left(Clock.monotonic(), has_requests: false)
+  if is_searching and rest > 0s {
+    _ = connection.wait_for_input_or(news.published, rest, () => news.is_after(revision))
+  }
+
   connection.read_line_or(
     max_line_size,
     news.published,
-    () => is_searching or News.latest().catalog.revision > revision,
+    () => is_searching or news.is_after(revision),
   )
 }
 
