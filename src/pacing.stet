@@ -61,10 +61,14 @@ pub fn Rest.time_left(self, now: MonotonicTime, has_requests: Bool) -> Duration 
   max(end - now, 0s)
 }
 
-// Call this at the end of a turn, with how long it took, apart from any wait for its reader.
-pub fn Rest.begin(edit self, now: MonotonicTime, taken: Duration, revision: Int) {
+// Suppliers on many connections can make changes this fast even during a turn, and need no rest.
+const quick_change = 100us
+
+// Call this at the end of a turn, with how long it took, apart from any wait for its reader, and
+// the catalog's revisions at its start and its end.
+pub fn Rest.begin(edit self, now: MonotonicTime, taken: Duration, before: Int, after: Int) {
   if taken > shortest_rest { @for_requests = now + taken }
-  if replace(edit @revision, revision) == revision { return }
+  if replace(edit @revision, after) == after or taken <= quick_change * (after - before) { return }
   paid_at = Pace.charge(now - taken, now)
   if paid_at - now > shortest_rest { @for_suppliers = paid_at }
 }

@@ -14,7 +14,8 @@ fn search_until(end: MonotonicTime, turn: Millis, is_changing: Bool) -> Int {
     }
 
     turns += 1
-    rest.begin(Clock.monotonic(), Clock.monotonic() - start, if is_changing { turns } else { 0 })
+    revision = if is_changing { turns } else { 0 }
+    rest.begin(Clock.monotonic(), Clock.monotonic() - start, revision, revision)
     left = rest.time_left(Clock.monotonic(), has_requests: false)
     if left > 0s { _ = tasks.sleep(left) }
   }
@@ -36,4 +37,11 @@ test "while offers change, searches leave half of the time free, and each gets i
   (worked, elapsed) = (1ms * (turns.sum() * turn), Clock.monotonic() - start)
   if is_changing { expect worked * 2 <= elapsed } else { expect worked == elapsed }
   expect turns.all(count => count >= rounds / 5)
+}
+
+test "a turn that didn't hold suppliers up isn't followed by a rest" {
+  (changes, expected) = each((10, 15ms), (99, 15ms), (100, 0s))
+  var rest = Rest(Clock.monotonic())
+  rest.begin(Clock.monotonic(), 10ms, 1, 1 + changes)
+  expect rest.time_left(Clock.monotonic(), has_requests: false) == expected
 }

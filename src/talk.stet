@@ -94,14 +94,14 @@ fn Session.push_through(edit self, edit connection: Connection, latest: Frozen<C
   {
     @feed.catch_up(latest, told => send_later(edit connection, edit output, told))
 
-    start = Clock.monotonic()
+    (start, revision) = (Clock.monotonic(), database.state().revision)
     is_brief = @rest.time_left(start, connection.buffered_size() > 0) > 0s
     takes_turn = not is_brief and @feed.is_searching()
     output.waited = 0s
     @feed.search(told => send_later(edit connection, edit output, told), is_brief: is_brief)
     if takes_turn {
       end = Clock.monotonic()
-      @rest.begin(end, end - start - output.waited, database.state().revision)
+      @rest.begin(end, end - start - output.waited, revision, database.state().revision)
     }
   } catch pacing.Interrupted(_) {
     fail listener.EndReason.aborted
