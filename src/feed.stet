@@ -41,6 +41,7 @@ type Subscription {
   revision: Int = 0,            // the catalog's, at its last turn
   shortlist: Shortlist? = none,
 }
+  claim if @has_had_pairs { @stage is not :new and @shortlist is none }
 
 type Stage = new | searching | ready
 
@@ -111,16 +112,48 @@ pub fn Feed.cancel(edit self, id: Name) {
 // Moves on to an edition's catalog without reading it, if there can be nothing in it to tell or to
 // search. Otherwise it leaves that to `catch_up`.
 pub fn Feed.pass_over(edit self, edition: Edition) {
+  spec seen = old @seen
+
+  // Each need has the same matches in both versions, and the buyer holds just what it held.
+  claim if (old self).is_valid()
+      and seen.follows(edition.earlier)
+      and edition.catalog.follows(seen)
+      and edition.catalog.is_numbered() {
+    @is_valid() and every id, before in old @subscriptions {
+      @subscriptions.get(id) is some(after) and after.holds_the_same(@seen, before, seen)
+    }
+  }
+
   if @is_empty() or @seen.revision != edition.earlier_revision or @is_searching() { return }
   for _, subscription in @subscriptions {
     if edition.changed.any(offer => matching.may_use(subscription.need, offer)) { return }
   }
 
-  for _, edit subscription in @subscriptions { subscription.pass_over(edition.catalog) }
+  prove every _, subscription in @subscriptions {
+    if seen.is_numbered() and seen.follows(edition.earlier) and edition.catalog.follows(seen) {
+      has_same_matches(edition.catalog, seen, subscription.need)
+    }
+  } by {
+    unused_offers_change_no_match(edition, seen, subscription.need)
+  }
+
+  for _, edit subscription in @subscriptions {
+    subscription.pass_over(proof_only(seen), edition.catalog)
+  }
+
   @seen = edition.catalog
 }
 
-fn Subscription.pass_over(edit self, latest: Catalog) {
+fn Subscription.pass_over(edit self, seen: ProofOnly<Catalog>, latest: Catalog) {
+  spec before = old self
+  claim if before.is_valid(seen)
+      and before.is_done(seen)
+      and latest.follows(seen)
+      and latest.is_numbered()
+      and has_same_matches(latest, seen, @need) {
+    @is_valid(latest) and @holds_the_same(latest, before, seen)
+  }
+
   if edit @shortlist is some(list) { return list.search.pass_over(latest) }
   @paired_through = latest.revision
   @revision = latest.revision
@@ -167,28 +200,7 @@ pub fn Feed.catch_up<E>(edit self, latest: Frozen<Catalog>, tell: fn(Announcemen
 
   if @is_empty() or latest.revision <= @seen.revision { return }
 
-  withdrawn = latest.withdrawn_since(@seen)
-  var halves = List<Serial>()
-  for at, serial in withdrawn {
-    invariant every announce(notice) returned _ { notice is :gone(_, _) }
-    invariant every earlier in withdrawn[..at] {
-      every id, subscription in @subscriptions {
-        subscription.was_told_of_loss(id, @seen, latest, earlier)
-      }
-    }
-
-    offer = @seen.offer(serial)
-    @tell_of_loss(latest, serial, offer, tell)
-    if @subscriptions.any((_, it) => it.may_hold_pairs_of(serial, offer)) { halves.push(serial) }
-    pacing.let_others_run()
-  }
-
-  for id, subscription in @subscriptions {
-    var tally = Tally {}
-    subscription.tell_of_lost_pairs(edit tally, id, @seen, latest, halves, tell)
-    if tally.sent > 0 { @losses.get_or_insert(id, 0) += tally.sent }
-  }
-
+  for (id, count) in @tell_of_losses(latest, tell) { @losses.get_or_insert(id, 0) += count }
   @tell_of_new_singles(latest, tell)
 
   prove every _, subscription in @subscriptions {
@@ -209,6 +221,66 @@ pub fn Feed.catch_up<E>(edit self, latest: Frozen<Catalog>, tell: fn(Announcemen
   }
 
   @seen = latest
+}
+
+// Returns how many pairs each need has lost, for those that have lost any.
+fn Feed.tell_of_losses<E>(
+  self,
+  latest: Catalog,
+  tell: fn(Announcement) fails E,
+) -> List<(Name, Int)> {
+  claim if succeeds and latest.follows(@seen) {
+    every serial: Serial {
+      every id, subscription in @subscriptions {
+        @seen.row(serial) is none
+          or latest.row(serial) is not none
+          or subscription.was_told_of_loss(id, @seen, latest, serial)
+      }
+    }
+  }
+
+  claim every announce(notice) returned _ {
+    notice is :gone(id, found)
+      and @subscriptions.get(id) is some(subscription)
+      and subscription.loses(found, @seen, latest)
+  }
+
+  withdrawn = latest.withdrawn_since(@seen)
+  var halves = List<Serial>()
+  for at, serial in withdrawn {
+    invariant every earlier in withdrawn[..at] {
+      every id, subscription in @subscriptions {
+        subscription.was_told_of_loss_at_once(id, @seen, latest, earlier)
+          and (halves.has(earlier) or subscription.was_told_of_loss(id, @seen, latest, earlier))
+      }
+    }
+
+    invariant every half in halves { withdrawn.has(half) }
+
+    offer = @seen.offer(serial)
+    @tell_of_loss(latest, serial, offer, tell)
+    if @subscriptions.any((_, it) => it.may_hold_pairs_of(serial, offer)) { halves.push(serial) }
+    pacing.let_others_run()
+  }
+
+  var counts = List<(Name, Int)>()
+  for id, subscription in @subscriptions {
+    invariant every other, done in @subscriptions {
+      _rest.has(other) or every half in halves { done.was_told_of_loss(other, @seen, latest, half) }
+    }
+
+    var tally = Tally {}
+    subscription.tell_of_lost_pairs(edit tally, id, @seen, latest, halves, tell)
+    if tally.sent > 0 { counts.push((id, tally.sent)) }
+  }
+
+  prove every serial in withdrawn {
+    every id, subscription in @subscriptions {
+      subscription.was_told_of_loss(id, @seen, latest, serial)
+    }
+  }
+
+  counts
 }
 
 fn Feed.tell_of_new_singles<E>(self, latest: Catalog, tell: fn(Announcement) fails E) {
@@ -263,7 +335,7 @@ fn Feed.tell_of_loss<E>(
   proved require @seen.row(serial) == offer
   claim if succeeds {
     every id, subscription in @subscriptions {
-      subscription.was_told_of_loss(id, @seen, latest, serial)
+      subscription.was_told_of_loss_at_once(id, @seen, latest, serial)
     }
   }
 
@@ -275,7 +347,7 @@ fn Feed.tell_of_loss<E>(
 
   for id, subscription in @subscriptions {
     invariant every other, done in @subscriptions {
-      _rest.has(other) or done.was_told_of_loss(other, @seen, latest, serial)
+      _rest.has(other) or done.was_told_of_loss_at_once(other, @seen, latest, serial)
     }
 
     subscription.tell_of_loss(id, @seen, latest, serial, offer, tell)
@@ -292,7 +364,7 @@ fn Subscription.tell_of_loss<E>(
   tell: fn(Announcement) fails E,
 ) {
   proved require seen.row(serial) == offer
-  claim if succeeds { @was_told_of_loss(id, seen, latest, serial) }
+  claim if succeeds { @was_told_of_loss_at_once(id, seen, latest, serial) }
   claim every announce(notice) returned _ {
     notice is :gone(need, found) and need == id and @holds_using(found, seen, serial)
   }
@@ -348,6 +420,25 @@ pub fn Feed.search<E>(
   first = if is_brief { @subscriptions.size } else { replace(edit @next_to_search, 0) }
   var at = 0, looked_at = 0
   for id, edit subscription in @subscriptions {
+    invariant every announce(notice) returned _ {
+      notice is :found(to, _) | :outbid(to, _) | :ready(to)
+        and (old @subscriptions).get(to) is some(before)
+        and not _rest.has(to)
+        and (notice is not :outbid(_, _) or before.shortlist is not none)
+    }
+
+    invariant if (old self).is_valid() {
+      every other, before in old @subscriptions {
+        @subscriptions.get(other) is some(after) and if _rest.has(other) {
+          identical(after, before)
+        } else if before.need.best is none {
+          after.has_added_what_was_told(before, other, @seen)
+        } else {
+          after.has_swapped_what_was_told(before, other, @seen)
+        }
+      }
+    }
+
     if subscription.stage is :new or (at >= first and looked_at < limit) {
       looked_at += if subscription.shortlist is none {
         subscription.search(id, @seen, limit, @losses.swap_remove(id) else 0, tell)
@@ -372,6 +463,7 @@ fn Subscription.search<E>(
   tell: fn(Announcement) fails E,
 ) -> Int {
   proved require @shortlist is none
+  claim @shortlist is none and identical(@need, (old self).need)
   claim if succeeds and (old self).is_valid(catalog) {
     @has_added_what_was_told(old self, id, catalog)
   }
@@ -384,6 +476,7 @@ fn Subscription.search<E>(
   if @stage is :new {
     each_single(catalog, @need, id, tell)
     @stage = :searching
+    prove if (old self).is_valid(catalog) { @has_added_what_was_told(old self, id, catalog) }
 
     // A first turn has no sift, since a buyer may have sent a thousand needs ahead.
     @find_pairs(edit tally, catalog, limit, limit, id, tell)
@@ -391,6 +484,7 @@ fn Subscription.search<E>(
     @take_turn(edit tally, catalog, limit, lost, id, tell)
   }
 
+  prove if (old self).is_valid(catalog) { @has_added_what_was_told(old self, id, catalog) }
   @revision = catalog.revision
   if @stage is :searching and @paired_through == catalog.revision {
     @stage = :ready

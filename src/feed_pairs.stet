@@ -3,7 +3,7 @@ part of feed
 
 // How many offers some work has gone through, how many it has looked at with their partners, and
 // how many pairs it has sent.
-data Tally { offers: Int = 0, looked_at: Int = 0, sent: Int = 0 }
+data Tally { offers: Int = 0, looked_at: Int = 0, sent: Size = 0 }
 
 // Going an offer at a time is the quickest way, so long as one look in 32 finds a pair.
 fn Tally.wasted(self) -> Int { @looked_at - 32 * @sent }
@@ -22,10 +22,19 @@ fn Subscription.take_turn<E>(
   id: Name,
   tell: fn(Announcement) fails E,
 ) {
+  spec before = old self
+  proved require @stage is not :new, @shortlist is none
+  claim @stage == before.stage and @shortlist is none and identical(@need, before.need)
+  claim if succeeds and before.is_valid(catalog) { @has_added_what_was_told(before, id, catalog) }
+  claim every announce(notice) returned _ { notice is :found(need, _) and need == id }
+
   changes = catalog.revision - @revision
   most = min(limit + 2 * lost, 100 * limit)
   batch_size = min(10 * limit, seekers.batch_size)
   while @paired_through < catalog.revision and tally.offers <= 2 * changes and tally.sent < most {
+    invariant @stage == before.stage and @shortlist is none and identical(@need, before.need)
+    invariant if before.is_valid(catalog) { @has_added_what_was_told(before, id, catalog) }
+
     // It wastes about as many looks as a sift would take, before it turns to one.
     @find_pairs(edit tally, catalog, most, min(batch_size, catalog.size()), id, tell)
     if tally.sent < most { @sift(edit tally, catalog, batch_size, most, id, tell) }
@@ -45,7 +54,7 @@ fn Subscription.find_pairs<E>(
 ) {
   spec before = old self
   proved require @stage is not :new, @shortlist is none
-  claim @stage == before.stage
+  claim @stage == before.stage and @shortlist is none and identical(@need, before.need)
   claim if succeeds and before.is_valid(catalog) { @has_added_what_was_told(before, id, catalog) }
   claim every announce(notice) returned _ { notice is :found(need, _) and need == id }
 
@@ -73,10 +82,14 @@ fn Subscription.find_pairs<E>(
         found => :found(id, found),
         tell,
       )
+      prove every between: Serial {
+        if @paired_through < between < serial { catalog.row(between) is none }
+      }
+
       spec earlier = self
       @paired_through = serial
       if tally.sent > 0 { @has_had_pairs = true }
-      proof if before.is_valid(catalog) { next_offer_adds_its_pairs(earlier, self, catalog) }
+      proof if before.is_valid(catalog) { next_offers_add_their_pairs(earlier, self, catalog) }
       pacing.let_others_run()
     }
   }
@@ -95,36 +108,85 @@ fn Subscription.sift<E>(
   id: Name,
   tell: fn(Announcement) fails E,
 ) {
-  var batch = List<Seeker>(), through = catalog.revision, left = count
-  for row in catalog.published_after(@paired_through) {
-    if left == 0 {
-      through = row.key() - 1
-      break
-    }
+  spec before = old self
+  proved require @stage is not :new, @shortlist is none
+  claim @stage == before.stage and @shortlist is none and identical(@need, before.need)
+  claim if succeeds and before.is_valid(catalog) { @has_added_what_was_told(before, id, catalog) }
+  claim every announce(notice) returned _ { notice is :found(need, _) and need == id }
 
-    left -= 1
-    if seekers.of(@need, row.key(), row.value()) is some(seeker) { batch.push(seeker) }
-    pacing.let_others_run()
-  }
-
+  var (batch, through) = next_seekers(catalog, @need, @paired_through, count)
   while through > @paired_through {
+    invariant identical(self, before)
+    invariant every announce(_) returned _ { false }
+    invariant if before.is_valid(catalog) { through <= catalog.revision }
+    invariant are_the_seekers(batch, catalog, @need, @paired_through, through)
+
     room = min(most - tally.sent, seekers.batch_size)
     few = sieve.couples(catalog, @need, batch, through, (own, other) => other <= own, room)
     if few is some(couples) {
       each_couple(edit tally, catalog, @need, couples, found => :found(id, found), tell)
+      prove every serial: Serial {
+        every other: Serial {
+          if @paired_through < serial <= through
+              and other <= serial
+              and pair_of(catalog, @need, serial, other) is not none {
+            couples.has(Couple { seeker: serial, partner: other })
+          }
+        }
+      } by {
+        pair_is_a_seekers(catalog, @need, serial, other)
+      }
+
+      prove every found: Match {
+        was_told(:found(id, found))
+          == is_pair_between(found, catalog, @need, @paired_through, through)
+      }
+
       tally.offers += catalog.published_after(@paired_through).through(through).count()
       @paired_through = through
       if tally.sent > 0 { @has_had_pairs = true }
-    } else {
-      through = @paired_through + (through - @paired_through) / 4
-      batch.retain(seeker => seeker.serial <= through)
+      proof if before.is_valid(catalog) { next_offers_add_their_pairs(before, self, catalog) }
+      return
     }
+
+    through = @paired_through + (through - @paired_through) / 4
+    batch.retain(seeker => seeker.serial <= through)
   }
+}
+
+// Returns the seekers among the next `count` offers, and the serial that it has got through.
+fn next_seekers(catalog: Catalog, need: Need, after: Serial, count: Int) -> (List<Seeker>, Serial) {
+  claim if succeeds {
+    are_the_seekers(result.0, catalog, need, after, result.1)
+      and (result.1 <= max(after, catalog.revision) or not catalog.is_numbered())
+  }
+
+  var batch = List<Seeker>(), through = after, left = count
+  for row in catalog.published_after(after) {
+    invariant every serial: Serial {
+      _rest.rows_left().get(serial) == if serial > through { catalog.row(serial) } else { none }
+    }
+
+    invariant after <= through and are_the_seekers(batch, catalog, need, after, through)
+
+    if left == 0 { return (batch, row.key() - 1) }
+    left -= 1
+    through = row.key()
+    if seekers.of(need, through, row.value()) is some(seeker) { batch.push(seeker) }
+    pacing.let_others_run()
+  }
+
+  (batch, max(through, catalog.revision))
 }
 
 // ## Withdrawing
 
 fn Subscription.may_hold_pairs_of(self, serial: Serial, offer: Offer) -> Bool {
+  claim result or @shortlist is not none or every seen: Catalog {
+    seen.row(serial) != offer or every other: Serial { @held_pair(seen, serial, other) is none }
+  }
+
+  proof matching.no_pair_without_partners(@need, offer)
   @has_had_pairs and serial <= @paired_through and matching.partner_lows(@need, offer) is not none
 }
 
@@ -137,17 +199,71 @@ fn Subscription.tell_of_lost_pairs<E>(
   withdrawn: [Serial],
   tell: fn(Announcement) fails E,
 ) {
+  claim if succeeds and @shortlist is none {
+    every serial in withdrawn { @was_told_of_lost_pairs(id, seen, latest, serial) }
+  }
+
+  claim every announce(notice) returned _ {
+    notice is :gone(need, found)
+      and need == id
+      and any serial in withdrawn { @holds_using(found, seen, serial) }
+  }
+
   if not @has_had_pairs { return }
-  for serials in withdrawn.chunks(seekers.batch_size) {
-    var batch = List<Seeker>()
-    for serial in serials {
-      if serial > @paired_through { continue }
-      if seekers.of(@need, serial, seen.offer(serial)) is some(seeker) { batch.push(seeker) }
-      pacing.let_others_run()
+  var start = 0
+  while start < withdrawn.size {
+    invariant every serial in withdrawn[..start] {
+      @was_told_of_lost_pairs(id, seen, latest, serial)
     }
 
-    @tell_of_lost_batch(edit tally, id, seen, latest, batch, tell)
+    end = min(start + seekers.batch_size, withdrawn.size)
+    @tell_of_lost_batch(
+      edit tally,
+      id,
+      seen,
+      latest,
+      @seekers_among(withdrawn[start..end], seen),
+      tell,
+    )
+    start = end
   }
+}
+
+// Returns those of the offers that may be in a pair that the buyer holds.
+fn Subscription.seekers_among(self, serials: [Serial], seen: Catalog) -> List<Seeker> {
+  proved require @shortlist is none
+  claim if succeeds {
+    every seeker in result {
+      seeker.is_true(seen, @need)
+        and seeker.serial <= @paired_through
+        and serials.has(seeker.serial)
+    }
+  }
+
+  claim if succeeds {
+    every serial in serials {
+      every other: Serial {
+        @held_pair(seen, serial, other) is none or any seeker in result { seeker.serial == serial }
+      }
+    }
+  }
+
+  var batch = List<Seeker>()
+  for at, serial in serials {
+    invariant every earlier in serials[..at] {
+      every other: Serial {
+        @held_pair(seen, earlier, other) is none or any seeker in batch { seeker.serial == earlier }
+      }
+    }
+
+    if serial > @paired_through { continue }
+    offer = seen.offer(serial)
+    proof matching.no_pair_without_partners(@need, offer)
+    if seekers.of(@need, serial, offer) is some(seeker) { batch.push(seeker) }
+    pacing.let_others_run()
+  }
+
+  batch
 }
 
 // A batch's pairs are kept until its pass has ended, so one that has many is split.
@@ -160,7 +276,20 @@ fn Subscription.tell_of_lost_batch<E>(
   batch: [Seeker],
   tell: fn(Announcement) fails E,
 ) {
-  claim terminates
+  proved require @has_had_pairs
+  proved require every seeker in batch {
+    seeker.is_true(seen, @need) and seeker.serial <= @paired_through
+  }
+
+  claim if succeeds {
+    every seeker in batch { @was_told_of_lost_pairs(id, seen, latest, seeker.serial) }
+  }
+
+  claim every announce(notice) returned _ {
+    notice is :gone(need, found)
+      and need == id
+      and any seeker in batch { @holds_using(found, seen, seeker.serial) }
+  }
 
   if batch is [only] {
     return each_pair(
@@ -189,7 +318,7 @@ fn Subscription.tell_of_lost_batch<E>(
 
   middle = batch.size / 2
 
-  // allow(deep-input): each call halves the batch
+  // allow(may-not-terminate): each call halves the batch, and an empty one has no couples
   @tell_of_lost_batch(edit tally, id, seen, latest, batch[..middle], tell)
   @tell_of_lost_batch(edit tally, id, seen, latest, batch[middle..], tell)
 }
@@ -209,7 +338,37 @@ fn each_couple<E>(
   as_notice: fn(Match) -> Notice,
   tell: fn(Announcement) fails E,
 ) {
-  for couple in couples {
+  claim if succeeds {
+    every couple in couples {
+      if pair_of(catalog, need, couple.seeker, couple.partner) is some(found) {
+        was_told(as_notice(found))
+      }
+    }
+  }
+
+  claim if succeeds and tally.sent == 0 {
+    every couple in couples {
+      pair_of(catalog, need, couple.seeker, couple.partner) is none
+    }
+  }
+
+  claim every announce(notice) returned _ {
+    any couple in couples {
+      pair_of(catalog, need, couple.seeker, couple.partner) is some(found)
+        and notice == as_notice(found)
+    }
+  }
+
+  for at, couple in couples {
+    invariant every done in couples[..at] {
+      if pair_of(catalog, need, done.seeker, done.partner) is some(found) {
+        was_told(as_notice(found))
+      }
+    }
+
+    invariant tally.sent > 0
+      or every done in couples[..at] { pair_of(catalog, need, done.seeker, done.partner) is none }
+
     (older, newer) = (min(couple.seeker, couple.partner), max(couple.seeker, couple.partner))
     pair = matching.pair(need, catalog.offer(older), catalog.offer(newer))
     if pair is some(found) {
@@ -243,6 +402,12 @@ fn each_pair<E>(
     }
   }
 
+  claim if succeeds and tally.sent == 0 {
+    every other: Serial {
+      not includes(other) or pair_of(catalog, need, serial, other) is none
+    }
+  }
+
   claim every announce(notice) returned _ {
     any other: Serial {
       includes(other)
@@ -273,7 +438,21 @@ fn each_pair<E>(
       }
     }
 
+    invariant tally.sent > 0 or every other: Serial {
+      if includes(other) and catalog.row(other) is some(partner) {
+        need.sizes[at..].has(partner.size) or pair_of(catalog, need, serial, other) is none
+      }
+    }
+
     for row in catalog.with_low_in(need.kind, size, lows) {
+      invariant tally.sent > 0 or every other: Serial {
+        if includes(other) and catalog.row(other) is some(partner) {
+          need.sizes[at + 1..].has(partner.size)
+            or (partner.size == size and _rest.rows_left().has(other))
+            or pair_of(catalog, need, serial, other) is none
+        }
+      }
+
       invariant every other: Serial {
         if includes(other)
             and pair_of(catalog, need, serial, other) is some(found)

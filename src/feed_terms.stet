@@ -12,6 +12,22 @@ spec fn pair_of(catalog: Catalog, need: Need, one: Serial, other: Serial) -> Mat
   matching.pair(need, try catalog.row(min(one, other)), try catalog.row(max(one, other)))
 }
 
+spec fn has_no_pairs(catalog: Catalog, need: Need, through: Serial) -> Bool {
+  every one: Serial {
+    every other: Serial {
+      max(one, other) > through or pair_of(catalog, need, one, other) is none
+    }
+  }
+}
+
+spec fn has_same_matches(catalog: Catalog, earlier: Catalog, need: Need) -> Bool {
+  search.has_same_matches(catalog, earlier, need) and every one: Serial {
+    single_of(catalog, need, one) == single_of(earlier, need, one) and every other: Serial {
+      pair_of(catalog, need, one, other) == pair_of(earlier, need, one, other)
+    }
+  }
+}
+
 // A feed with no needs is valid, and each method claims that it stays so.
 spec fn Feed.is_valid(self) -> Bool {
   every _, subscription in @subscriptions { subscription.is_valid(@seen) }
@@ -20,6 +36,7 @@ spec fn Feed.is_valid(self) -> Bool {
 spec fn Subscription.is_valid(self, seen: Catalog) -> Bool {
   seen.is_numbered()
     and 0 <= @paired_through <= (if @stage is :new { 0 } else { seen.revision })
+    and (@has_had_pairs or @shortlist is not none or has_no_pairs(seen, @need, @paired_through))
     and @shortlist?.search.size == @need.best
     and (if @shortlist is some(list) { list.is_valid(seen, @need, @stage) })
 }
@@ -55,7 +72,7 @@ spec fn Subscription.held_single(self, seen: Catalog, serial: Serial) -> Match? 
 spec fn Subscription.held_pair(self, seen: Catalog, one: Serial, other: Serial) -> Match? {
   if @stage is :new
       or @leaves_out(one, other)
-      or (@shortlist is none and max(one, other) > @paired_through) {
+      or (@shortlist is none and (max(one, other) > @paired_through or not @has_had_pairs)) {
     none
   } else {
     pair_of(seen, @need, one, other)
@@ -111,13 +128,66 @@ spec fn Subscription.was_told_of_loss(
   latest: Catalog,
   serial: Serial,
 ) -> Bool {
+  @was_told_of_loss_at_once(id, seen, latest, serial)
+    and @was_told_of_lost_pairs(id, seen, latest, serial)
+}
+
+// Without a shortlist, its pairs are left until those of other offers can be found with them.
+spec fn Subscription.was_told_of_loss_at_once(
+  self,
+  id: Name,
+  seen: Catalog,
+  latest: Catalog,
+  serial: Serial,
+) -> Bool {
   (if @held_single(seen, serial) is some(found) { was_told(:gone(id, found)) })
-    and every other: Serial {
-      if @held_pair(seen, serial, other) is some(found)
-          and (other >= serial or latest.row(other) is not none) {
-        was_told(:gone(id, found))
-      }
+    and (@shortlist is none or @was_told_of_lost_pairs(id, seen, latest, serial))
+}
+
+spec fn Subscription.was_told_of_lost_pairs(
+  self,
+  id: Name,
+  seen: Catalog,
+  latest: Catalog,
+  serial: Serial,
+) -> Bool {
+  every other: Serial {
+    if @held_pair(seen, serial, other) is some(found)
+        and (other >= serial or latest.row(other) is not none) {
+      was_told(:gone(id, found))
     }
+  }
+}
+
+spec fn Subscription.holds_the_same(
+  self,
+  seen: Catalog,
+  before: Subscription,
+  earlier: Catalog,
+) -> Bool {
+  identical(@need, before.need) and every one: Serial {
+    @held_single(seen, one) == before.held_single(earlier, one) and every other: Serial {
+      @held_pair(seen, one, other) == before.held_pair(earlier, one, other)
+    }
+  }
+}
+
+proof fn unused_offers_change_no_match(edition: Edition, seen: Catalog, need: Need) {
+  claim if seen.is_numbered()
+      and seen.revision == edition.earlier_revision
+      and seen.follows(edition.earlier)
+      and edition.catalog.follows(seen)
+      and every offer in edition.changed { not matching.may_use(need, offer) } {
+    has_same_matches(edition.catalog, seen, need)
+  } by {
+    prove every offer in edition.changed {
+      matching.single(need, offer) is none and every other: Offer {
+        matching.pair(need, offer, other) is none and matching.pair(need, other, offer) is none
+      }
+    } by {
+      matching.no_pair_without_partners(need, offer)
+    }
+  }
 }
 
 // ## How they change in a search
@@ -133,22 +203,78 @@ spec fn Subscription.has_added_what_was_told(
   }
 }
 
-proof fn next_offer_adds_its_pairs(before: Subscription, after: Subscription, seen: Catalog) {
-  spec serial = after.paired_through
+// They're the offers after one serial, and up to another, that may be half of a pair.
+spec fn are_the_seekers(
+  batch: [Seeker],
+  catalog: Catalog,
+  need: Need,
+  after: Serial,
+  through: Serial,
+) -> Bool {
+  (every seeker in batch {
+    seeker.is_true(catalog, need) and after < seeker.serial <= through
+  })
+    and every serial: Serial {
+      if after < serial <= through
+          and catalog.row(serial) is some(offer)
+          and matching.partner_lows(need, offer) is not none {
+        any seeker in batch { seeker.serial == serial }
+      }
+    }
+}
 
+proof fn pair_is_a_seekers(catalog: Catalog, need: Need, serial: Serial, other: Serial) {
+  claim if pair_of(catalog, need, serial, other) is not none {
+    sieve.are_a_pair(catalog, need, serial, other)
+      and catalog.row(serial) is some(offer)
+      and matching.partner_lows(need, offer) is not none
+  }
+
+  if catalog.row(serial) is some(offer) { matching.no_pair_without_partners(need, offer) }
+}
+
+// The offers after one serial, and up to another, make this pair with offers that are no newer.
+spec fn is_pair_between(
+  found: Match,
+  seen: Catalog,
+  need: Need,
+  after: Serial,
+  through: Serial,
+) -> Bool {
+  any serial: Serial {
+    any other: Serial {
+      after < serial <= through and other <= serial and pair_of(seen, need, serial, other) == found
+    }
+  }
+}
+
+proof fn next_offers_add_their_pairs(before: Subscription, after: Subscription, seen: Catalog) {
   require identical(before.need, after.need), before.stage == after.stage, after.stage is not :new
   require before.shortlist is none, after.shortlist is none
-  require before.paired_through < serial
-  require every between: Serial {
-    if before.paired_through < between < serial { seen.row(between) is none }
+  require before.is_valid(seen), before.paired_through <= after.paired_through <= seen.revision
+  require after.has_had_pairs or not before.has_had_pairs
+  require after.has_had_pairs or every serial: Serial {
+    every other: Serial {
+      if before.paired_through < serial <= after.paired_through and other <= serial {
+        pair_of(seen, after.need, serial, other) is none
+      }
+    }
   }
 
-  claim every found: Match {
+  claim after.is_valid(seen) and every found: Match {
     after.holds(found, seen)
-      == (before.holds(found, seen) or any other: Serial {
-        other <= serial and pair_of(seen, after.need, serial, other) == found
-      })
+      == (before.holds(found, seen)
+        or is_pair_between(found, seen, after.need, before.paired_through, after.paired_through))
   }
+
+  prove every one: Serial {
+    every other: Serial {
+      pair_of(seen, after.need, one, other)
+        == pair_of(seen, after.need, max(one, other), min(one, other))
+    }
+  }
+
+  prove after.has_had_pairs or has_no_pairs(seen, after.need, after.paired_through)
 }
 
 // ## Shortlists

@@ -181,6 +181,15 @@ pub fn may_use(need: Need, offer: Offer) -> Bool {
     and (single(need, offer) is not none or partner_lows(need, offer) is not none)
 }
 
+pub proof fn no_pair_without_partners(need: Need, offer: Offer) {
+  claim every other: Offer {
+    partner_lows(need, offer) is not none
+      or (pair(need, offer, other) is none and pair(need, other, offer) is none)
+  } by {
+    no_partner_is_missed(need, offer, other)
+  }
+}
+
 // All that decides whether an offer pairs with another one, and at what cost. It's much quicker to
 // compare two of these than to make a Match.
 pub data Half { low: Value, high: Value, cost: LotCost? }
@@ -215,6 +224,15 @@ pub proof fn halves_decide(need: Need, a: Offer, b: Offer) {
       and half(need, a) is some(x)
       and half(need, b) is some(y) {
     found.cost == prices.total(x.cost, y.cost)
+  }
+
+  wiring.fitting_is_being_within(need.range, need.kind, a.extremes, b.extremes)
+}
+
+// This holds for two of the same part too.
+pub proof fn pair_has_halves(need: Need, a: Offer, b: Offer) {
+  claim if pair(need, a, b) is not none or pair(need, b, a) is not none {
+    half(need, a) is some(x) and half(need, b) is some(y) and go_together(need, x, y)
   }
 
   wiring.fitting_is_being_within(need.range, need.kind, a.extremes, b.extremes)

@@ -17,9 +17,12 @@ pub type Edition {
   // It lists every offer that has come or gone since the earlier version.
   claim if @catalog.follows(@earlier) {
     every serial: Serial {
-      if @earlier.row(serial) != @catalog.row(serial) {
-        (@earlier.row(serial) else @catalog.row(serial)) is some(offer) and @changed.has(offer)
-      }
+      (if @earlier.row(serial) is some(offer) and @catalog.row(serial) is none {
+        @changed.has(offer)
+      })
+        and (if @catalog.row(serial) is some(offer) and serial > @earlier_revision {
+          @changed.has(offer)
+        })
     }
   }
 

@@ -32,6 +32,18 @@ pub fn Search.is_done(self, catalog: Catalog) -> Bool {
 
 // Moves a finished search on to a later catalog, in which no offer that it may use has changed.
 pub fn Search.pass_over(edit self, catalog: Catalog) {
+  claim @size == old @size and @leaders == old @leaders
+  claim every seen: Catalog {
+    every need: Need {
+      if (old self).is_valid(seen, need)
+          and (old self).is_done(seen)
+          and catalog.is_numbered()
+          and has_same_matches(catalog, seen, need) {
+        @is_valid(catalog, need) and @is_done(catalog)
+      }
+    }
+  }
+
   @searched_through = catalog.revision
   @revision = catalog.revision
 }
@@ -80,6 +92,12 @@ fn Search.advance(edit self, catalog: Catalog, need: Need, limit: Int) -> Int {
 
   var left = changes + max(limit, changes / 3)
   while left > 0 and through < catalog.revision {
+    invariant if was_valid {
+      before.searched_through <= through <= catalog.revision
+        and has_grown(board, Board(@size, @cutoff), catalog, need)
+        and has_seen(board, catalog, need, before.searched_through, through)
+    }
+
     count = min(left, seekers.batch_size)
     (reached, looks) = add_next_offers(edit board, catalog, need, through, count)
     through = reached

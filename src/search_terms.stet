@@ -16,6 +16,12 @@ pub spec fn rank_at(catalog: Catalog, need: Need, serials: Serials) -> Rank? {
   Rank { cost: found.cost, is_pair: found.wiring is not none, serials }
 }
 
+pub spec fn has_same_matches(catalog: Catalog, other: Catalog, need: Need) -> Bool {
+  every serials: Serials {
+    match_at(catalog, need, serials) == match_at(other, need, serials)
+  }
+}
+
 // If both are matches, the first has the better rank.
 spec fn is_ahead(catalog: Catalog, need: Need, first: Serials, second: Serials) -> Bool {
   if rank_at(catalog, need, first) is some(a) and rank_at(catalog, need, second) is some(b) {

@@ -11,6 +11,13 @@ pub data Seeker { serial: Serial, half: Half, lows: Span }
 
 // Returns none if the offer can't be half of any pair.
 pub fn of(need: Need, serial: Serial, offer: Offer) -> Seeker? {
+  claim (result is none) == (matching.partner_lows(need, offer) is none)
+  claim if result is some(seeker) {
+    seeker.serial == serial
+      and matching.half(need, offer) == seeker.half
+      and matching.partner_lows(need, offer) == seeker.lows
+  }
+
   lows = try matching.partner_lows(need, offer)
   Seeker { serial, half: try matching.half(need, offer), lows }
 }
