@@ -429,13 +429,14 @@ pub fn Feed.search<E>(
 
     invariant if (old self).is_valid() {
       every other, before in old @subscriptions {
-        @subscriptions.get(other) is some(after) and if _rest.has(other) {
-          identical(after, before)
-        } else if before.need.best is none {
-          after.has_added_what_was_told(before, other, @seen)
-        } else {
-          after.has_swapped_what_was_told(before, other, @seen)
-        }
+        @subscriptions.get(other) is some(after)
+          and if _rest.has(other) {
+            identical(after, before)
+          } else if before.need.best is none {
+            after.has_added_what_was_told(before, other, @seen)
+          } else {
+            after.has_swapped_what_was_told(before, other, @seen)
+          }
       }
     }
 

@@ -229,7 +229,7 @@ test "each need gets its READY, however many offers change between its turns" (
   for i in 0..count { feed.subscribe("n{i}", need, Frozen.of(copy catalog)) }
   while ready.size < count {
     calls += 1
-    expect calls <= count * list_size / limit
+    expect calls <= count * catalog.size().ceil_div(limit)
     for _ in 0..changes {
       sent += 1
       catalog.publish(Offer { ..stream.offer(sent % list_size), stock: 1_000 + sent })
