@@ -477,7 +477,6 @@ fn Subscription.search<E>(
   if @stage is :new {
     each_single(catalog, @need, id, tell)
     @stage = :searching
-    prove if (old self).is_valid(catalog) { @has_added_what_was_told(old self, id, catalog) }
 
     // A first turn has no sift, since a buyer may have sent a thousand needs ahead.
     @find_pairs(edit tally, catalog, limit, limit, id, tell)

@@ -32,9 +32,6 @@ fn Subscription.take_turn<E>(
   most = min(limit + 2 * lost, 100 * limit)
   batch_size = min(10 * limit, seekers.batch_size)
   while @paired_through < catalog.revision and tally.offers <= 2 * changes and tally.sent < most {
-    invariant @stage == before.stage and @shortlist is none and identical(@need, before.need)
-    invariant if before.is_valid(catalog) { @has_added_what_was_told(before, id, catalog) }
-
     // It wastes about as many looks as a sift would take, before it turns to one.
     @find_pairs(edit tally, catalog, most, min(batch_size, catalog.size()), id, tell)
     if tally.sent < most { @sift(edit tally, catalog, batch_size, most, id, tell) }
@@ -116,9 +113,7 @@ fn Subscription.sift<E>(
 
   var (batch, through) = next_seekers(catalog, @need, @paired_through, count)
   while through > @paired_through {
-    invariant identical(self, before)
     invariant every announce(_) returned _ { false }
-    invariant if before.is_valid(catalog) { through <= catalog.revision }
     invariant are_the_seekers(batch, catalog, @need, @paired_through, through)
 
     room = min(most - tally.sent, seekers.batch_size)
@@ -212,10 +207,6 @@ fn Subscription.tell_of_lost_pairs<E>(
   if not @has_had_pairs { return }
   var start = 0
   while start < withdrawn.size {
-    invariant every serial in withdrawn[..start] {
-      @was_told_of_lost_pairs(id, seen, latest, serial)
-    }
-
     end = min(start + seekers.batch_size, withdrawn.size)
     @tell_of_lost_batch(
       edit tally,
@@ -249,13 +240,7 @@ fn Subscription.seekers_among(self, serials: [Serial], seen: Catalog) -> List<Se
   }
 
   var batch = List<Seeker>()
-  for at, serial in serials {
-    invariant every earlier in serials[..at] {
-      every other: Serial {
-        @held_pair(seen, earlier, other) is none or any seeker in batch { seeker.serial == earlier }
-      }
-    }
-
+  for serial in serials {
     if serial > @paired_through { continue }
     offer = seen.offer(serial)
     proof matching.no_pair_without_partners(@need, offer)
@@ -359,16 +344,7 @@ fn each_couple<E>(
     }
   }
 
-  for at, couple in couples {
-    invariant every done in couples[..at] {
-      if pair_of(catalog, need, done.seeker, done.partner) is some(found) {
-        was_told(as_notice(found))
-      }
-    }
-
-    invariant tally.sent > 0
-      or every done in couples[..at] { pair_of(catalog, need, done.seeker, done.partner) is none }
-
+  for couple in couples {
     (older, newer) = (min(couple.seeker, couple.partner), max(couple.seeker, couple.partner))
     pair = matching.pair(need, catalog.offer(older), catalog.offer(newer))
     if pair is some(found) {

@@ -229,15 +229,6 @@ pub proof fn halves_decide(need: Need, a: Offer, b: Offer) {
   wiring.fitting_is_being_within(need.range, need.kind, a.extremes, b.extremes)
 }
 
-// This holds for two of the same part too.
-pub proof fn pair_has_halves(need: Need, a: Offer, b: Offer) {
-  claim if pair(need, a, b) is not none or pair(need, b, a) is not none {
-    half(need, a) is some(x) and half(need, b) is some(y) and go_together(need, x, y)
-  }
-
-  wiring.fitting_is_being_within(need.range, need.kind, a.extremes, b.extremes)
-}
-
 pub proof fn better_half_goes_too(need: Need, partner: Half, half: Half, better: Half) {
   require better.is_as_good_as(half), partner.low > 0
   claim if go_together(need, partner, half) { go_together(need, partner, better) }

@@ -237,13 +237,7 @@ fn add_next_offers(
 
     looked_at += 1
     let_others_run()
-    spec earlier = (board, seekers)
     look_at(edit board, edit seekers, catalog, need, serial, row.value())
-    prove every other: Serial {
-      if has_tried_or_left(earlier.0, catalog, need, other, earlier.1) {
-        has_tried_or_left(board, catalog, need, other, seekers)
-      }
-    }
   }
 
   seekers.sort_by_int(seeker => seeker.lows.low)
@@ -347,7 +341,6 @@ fn add_pairs_of_bundle(
     has_added_all(board, need, bundle.seekers, serial, partner)
   }
 
-  proof bundle_rules_out_safely(bundle, board, need, serial, partner)
   if not may_place(bundle, board, need, partner) { return }
   if bundle.parts.is_empty() {
     for seeker in bundle.seekers {

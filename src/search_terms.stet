@@ -247,19 +247,6 @@ proof fn pair_is_of_halves(catalog: Catalog, need: Need, serials: Serials) {
   }
 }
 
-proof fn bundle_rules_out_safely(
-  bundle: Bundle,
-  board: Board,
-  need: Need,
-  serial: Serial,
-  partner: Half,
-) {
-  require bundle.is_true()
-  claim if serial > 0 and partner.low > 0 and not may_place(bundle, board, need, partner) {
-    has_added_all(board, need, bundle.seekers, serial, partner)
-  }
-}
-
 proof fn partners_are_in_reach(bundle: Bundle, catalog: Catalog, need: Need) {
   require catalog.is_numbered(), bundle.is_true()
   require every seeker in bundle.seekers { seeker.is_true(catalog, need) }

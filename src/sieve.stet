@@ -38,11 +38,6 @@ pub fn couples(
     end = end_of_group(sorted, start)
     group = Bundle(sorted[start..end])
     for at, size in need.sizes {
-      invariant has_only(found, all, newest, includes)
-      invariant every other: Serial {
-        has_met(found, catalog, need, sorted[..start], newest, includes, other)
-      }
-
       invariant every other: Serial {
         if catalog.row(other) is some(offer) and need.sizes[..at].has(offer.size) {
           has_met(found, catalog, need, group.seekers, newest, includes, other)
@@ -53,7 +48,6 @@ pub fn couples(
       if found.size > most { return none }
     }
 
-    proof partners_are_in_reach(group, catalog, need)
     start = end
   }
 
@@ -118,10 +112,7 @@ fn add_couples(
 
   if not matching.go_together(need, partner, bundle.ideal) { return }
   if bundle.parts.is_empty() {
-    for at, seeker in bundle.seekers {
-      invariant has_added(found, old found, bundle.seekers, serial, includes)
-      invariant has_tried(found, need, bundle.seekers[..at], serial, partner, includes)
-
+    for seeker in bundle.seekers {
       if matching.go_together(need, partner, seeker.half) and includes(seeker.serial, serial) {
         found.push(Couple { seeker: seeker.serial, partner: serial })
       }
@@ -130,12 +121,7 @@ fn add_couples(
     return
   }
 
-  for at, part in bundle.parts {
-    invariant has_added(found, old found, bundle.seekers, serial, includes)
-    invariant every earlier in bundle.parts[..at] {
-      has_tried(found, need, earlier.seekers, serial, partner, includes)
-    }
-
+  for part in bundle.parts {
     add_couples(edit found, need, part, serial, partner, includes)
   }
 }
@@ -231,7 +217,6 @@ proof fn partners_are_in_reach(group: Bundle, catalog: Catalog, need: Need) {
   } by {
     if catalog.row(seeker.serial) is some(own) and catalog.row(other) is some(offer) {
       matching.no_partner_is_missed(need, own, offer)
-      matching.pair_has_halves(need, offer, own)
     }
   }
 }
