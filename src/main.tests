@@ -394,6 +394,14 @@ test "a client who sends ahead hears each reply and notice without waiting for i
   })
 }
 
+test "a client hears what its own change did straight after the reply, even if it's then closed" {
+  with_server(() => {
+    expect send("acme", need_line("n", "4k6..4k8")) == "OK\nREADY n"
+    reply = simulate(only: [], () => send("acme", "{offer_line("a", "4k7")}\n{"x".repeat(2_000)}"))
+    expect reply == "OK 4.653k..4.747k\nMATCH n acme/a {details_of_4k7}\nBYE too-long"
+  })
+}
+
 test "an offer that can't be saved isn't confirmed or matched, and closes only its own connection" {
   with_server(() => {
     expect send("buyer", need_line("n", "4k6..4k8")) == "OK\nREADY n"

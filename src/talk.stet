@@ -45,9 +45,12 @@ pub fn handle_connection(edit connection: Connection, tokens: config.Tokens) {
 
   var session = Session { rest: Rest(Clock.monotonic()) }
   loop {
-    session.push_news(edit connection)
-    line = session.wait_for_line(edit connection) else continue
-    if protocol.is_blank(line) { continue }
+    // A blank line is the same as none.
+    line = session.wait_for_line(edit connection) else []
+    if protocol.is_blank(line) {
+      session.push_news(edit connection)
+      continue
+    }
 
     // So a buyer who gets a reply has heard of every withdrawal that was confirmed before it asked.
     session.push_notices(edit connection)
@@ -64,6 +67,8 @@ pub fn handle_connection(edit connection: Connection, tokens: config.Tokens) {
         }
       }
     }
+
+    session.push_notices(edit connection)
   }
 }
 
