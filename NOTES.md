@@ -1,7 +1,7 @@
 # Notes
 
 ## Open questions about the spec
-None.
+- Rules 16 and 17 can't both hold for a need without `best` whose pairs change faster than they can be sent. The broker keeps 16, and that need's `READY` waits. Should such a need be refused instead? README.md lists this with the other loads that still keep someone waiting.
 
 ## Rules that must always hold
 1. A match stays inside my range at both extremes of its tolerance.
@@ -19,6 +19,8 @@ None.
 13. I'm never quoted fewer pieces from an offer than its minimum.
 14. An offer with no minimum is quoted just as it would be if there were no minimums.
 15. A blank line changes nothing about my session.
+16. While I keep reading, I hear within seconds that a match is gone, and my commands are answered, whatever searching my needs have left to do.
+17. With or without a shortlist, each of my needs gets its `READY`, even while suppliers keep changing offers.
 
 ## Other rules
 - A notation that could mean two things is refused: a capacitor's value as a bare number (`104`), in `MF` or `FF`, or with a closing small `f` after the prefix `m` or no prefix (`1mf`, `4m7f`, `1f`), the prefix `M` with `OHM` or `OHMS` all in capitals (`10MOHM`, `1M5OHM`), a comma that doesn't separate thousands (`4,7k`), a range with three dots (`100...470k`), a range from a bare number other than zero to a value that its prefix scales (`4.6..4.8k`, but not `9..10R5`), a tolerance as a bare number, and the letters B, C, D, F and G on a capacitor of 10 pF or less.
@@ -35,8 +37,8 @@ None.
 - A pair's name has the older offer first. Its `worst` is rounded outward, to a nano-ohm or an attofarad.
 - Changing an offer, even just its stock, its price or its minimum, withdraws its matches and sends those that still hold again. That's so even if no quote would differ, as when a break is added that repeats the price before it. Sending the same offer again, in any notation, changes nothing.
 - Without `best`, there's no limit on matches, and every pair is sent. On a large catalog, a wide range can have millions of pairs, and they come in no order of merit, sometimes after a long pause. Commands, withdrawals and new singles don't wait for that search to end, and nor do other clients. A buyer's needs take turns at searching.
-- A shortlist's search holds up no command, other need or other client. It takes no longer than sending every match would, and steady changes to offers that are too dear for the list don't hold `READY` off. So a reply, even to `PING`, can come between a `GONE` and its replacement.
-- A buyer who falls behind may never hear of an offer that came and went meanwhile. One who reads nothing for a minute while output is waiting is disconnected. A slow reader has no other limit, though it keeps an old version of the catalog in memory, up to about 12 MB for each 100,000 offers.
+- A shortlist's search holds up no command, other need or other client for more than a turn. It takes no longer than sending every match would, and steady changes to offers that are too dear for the list don't hold `READY` off. So a reply, even to `PING`, can come between a `GONE` and its replacement.
+- A buyer who falls behind, or is among many on a busy catalog, may never hear of an offer that came and went meanwhile. One who reads nothing for a minute while output is waiting is disconnected. A slow reader has no other limit, though it keeps an old version of the catalog in memory, up to about 15 MB for each 100,000 offers.
 - A blank line has the limit of any other line, 1,024 bytes, and doesn't count as silence.
 - A connection with no needs is closed after a minute of silence. A buyer's needs end once it has closed its sending side and its requests have been answered, and it gets no `GONE` for a need that has ended.
 - If a client sends ahead and then closes its connection altogether, its later requests may not be run.

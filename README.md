@@ -94,7 +94,7 @@ With `best=3`, you hold just the three best matches, or all if there are fewer:
 
 No match is sent until the search has ended, but a `GONE` doesn't wait for it. An update is its `OUTBID`s, then its `MATCH`es, each in rank order, and then `READY`. Matches that stay aren't sent again. Several changes may share an update, and one that leaves the list as it was sends nothing.
 
-A search takes turns with your commands and other needs. A turn goes through about 1,000 offers, and up to 10,000 more to make up for changes since the last, and reads each of their possible partners once. With no room for pairs, the first turn finds all the singles. Losing a match from the list can start the search again.
+A search takes turns with your commands and other needs. A turn goes through about 1,000 offers, and more to make up for changes since the last. With no room for pairs, the first turn finds all the singles. Losing a match from the list can start the search again. If the best offers go faster than turns can find them, the whole search is made in one turn, so you still get your list.
 
        buyer> NEED r7 resistor 4k6..4k8 size=0603 volts=25 qty=100 best=1
        buyer< OK
@@ -106,8 +106,24 @@ A search takes turns with your commands and other needs. A turn goes through abo
        buyer< MATCH r7 acme/e single worst=4.653k..4.747k value=4.7k size=0603 buy=200 cost=1.80
        buyer< READY r7
 
+## How long you wait
+The times here are for 100,000 offers, on a quiet machine with 4 cores. The broker uses one.
+
+A buyer with 24 needs and room for pairs gets its `GONE`s and replies within about a second, even while a supplier sends its whole list again. Its shortlists, or its `READY`s if there's little to send, take 1 to 6 s. A supplier takes less than twice as long as it would alone, among 1,000 buyers who have no use for its parts, or beside a few who are searching. For that, searches run at about two fifths of their speed while offers are changing, and among many buyers a notice may be held back for 100 ms.
+
+**Heavier loads can still keep a buyer waiting:**
+- **Millions of pairs, without `best`.** Every pair is a line, and they come at 20,000 to 400,000 a second. Those 24 needs have over 200 million pairs among 1% resistors, so their `READY`s would take ten minutes or more. If offers change faster than their pairs can be sent, or one need loses over 100,000 pairs between its turns, `READY` doesn't come until that lets up. A reply also waits for the `GONE` of every pair that you held and has been withdrawn. Use `best`.
+- **Hundreds of needs with room for pairs, while offers of their kind and sizes keep changing.** Each need reads each change. With 300 shortlists, or 1,000 needs without `best`, the `READY`s took up to a minute and a half, and later updates lag too. After a whole refresh, `GONE`s and replies can be 60 ms late for each need without `best` that has had a pair, so a minute for 1,000 of them.
+- **Shortlists among many distinct values, where the cheap parts are too loose to pair.** 24 of those took 25 s, and a minute during a refresh.
+- **A reply or a `GONE` waits for a turn or two of your own search.** That's usually milliseconds, but a turn that makes up for a busy supplier can take a second for each 100,000 offers, and more than that in a catalog of millions. Buyers who search at once share the core, so among 100 of them a reply took 4 s.
+
+**And a supplier:**
+- **Many buyers who could use some of its parts.** Among 1,000 who each wanted one of its values, a list took 4 times as long, and a refresh 9 times. Those buyers still heard promptly. A buyer with room for pairs could use nearly any part of its kind and sizes. Among 1,000 of those it was 6 and 11 times, and a buyer's shortlist was up to 24 s late.
+- **A buyer who's being sent a flood of `GONE`s.** They come first, so while they last, every supplier on one connection is held to about 700 changes a second.
+- **About 100 buyers searching at once,** which made a list take 7 times as long.
+
 ## What's proved
-The proofs take the store's library at its word, on what a table holds, on when a change is on disk, and that every change goes through the store's rules. They don't rule out a panic, and they don't say how soon anything is sent. On a large catalog that can be minutes or more, as REVIEWS.md shows.
+The proofs take the store's library at its word, on what a table holds, on when a change is on disk, and that every change goes through the store's rules. They don't rule out a panic, and they don't say how soon anything is sent.
 
 **Matches,** given a need and offers that have been read into numbers:
 - A part or a pair that's matched is inside the buyer's range wherever each part is within its tolerance. The arithmetic is exact.
@@ -127,8 +143,9 @@ The proofs take the store's library at its word, on what a table holds, on when 
 - Each of a size's two codes names that size and no other, and they give the same length and width to within 0.2 mm.
 - A tolerance such as `5%`, `±0.25pF` or `+80%/-20%` is read as written. That's proved where each side is a percentage with up to four decimals, or an accepted value that starts with a digit and has a prefix or a unit. It's then refused only if a part could be under a nano-ohm or an attofarad, or over 4 GΩ or 4 F. Other forms, such as `J`, are only tested.
 
-**What a buyer is told.** Each change makes a new version of the catalog, and a buyer may be some versions behind. These rules are proved for each step in which it catches up or searches, and cover every `MATCH`, `GONE`, `OUTBID` and `READY` that the broker makes. That the steps add up, and that each line is then written just once, are only tested.
+**What a buyer is told.** Each change makes a new version of the catalog, and a buyer may be some versions behind. These rules are proved for each step in which it catches up, searches or passes over changes, and cover every `MATCH`, `GONE`, `OUTBID` and `READY` that the broker makes. That the steps add up, and that each line is then written just once, are only tested.
 - When an offer is withdrawn or replaced, the buyer gets a `GONE` for every match that it holds and that used the offer, and for no other.
+- When it passes over changes, the buyer holds just the matches that it held, and they all still stand.
 - Every `MATCH` is a real match in the version of the catalog that the buyer has reached. When the search has nothing left to do, a need without `best` has been sent them all.
 - At each `READY`, and whenever the search has nothing left to do, a shortlist is exactly the best matches in that version, by the three rules under Shortlists.
 - An update has a `MATCH` for just what joins the shortlist, and an `OUTBID` for just what leaves it and still stands. Every `OUTBID` comes before any `MATCH`, and `READY` comes last, so the buyer never holds more than it asked for. A need without `best` gets no `OUTBID`.
@@ -149,8 +166,13 @@ The proofs take the store's library at its word, on what a table holds, on when 
 - That no `MATCH` or `GONE` is sent twice, that a replaced offer's `GONE` comes before its new `MATCH`, that without `best` `READY` comes once, after every standing match, and that a search ends. These use the same model.
 - That a shortlist's lines are sent in rank order, that every update ends with `READY`, even one for a `GONE` alone, and that a change that leaves the list as it was sends nothing. These use that model too.
 - That the steps above add up, in the running broker: it's compared with a plain list while suppliers race and the power fails, and a `PING` is sent while a buyer is behind.
-- That confirmed changes, with their prices and minimums, survive a crash, and that a slow buyer holds up nobody else.
+- That confirmed changes, with their prices and minimums, survive a crash, and that a buyer who stops reading holds up nobody else.
+- That blank lines change no session, and that no other line is skipped.
 - That a supplier can sign in and withdraw while buyers arrive at once, cancel and disconnect, and that a panic frees a buyer's place.
-- That a buyer's searches take short turns, that none is left waiting, and that changes to dear offers don't keep one shortlist's search from ending. With many shortlists on a connection they can, as REVIEWS.md shows. That a shortlist is quicker than sending every match was only measured by hand.
+- That a buyer's searches take short turns, that none is left waiting, and that each need gets its `READY` however many offers change between its turns, with or without a shortlist. That a shortlist is quicker than sending every match was only measured by hand.
+- That offers which nearly pair don't make a search or a withdrawal slow, that a buyer with no use for a part doesn't read its changes from the store, and that searches leave time for suppliers. These count steps, or use a simulated clock.
 - That a token isn't sent back, logged or saved. The limit on wrong tokens (`ERR later`) is the library's, and isn't tested here.
 - The built broker, with 100,000 offers, with the largest minimums on all of them, with 1,000 needs, with 200 buyers searching at once, with a shortlist of two billion pairs while a supplier keeps changing offers, and with so many buyers that the next gets `BYE full` while a supplier still gets in.
+- The built broker's times while suppliers send their lists again. The gate has some, and the rest are in slow/, for a quiet machine. The heavier loads under How long you wait were measured by hand, or worked out from smaller ones.
+
+To run a script in slow/, start it in an empty folder with `PROGRAM` set to the built broker and `PORT` to a free port.

@@ -1,4 +1,5 @@
 # Reviews
+The five bugs below have since been fixed, and blank lines are now skipped. README.md says which loads can still keep someone waiting.
 
 ## 2027-01-09, after minimum orders
 Three bugs, all about a buyer waiting minutes on a large catalog. I saw no wrong match, quantity or cost, and no lost change.
