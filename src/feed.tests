@@ -119,6 +119,15 @@ test "a buyer doesn't wait while offers are tried with partners that won't do" (
   is_parallel: Bool,
   seed: u64,
 ) {
+  check_near_misses(flaw, is_parallel, seed)
+}
+
+// Here a few sound offers make over a thousand pairs among the misses.
+test "a few pairs don't keep a search going an offer at a time" {
+  check_near_misses(:too_loose, true, 50_000)
+}
+
+fn check_near_misses(flaw: Flaw, is_parallel: Bool, seed: u64) {
   offer_count = 600
   var rng = random.new(seed), catalog = Catalog(), feed = Feed()
   for id in 0..offer_count { catalog.publish(near_miss(edit rng, id, flaw, is_parallel)) }

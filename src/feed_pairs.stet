@@ -5,8 +5,8 @@ part of feed
 // how many pairs it has sent.
 data Tally { offers: Int = 0, looked_at: Int = 0, sent: Size = 0 }
 
-// Going an offer at a time is the quickest way, so long as one look in 32 finds a pair.
-fn Tally.wasted(self) -> Int { @looked_at - 32 * @sent }
+// Going an offer at a time is the quickest way, so long as one look in 16 finds a pair.
+fn Tally.wasted(self) -> Int { @looked_at - 16 * @sent }
 
 // ## Searching
 
