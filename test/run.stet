@@ -62,8 +62,19 @@ fn start_flood(edit client: Connection) {
 }
 
 // This need has billions of pairs, but none among the first 49,999 offers, so its search is silent
-// for a long time.
+// at first.
 const slow_range = "100k..200k"
+
+// The search may have reached its pairs before it reads the command.
+fn expect_ok_after_pairs(edit client: Connection) {
+  loop {
+    line = client.read_line(1_024)
+    if line == "OK" { return }
+    if not (line.starts_with("MATCH n ") and line.contains(" series ")) {
+      panic("expected a pair or OK, and got {line.utf8_lossy()}")
+    }
+  }
+}
 
 // Nobody who connects has to wait for the searches of those who came before.
 fn check_newcomers_are_served(port: net.Port) {
@@ -226,8 +237,7 @@ fn main() {
     expect_line(edit client, "MATCH n acme/p100000 single")
     _ = tasks.sleep(200ms)
     client.send("CANCEL n\n")
-    client.idle_timeout = 10s
-    expect_line(edit client, "OK")
+    tasks.limit_waits(10s, () => expect_ok_after_pairs(edit client))
   })
 
   expect_quick("a thousand searches", () => with_client(port, check_most_searches))
