@@ -8,15 +8,27 @@ import ./pacing { Pace }
 
 with scenarios
 
-const suppliers = "SUPPLIERS=acme:acme-0123456789abcdef,bolt:bolt-0123456789abcdef"
+const settings: List<Str> = [
+  "--listen",
+  "127.0.0.1:8090",
+  "SUPPLIERS=acme:acme-0123456789abcdef,bolt:bolt-0123456789abcdef",
+]
 
 // Each supplier starts signed in, on a connection that has its name.
 fn with_server(scenario: fn()) {
-  scenarios.run(main, settings: ["--listen", "127.0.0.1:8090", suppliers], () => {
+  scenarios.run(main, settings: settings, () => {
     sign_in("acme", "acme")
     sign_in("bolt", "bolt")
     scenario()
   })
+}
+
+// Nobody starts signed in. Unlike main, this shares the test's Pace.
+fn with_limits(limits: listener.Options, scenario: fn()) {
+  scenarios.run(() => {
+    run_broker(limits) catch _ { return 1 }
+    0
+  }, settings: settings, scenario)
 }
 
 fn sign_in(connection: Str, supplier: Str) {
@@ -33,26 +45,60 @@ fn receive(connection: Str) -> Text {
   write_bytes(connection, "", 1s).bytes().utf8_lossy().trim_end()
 }
 
-fn need_line(id: Str, range: Str) -> Text {
-  "NEED {id} resistor {range} size=0402,0603 volts=50 qty=6000"
+// The usual label=value words, with those in `terms` added or put in their place.
+fn with_terms(usual: Str, terms: Str) -> Text {
+  labels = terms.words().map(word => word.cut('=').0)
+  (usual.words().filter(word => not labels.has(word.cut('=').0)) + terms.words().list()).join(" ")
 }
 
-// The line that offers a 1% resistor.
-fn offer_line(id: Str, value: Str) -> Text {
-  "OFFER {id} resistor {value} tol=1% size=0603 volts=75 pack=5000 stock=20000"
+fn offer_line(id: Str, value: Str, terms: Str = "", kind: Str = "resistor") -> Text {
+  usual = "tol=1% size=0603 volts=75 pack=5000 stock=20000"
+  "OFFER {id} {kind} {value} {with_terms(usual, terms)}"
 }
 
-fn publish(connection: Str, id: Str, value: Str) {
-  expect send(connection, offer_line(id, value)).starts_with("OK ")
+fn need_line(id: Str, range: Str, terms: Str = "", kind: Str = "resistor") -> Text {
+  "NEED {id} {kind} {range} {with_terms("size=0402,0603 volts=50 qty=6000", terms)}"
+}
+
+// Offers a resistor, and expects it to be accepted.
+fn publish(connection: Str, id: Str, value: Str, terms: Str = "") {
+  expect send(connection, offer_line(id, value, terms)).starts_with("OK ")
+}
+
+// What a buyer knows from the lines that it has read about these needs.
+type Buyer { held: Map<Text, Set<Text>>, best: Int?, ready: Set<Text> = Set() }
+
+fn Buyer.new(needs: [Str], best: Int? = none) -> Buyer {
+  Buyer { held: Map.of(needs, id => ("{id}", Set<Text>())), best }
+}
+
+fn Buyer.hear(edit self, lines: Str) {
+  for line in lines.lines().filter(line => line != "OK") {
+    words = line.words().list()
+    edit held = @held.get(words[1]) else panic("the buyer has no need for {line}")
+    match (words[..], @best) {
+      (["MATCH", _, name, ..], _) => expect held.add(name)
+      (["GONE", _, name], _) | (["OUTBID", _, name], some(_)) => expect held.swap_remove(name)
+      (["READY", id], _) => expect @ready.add(id) or @best is not none
+      else => panic("the buyer shouldn't have got {line}")
+    }
+
+    if @best is some(size) { expect held.size <= size }
+  }
+}
+
+// Returns the names of the matches that it holds for a need, sorted.
+fn Buyer.matches(self, need: Str) -> List<Text> {
+  (@held.get(need) else panic("the buyer has no such need")).keys().sorted()
 }
 
 test "an offer is confirmed with its extremes as the broker read them" {
   with_server(() => {
     expect send("acme", offer_line("a", "4k7")) == "OK 4.653k..4.747k"
 
-    ratings = "tol=K size=0402 volts=6V3 pack=100 stock=100"
-    expect send("acme", "OFFER b capacitor 104 {ratings}") == "ERR bad value"
-    expect send("acme", "OFFER b capacitor 0.1uF {ratings}") == "OK 90nF..110nF"
+    terms = "tol=K size=0402 volts=6V3 pack=100 stock=100"
+    expect send("acme", offer_line("b", "104", terms, "capacitor")) == "ERR bad value"
+    expect send("acme", offer_line("b", "0.1uF", terms, "capacitor")) == "OK 90nF..110nF"
   })
 }
 
@@ -82,7 +128,7 @@ test "only a buyer with room hears of pairs, and a withdrawal takes all of an of
       == "OK\nMATCH n acme/c {details_of_4k7}\nREADY n"
 
     details = "series worst=4.653k..4.747k value=2.2k,2.5k size=0603,0603 buy=10000,10000"
-    expect send("roomy", need_line("n", "4k6..4k8") + " pairs=yes")
+    expect send("roomy", need_line("n", "4k6..4k8", "pairs=yes"))
       == "OK\nMATCH n acme/c {details_of_4k7}\nMATCH n acme/a+acme/b {details}\nREADY n"
 
     publish("bolt", "b", "2500")
@@ -104,7 +150,7 @@ test "when both offers of a pair are withdrawn at once, the pair is withdrawn on
   with_server(() => {
     publish("acme", "a", "2k2")
     publish("bolt", "a", "2k5")
-    expect send("buyer", need_line("n", "4k6..4k8") + " pairs=yes").contains("acme/a+bolt/a")
+    expect send("buyer", need_line("n", "4k6..4k8", "pairs=yes")).contains("acme/a+bolt/a")
     replies = simulate(only: [], () => tasks.map(["acme", "bolt"], who => send(who, "WITHDRAW a")))
     expect replies == ["OK", "OK"]
     expect send("buyer", "PING") == "GONE n acme/a+bolt/a\nOK"
@@ -321,32 +367,26 @@ test "a buyer who stops reading holds up nobody, and catches up later" {
   with_server(() => {
     // Every two of these make a pair, which is more than the connection can hold.
     for i in 0..60 { publish("acme", "{i}", "2350") }
-    expect send("slow", need_line("n", "4k6..4k8")) == "OK\nREADY n"
-    _ = write_bytes("slow", need_line("pairs", "4k6..4k8") + " pairs=yes\n", 0s)
+    first = send("slow", need_line("n", "4k6..4k8"))
+    expect first == "OK\nREADY n"
+    _ = write_bytes("slow", need_line("pairs", "4k6..4k8", "pairs=yes") + "\n", 0s)
 
     for i in 1..60 { expect send("acme", "WITHDRAW {i}") == "OK" }
     publish("acme", "last", "4k7")
     expect send("quick", need_line("n", "4k6..4k8"))
       == "OK\nMATCH n acme/last {details_of_4k7}\nREADY n"
 
-    var held = Set<Text>()
-    for line in receive("slow").lines() {
-      match line.words().list() {
-        ["MATCH", need, name, ..] => expect held.add("{need} {name}")
-        ["GONE", need, name] => expect held.swap_remove("{need} {name}")
-        else => expect line is "OK" | "READY pairs"
-      }
-    }
-
-    expect held.keys().sorted() == ["n acme/last", "pairs acme/0*2", "pairs acme/last"]
+    var slow = Buyer(["n", "pairs"])
+    slow.hear("{first}\n{receive("slow")}")
+    expect slow.matches("n") == ["acme/last"] and slow.matches("pairs") == ["acme/0*2", "acme/last"]
   })
 }
 
 test "the time that a search waits for its reader isn't taken from other searches" {
   with_server(() => {
     for i in 0..60 { publish("acme", "{i}", "2350") }
-    expect send("quick", need_line("n", "990R..1k1") + " best=1") == "OK\nREADY n"
-    _ = write_bytes("slow", need_line("pairs", "4k6..4k8") + " pairs=yes\n", 0s)
+    expect send("quick", need_line("n", "990R..1k1", "best=1")) == "OK\nREADY n"
+    _ = write_bytes("slow", need_line("pairs", "4k6..4k8", "pairs=yes") + "\n", 0s)
     wait(30s)
     publish("acme", "other", "1G")
     expect receive("slow").ends_with("READY pairs")
@@ -438,14 +478,8 @@ test "a shutdown doesn't wait for an idle client" {
   })
 }
 
-fn small_offer(id: Str, part: Str) -> Text {
-  "OFFER {id} {part} size=0603 volts=50 pack=100 stock=10000"
-}
-
-fn small_need(id: Str, part: Str) -> Text { "NEED {id} {part} size=0603 volts=25 qty=100" }
-
 fn offer_ten_ohms() {
-  expect send("acme", small_offer("ten", "resistor 10 tol=1%")) == "OK 9.9R..10.1R"
+  expect send("acme", offer_line("ten", "10", "pack=100")) == "OK 9.9R..10.1R"
 }
 
 const match_of_ten = "acme/ten single worst=9.9R..10.1R value=10R size=0603"
@@ -453,7 +487,7 @@ const match_of_ten = "acme/ten single worst=9.9R..10.1R value=10R size=0603"
 test "a buyer isn't told that a match is gone while its offer stands" {
   with_server(() => {
     offer_ten_ohms()
-    expect send("buyer", "NEED e resistor 9..11 size=0603 volts=25 qty=7777")
+    expect send("buyer", need_line("e", "9..11", "qty=7777"))
       == "OK\nMATCH e {match_of_ten} buy=7800\nREADY e"
     expect send("buyer", "PING") == "OK"
   })
@@ -463,16 +497,16 @@ test "a buyer isn't told that a match is gone while its offer stands" {
 
 test "a buyer's blank lines get no reply, and it keeps its needs" {
   with_server(() => {
-    expect send("buyer", need_of_4k7("n", "qty=100")) == "OK\nREADY n"
+    expect send("buyer", need_line("n", "4k6..4k8", "qty=100")) == "OK\nREADY n"
     expect send("buyer", "\n\r\n  \t\nPING") == "OK"
-    offer_at("acme", "a", "4k7", fifty_packs)
+    publish("acme", "a", "4k7", fifty_packs)
     expect receive("buyer") == "MATCH n acme/a {single_4k7} buy=100"
   })
 }
 
 test "a supplier's list goes on after a gap" {
   with_server(() => {
-    offer = "OFFER a resistor 4k7 tol=1% size=0603 volts=50 {fifty_packs}"
+    offer = offer_line("a", "4k7")
     list = "\nSUPPLIER acme-0123456789abcdef\n{offer}\n\n\nWITHDRAW a\n\nOFFERS"
     expect send("file", list) == "OK acme\nOK 4.653k..4.747k\nOK\nOK 0"
 
@@ -535,13 +569,12 @@ test "a range is refused if its high end's prefix may be meant for the low end t
   with_server(() => {
     offer_ten_ohms()
     for range in ["4.6..4.8k", "100..470k", "900..1k1", "4,600..4.8kohm", "0.001..5m"] {
-      expect send("buyer", small_need("a", "resistor {range}")) == "ERR bad range"
+      expect send("buyer", need_line("a", range)) == "ERR bad range"
     }
 
-    expect send("buyer", small_need("a", "resistor 4.6k..4.8k")) == "OK\nREADY a"
+    expect send("buyer", need_line("a", "4.6k..4.8k")) == "OK\nREADY a"
     for range in ["4.6R..4.8k", "4R6..4k8", "9ohm..1k", "0..4k7", "9..4800", "9..22R", "9..10R5"] {
-      expect send("buyer", small_need("b", "resistor {range}"))
-        == "OK\nMATCH b {match_of_ten} buy=100\nREADY b"
+      expect send("buyer", need_line("b", range)) == "OK\nMATCH b {match_of_ten} buy=6000\nREADY b"
       expect send("buyer", "CANCEL b") == "OK"
     }
   })
@@ -555,19 +588,17 @@ test "MOHM is refused, since a list in capitals may mean milliohms" {
       ("10mOHM", "OK 9.9mR..10.1mR"),
       ("10KOHM", "OK 9.9k..10.1k"),
     ] {
-      for value in values.words() {
-        expect send("acme", small_offer("m", "resistor {value} tol=1%")) == reply
-      }
+      for value in values.words() { expect send("acme", offer_line("m", value)) == reply }
     }
 
-    expect send("acme", small_offer("m", "resistor 100M tol=1MOHM")) == "ERR bad tol"
+    expect send("acme", offer_line("m", "100M", "tol=1MOHM")) == "ERR bad tol"
     for range in ["1M..10MOHM", "1MOHM..10M"] {
-      expect send("buyer", small_need("c", "resistor {range}")) == "ERR bad range"
+      expect send("buyer", need_line("c", range)) == "ERR bad range"
     }
 
     // What was refused changed nothing.
-    expect send("buyer", small_need("c", "resistor 0..4G"))
-      == "OK\nMATCH c acme/m single worst=9.9k..10.1k value=10k size=0603 buy=100\nREADY c"
+    expect send("buyer", need_line("c", "0..4G"))
+      == "OK\nMATCH c acme/m single worst=9.9k..10.1k value=10k size=0603 buy=10000\nREADY c"
   })
 }
 
@@ -580,61 +611,53 @@ test "mf and a lone f are refused, since they may mean microfarads and femtofara
       ("1uf", "OK 990nF..1.01uF"),
     ] {
       for value in values.words() {
-        expect send("acme", small_offer("big", "capacitor {value} tol=1%")) == reply
+        expect send("acme", offer_line("big", value, kind: "capacitor")) == reply
       }
     }
 
     for tolerance in ["1mf", "1f", "+1mf/-1%", "+1%/-1f"] {
-      expect send("acme", small_offer("big", "capacitor 2F tol={tolerance}")) == "ERR bad tol"
+      expect send("acme", offer_line("big", "2F", "tol={tolerance}", kind: "capacitor"))
+        == "ERR bad tol"
     }
 
     for range in ["1u..1mf", "1mf..1F", "1u..1f"] {
-      expect send("buyer", small_need("c", "capacitor {range}")) == "ERR bad range"
+      expect send("buyer", need_line("c", range, kind: "capacitor")) == "ERR bad range"
     }
   })
 }
 
 test "a capacitor's range may start at a bare zero, and has no other bare number" {
   with_server(() => {
-    expect send("acme", small_offer("cap", "capacitor 47nf tol=10%")) == "OK 42.3nF..51.7nF"
-    details = "single worst=42.3nF..51.7nF value=47nF size=0603 buy=100"
+    expect send("acme", offer_line("cap", "47nf", "tol=10%", kind: "capacitor"))
+      == "OK 42.3nF..51.7nF"
+    details = "single worst=42.3nF..51.7nF value=47nF size=0603 buy=10000"
     for range in ["0..100n", "0.0..0.1u"] {
-      expect send("buyer", small_need("c", "capacitor {range}"))
+      expect send("buyer", need_line("c", range, kind: "capacitor"))
         == "OK\nMATCH c acme/cap {details}\nREADY c"
       expect send("buyer", "CANCEL c") == "OK"
     }
 
     for range in ["40..100n", "0..104", "0..0", "0...1u", "..100n"] {
-      expect send("buyer", small_need("d", "capacitor {range}")) == "ERR bad range"
+      expect send("buyer", need_line("d", range, kind: "capacitor")) == "ERR bad range"
     }
   })
 }
 
 // ## Prices
 
-// Offers a 1% resistor on these terms, and expects it to be accepted.
-fn offer_at(supplier: Str, id: Str, value: Str, terms: Str) {
-  line = "OFFER {id} resistor {value} tol=1% size=0603 volts=50 {terms}"
-  expect send(supplier, line).starts_with("OK ")
-}
-
-fn need_of_4k7(id: Str, terms: Str) -> Text {
-  "NEED {id} resistor 4k6..4k8 size=0603 volts=25 {terms}"
-}
-
 const single_4k7 = "single worst=4.653k..4.747k value=4.7k size=0603"
 const two_prices = "price=0.01,1000:0.004"
 
 test "a buyer is quoted the cheapest packs that cover its need, and the fewest of equal cost" {
   with_server(() => {
-    offer_at("acme", "a", "4k7", "pack=100 stock=5000 {two_prices}")
+    publish("acme", "a", "4k7", "pack=100 stock=5000 {two_prices}")
     for (quantity, quote) in [
       (250, "buy=300 cost=3.00"),
       (400, "buy=400 cost=4.00"),
       (1001, "buy=1100 cost=4.40"),
       (401, "buy=1000 cost=4.00"),
     ] {
-      expect send("buyer", need_of_4k7("p", "qty={quantity}"))
+      expect send("buyer", need_line("p", "4k6..4k8", "qty={quantity}"))
         == "OK\nMATCH p acme/a {single_4k7} {quote}\nREADY p"
       expect send("buyer", "CANCEL p") == "OK"
     }
@@ -643,8 +666,8 @@ test "a buyer is quoted the cheapest packs that cover its need, and the fewest o
 
 test "a break counts only if its packs are in stock, and respelling a price isn't a change" {
   with_server(() => {
-    offer_at("acme", "a", "4k7", "pack=100 stock=5000 {two_prices}")
-    _ = send("buyer", need_of_4k7("p", "qty=401"))
+    publish("acme", "a", "4k7", "pack=100 stock=5000 {two_prices}")
+    _ = send("buyer", need_line("p", "4k6..4k8", "qty=401"))
     replaced = "GONE p acme/a\nMATCH p acme/a {single_4k7}"
     for (terms, heard) in [
       ("stock=1199 {two_prices}", "{replaced} buy=600 cost=6.00"),
@@ -652,7 +675,7 @@ test "a break counts only if its packs are in stock, and respelling a price isn'
       ("stock=1200 price=0.0100,1000:0.004000", ""),
       ("stock=1200", "{replaced} buy=600"),
     ] {
-      offer_at("acme", "a", "4k7", "pack=300 {terms}")
+      publish("acme", "a", "4k7", "pack=300 {terms}")
       expect receive("buyer") == heard
     }
   })
@@ -660,13 +683,13 @@ test "a break counts only if its packs are in stock, and respelling a price isn'
 
 test "an offer with a bad price changes nothing" {
   with_server(() => {
-    offer_at("acme", "a", "4k7", "pack=100 stock=5000")
-    _ = send("buyer", need_of_4k7("p", "qty=401"))
+    publish("acme", "a", "4k7", "pack=100 stock=5000")
+    _ = send("buyer", need_line("p", "4k6..4k8", "qty=401"))
     eleven_breaks = "1" + List.filled_by(11, i => ",{i + 2}:1").join("")
     others = "0 .5 1. 0,01 $1 0.0000001 1000000.01 100:0.01 0.01,1:0.005 0.01,100:0"
       + " 0.01,100:0.005,100:0.004 0.01,500:0.005,100:0.004"
     for price in ["", eleven_breaks] + others.words().map(word => "{word}") {
-      expect send("acme", "{offer_line("a", "4k7")} price={price}") == "ERR bad price"
+      expect send("acme", offer_line("a", "4k7", "price={price}")) == "ERR bad price"
     }
 
     expect receive("buyer") == ""
@@ -675,10 +698,10 @@ test "an offer with a bad price changes nothing" {
 
 test "prices survive a power failure" {
   with_server(() => {
-    offer_at("acme", "a", "4k7", "pack=100 stock=5000 {two_prices}")
+    publish("acme", "a", "4k7", "pack=100 stock=5000 {two_prices}")
     power_loss()
     start([])
-    expect send("buyer", need_of_4k7("p", "qty=401"))
+    expect send("buyer", need_line("p", "4k6..4k8", "qty=401"))
       == "OK\nMATCH p acme/a {single_4k7} buy=1000 cost=4.00\nREADY p"
   })
 }
@@ -688,11 +711,11 @@ test "prices survive a power failure" {
 test "a shortlist's size is from 1 to 20" {
   with_server(() => {
     for size in ["0", "21", "two", ""] {
-      expect send("buyer", need_of_4k7("n", "qty=1 best={size}")) == "ERR bad best"
+      expect send("buyer", need_line("n", "4k6..4k8", "qty=1 best={size}")) == "ERR bad best"
     }
 
     for size in ["1", "20"] {
-      expect send("buyer", need_of_4k7(size, "qty=1 best={size}")) == "OK\nREADY {size}"
+      expect send("buyer", need_line(size, "4k6..4k8", "qty=1 best={size}")) == "OK\nREADY {size}"
     }
   })
 }
@@ -700,11 +723,11 @@ test "a shortlist's size is from 1 to 20" {
 const ten_packs = "pack=100 stock=1000"
 
 fn offer_five_parts() {
-  offer_at("acme", "a", "4k7", "{ten_packs} price=0.02")
-  offer_at("bolt", "b", "4k7", "{ten_packs} price=0.01")
-  offer_at("acme", "c", "4k7", ten_packs)
-  offer_at("acme", "h", "2k35", "{ten_packs} price=0.006,200:0.005")
-  offer_at("bolt", "k", "2k37", "{ten_packs} price=0.007")
+  publish("acme", "a", "4k7", "{ten_packs} price=0.02")
+  publish("bolt", "b", "4k7", "{ten_packs} price=0.01")
+  publish("acme", "c", "4k7", ten_packs)
+  publish("acme", "h", "2k35", "{ten_packs} price=0.006,200:0.005")
+  publish("bolt", "k", "2k37", "{ten_packs} price=0.007")
 }
 
 fn one_pack(name: Str, cost: Str) -> Text { "{name} {single_4k7} buy=100 cost={cost}" }
@@ -730,9 +753,10 @@ test "a shortlist has the best matches in rank order, or all of them if there ar
       "acme/c {single_4k7} buy=100",
     ]
 
-    expect send("buyer", need_of_4k7("w", "qty=100 pairs=yes best=20")) == first_list("w", ranked)
+    expect send("buyer", need_line("w", "4k6..4k8", "qty=100 pairs=yes best=20"))
+      == first_list("w", ranked)
     expect send("buyer", "CANCEL w") == "OK"
-    expect send("buyer", need_of_4k7("t", "qty=100 pairs=yes best=3"))
+    expect send("buyer", need_line("t", "4k6..4k8", "qty=100 pairs=yes best=3"))
       == first_list("t", ranked[..3])
   })
 }
@@ -740,14 +764,14 @@ test "a shortlist has the best matches in rank order, or all of them if there ar
 test "a shortlist follows offers as they come and go, and is the same after a crash" {
   with_server(() => {
     offer_five_parts()
-    subscribe = need_of_4k7("t", "qty=100 pairs=yes best=3")
+    subscribe = need_line("t", "4k6..4k8", "qty=100 pairs=yes best=3")
     _ = send("buyer", subscribe)
     for (id, price, heard) in [
       ("d", "0.009", "OUTBID t acme/h+bolt/k\nMATCH t {one_pack("bolt/d", "0.90")}\nREADY t"),
       ("e", "0.01", "OUTBID t acme/h*2\nMATCH t {one_pack("bolt/e", "1.00")}\nREADY t"),
       ("f", "0.01", ""),
     ] {
-      offer_at("bolt", id, "4k7", "{ten_packs} price={price}")
+      publish("bolt", id, "4k7", "{ten_packs} price={price}")
       expect receive("buyer") == heard
     }
 
@@ -760,7 +784,7 @@ test "a shortlist follows offers as they come and go, and is the same after a cr
       expect receive("buyer") == heard
     }
 
-    offer_at("bolt", "b", "4k7", "{ten_packs} price=0.03")
+    publish("bolt", "b", "4k7", "{ten_packs} price=0.03")
     expect receive("buyer") == "GONE t bolt/b\nMATCH t {one_pack("acme/a", "2.00")}\nREADY t"
 
     power_loss()
@@ -773,11 +797,11 @@ test "a shortlist follows offers as they come and go, and is the same after a cr
 test "the least and greatest costs are exact, and READY comes even if a GONE has no replacement" {
   with_server(() => {
     offer_five_parts()
-    offer_at("acme", "z", "4k7", "pack=1 stock=1000000000000 price=0.000001,8:999999.999999")
-    expect send("buyer", need_of_4k7("u", "qty=7 best=1"))
+    publish("acme", "z", "4k7", "pack=1 stock=1000000000000 price=0.000001,8:999999.999999")
+    expect send("buyer", need_line("u", "4k6..4k8", "qty=7 best=1"))
       == first_list("u", ["acme/z {single_4k7} buy=7 cost=0.000007"])
     expect send("buyer", "CANCEL u") == "OK"
-    expect send("buyer", need_of_4k7("v", "qty=1000000000000 best=1"))
+    expect send("buyer", need_line("v", "4k6..4k8", "qty=1000000000000 best=1"))
       == first_list("v", ["acme/z {single_4k7} buy=1000000000000 cost=999999999999000000.00"])
 
     expect send("acme", "WITHDRAW z") == "OK"
@@ -785,37 +809,25 @@ test "the least and greatest costs are exact, and READY comes even if a GONE has
   })
 }
 
-// Follows a shortlist's lines, and returns the names that are held after them.
-fn held_after(lines: Str, size: Int) -> List<Text> {
-  var held = Set<Text>()
-  for line in lines.lines() {
-    match line.words().list() {
-      ["MATCH", _, name, ..] => expect held.add(name) and held.size <= size
-      ["GONE" | "OUTBID", _, name] => expect held.swap_remove(name)
-      else => expect line is "OK" | "READY t"
-    }
-  }
-
-  held.keys().sorted()
-}
-
 test "each buyer ends with the best when suppliers and buyers all act at once" {
   with_server(() => {
     offer_five_parts()
-    subscribe = need_of_4k7("t", "qty=100 pairs=yes best=2")
+    subscribe = need_line("t", "4k6..4k8", "qty=100 pairs=yes best=2")
     early = send("early", subscribe)
     (late, _, _) = simulate(
       only: [],
       () => tasks.all(
         () => send("late", subscribe),
-        () => offer_at("acme", "d", "4k7", "{ten_packs} price=0.009"),
+        () => publish("acme", "d", "4k7", "{ten_packs} price=0.009"),
         () => expect send("bolt", "WITHDRAW b") == "OK",
       ),
     )
 
-    for (buyer, first) in [("early", early), ("late", late)] {
-      heard = "{first}\n{receive(buyer)}".trim_end()
-      expect heard.ends_with("READY t") and held_after(heard, 2) == ["acme/d", "acme/h*2"]
+    for (connection, first) in [("early", early), ("late", late)] {
+      heard = "{first}\n{receive(connection)}".trim_end()
+      var buyer = Buyer(["t"], best: 2)
+      buyer.hear(heard)
+      expect heard.ends_with("READY t") and buyer.matches("t") == ["acme/d", "acme/h*2"]
     }
   })
 }
@@ -826,9 +838,9 @@ const fifty_packs = "pack=100 stock=5000"
 
 test "a buyer who needs fewer than the minimum is quoted the minimum" {
   with_server(() => {
-    offer_at("acme", "a", "4k7", "{fifty_packs} min=500")
+    publish("acme", "a", "4k7", "{fifty_packs} min=500")
     for (quantity, pieces) in [(501, 600), (500, 500), (250, 500)] {
-      expect send("buyer", need_of_4k7("p", "qty={quantity}"))
+      expect send("buyer", need_line("p", "4k6..4k8", "qty={quantity}"))
         == "OK\nMATCH p acme/a {single_4k7} buy={pieces}\nREADY p"
       expect send("buyer", "CANCEL p") == "OK"
     }
@@ -839,8 +851,8 @@ const a_is_replaced = "GONE p acme/a\nMATCH p acme/a {single_4k7}"
 
 test "changing a minimum replaces the offer even if the quote is the same, and min=1 is none" {
   with_server(() => {
-    offer_at("acme", "a", "4k7", "{fifty_packs} min=500")
-    _ = send("buyer", need_of_4k7("p", "qty=250"))
+    publish("acme", "a", "4k7", "{fifty_packs} min=500")
+    _ = send("buyer", need_line("p", "4k6..4k8", "qty=250"))
     for (terms, heard) in [
       ("min=800", "{a_is_replaced} buy=800"),
       ("min=1", "{a_is_replaced} buy=300"),
@@ -848,7 +860,7 @@ test "changing a minimum replaces the offer even if the quote is the same, and m
       ("min=200", "{a_is_replaced} buy=300"),
       ("min=5001", "GONE p acme/a"),
     ] {
-      offer_at("acme", "a", "4k7", "{fifty_packs} {terms}")
+      publish("acme", "a", "4k7", "{fifty_packs} {terms}")
       expect receive("buyer") == heard
     }
 
@@ -858,14 +870,14 @@ test "changing a minimum replaces the offer even if the quote is the same, and m
 
 test "a priced offer is quoted at its cheapest from the minimum up" {
   with_server(() => {
-    offer_at("acme", "a", "4k7", "{fifty_packs} min=200")
-    _ = send("buyer", need_of_4k7("p", "qty=250"))
+    publish("acme", "a", "4k7", "{fifty_packs} min=200")
+    _ = send("buyer", need_line("p", "4k6..4k8", "qty=250"))
     for (minimum, quote) in [
       (400, "buy=400 cost=4.00"),
       (500, "buy=1000 cost=4.00"),
       (1200, "buy=1200 cost=4.80"),
     ] {
-      offer_at("acme", "a", "4k7", "{fifty_packs} {two_prices} min={minimum}")
+      publish("acme", "a", "4k7", "{fifty_packs} {two_prices} min={minimum}")
       expect receive("buyer") == "{a_is_replaced} {quote}"
     }
   })
@@ -873,17 +885,17 @@ test "a priced offer is quoted at its cheapest from the minimum up" {
 
 test "a shortlist goes by the cost of what's bought, and minimums survive a crash" {
   with_server(() => {
-    offer_at("acme", "h", "2k35", "{fifty_packs} price=0.005 min=300")
-    offer_at("bolt", "k", "2k37", "{fifty_packs} price=0.007")
+    publish("acme", "h", "2k35", "{fifty_packs} price=0.005 min=300")
+    publish("bolt", "k", "2k37", "{fifty_packs} price=0.007")
     h_twice = "acme/h*2 series worst=4.653k..4.747k value=2.35k size=0603 buy=300 cost=1.50"
     mixed = "acme/h+bolt/k series worst=4.6728k..4.7672k value=2.35k,2.37k size=0603,0603"
-    subscribe = need_of_4k7("t", "qty=100 pairs=yes best=3")
+    subscribe = need_line("t", "4k6..4k8", "qty=100 pairs=yes best=3")
     expect send("buyer", subscribe)
       == first_list("t", [two_of_k, h_twice, "{mixed} buy=300,100 cost=2.20"])
 
-    offer_at("bolt", "b", "4k7", "{fifty_packs} price=0.001 min=3000")
+    publish("bolt", "b", "4k7", "{fifty_packs} price=0.001 min=3000")
     expect receive("buyer") == ""
-    offer_at("bolt", "b", "4k7", "{fifty_packs} price=0.001 min=1000")
+    publish("bolt", "b", "4k7", "{fifty_packs} price=0.001 min=1000")
     b_alone = "bolt/b {single_4k7} buy=1000 cost=1.00"
     expect receive("buyer") == "OUTBID t acme/h+bolt/k\nMATCH t {b_alone}\nREADY t"
 
@@ -895,11 +907,10 @@ test "a shortlist goes by the cost of what's bought, and minimums survive a cras
 
 test "an offer with a bad minimum changes nothing" {
   with_server(() => {
-    offer_at("acme", "a", "4k7", "{fifty_packs} min=200")
-    _ = send("buyer", need_of_4k7("p", "qty=250"))
-    line = "OFFER a resistor 4k7 tol=1% size=0603 volts=50 {fifty_packs}"
+    publish("acme", "a", "4k7", "{fifty_packs} min=200")
+    _ = send("buyer", need_line("p", "4k6..4k8", "qty=250"))
     for minimum in ["", "0", "-5", "2.5", "1k", "1000000000001"] {
-      expect send("acme", "{line} min={minimum}") == "ERR bad min"
+      expect send("acme", offer_line("a", "4k7", "{fifty_packs} min={minimum}")) == "ERR bad min"
     }
 
     expect receive("buyer") == ""
@@ -1010,21 +1021,13 @@ test "however buyers come and go, they get all but an eighth of the room, and a 
   room: RoomSize,
   visits: Visits,
 ) {
-  limits = listener.Options { ..talk.options, max_connections: room }
-  scenarios.run(
-    () => {
-      run_broker(limits) catch _ { return 1 }
-      0
-    },
-    settings: ["--listen", "127.0.0.1:8090", suppliers],
-    () => {
-      var audience = Audience { places: room * 7 / 8 }
-      for visit in [:arrive(20)] + visits + [:arrive(20)] {
-        audience.visit(visit)
-        audience.supply()
-      }
-    },
-  )
+  with_limits(listener.Options { ..talk.options, max_connections: room }, () => {
+    var audience = Audience { places: room * 7 / 8 }
+    for visit in [:arrive(20)] + visits + [:arrive(20)] {
+      audience.visit(visit)
+      audience.supply()
+    }
+  })
 }
 
 // ## Buyers who want other parts
@@ -1036,37 +1039,28 @@ data Bystander { reason: Unwanted, has_room: Bool, has_shortlist: Bool }
 type Bystanders = List<Bystander> where it.size <= 10
 
 // It has no use for a 4k7 resistor from `offer_line`, alone or in a pair.
-fn Bystander.need_line(self) -> Text {
-  part = match @reason {
-    :kind => "capacitor 90n..110n size=0603 volts=50 qty=1"
-    :size => "resistor 4k6..4k8 size=0402,0805 volts=50 qty=1"
-    :voltage => "resistor 4k6..4k8 size=0603 volts=100 qty=1"
-    :quantity => "resistor 4k6..4k8 size=0603 volts=50 qty=20001"
-    :range => "resistor 4k69..4k71 size=0603 volts=50 qty=1"
+fn Bystander.request(self) -> Text {
+  terms =
+    "pairs={if @has_room { "yes" } else { "no" }}{if @has_shortlist { " best=5" } else { "" }}"
+  match @reason {
+    :kind => need_line("n", "90n..110n", terms, "capacitor")
+    :size => need_line("n", "4k6..4k8", "size=0402,0805 {terms}")
+    :voltage => need_line("n", "4k6..4k8", "volts=100 {terms}")
+    :quantity => need_line("n", "4k6..4k8", "qty=20001 {terms}")
+    :range => need_line("n", "4k69..4k71", terms)
   }
-
-  pairs = if @has_room { "yes" } else { "no" }
-  "NEED n {part} pairs={pairs}{if @has_shortlist { " best=5" } else { "" }}"
 }
 
 test "a change costs no step for any buyer who has no use for the part" (buyers: Bystanders) {
-  scenarios.run(
-    // Unlike main, this shares the test's Pace.
-    () => {
-      run_broker(talk.options) catch _ { return 1 }
-      0
-    },
-    settings: ["--listen", "127.0.0.1:8090", suppliers],
-    () => {
-      sign_in("acme", "acme")
-      for at, buyer in buyers { expect send("buyer{at}", buyer.need_line()) == "OK\nREADY n" }
-      before = Pace.steps()
-      for value in ["4k7", "4k71"] { publish("acme", "a", value) }
-      expect send("acme", "WITHDRAW a") == "OK"
-      wait(1s)
-      expect Pace.steps() == before
-    },
-  )
+  with_limits(talk.options, () => {
+    sign_in("acme", "acme")
+    for at, buyer in buyers { expect send("buyer{at}", buyer.request()) == "OK\nREADY n" }
+    before = Pace.steps()
+    for value in ["4k7", "4k71"] { publish("acme", "a", value) }
+    expect send("acme", "WITHDRAW a") == "OK"
+    wait(1s)
+    expect Pace.steps() == before
+  })
 }
 
 // ## The whole broker against a plain list
@@ -1117,41 +1111,31 @@ fn match_names(listed: [Listed]) -> List<Text> {
   names.sorted()
 }
 
-fn hear(edit held: Set<Text>, lines: Str) {
-  for line in lines.lines() {
-    match line.words().list() {
-      ["MATCH", "n", name, ..] => expect held.add(name)
-      ["GONE", "n", name] => expect held.swap_remove(name)
-      else => expect line is "OK" | "READY n"
-    }
-  }
-}
-
 test "a buyer holds the matches of a plain list, while suppliers race and the power fails" (
   rounds: Rounds,
 ) {
   with_server(() => {
-    subscribe = need_line("n", "4k6..4k8") + " pairs=yes"
-    var listed = List<Listed>(), held = Set<Text>()
-    hear(edit held, send("buyer", subscribe))
+    subscribe = need_line("n", "4k6..4k8", "pairs=yes")
+    var listed = List<Listed>(), buyer = Buyer(["n"])
+    buyer.hear(send("buyer", subscribe))
     for round in rounds {
       match round {
         :at_once(acme, bolt) => {
           replies = tasks.all(() => send("acme", acme.line()), () => send("bolt", bolt.line()))
           expect replies == (acme.apply(:acme, edit listed), bolt.apply(:bolt, edit listed))
-          hear(edit held, send("buyer", "PING"))
+          buyer.hear(send("buyer", "PING"))
         }
         :power_failure => {
           power_loss()
           start([])
           for name in ["acme", "bolt", "buyer"] { close(name) }
           for name in ["acme", "bolt"] { sign_in(name, name) }
-          held.clear()
-          hear(edit held, send("buyer", subscribe))
+          buyer = Buyer(["n"])
+          buyer.hear(send("buyer", subscribe))
         }
       }
 
-      expect held.map(name => sorted_name(name)).sorted() == match_names(listed)
+      expect buyer.matches("n").map(name => sorted_name(name)).sorted() == match_names(listed)
     }
   })
 }
