@@ -1,8 +1,10 @@
 // When a connection is closed, and which lines are skipped.
+import net
+import server/listener
 import server/scenarios { checkpoint, send_sigterm, wait, write_bytes }
 import ../main {
-  details_of_4k7, fifty_packs, need_line, offer_line, publish, receive, send, sign_in, single_4k7,
-  with_server,
+  details_of_4k7, fifty_packs, need_line, offer_line, publish, receive, send, sign_in, sign_in,
+  single_4k7, with_server,
 }
 
 with scenarios
@@ -32,6 +34,45 @@ test "a line that isn't a command closes the connection, and the lines after it 
   })
 }
 
+test "a byte-order mark or Latin-1 closes the connection, and changes nothing" {
+  with_server(() => {
+    marked = write_bytes("client", concat([[0xEF, 0xBB, 0xBF], "PING\n"]), 1s)
+    expect marked.bytes() == "ERR unknown\n" and marked.is_closed()
+
+    offer = offer_line("u", "1µF", "tol=10%", "capacitor")
+    in_latin_1 = write_bytes("acme", "{offer}\n".bytes.replace("µ", [0xB5]), 1s)
+    expect in_latin_1.bytes() == "ERR unknown\n" and in_latin_1.is_closed()
+
+    sign_in("again", "acme")
+    expect send("again", "OFFERS") == "OK 0"
+    expect send("again", offer) == "OK 900nF..1.1uF"
+  })
+}
+
+test "half a line is dropped after 30 s, even from a buyer" {
+  with_server(() => {
+    expect send("buyer", need_line("n", "4k6..4k8")) == "OK\nREADY n"
+    expect write_bytes("buyer", "PI", 29s).bytes() == ""
+    expect write_bytes("buyer", "", 2s).bytes() == "BYE idle\n"
+  })
+}
+
+test "a buyer with no room for pairs is answered in full if it closes its sending side" {
+  with_server(() => {
+    publish("acme", "a", "4k7")
+    socket = net.connect("127.0.0.1", scenarios.port)
+    var buyer = listener.wrap_outgoing(socket.id(), 10s)
+    buyer.send("{need_line("n", "4k6..4k8")}\n")
+    Net.shutdown(socket)
+
+    for line in ["OK", "MATCH n acme/a {details_of_4k7}", "READY n"] {
+      expect buyer.read_line(1_024) == line
+    }
+
+    expect buyer.read_line(1_024) fails :closed
+  })
+}
+
 test "a shutdown doesn't wait for an idle client" {
   with_server(() => {
     expect send("client", "OFFER") == "ERR bad arguments"
@@ -52,6 +93,14 @@ test "a buyer's blank lines get no reply, and it keeps its needs" {
     expect send("buyer", "\n\r\n  \t\nPING") == "OK"
     publish("acme", "a", "4k7", fifty_packs)
     expect receive("buyer") == "MATCH n acme/a {single_4k7} buy=100"
+  })
+}
+
+test "a blank line has the limit of any other" {
+  with_server(() => {
+    expect send("client", "{" ".repeat(1_024)}\nPING") == "OK"
+    reply = write_bytes("client", "{" ".repeat(1_025)}\n", 1s)
+    expect reply.bytes() == "BYE too-long\n" and reply.is_closed()
   })
 }
 

@@ -82,3 +82,20 @@ test "a capacitor's range may start at a bare zero, and has no other bare number
     }
   })
 }
+
+test "a marking code and a comma are read as plain numbers, and some data sheets' forms are refused" {
+  with_server(() => {
+    for (value, terms, reply) in [
+      ("472", "", "OK 467.28R..476.72R"),
+      ("4,700k", "", "OK 4.653M..4.747M"),
+      ("4E7", "", "ERR bad value"),
+      ("4k7", "tol=+80/-20%", "ERR bad tol"),
+      ("4k7", "size=6432M", "ERR bad size"),
+      ("4k7", "volts=50VDC", "ERR bad volts"),
+    ] {
+      expect send("acme", offer_line("a", value, terms)) == reply
+    }
+
+    expect send("buyer", need_line("n", "4k6..4k8", "qty=1,000")) == "ERR bad qty"
+  })
+}

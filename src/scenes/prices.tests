@@ -1,7 +1,7 @@
 // What a buyer is quoted from an offer that has prices.
 import server/scenarios { power_loss, start }
 import ../main {
-  need_line, offer_line, publish, receive, send, single_4k7, two_prices, with_server,
+  fifty_packs, need_line, offer_line, publish, receive, send, single_4k7, two_prices, with_server,
 }
 
 with scenarios
@@ -36,6 +36,16 @@ test "a break counts only if its packs are in stock, and respelling a price isn'
       publish("acme", "a", "4k7", "pack=300 {terms}")
       expect receive("buyer") == heard
     }
+  })
+}
+
+test "a pair's priced half is quoted at its cheapest, even if the pair has no cost" {
+  with_server(() => {
+    publish("acme", "h", "2k2", "{fifty_packs} {two_prices}")
+    publish("bolt", "k", "2k5", fifty_packs)
+    details = "series worst=4.653k..4.747k value=2.2k,2.5k size=0603,0603 buy=1000,500"
+    expect send("buyer", need_line("n", "4k6..4k8", "qty=401 pairs=yes"))
+      == "OK\nMATCH n acme/h+bolt/k {details}\nREADY n"
   })
 }
 

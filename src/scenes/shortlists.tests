@@ -106,6 +106,24 @@ test "the least and greatest costs are exact, and READY comes even if a GONE has
   })
 }
 
+test "a shortlist and a full list on one connection each get their own notices" {
+  with_server(() => {
+    publish("acme", "h", "2k35", fifty_packs)
+    pair = "acme/h*2 series worst=4.653k..4.747k value=2.35k size=0603 buy=200"
+    for (id, best) in [("n", ""), ("t", "best=1")] {
+      expect send("buyer", need_line(id, "4k6..4k8", "qty=100 pairs=yes {best}"))
+        == first_list(id, [pair])
+    }
+
+    publish("acme", "a", "4k7", fifty_packs)
+    single = "acme/a {single_4k7} buy=100"
+    expect receive("buyer") == "MATCH n {single}\nOUTBID t acme/h*2\nMATCH t {single}\nREADY t"
+
+    expect send("acme", "WITHDRAW h") == "OK"
+    expect send("buyer", "PING") == "GONE n acme/h*2\nOK"
+  })
+}
+
 test "each buyer ends with the best when suppliers and buyers all act at once" {
   with_server(() => {
     offer_five_parts()

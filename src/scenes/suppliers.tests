@@ -80,6 +80,17 @@ test "a wrong token closes the connection" {
   })
 }
 
+test "a supplier who's taken out of SUPPLIERS can't sign in, and is still quoted" {
+  with_server(() => {
+    publish("acme", "a", "4k7")
+    send_sigterm()
+    start(["SUPPLIERS=bolt:bolt-0123456789abcdef"])
+    expect send("after", "SUPPLIER acme-0123456789abcdef") == "ERR token"
+    expect send("buyer", need_line("n", "4k6..4k8"))
+      == "OK\nMATCH n acme/a {details_of_4k7}\nREADY n"
+  })
+}
+
 test "the broker doesn't start if a supplier's name could be misread in a reply" {
   with_server(() => {
     send_sigterm()
