@@ -6,7 +6,9 @@ import net
 import settings
 import tasks
 import server/listener { Connection }
-import ./broker { count_until, expect_line, start_broker, stop_broker, supply, token, with_client }
+import ./helpers/broker {
+  count_until, expect_line, start_broker, stop_broker, supply, token, with_client,
+}
 
 const offer_count = 100_000     // one supplier's quota
 const withdrawn_count = 12_000  // more than the store's history holds

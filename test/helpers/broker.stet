@@ -1,4 +1,4 @@
-// Starts the built broker, and talks to it, for the scripts in this folder.
+// Starts the built broker, and talks to it, for the scripts in test/ and slow/.
 import exec
 import net
 import tasks

@@ -4,7 +4,7 @@ import net
 import settings
 import tasks
 import server/listener { Connection }
-import ./broker { expect_line, start_broker, stop_broker, supply, with_client }
+import ./helpers/broker { expect_line, start_broker, stop_broker, supply, with_client }
 
 const offer_count = 100_000
 const dear_count = offer_count - 10

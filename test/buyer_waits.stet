@@ -3,8 +3,8 @@ import net
 import settings
 import tasks
 import server/listener
-import ./broker { bolt_token, token, with_client }
-import ./shortage {
+import ./helpers/broker { bolt_token, token, with_client }
+import ./helpers/shortage {
   Buyer, Sender, any_size, capacitor, expect_within, list_size, needs, resistor, with_fresh_broker,
 }
 

@@ -1,7 +1,7 @@
 // Runs the built broker on 100,000 offers with the largest minimums, after it has saved them.
 import settings
 import server/listener { Connection }
-import ./broker { expect_line, start_broker, stop_broker, supply, with_client }
+import ./helpers/broker { expect_line, start_broker, stop_broker, supply, with_client }
 
 const offer_count = 100_000
 const most_pieces = 1_000_000_000_000

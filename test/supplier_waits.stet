@@ -1,9 +1,9 @@
 // Times a supplier on the built broker, while buyers want other parts.
 //
 // The lists here are short and the limit is loose, since other scripts run beside this one.
-// slow/suppliers.stet has the full lists, and the limit that README.md gives.
+// slow/supplier_waits.stet has the full lists, and a tighter limit.
 import settings
-import ./bystanders { Trial }
+import ./helpers/bystanders { Trial }
 
 fn main() {
   port = settings.port("PORT") else panic("PORT isn't set")

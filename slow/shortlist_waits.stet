@@ -1,10 +1,12 @@
 // Times the built broker's shortlists while a supplier keeps replacing the best offers. It's
-// run like suppliers.stet.
+// run like supplier_waits.stet.
 import net
 import settings
 import tasks
-import /test/broker { token, with_client }
-import /test/shortage { Buyer, Sender, any_size, list_size, needs, resistor, with_fresh_broker }
+import /test/helpers/broker { token, with_client }
+import /test/helpers/shortage {
+  Buyer, Sender, any_size, list_size, needs, resistor, with_fresh_broker,
+}
 
 // All have the same price, so the oldest are the best, and a refresh replaces those first.
 fn offer(i: Int, stock: Int) -> Text { resistor(i, "tol=1% price=0.01", stock) }
