@@ -1,7 +1,7 @@
 // Runs the built broker on 100,000 offers with the largest minimums, after it has saved them.
-import settings
-import server/listener { Connection }
-import ./helpers/broker { expect_line, start_broker, stop_broker, supply, with_client }
+import ./helpers/broker { with_broker }
+import ./helpers/client { Client }
+import ./helpers/sender { Sender }
 
 const offer_count = 100_000
 const most_pieces = 1_000_000_000_000
@@ -14,41 +14,38 @@ fn offer_line(n: Int) -> Text {
 
 fn minimum_of(n: Int) -> Int { most_pieces + 1 - n }
 
-fn subscribe(edit buyer: Connection, range: Str, terms: Str) {
-  buyer.send("NEED n resistor {range} size=0603 volts=50 qty=1 {terms}\n")
-  expect_line(edit buyer, "OK")
+fn subscribe(range: Str, terms: Str) -> Client {
+  var buyer = Client()
+  buyer.ask("NEED n resistor {range} size=0603 volts=50 qty=1 {terms}", ["OK"])
+  buyer
 }
 
 // The next line has to be a match with this name, for just the minimum of offer n.
-fn expect_minimum(edit buyer: Connection, name: Str, n: Int) {
+fn expect_minimum(edit buyer: Client, name: Str, n: Int) {
   (start, end) = ("MATCH n {name} ", " buy={minimum_of(n)} cost={minimum_of(n)}000000.00")
-  line = buyer.read_line(1_024)
+  line = buyer.read_line()
   if not (line.starts_with(start) and line.ends_with(end)) {
-    panic("expected {start}…{end}, and got {line.utf8_lossy()}")
+    panic("expected {start}…{end}, and got {line}")
   }
 }
 
-fn check_every_single(edit buyer: Connection) {
-  subscribe(edit buyer, "0..1M", "pairs=no")
+fn check_every_single() {
+  var buyer = subscribe("0..1M", "pairs=no")
   for n in 1..=offer_count { expect_minimum(edit buyer, "acme/p{n}", n) }
-  expect_line(edit buyer, "READY n")
+  buyer.expect_lines(["READY n"])
 }
 
 // Of over two billion pairs, the best are two of the same part, since those meet only one minimum.
-fn check_shortlist(edit buyer: Connection) {
-  subscribe(edit buyer, "100k001..200k", "pairs=yes best=20")
+fn check_shortlist() {
+  var buyer = subscribe("100k001..200k", "pairs=yes best=20")
   for n in reverse offer_count - 19..=offer_count { expect_minimum(edit buyer, "acme/p{n}*2", n) }
-  expect_line(edit buyer, "READY n")
+  buyer.expect_lines(["READY n"])
 }
 
 fn main() {
-  port = settings.port("PORT") else panic("PORT isn't set")
-  first_broker = start_broker(port)
-  supply(port, offer_count, offer_line)
-  stop_broker(first_broker)
-
-  second_broker = start_broker(port)
-  with_client(port, check_every_single)
-  with_client(port, check_shortlist)
-  stop_broker(second_broker)
+  with_broker(run: () => Sender.in_bulk(:acme).send(offer_count, i => offer_line(i + 1)))
+  with_broker(run: () => {
+    check_every_single()
+    check_shortlist()
+  })
 }

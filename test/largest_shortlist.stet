@@ -1,10 +1,9 @@
 // Runs the built broker's shortlists on 100,000 priced offers, while a supplier keeps changing
 // them.
-import net
-import settings
 import tasks
-import server/listener { Connection }
-import ./helpers/broker { expect_line, start_broker, stop_broker, supply, with_client }
+import ./helpers/broker { with_broker }
+import ./helpers/client { Client }
+import ./helpers/sender { Sender, send_one }
 
 const offer_count = 100_000
 const dear_count = offer_count - 10
@@ -24,19 +23,17 @@ fn match_of(name: Str) -> Text { "MATCH n {name} series " }
 
 // Sends one PING after another until it has heard these lines, and nothing else. Returns how many
 // of them were answered before the first line.
-fn ping_until_heard(edit buyer: Connection, lines: [Text]) -> Int {
+fn ping_until_heard(edit buyer: Client, lines: [Text]) -> Int {
   var heard = 0, answered = 0
   deadline = Clock.monotonic() + 60s
   while heard < lines.size {
     if Clock.monotonic() > deadline { panic("there's still no {lines[heard]}") }
-    buyer.send("PING\n")
+    buyer.send("PING")
     loop {
-      line = buyer.read_line(1_024)
+      line = buyer.read_line()
       if line == "OK" { break }
       expected = lines.get(heard) else "OK"
-      if not line.starts_with(expected) {
-        panic("expected {expected}, and got {line.utf8_lossy()}")
-      }
+      if not line.starts_with(expected) { panic("expected {expected}, and got {line}") }
 
       heard += 1
     }
@@ -47,15 +44,17 @@ fn ping_until_heard(edit buyer: Connection, lines: [Text]) -> Int {
   answered
 }
 
-fn check_shortlist(port: net.Port, edit buyer: Connection) {
-  buyer.send("{wide_need}\n")
-  expect_line(edit buyer, "OK")
+fn check_shortlist() {
+  var buyer = Client()
+  buyer.ask(wide_need, ["OK"])
 
   // Another need on the connection doesn't wait for the search.
-  buyer.send("NEED quick resistor 100k..100k size=0603 volts=50 qty=10 best=1\nCANCEL quick\n")
-  for reply in ["OK", "MATCH quick acme/p100000 single", "READY quick", "OK"] {
-    expect_line(edit buyer, reply)
-  }
+  buyer.ask("NEED quick resistor 100k..100k size=0603 volts=50 qty=10 best=1\nCANCEL quick", [
+    "OK",
+    "MATCH quick acme/p100000 single",
+    "READY quick",
+    "OK",
+  ])
 
   best = [
     "acme/p100000*2",
@@ -71,36 +70,25 @@ fn check_shortlist(port: net.Port, edit buyer: Connection) {
   }
 
   // The GONEs don't wait for the search that replaces them.
-  supply(port, 1, _ => "WITHDRAW p99998")
-  buyer.send("PING\n")
-  for reply in ["GONE n {best[3]}", "GONE n {best[4]}", "OK"] { expect_line(edit buyer, reply) }
+  send_one(:acme, "WITHDRAW p99998")
+  buyer.ask("PING", ["GONE n {best[3]}", "GONE n {best[4]}", "OK"])
 
   next = ["acme/p99997+acme/p100000", "acme/p99997+acme/p99999"]
   _ = ping_until_heard(edit buyer, next.map(name => match_of(name)) + ["READY n"])
 }
 
-// Changes the stock of the dear offers, oldest first, until it's canceled.
-fn keep_changing(port: net.Port) {
-  var stock = 100
-  while not tasks.is_canceled() {
-    stock += 1
-    supply(port, dear_count, n => offer_line(n, stock)) catch e {
-      if not tasks.is_canceled() { panic("a change failed: {e}") }
-    }
-  }
-}
-
 fn main() {
-  port = settings.port("PORT") else panic("PORT isn't set")
-  server = start_broker(port)
-  supply(port, dear_count, n => offer_line(n, 100))
+  with_broker(run: () => {
+    acme = Sender.in_bulk(:acme)
+    acme.send(dear_count, i => offer_line(i + 1, 100))
 
-  // These go one at a time, since their order settles the ties.
-  for n in dear_count + 1..=offer_count { supply(port, 1, _ => offer_line(n, 100)) }
-  tasks.cancel_when(
-    () => with_client(port, buyer => check_shortlist(port, edit buyer)),
-    () => keep_changing(port),
-  )
+    // These go one at a time, since their order settles the ties.
+    for n in dear_count + 1..=offer_count { send_one(:acme, offer_line(n, 100)) }
 
-  stop_broker(server)
+    // Meanwhile, the stock of the dear offers keeps changing, oldest first.
+    tasks.cancel_when(
+      check_shortlist,
+      () => acme.keep_refreshing(dear_count, 101, (i, stock) => offer_line(i + 1, stock)),
+    )
+  })
 }

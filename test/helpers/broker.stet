@@ -1,16 +1,23 @@
-// Starts the built broker, and talks to it, for the scripts in test/ and slow/.
+// Starts and stops the built broker, for the scripts in test/ and slow/.
+//
+// A script starts in an empty folder, with the program's path in PROGRAM and a free port in PORT.
 import exec
 import net
-import tasks
-import server/listener { Connection }
+import settings
 
-pub const token: Literal = "0123456789abcdef"
-pub const bolt_token: Literal = "fedcba9876543210"
+// The suppliers that it knows.
+pub table Supplier | token: Literal {
+  acme             | "0123456789abcdef"
+  bolt             | "fedcba9876543210"
+}
 
-pub fn start_broker(port: net.Port, memory: Setting = "2G", folder: Str = "data") -> exec.Child {
+pub fn port() -> net.Port { settings.port("PORT") else panic("PORT isn't set") }
+
+pub fn start_broker(memory: Setting = "2G", folder: Str = "data") -> exec.Child {
   program = Env.get("PROGRAM") else panic("PROGRAM isn't set")
-  command = exec.any_program(program, ["--listen", "127.0.0.1:{port}", "--data", folder])
-  suppliers = exec.EnvVar { name: "SUPPLIERS", value: "acme:{token},bolt:{bolt_token}" }
+  command = exec.any_program(program, ["--listen", "127.0.0.1:{port()}", "--data", folder])
+  tokens: Setting = "acme:{Supplier.acme.token},bolt:{Supplier.bolt.token}"
+  suppliers = exec.EnvVar { name: "SUPPLIERS", value: tokens }
   limit = exec.EnvVar { name: "STET_MEMORY", value: memory }
   :started(broker) = exec.start(command, exec.Start { output: :pipe, settings: [suppliers, limit] })
     else panic("the broker didn't start")
@@ -22,33 +29,9 @@ pub fn stop_broker(broker: exec.Child) {
   if exec.stop(broker, :term, 10s) is not :exited(0) { panic("the broker didn't stop cleanly") }
 }
 
-pub fn with_client<E>(port: net.Port, talk: fn(edit Connection) fails E) {
-  socket = net.connect("127.0.0.1", port)
-  var client = listener.wrap_outgoing(socket.id(), 60s)
-  talk(edit client)
-}
-
-pub fn expect_line(edit client: Connection, start: Str) {
-  line = client.read_line(1_024)
-  if not line.starts_with(start) { panic("expected {start}, and got {line.utf8_lossy()}") }
-}
-
-// Reads through the next line that has this start, and returns how many came before it.
-pub fn count_until(edit client: Connection, start: Str) -> Int {
-  var count = 0
-  while not client.read_line(1_024).starts_with(start) { count += 1 }
-  count
-}
-
-// Sends the commands for 1 to `count` over many connections, so that the broker can batch its
-// syncs.
-pub fn supply(port: net.Port, count: Int, command: concurrent fn(Int) -> Text) {
-  tasks.each_index(100, first => with_client(port, client => {
-    client.send("SUPPLIER {token}\n")
-    expect_line(edit client, "OK acme")
-    for n in first + 1..=count by 100 {
-      client.send("{command(n)}\n")
-      expect_line(edit client, "OK")
-    }
-  }))
+// The broker has whatever an earlier one saved in that folder.
+pub fn with_broker<E>(memory: Setting = "2G", folder: Str = "data", run: fn() fails E) {
+  broker = start_broker(memory, folder)
+  run()
+  stop_broker(broker)
 }
