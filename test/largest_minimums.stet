@@ -2,21 +2,21 @@
 import ./helpers/broker { with_broker }
 import ./helpers/client { Client }
 import ./helpers/sender { Sender }
+import ./helpers/whole_ohms { offer_of_ohms, ratings }
 
 const offer_count = 100_000
 const most_pieces = 1_000_000_000_000
 
-// Offer n is exactly n ohms. All have the same price, so the last is the cheapest to buy from.
+// All have the same price, so the last is the cheapest to buy from.
 fn offer_line(n: Int) -> Text {
-  terms = "pack=1 stock={most_pieces} price=1000000 min={minimum_of(n)}"
-  "OFFER p{n} resistor {n} tol=0% size=0603 volts=50 {terms}"
+  offer_of_ohms(n, "pack=1 stock={most_pieces} price=1000000 min={minimum_of(n)}")
 }
 
 fn minimum_of(n: Int) -> Int { most_pieces + 1 - n }
 
 fn subscribe(range: Str, terms: Str) -> Client {
   var buyer = Client()
-  buyer.ask("NEED n resistor {range} size=0603 volts=50 qty=1 {terms}", ["OK"])
+  buyer.ask("NEED n resistor {range} {ratings} qty=1 {terms}", ["OK"])
   buyer
 }
 

@@ -4,20 +4,20 @@ import tasks
 import ./helpers/broker { with_broker }
 import ./helpers/client { Client }
 import ./helpers/sender { Sender, send_one }
+import ./helpers/whole_ohms { offer_of_ohms, ratings }
 
 const offer_count = 100_000
 const dear_count = offer_count - 10
 
-// Offer n is exactly n ohms. The newest are the cheapest, so each that's found beats all before it.
+// The newest are the cheapest, so each that's found beats all before it.
 // Each has every break that it may, and none that would pay for ten pieces.
 fn offer_line(n: Int, stock: Int) -> Text {
   breaks = List.filled_by(10, i => ",{1_000 * (i + 1)}:999999.999999").join("")
-  terms = "pack=10 stock={stock} price={offer_count + 1 - n}{breaks}"
-  "OFFER p{n} resistor {n} tol=0% size=0603 volts=50 {terms}"
+  offer_of_ohms(n, "pack=10 stock={stock} price={offer_count + 1 - n}{breaks}")
 }
 
 // It has over two billion pairs, and no singles.
-const wide_need = "NEED n resistor 100k001..200k size=0603 volts=50 qty=10 pairs=yes best=5"
+const wide_need = "NEED n resistor 100k001..200k {ratings} qty=10 pairs=yes best=5"
 
 fn match_of(name: Str) -> Text { "MATCH n {name} series " }
 
@@ -49,7 +49,7 @@ fn check_shortlist() {
   buyer.ask(wide_need, ["OK"])
 
   // Another need on the connection doesn't wait for the search.
-  buyer.ask("NEED quick resistor 100k..100k size=0603 volts=50 qty=10 best=1\nCANCEL quick", [
+  buyer.ask("NEED quick resistor 100k..100k {ratings} qty=10 best=1\nCANCEL quick", [
     "OK",
     "MATCH quick acme/p100000 single",
     "READY quick",
