@@ -3,7 +3,7 @@
 // A feed doesn't remember the matches that it has sent. It keeps the version of the catalog that
 // they came from, which is shared with the store, and works them out again when an offer is
 // withdrawn. So nothing queues up for a slow buyer, and no supplier waits for one.
-part feed_pairs, feed_shortlist, feed_terms
+part feed_full_list, feed_pairs, feed_shortlist, feed_terms
 
 import tasks
 import ./announcement { Announcement, announce }
@@ -11,7 +11,7 @@ import ./catalog { Catalog, Serial }
 import ./matching { Match, Need }
 import ./news { Edition }
 import ./parts { Name, Offer }
-import ./ranking { Serials }
+import ./ranking { ListSize, Serials }
 import ./rejection { Rejection }
 import ./search { Search }
 import ./seekers { Seeker }
@@ -30,26 +30,37 @@ pub type Notice =
   | outbid(need: Name, Match)
   | ready(need: Name)
 
-// Once it's past :new, the buyer holds every single match in the catalog that the feed has seen,
-// and every pair there whose two serials are at most `paired_through`. But if it has a shortlist,
-// it holds only what's on that.
-type Subscription {
-  need: Need,
-  stage: Stage = :new,
-  paired_through: Serial = 0,
-  has_had_pairs: Bool = false,  // Until it has, no withdrawal has any to take away.
-  revision: Int = 0,            // the catalog's, at its last turn
-  shortlist: Shortlist? = none,
-}
-  claim if @has_had_pairs { @stage is not :new and @shortlist is none }
+// A need wants either every match or only the best few.
+type Subscription = full(FullList) | short(Shortlist)
 
+// A need is new until its first turn, and ready from its first READY on.
 type Stage = new | searching | ready
+
+fn Subscription.need(self) -> read Need {
+  match self {
+    :full(list) => list.need
+    :short(list) => list.need
+  }
+}
+
+fn Subscription.is_new(self) -> Bool {
+  match self {
+    :full(list) => list.stage is :new
+    :short(list) => list.stage is :new
+  }
+}
+
+fn Subscription.is_done(self, catalog: Catalog) -> Bool {
+  match self {
+    :full(list) => list.is_done(catalog)
+    :short(list) => list.is_done(catalog)
+  }
+}
 
 pub type Feed {
   subscriptions: Map<Name, Subscription> = Map(),
   seen: Frozen<Catalog> = Frozen.of(Catalog()),
-  next_to_search: Int = 0,         // a position in `subscriptions`
-  losses: Map<Name, Int> = Map(),  // how many pairs each need has lost since its last turn
+  next_to_search: Int = 0,  // a position in `subscriptions`
 }
 
 pub fn Feed.new() -> Feed { Feed {} }
@@ -63,39 +74,42 @@ pub fn Feed.is_searching(self) -> Bool {
   // Once it hasn't, each need holds every match in the catalog, or else the best of them.
   claim if @is_valid() and not result {
     every _, subscription in @subscriptions {
-      subscription.need.best is not none or every one: Serial {
-        subscription.held_single(@seen, one) == single_of(@seen, subscription.need, one)
-          and every other: Serial {
-            subscription.held_pair(@seen, one, other)
-              == pair_of(@seen, subscription.need, one, other)
-          }
+      match subscription {
+        :full(list) => list.has_every_match(@seen)
+        :short(list) => list.has_the_best(@seen)
       }
-    }
-  }
-
-  claim if @is_valid() and not result {
-    every _, subscription in @subscriptions {
-      subscription.need.best is none or subscription.has_the_best(@seen)
     }
   }
 
   @subscriptions.any((_, subscription) => not subscription.is_done(@seen))
 }
 
-pub fn Feed.subscribe(edit self, id: Name, need: Need, latest: Frozen<Catalog>) {
+// With `best`, the need gets a shortlist of that size.
+pub fn Feed.subscribe(
+  edit self,
+  id: Name,
+  need: Need,
+  latest: Frozen<Catalog>,
+  best: ListSize? = none,
+) {
   claim if (old self).is_valid() and latest.is_numbered() { @is_valid() }
   claim @has_left_others_alone(old self, id)
 
   // A new need holds nothing yet.
   claim if succeeds {
-    @subscriptions.get(id) is some(added) and identical(added.need, need) and added.stage is :new
+    @subscriptions.get(id) is some(added)
+      and added.asks_for(need, best)
+      and added.is_new()
+      and every found: Match { not added.holds(found, @seen) }
   }
 
   if @subscriptions.has(id) { fail Rejection.exists }
   if @subscriptions.size >= max_needs { fail Rejection.full }
   if @is_empty() { @seen = latest }
-  shortlist = need.best.map(size => Shortlist { search: Search(size) })
-  @subscriptions[id] = Subscription { need, shortlist }
+  @subscriptions[id] = match best {
+    none => :full(FullList { need })
+    some(size) => :short(Shortlist { need, search: Search(size) })
+  }
 }
 
 pub fn Feed.cancel(edit self, id: Name) {
@@ -103,7 +117,6 @@ pub fn Feed.cancel(edit self, id: Name) {
   claim @has_left_others_alone(old self, id) and not @subscriptions.has(id)
 
   if @subscriptions.swap_remove(id) is none { fail Rejection.missing }
-  _ = @losses.swap_remove(id)
 
   // An empty feed isn't kept up to date, so it mustn't keep an old catalog in memory.
   if @is_empty() { self = Feed() }
@@ -126,15 +139,15 @@ pub fn Feed.pass_over(edit self, edition: Edition) {
 
   if @is_empty() or @seen.revision != edition.earlier_revision or @is_searching() { return }
   for _, subscription in @subscriptions {
-    if edition.changed.any(offer => matching.may_use(subscription.need, offer)) { return }
+    if edition.changed.any(offer => matching.may_use(subscription.need(), offer)) { return }
   }
 
   prove every _, subscription in @subscriptions {
     if seen.is_numbered() and seen.follows(edition.earlier) and edition.catalog.follows(seen) {
-      has_same_matches(edition.catalog, seen, subscription.need)
+      has_same_matches(edition.catalog, seen, subscription.need())
     }
   } by {
-    unused_offers_change_no_match(edition, seen, subscription.need)
+    unused_offers_change_no_match(edition, seen, subscription.need())
   }
 
   for _, edit subscription in @subscriptions {
@@ -150,13 +163,14 @@ fn Subscription.pass_over(edit self, seen: ProofOnly<Catalog>, latest: Catalog) 
       and before.is_done(seen)
       and latest.follows(seen)
       and latest.is_numbered()
-      and has_same_matches(latest, seen, @need) {
+      and has_same_matches(latest, seen, @need()) {
     @is_valid(latest) and @holds_the_same(latest, before, seen)
   }
 
-  if edit @shortlist is some(list) { return list.search.pass_over(latest) }
-  @paired_through = latest.revision
-  @revision = latest.revision
+  match edit self {
+    :full(list) => list.pass_over(latest)
+    :short(list) => list.search.pass_over(latest)
+  }
 }
 
 // Moves on to a later version of the catalog. What's gone is told first, since a new offer may
@@ -191,7 +205,7 @@ pub fn Feed.catch_up<E>(edit self, latest: Frozen<Catalog>, tell: fn(Announcemen
     }
   }
 
-  claim identical(@subscriptions, old @subscriptions)
+  claim @has_only_counted_losses(old self)
   claim every announce(notice) returned _ {
     notice is :found(id, _) | :gone(id, _) and @subscriptions.has(id)
   }
@@ -200,7 +214,7 @@ pub fn Feed.catch_up<E>(edit self, latest: Frozen<Catalog>, tell: fn(Announcemen
 
   if @is_empty() or latest.revision <= @seen.revision { return }
 
-  for (id, count) in @tell_of_losses(latest, tell) { @losses.get_or_insert(id, 0) += count }
+  @tell_of_losses(latest, tell)
   @tell_of_new_singles(latest, tell)
 
   prove every _, subscription in @subscriptions {
@@ -223,26 +237,26 @@ pub fn Feed.catch_up<E>(edit self, latest: Frozen<Catalog>, tell: fn(Announcemen
   @seen = latest
 }
 
-// Returns how many pairs each need has lost, for those that have lost any.
-fn Feed.tell_of_losses<E>(
-  self,
-  latest: Catalog,
-  tell: fn(Announcement) fails E,
-) -> List<(Name, Int)> {
-  claim if succeeds and latest.follows(@seen) {
+// Tells of every match that goes with an offer that isn't in the latest catalog. Singles and
+// shortlists' entries go an offer at a time. Full lists' pairs come after all of those, since one
+// pass over the catalog can find them for many offers.
+fn Feed.tell_of_losses<E>(edit self, latest: Catalog, tell: fn(Announcement) fails E) {
+  spec before = old self
+  claim @has_only_counted_losses(before) and identical(@seen, before.seen)
+  claim if succeeds and latest.follows(before.seen) {
     every serial: Serial {
-      every id, subscription in @subscriptions {
-        @seen.row(serial) is none
+      every id, subscription in before.subscriptions {
+        before.seen.row(serial) is none
           or latest.row(serial) is not none
-          or subscription.was_told_of_loss(id, @seen, latest, serial)
+          or subscription.was_told_of_loss(id, before.seen, latest, serial)
       }
     }
   }
 
   claim every announce(notice) returned _ {
     notice is :gone(id, found)
-      and @subscriptions.get(id) is some(subscription)
-      and subscription.loses(found, @seen, latest)
+      and before.subscriptions.get(id) is some(subscription)
+      and subscription.loses(found, before.seen, latest)
   }
 
   withdrawn = latest.withdrawn_since(@seen)
@@ -250,7 +264,7 @@ fn Feed.tell_of_losses<E>(
   for at, serial in withdrawn {
     invariant every earlier in withdrawn[..at] {
       every id, subscription in @subscriptions {
-        subscription.was_told_of_loss_at_once(id, @seen, latest, earlier)
+        subscription.was_told_of_singles_and_entries(id, @seen, latest, earlier)
           and (halves.has(earlier) or subscription.was_told_of_loss(id, @seen, latest, earlier))
       }
     }
@@ -258,29 +272,96 @@ fn Feed.tell_of_losses<E>(
     invariant every half in halves { withdrawn.has(half) }
 
     offer = @seen.offer(serial)
-    @tell_of_loss(latest, serial, offer, tell)
-    if @subscriptions.any((_, it) => it.may_hold_pairs_of(serial, offer)) { halves.push(serial) }
+    @tell_of_lost_singles_and_entries(latest, serial, offer, tell)
+    if @subscriptions.any((_, it) => it is :full(list) and list.may_hold_pairs_of(serial, offer)) {
+      halves.push(serial)
+    }
+
     pacing.let_others_run()
   }
 
-  var counts = List<(Name, Int)>()
+  @tell_of_lost_pairs(latest, halves, tell)
+  prove every serial in withdrawn {
+    every id, subscription in before.subscriptions {
+      subscription.was_told_of_loss(id, before.seen, latest, serial)
+    }
+  }
+}
+
+fn Feed.tell_of_lost_singles_and_entries<E>(
+  self,
+  latest: Catalog,
+  serial: Serial,
+  offer: Offer,
+  tell: fn(Announcement) fails E,
+) {
+  proved require @seen.row(serial) == offer
+  claim if succeeds {
+    every id, subscription in @subscriptions {
+      subscription.was_told_of_singles_and_entries(id, @seen, latest, serial)
+    }
+  }
+
+  claim every announce(notice) returned _ {
+    notice is :gone(id, found)
+      and @subscriptions.get(id) is some(subscription)
+      and subscription.holds_using(found, @seen, serial)
+  }
+
   for id, subscription in @subscriptions {
     invariant every other, done in @subscriptions {
-      _rest.has(other) or every half in halves { done.was_told_of_loss(other, @seen, latest, half) }
+      _rest.has(other) or done.was_told_of_singles_and_entries(other, @seen, latest, serial)
     }
 
-    var tally = Tally {}
-    subscription.tell_of_lost_pairs(edit tally, id, @seen, latest, halves, tell)
-    if tally.sent > 0 { counts.push((id, tally.sent)) }
+    match subscription {
+      :full(list) => if list.single(offer) is some(found) { announce(:gone(id, found), tell) }
+      :short(list) => list.tell_of_lost_entries(id, @seen, latest, serial, tell)
+    }
   }
+}
 
-  prove every serial in withdrawn {
-    every id, subscription in @subscriptions {
-      subscription.was_told_of_loss(id, @seen, latest, serial)
+fn Feed.tell_of_lost_pairs<E>(
+  edit self,
+  latest: Catalog,
+  halves: [Serial],
+  tell: fn(Announcement) fails E,
+) {
+  spec before = old self
+  claim @has_only_counted_losses(before) and identical(@seen, before.seen)
+  claim if succeeds {
+    every id, subscription in before.subscriptions {
+      if subscription is :full(_) {
+        every half in halves {
+          subscription.was_told_of_lost_pairs(id, before.seen, latest, half)
+        }
+      }
     }
   }
 
-  counts
+  claim every announce(notice) returned _ {
+    notice is :gone(id, found)
+      and before.subscriptions.get(id) is some(subscription)
+      and any half in halves { subscription.holds_using(found, before.seen, half) }
+  }
+
+  for id, edit subscription in @subscriptions {
+    invariant @has_only_counted_losses(before)
+    invariant every other, done in before.subscriptions {
+      if _rest.has(other) {
+        identical(@subscriptions.get(other), some(done))
+      } else if done is :full(_) {
+        every half in halves {
+          done.was_told_of_lost_pairs(other, before.seen, latest, half)
+        }
+      } else {
+        true
+      }
+    }
+
+    if edit subscription is :full(list) {
+      list.lost_pairs += list.tell_of_lost_pairs(id, @seen, latest, halves, tell)
+    }
+  }
 }
 
 fn Feed.tell_of_new_singles<E>(self, latest: Catalog, tell: fn(Announcement) fails E) {
@@ -316,62 +397,13 @@ fn Feed.tell_of_new_singles<E>(self, latest: Catalog, tell: fn(Announcement) fai
         }
       }
 
-      if subscription.stage is :new or subscription.shortlist is not none { continue }
-      single = matching.single(subscription.need, offer)
-      if single is some(found) { announce(:found(id, found), tell) }
+      if subscription is :full(list) and list.single(offer) is some(found) {
+        announce(:found(id, found), tell)
+      }
     }
 
     pacing.let_others_run()
   }
-}
-
-fn Feed.tell_of_loss<E>(
-  self,
-  latest: Catalog,
-  serial: Serial,
-  offer: Offer,
-  tell: fn(Announcement) fails E,
-) {
-  proved require @seen.row(serial) == offer
-  claim if succeeds {
-    every id, subscription in @subscriptions {
-      subscription.was_told_of_loss_at_once(id, @seen, latest, serial)
-    }
-  }
-
-  claim every announce(notice) returned _ {
-    notice is :gone(id, found)
-      and @subscriptions.get(id) is some(subscription)
-      and subscription.holds_using(found, @seen, serial)
-  }
-
-  for id, subscription in @subscriptions {
-    invariant every other, done in @subscriptions {
-      _rest.has(other) or done.was_told_of_loss_at_once(other, @seen, latest, serial)
-    }
-
-    subscription.tell_of_loss(id, @seen, latest, serial, offer, tell)
-  }
-}
-
-fn Subscription.tell_of_loss<E>(
-  self,
-  id: Name,
-  seen: Catalog,
-  latest: Catalog,
-  serial: Serial,
-  offer: Offer,
-  tell: fn(Announcement) fails E,
-) {
-  proved require seen.row(serial) == offer
-  claim if succeeds { @was_told_of_loss_at_once(id, seen, latest, serial) }
-  claim every announce(notice) returned _ {
-    notice is :gone(need, found) and need == id and @holds_using(found, seen, serial)
-  }
-
-  if @stage is :new { return }
-  if @shortlist is not none { return @tell_of_listed_loss(id, seen, latest, serial, tell) }
-  if matching.single(@need, offer) is some(found) { announce(:gone(id, found), tell) }
 }
 
 // Finds some of the matches that the buyer hasn't been told of. The needs take turns, and the next
@@ -387,27 +419,20 @@ pub fn Feed.search<E>(
   // less any that were outbid.
   claim if succeeds and (old self).is_valid() {
     @is_valid() and every id, before in old @subscriptions {
-      @subscriptions.get(id) is some(after)
-        and if before.need.best is none {
-          after.has_added_what_was_told(before, id, @seen)
-        } else {
-          after.has_swapped_what_was_told(before, id, @seen)
-        }
+      @subscriptions.get(id) is some(after) and after.has_changed_as_told(before, id, @seen)
     }
   }
 
   // At each READY, a shortlist is exactly the best matches.
   claim if succeeds and (old self).is_valid() {
     every id, subscription in @subscriptions {
-      if subscription.need.best is not none and was_told(:ready(id)) {
-        subscription.has_the_best(@seen)
-      }
+      if subscription is :short(list) and was_told(:ready(id)) { list.has_the_best(@seen) }
     }
   }
 
   claim every announce(notice) returned _ {
     if notice is :outbid(id, _) {
-      (old @subscriptions).get(id) is some(before) and before.shortlist is not none
+      (old @subscriptions).get(id) is some(before) and before is :short(_)
     }
   }
 
@@ -424,7 +449,7 @@ pub fn Feed.search<E>(
       notice is :found(to, _) | :outbid(to, _) | :ready(to)
         and (old @subscriptions).get(to) is some(before)
         and not _rest.has(to)
-        and (notice is not :outbid(_, _) or before.shortlist is not none)
+        and (notice is not :outbid(_, _) or before is :short(_))
     }
 
     invariant if (old self).is_valid() {
@@ -432,20 +457,14 @@ pub fn Feed.search<E>(
         @subscriptions.get(other) is some(after)
           and if _rest.has(other) {
             identical(after, before)
-          } else if before.need.best is none {
-            after.has_added_what_was_told(before, other, @seen)
           } else {
-            after.has_swapped_what_was_told(before, other, @seen)
+            after.has_changed_as_told(before, other, @seen)
           }
       }
     }
 
-    if subscription.stage is :new or (at >= first and looked_at < limit) {
-      looked_at += if subscription.shortlist is none {
-        subscription.search(id, @seen, limit, @losses.swap_remove(id) else 0, tell)
-      } else {
-        subscription.search_for_best(id, @seen, limit, tell)
-      }
+    if subscription.is_new() or (at >= first and looked_at < limit) {
+      looked_at += subscription.take_turn(id, @seen, limit, tell)
     } else if at >= first and @next_to_search == 0 {
       @next_to_search = at
     }
@@ -454,70 +473,28 @@ pub fn Feed.search<E>(
   }
 }
 
-// Returns how many offers it looked at for pairs.
-fn Subscription.search<E>(
+// Returns how many offers it looked at.
+fn Subscription.take_turn<E>(
   edit self,
   id: Name,
   catalog: Catalog,
   limit: Int,
-  lost: Int,
   tell: fn(Announcement) fails E,
 ) -> Int {
-  proved require @shortlist is none
-  claim @shortlist is none and identical(@need, (old self).need)
-  claim if succeeds and (old self).is_valid(catalog) {
-    @has_added_what_was_told(old self, id, catalog)
+  spec before = old self
+  claim if succeeds and before.is_valid(catalog) {
+    @has_changed_as_told(before, id, catalog)
+      and (if self is :short(list) and was_told(:ready(id)) { list.has_the_best(catalog) })
   }
 
   claim every announce(notice) returned _ {
-    notice is :found(need, _) | :ready(need) and need == id
+    notice is :found(need, _) | :outbid(need, _) | :ready(need)
+      and need == id
+      and (notice is not :outbid(_, _) or before is :short(_))
   }
 
-  var tally = Tally {}
-  if @stage is :new {
-    each_single(catalog, @need, id, tell)
-    @stage = :searching
-
-    // A first turn has no sift, since a buyer may have sent a thousand needs ahead.
-    @find_pairs(edit tally, catalog, limit, limit, id, tell)
-  } else {
-    @take_turn(edit tally, catalog, limit, lost, id, tell)
-  }
-
-  prove if (old self).is_valid(catalog) { @has_added_what_was_told(old self, id, catalog) }
-  @revision = catalog.revision
-  if @stage is :searching and @paired_through == catalog.revision {
-    @stage = :ready
-    announce(:ready(id), tell)
-  }
-
-  tally.looked_at
-}
-
-fn Subscription.is_done(self, catalog: Catalog) -> Bool {
-  @stage is :ready
-    and (@shortlist?.search.is_done(catalog) else (@paired_through == catalog.revision))
-}
-
-fn each_single<E>(catalog: Catalog, need: Need, id: Name, tell: fn(Announcement) fails E) {
-  claim if succeeds {
-    every serial: Serial {
-      if single_of(catalog, need, serial) is some(found) { was_told(:found(id, found)) }
-    }
-  }
-
-  claim every announce(notice) returned _ {
-    any serial: Serial {
-      single_of(catalog, need, serial) is some(found) and notice == :found(id, found)
-    }
-  }
-
-  for size in need.sizes {
-    for row in catalog.with_low_in(need.kind, size, need.range) {
-      offer = row.value()
-      single = matching.single(need, offer)
-      if single is some(found) { announce(:found(id, found), tell) }
-      pacing.let_others_run()
-    }
+  match edit self {
+    :full(list) => list.take_turn(id, catalog, limit, tell)
+    :short(list) => list.take_turn(id, catalog, limit, tell)
   }
 }

@@ -1,6 +1,5 @@
 import random
 import ./pacing { Pace }
-import ./ranking { ListSize }
 import ./samples
 
 test "a connection's needs have a quota" {
@@ -231,11 +230,11 @@ test "each need gets its READY, however many offers change between its turns" (
   changes: Changes,
   best: ListSize?,
 ) {
-  need = Need { ..samples.need("4k6", "4k8"), best }
+  need = samples.need("4k6", "4k8")
   var catalog = Catalog(), feed = Feed(), ready = Set<Name>(), sent = 0, calls = 0
   catalog.publish(samples.offer("standing", "2k35"))
   for i in 0..list_size { catalog.publish(stream.offer(i)) }
-  for i in 0..count { feed.subscribe("n{i}", need, Frozen.of(copy catalog)) }
+  for i in 0..count { feed.subscribe("n{i}", need, Frozen.of(copy catalog), best) }
   while ready.size < count {
     calls += 1
     expect calls <= count * catalog.size().ceil_div(limit)

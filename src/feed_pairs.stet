@@ -1,4 +1,4 @@
-// What a buyer is told of the pairs of a need that wants them all.
+// Finds the pairs that a full list gains and loses.
 part of feed
 
 // How many offers some work has gone through, how many it has looked at with their partners, and
@@ -13,23 +13,22 @@ fn Tally.wasted(self) -> Int { @looked_at - 16 * @sent }
 // A turn makes up twice over for the offers that have changed and the pairs that were lost since
 // the last, so that it gains on a busy supplier. But it sends no more than a hundred turns' worth,
 // since a need may have billions of pairs.
-fn Subscription.take_turn<E>(
+fn FullList.gain_on_suppliers<E>(
   edit self,
   edit tally: Tally,
   catalog: Catalog,
   limit: Int,
-  lost: Int,
   id: Name,
   tell: fn(Announcement) fails E,
 ) {
   spec before = old self
-  proved require @stage is not :new, @shortlist is none
-  claim @stage == before.stage and @shortlist is none and identical(@need, before.need)
+  proved require @stage is not :new
+  claim @stage == before.stage and identical(@need, before.need)
   claim if succeeds and before.is_valid(catalog) { @has_added_what_was_told(before, id, catalog) }
   claim every announce(notice) returned _ { notice is :found(need, _) and need == id }
 
   changes = catalog.revision - @revision
-  most = min(limit + 2 * lost, 100 * limit)
+  most = min(limit + 2 * @lost_pairs, 100 * limit)
   batch_size = min(10 * limit, seekers.batch_size)
   while @paired_through < catalog.revision and tally.offers <= 2 * changes and tally.sent < most {
     // It wastes about as many looks as a sift would take, before it turns to one.
@@ -40,7 +39,7 @@ fn Subscription.take_turn<E>(
 
 // A pair is found from the newer of its two offers. This goes an offer at a time, until the turn
 // has sent `most` pairs or this has wasted `patience` looks.
-fn Subscription.find_pairs<E>(
+fn FullList.find_pairs<E>(
   edit self,
   edit tally: Tally,
   catalog: Catalog,
@@ -50,8 +49,8 @@ fn Subscription.find_pairs<E>(
   tell: fn(Announcement) fails E,
 ) {
   spec before = old self
-  proved require @stage is not :new, @shortlist is none
-  claim @stage == before.stage and @shortlist is none and identical(@need, before.need)
+  proved require @stage is not :new
+  claim @stage == before.stage and identical(@need, before.need)
   claim if succeeds and before.is_valid(catalog) { @has_added_what_was_told(before, id, catalog) }
   claim every announce(notice) returned _ { notice is :found(need, _) and need == id }
 
@@ -96,7 +95,7 @@ fn Subscription.find_pairs<E>(
 
 // Goes through the next `count` offers all at once, or fewer if the turn would send over `most`
 // pairs.
-fn Subscription.sift<E>(
+fn FullList.sift<E>(
   edit self,
   edit tally: Tally,
   catalog: Catalog,
@@ -106,8 +105,8 @@ fn Subscription.sift<E>(
   tell: fn(Announcement) fails E,
 ) {
   spec before = old self
-  proved require @stage is not :new, @shortlist is none
-  claim @stage == before.stage and @shortlist is none and identical(@need, before.need)
+  proved require @stage is not :new
+  claim @stage == before.stage and identical(@need, before.need)
   claim if succeeds and before.is_valid(catalog) { @has_added_what_was_told(before, id, catalog) }
   claim every announce(notice) returned _ { notice is :found(need, _) and need == id }
 
@@ -176,8 +175,8 @@ fn next_seekers(catalog: Catalog, need: Need, after: Serial, count: Int) -> (Lis
 
 // ## Withdrawing
 
-fn Subscription.may_hold_pairs_of(self, serial: Serial, offer: Offer) -> Bool {
-  claim result or @shortlist is not none or every seen: Catalog {
+fn FullList.may_hold_pairs_of(self, serial: Serial, offer: Offer) -> Bool {
+  claim result or every seen: Catalog {
     seen.row(serial) != offer or every other: Serial { @held_pair(seen, serial, other) is none }
   }
 
@@ -185,27 +184,29 @@ fn Subscription.may_hold_pairs_of(self, serial: Serial, offer: Offer) -> Bool {
   @has_had_pairs and serial <= @paired_through and matching.partner_lows(@need, offer) is not none
 }
 
-fn Subscription.tell_of_lost_pairs<E>(
+// Returns how many there were.
+fn FullList.tell_of_lost_pairs<E>(
   self,
-  edit tally: Tally,
   id: Name,
   seen: Catalog,
   latest: Catalog,
   withdrawn: [Serial],
   tell: fn(Announcement) fails E,
-) {
-  claim if succeeds and @shortlist is none {
-    every serial in withdrawn { @was_told_of_lost_pairs(id, seen, latest, serial) }
+) -> Int {
+  claim if succeeds {
+    every serial in withdrawn {
+      Subscription.full(self).was_told_of_lost_pairs(id, seen, latest, serial)
+    }
   }
 
   claim every announce(notice) returned _ {
     notice is :gone(need, found)
       and need == id
-      and any serial in withdrawn { @holds_using(found, seen, serial) }
+      and any serial in withdrawn { Subscription.full(self).holds_using(found, seen, serial) }
   }
 
-  if not @has_had_pairs { return }
-  var start = 0
+  if not @has_had_pairs { return 0 }
+  var tally = Tally {}, start = 0
   while start < withdrawn.size {
     end = min(start + seekers.batch_size, withdrawn.size)
     @tell_of_lost_batch(
@@ -218,11 +219,12 @@ fn Subscription.tell_of_lost_pairs<E>(
     )
     start = end
   }
+
+  tally.sent
 }
 
 // Returns those of the offers that may be in a pair that the buyer holds.
-fn Subscription.seekers_among(self, serials: [Serial], seen: Catalog) -> List<Seeker> {
-  proved require @shortlist is none
+fn FullList.seekers_among(self, serials: [Serial], seen: Catalog) -> List<Seeker> {
   claim if succeeds {
     every seeker in result {
       seeker.is_true(seen, @need)
@@ -252,7 +254,7 @@ fn Subscription.seekers_among(self, serials: [Serial], seen: Catalog) -> List<Se
 }
 
 // A batch's pairs are kept until its pass has ended, so one that has many is split.
-fn Subscription.tell_of_lost_batch<E>(
+fn FullList.tell_of_lost_batch<E>(
   self,
   edit tally: Tally,
   id: Name,
@@ -267,13 +269,15 @@ fn Subscription.tell_of_lost_batch<E>(
   }
 
   claim if succeeds {
-    every seeker in batch { @was_told_of_lost_pairs(id, seen, latest, seeker.serial) }
+    every seeker in batch {
+      Subscription.full(self).was_told_of_lost_pairs(id, seen, latest, seeker.serial)
+    }
   }
 
   claim every announce(notice) returned _ {
-    notice is :gone(need, found)
-      and need == id
-      and any seeker in batch { @holds_using(found, seen, seeker.serial) }
+    notice is :gone(need, found) and need == id and any seeker in batch {
+      Subscription.full(self).holds_using(found, seen, seeker.serial)
+    }
   }
 
   if batch is [only] {

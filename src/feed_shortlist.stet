@@ -3,9 +3,14 @@ part of feed
 
 // `sent` is the list as of the last READY, in rank order. The buyer holds those of them whose
 // offers are all in the catalog that the feed has seen.
-type Shortlist { search: Search, sent: List<Serials> = [] }
+type Shortlist { need: Need, stage: Stage = :new, search: Search, sent: List<Serials> = [] }
 
-fn Subscription.tell_of_listed_loss<E>(
+fn Shortlist.is_done(self, catalog: Catalog) -> Bool {
+  @stage is :ready and @search.is_done(catalog)
+}
+
+// Tells of the entries that go with one withdrawn offer.
+fn Shortlist.tell_of_lost_entries<E>(
   self,
   id: Name,
   seen: Catalog,
@@ -13,15 +18,18 @@ fn Subscription.tell_of_listed_loss<E>(
   serial: Serial,
   tell: fn(Announcement) fails E,
 ) {
-  proved require @stage is not :new
-  claim if succeeds { @was_told_of_loss(id, seen, latest, serial) }
-  claim every announce(notice) returned _ {
-    notice is :gone(need, found) and need == id and @holds_using(found, seen, serial)
+  claim if succeeds {
+    Subscription.short(self).was_told_of_loss(id, seen, latest, serial)
   }
 
-  list = @shortlist else panic("the need has a shortlist")
-  for at, serials in list.sent {
-    invariant every earlier in list.sent[..at] {
+  claim every announce(notice) returned _ {
+    notice is :gone(need, found)
+      and need == id
+      and Subscription.short(self).holds_using(found, seen, serial)
+  }
+
+  for at, serials in @sent {
+    invariant every earlier in @sent[..at] {
       if goes_with(earlier, serial, latest)
           and search.match_at(seen, @need, earlier) is some(found) {
         was_told(:gone(id, found))
@@ -43,9 +51,8 @@ fn goes_with(serials: Serials, withdrawn: Serial, latest: Catalog) -> Bool {
   serials.older == withdrawn or (serials.newer == withdrawn and latest.has(serials.older))
 }
 
-// Takes a turn at a shortlist's search, and sends nothing until that's done. Returns how many
-// offers it looked at.
-fn Subscription.search_for_best<E>(
+// It sends nothing until its search is done. Returns how many offers it looked at.
+fn Shortlist.take_turn<E>(
   edit self,
   id: Name,
   catalog: Catalog,
@@ -63,15 +70,14 @@ fn Subscription.search_for_best<E>(
   }
 
   if @is_done(catalog) { return 0 }
-  edit list = @shortlist else panic("the need has a shortlist")
-  looked_at = list.search.take_turn(catalog, @need, limit)
-  if list.search.is_done(catalog) and (@stage is not :ready or list.sent != list.search.leaders) {
+  looked_at = @search.take_turn(catalog, @need, limit)
+  if @search.is_done(catalog) and (@stage is not :ready or @sent != @search.leaders) {
     proof if before.is_valid(catalog) {
-      search.finished_search_has_the_best(list.search, catalog, @need)
+      search.finished_search_has_the_best(@search, catalog, @need)
     }
 
-    send_update(id, @need, catalog, list.sent, list.search.leaders, tell)
-    list.sent = list.search.leaders
+    send_update(id, @need, catalog, @sent, @search.leaders, tell)
+    @sent = @search.leaders
     @stage = :ready
   } else if @stage is :new {
     @stage = :searching

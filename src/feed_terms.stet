@@ -34,19 +34,46 @@ spec fn Feed.is_valid(self) -> Bool {
 }
 
 spec fn Subscription.is_valid(self, seen: Catalog) -> Bool {
-  seen.is_numbered()
-    and 0 <= @paired_through <= (if @stage is :new { 0 } else { seen.revision })
-    and (@has_had_pairs or @shortlist is not none or has_no_pairs(seen, @need, @paired_through))
-    and @shortlist?.search.size == @need.best
-    and (if @shortlist is some(list) { list.is_valid(seen, @need, @stage) })
+  match self {
+    :full(list) => list.is_valid(seen)
+    :short(list) => list.is_valid(seen)
+  }
 }
 
-spec fn Shortlist.is_valid(self, seen: Catalog, need: Need, stage: Stage) -> Bool {
-  @search.is_valid(seen, need)
+spec fn FullList.is_valid(self, seen: Catalog) -> Bool {
+  seen.is_numbered()
+    and 0 <= @paired_through <= (if @stage is :new { 0 } else { seen.revision })
+    and (@has_had_pairs or has_no_pairs(seen, @need, @paired_through))
+}
+
+spec fn Shortlist.is_valid(self, seen: Catalog) -> Bool {
+  @search.is_valid(seen, @need)
     and @sent.size <= @search.size
     and (every serials in @sent { serials.newer <= seen.revision })
-    and (stage is :ready or @sent.size == 0)
-    and (if stage is :ready and @search.is_done(seen) { @sent == @search.leaders })
+    and (@stage is :ready or @sent.size == 0)
+    and (if @stage is :ready and @search.is_done(seen) { @sent == @search.leaders })
+}
+
+// The size of its shortlist, if it has one.
+spec fn Subscription.best(self) -> ListSize? {
+  if self is :short(list) { list.search.size } else { none }
+}
+
+spec fn Subscription.asks_for(self, need: Need, best: ListSize?) -> Bool {
+  identical(@need(), need) and @best() == best
+}
+
+// It has the same needs, and each is as it was, apart from a full list's count of lost pairs.
+spec fn Feed.has_only_counted_losses(self, before: Feed) -> Bool {
+  @subscriptions.keys() == before.subscriptions.keys()
+    and every id, subscription in before.subscriptions {
+      @subscriptions.get(id) is some(after)
+        and identical(after.uncounted(), subscription.uncounted())
+    }
+}
+
+spec fn Subscription.uncounted(self) -> Subscription {
+  if self is :full(list) { :full(FullList { ..list, lost_pairs: 0 }) } else { self }
 }
 
 // Every other need is as it was, and still has the same withdrawals to hear of.
@@ -60,22 +87,41 @@ spec fn Feed.has_left_others_alone(self, before: Feed, id: Name) -> Bool {
 
 // ## The matches that a buyer is taken to hold
 
-spec fn Subscription.leaves_out(self, one: Serial, other: Serial) -> Bool {
-  @shortlist is some(list)
-    and not list.sent.has(Serials { older: min(one, other), newer: max(one, other) })
+spec fn FullList.held_single(self, seen: Catalog, serial: Serial) -> Match? {
+  if @stage is :new { none } else { single_of(seen, @need, serial) }
+}
+
+spec fn FullList.held_pair(self, seen: Catalog, one: Serial, other: Serial) -> Match? {
+  if @has_had_pairs and max(one, other) <= @paired_through {
+    pair_of(seen, @need, one, other)
+  } else {
+    none
+  }
+}
+
+spec fn Shortlist.has_entry(self, one: Serial, other: Serial) -> Bool {
+  @sent.has(Serials { older: min(one, other), newer: max(one, other) })
+}
+
+spec fn Shortlist.held_single(self, seen: Catalog, serial: Serial) -> Match? {
+  if @has_entry(serial, serial) { single_of(seen, @need, serial) } else { none }
+}
+
+spec fn Shortlist.held_pair(self, seen: Catalog, one: Serial, other: Serial) -> Match? {
+  if @has_entry(one, other) { pair_of(seen, @need, one, other) } else { none }
 }
 
 spec fn Subscription.held_single(self, seen: Catalog, serial: Serial) -> Match? {
-  if @stage is :new or @leaves_out(serial, serial) { none } else { single_of(seen, @need, serial) }
+  match self {
+    :full(list) => list.held_single(seen, serial)
+    :short(list) => list.held_single(seen, serial)
+  }
 }
 
 spec fn Subscription.held_pair(self, seen: Catalog, one: Serial, other: Serial) -> Match? {
-  if @stage is :new
-      or @leaves_out(one, other)
-      or (@shortlist is none and (max(one, other) > @paired_through or not @has_had_pairs)) {
-    none
-  } else {
-    pair_of(seen, @need, one, other)
+  match self {
+    :full(list) => list.held_pair(seen, one, other)
+    :short(list) => list.held_pair(seen, one, other)
   }
 }
 
@@ -117,7 +163,7 @@ spec fn Subscription.gains(self, found: Match, seen: Catalog, latest: Catalog) -
 
 // A shortlist leaves a new offer to its search.
 spec fn Subscription.told_at_once(self, latest: Catalog, serial: Serial) -> Match? {
-  if @stage is :new or @shortlist is not none { none } else { single_of(latest, @need, serial) }
+  if self is :full(list) { list.held_single(latest, serial) } else { none }
 }
 
 // It was told of the matches that go with this withdrawn offer.
@@ -128,12 +174,12 @@ spec fn Subscription.was_told_of_loss(
   latest: Catalog,
   serial: Serial,
 ) -> Bool {
-  @was_told_of_loss_at_once(id, seen, latest, serial)
+  @was_told_of_singles_and_entries(id, seen, latest, serial)
     and @was_told_of_lost_pairs(id, seen, latest, serial)
 }
 
-// Without a shortlist, its pairs are left until those of other offers can be found with them.
-spec fn Subscription.was_told_of_loss_at_once(
+// That's all of them but a full list's pairs.
+spec fn Subscription.was_told_of_singles_and_entries(
   self,
   id: Name,
   seen: Catalog,
@@ -141,7 +187,7 @@ spec fn Subscription.was_told_of_loss_at_once(
   serial: Serial,
 ) -> Bool {
   (if @held_single(seen, serial) is some(found) { was_told(:gone(id, found)) })
-    and (@shortlist is none or @was_told_of_lost_pairs(id, seen, latest, serial))
+    and (self is :full(_) or @was_told_of_lost_pairs(id, seen, latest, serial))
 }
 
 spec fn Subscription.was_told_of_lost_pairs(
@@ -165,7 +211,7 @@ spec fn Subscription.holds_the_same(
   before: Subscription,
   earlier: Catalog,
 ) -> Bool {
-  identical(@need, before.need) and every one: Serial {
+  @asks_for(before.need(), before.best()) and every one: Serial {
     @held_single(seen, one) == before.held_single(earlier, one) and every other: Serial {
       @held_pair(seen, one, other) == before.held_pair(earlier, one, other)
     }
@@ -192,13 +238,35 @@ proof fn unused_offers_change_no_match(edition: Edition, seen: Catalog, need: Ne
 
 // ## How they change in a search
 
-spec fn Subscription.has_added_what_was_told(
+spec fn Subscription.has_changed_as_told(
   self,
   before: Subscription,
   id: Name,
   seen: Catalog,
 ) -> Bool {
-  identical(@need, before.need) and @shortlist is none and @is_valid(seen) and every found: Match {
+  match (self, before) {
+    (:full(list), :full(earlier)) => list.has_added_what_was_told(earlier, id, seen)
+    (:short(list), :short(earlier)) => list.has_swapped_what_was_told(earlier, id, seen)
+    else => false
+  }
+}
+
+// ## Full lists
+
+spec fn FullList.holds(self, found: Match, seen: Catalog) -> Bool {
+  Subscription.full(self).holds(found, seen)
+}
+
+spec fn FullList.has_every_match(self, seen: Catalog) -> Bool {
+  every one: Serial {
+    @held_single(seen, one) == single_of(seen, @need, one) and every other: Serial {
+      @held_pair(seen, one, other) == pair_of(seen, @need, one, other)
+    }
+  }
+}
+
+spec fn FullList.has_added_what_was_told(self, before: FullList, id: Name, seen: Catalog) -> Bool {
+  identical(@need, before.need) and @is_valid(seen) and every found: Match {
     @holds(found, seen) == (before.holds(found, seen) or was_told(:found(id, found)))
   }
 }
@@ -248,9 +316,8 @@ spec fn is_pair_between(
   }
 }
 
-proof fn next_offers_add_their_pairs(before: Subscription, after: Subscription, seen: Catalog) {
+proof fn next_offers_add_their_pairs(before: FullList, after: FullList, seen: Catalog) {
   require identical(before.need, after.need), before.stage == after.stage, after.stage is not :new
-  require before.shortlist is none, after.shortlist is none
   require before.is_valid(seen), before.paired_through <= after.paired_through <= seen.revision
   require after.has_had_pairs or not before.has_had_pairs
   require after.has_had_pairs or every serial: Serial {
@@ -283,42 +350,42 @@ spec fn is_listed(found: Match, list: [Serials], catalog: Catalog, need: Need) -
   any serials in list { search.match_at(catalog, need, serials) == found }
 }
 
-// The need has a shortlist, and what it was last sent is the best in this catalog.
-spec fn Subscription.has_the_best(self, seen: Catalog) -> Bool {
-  @shortlist is some(list)
-    and @need.best is some(size)
-    and search.are_the_best(list.sent, size, seen, @need)
+spec fn Shortlist.holds(self, found: Match, seen: Catalog) -> Bool {
+  Subscription.short(self).holds(found, seen)
+}
+
+// What it was last sent is the best in this catalog.
+spec fn Shortlist.has_the_best(self, seen: Catalog) -> Bool {
+  search.are_the_best(@sent, @search.size, seen, @need)
 }
 
 // It was sent a MATCH for just what it has gained, and an OUTBID for just what it has lost.
-spec fn Subscription.has_swapped_what_was_told(
+spec fn Shortlist.has_swapped_what_was_told(
   self,
-  before: Subscription,
+  before: Shortlist,
   id: Name,
   seen: Catalog,
 ) -> Bool {
-  identical(@need, before.need) and @is_valid(seen) and every found: Match {
-    was_told(:found(id, found)) == (@holds(found, seen) and not before.holds(found, seen))
-      and was_told(:outbid(id, found)) == (before.holds(found, seen) and not @holds(found, seen))
-  }
+  identical(@need, before.need)
+    and @search.size == before.search.size
+    and @is_valid(seen)
+    and every found: Match {
+      was_told(:found(id, found)) == (@holds(found, seen) and not before.holds(found, seen))
+        and was_told(:outbid(id, found)) == (before.holds(found, seen) and not @holds(found, seen))
+    }
 }
 
-proof fn shortlist_holds_what_is_listed(subscription: Subscription, seen: Catalog) {
+proof fn shortlist_holds_what_is_listed(list: Shortlist, seen: Catalog) {
   claim every found: Match {
-    if subscription.shortlist is some(list)
-        and (subscription.stage is :ready or list.sent.size == 0) {
-      subscription.holds(found, seen) == is_listed(found, list.sent, seen, subscription.need)
-    }
+    list.holds(found, seen) == is_listed(found, list.sent, seen, list.need)
   } by {
-    if subscription.shortlist is some(list) and subscription.stage is :ready {
-      prove every serials in list.sent {
-        if search.match_at(seen, subscription.need, serials) == found {
-          subscription.holds_using(found, seen, serials.older)
-        }
-      } by {
-        prove subscription.held_single(seen, serials.older) == found
-          or subscription.held_pair(seen, serials.older, serials.newer) == found
+    prove every serials in list.sent {
+      if search.match_at(seen, list.need, serials) == found {
+        Subscription.short(list).holds_using(found, seen, serials.older)
       }
+    } by {
+      prove list.held_single(seen, serials.older) == found
+        or list.held_pair(seen, serials.older, serials.newer) == found
     }
   }
 }
@@ -339,7 +406,7 @@ proof fn subscription_stays_valid(subscription: Subscription, seen: Catalog, lat
   require subscription.is_valid(seen), latest.follows(seen), latest.is_numbered()
   claim subscription.is_valid(latest)
 
-  if subscription.shortlist is some(list) {
-    search.search_stays_valid(list.search, seen, latest, subscription.need)
+  if subscription is :short(list) {
+    search.search_stays_valid(list.search, seen, latest, list.need)
   }
 }

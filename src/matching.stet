@@ -1,7 +1,6 @@
 // Decides what would do a buyer's job. No other module can make a Match.
 import ./parts { Footprint, Kind, Offer, Pieces, Span }
 import ./prices { Cost, LotCost }
-import ./ranking { ListSize }
 import ./units { Value }
 import ./wiring { Wiring, is_within }
 
@@ -15,7 +14,6 @@ pub data Need {
   volts: Value,
   quantity: Pieces,
   has_room_for_pairs: Bool = false,
-  best: ListSize? = none,  // The buyer wants only this many matches at a time.
 }
 
 // What to order from one offer.

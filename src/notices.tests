@@ -262,7 +262,7 @@ fn World.send(edit self, supplier: Str, text: Str) {
   match protocol.parse(text, parts.Name.of(supplier)) {
     :offer(offer) => @catalog.publish(offer)
     :withdraw(name, id) => @catalog.withdraw(name, id)
-    :need(id, need) => @feed.subscribe(id, need, Frozen.of(copy @catalog))
+    :need(id, need, best) => @feed.subscribe(id, need, Frozen.of(copy @catalog), best)
     :cancel(id) => @feed.cancel(id)
     else => panic("the test doesn't send this")
   }

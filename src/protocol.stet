@@ -12,7 +12,7 @@ pub type Request =
   | offer(Offer)
   | withdraw(supplier: Name, id: Name)
   | list_offers(supplier: Name)
-  | need(id: Name, Need)
+  | need(id: Name, Need, best: ListSize?)  // With `best`, the buyer wants only that many at a time.
   | cancel(id: Name)
   | ping
 
@@ -29,8 +29,7 @@ pub fn parse(line: [u8], supplier: Name?) -> Request {
       :offer(parse_offer(signed_in(supplier), id, parse_kind(kind), value, words[4..]))
     ["WITHDRAW", id] => :withdraw(signed_in(supplier), parse_id(id))
     ["OFFERS"] => :list_offers(signed_in(supplier))
-    ["NEED", id, kind, range, ..] =>
-      :need(parse_id(id), parse_need(parse_kind(kind), range, words[4..]))
+    ["NEED", id, kind, range, ..] => parse_need(parse_id(id), parse_kind(kind), range, words[4..])
     ["CANCEL", id] => :cancel(parse_id(id))
     ["PING"] => :ping
     ["SUPPLIER" | "OFFER" | "WITHDRAW" | "OFFERS" | "NEED" | "CANCEL" | "PING", ..] =>
@@ -67,17 +66,18 @@ fn parse_offer(supplier: Name, id: Str, kind: Kind, value: Str, rest: [Str]) -> 
   }
 }
 
-fn parse_need(kind: Kind, range: Str, rest: [Str]) -> Need {
+fn parse_need(id: Name, kind: Kind, range: Str, rest: [Str]) -> Request {
   fields = Fields(rest, ["size", "volts", "qty", "pairs", "best"])
-  Need {
+  need = Need {
     kind,
     range: parse_range(kind, range) else fail Rejection.bad("range"),
     sizes: fields.read("size", parse_sizes),
     volts: fields.read("volts", parse_volts),
     quantity: fields.read("qty", parse_pieces),
     has_room_for_pairs: fields.read_optional("pairs", parse_yes_or_no) else false,
-    best: fields.read_optional("best", text => ListSize.of(try text.parse_digits(10))),
   }
+
+  :need(id, need, fields.read_optional("best", text => ListSize.of(try text.parse_digits(10))))
 }
 
 // A command's label=value words, which may come in any order.

@@ -73,9 +73,9 @@ const need_line = "NEED n resistor 4k6..4k8 size=0402,0603 volts=50 qty=1200"
 
 test "a need is the same however it's written" {
   other = "NEED n resistor 4,600R..4.8kohm qty=1200 volts=0.05kV size=1608M,0603,0402 pairs=no"
-  :need(id, need) = parse(other, none) else panic("it's a need")
+  :need(id, need, best) = parse(other, none) else panic("it's a need")
   sizes = need.sizes.sorted_by(size => Int(size))
-  expect parse(need_line, none) == :need(id, Need { ..need, sizes })
+  expect parse(need_line, none) == :need(id, Need { ..need, sizes }, best)
 }
 
 test "a rejected need is told which part is at fault" {

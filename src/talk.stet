@@ -191,9 +191,9 @@ fn Session.respond(edit self, edit connection: Connection, line: [u8], tokens: c
       send_now(edit connection, "OK {ids.size}\n")
       for chunk in ids.chunks(1_000) { send_now(edit connection, "{chunk.join("\n")}\n") }
     }
-    :need(id, need) => {
+    :need(id, need, best) => {
       if @place is none { @place = Buyers.admit() else turn_away(connection.socket) }
-      @feed.subscribe(id, need, database.state())
+      @feed.subscribe(id, need, database.state(), best)
       send_now(edit connection, "OK\n")
     }
     :cancel(id) => {
