@@ -287,7 +287,8 @@ fn FullList.tell_of_lost_batch<E>(
       @need,
       only.serial,
       seen.offer(only.serial),
-      other => other <= @paired_through and loses_with(only.serial, other, latest),
+      other => other <= @paired_through
+        and Serials.of(only.serial, other).goes_with(only.serial, latest),
       found => :gone(id, found),
       tell,
     )
@@ -298,7 +299,7 @@ fn FullList.tell_of_lost_batch<E>(
     @need,
     batch,
     @paired_through,
-    (own, other) => loses_with(own, other, latest),
+    (own, other) => Serials.of(own, other).goes_with(own, latest),
     seekers.batch_size,
   )
   if few is some(couples) {
@@ -310,11 +311,6 @@ fn FullList.tell_of_lost_batch<E>(
   // allow(may-not-terminate): each call halves the batch, and an empty one has no couples
   @tell_of_lost_batch(edit tally, id, seen, latest, batch[..middle], tell)
   @tell_of_lost_batch(edit tally, id, seen, latest, batch[middle..], tell)
-}
-
-// If both of a pair's offers are withdrawn, it goes with the older one.
-fn loses_with(withdrawn: Serial, partner: Serial, latest: Catalog) -> Bool {
-  partner >= withdrawn or latest.has(partner)
 }
 
 // ## Telling of pairs
@@ -349,8 +345,8 @@ fn each_couple<E>(
   }
 
   for couple in couples {
-    (older, newer) = (min(couple.seeker, couple.partner), max(couple.seeker, couple.partner))
-    pair = matching.pair(need, catalog.offer(older), catalog.offer(newer))
+    serials = Serials.of(couple.seeker, couple.partner)
+    pair = matching.pair(need, catalog.offer(serials.older), catalog.offer(serials.newer))
     if pair is some(found) {
       announce(as_notice(found), tell)
       tally.sent += 1

@@ -30,13 +30,13 @@ fn Shortlist.tell_of_lost_entries<E>(
 
   for at, serials in @sent {
     invariant every earlier in @sent[..at] {
-      if goes_with(earlier, serial, latest)
+      if earlier.goes_with(serial, latest)
           and search.match_at(seen, @need, earlier) is some(found) {
         was_told(:gone(id, found))
       }
     }
 
-    if goes_with(serials, serial, latest) and serials.are_in(seen) {
+    if serials.goes_with(serial, latest) and serials.are_in(seen) {
       found = search.match_of(seen, @need, serials)
       prove @held_single(seen, serial) == found
         or @held_pair(seen, serial, serials.older) == found
@@ -44,11 +44,6 @@ fn Shortlist.tell_of_lost_entries<E>(
       announce(:gone(id, found), tell)
     }
   }
-}
-
-// If both of a pair's offers are withdrawn, it goes with the older one.
-fn goes_with(serials: Serials, withdrawn: Serial, latest: Catalog) -> Bool {
-  serials.older == withdrawn or (serials.newer == withdrawn and latest.has(serials.older))
 }
 
 // It sends nothing until its search is done. Returns how many offers it looked at.

@@ -8,6 +8,16 @@ pub type ListSize = Int where 1 <= it <= 20
 // The offers of a match. A single, or two of the same part, has one serial twice.
 pub data Serials { older: Serial, newer: Serial } where older <= newer
 
+pub fn Serials.of(one: Serial, other: Serial) -> Serials {
+  Serials { older: min(one, other), newer: max(one, other) }
+}
+
+// Whether the match is told of as gone along with that offer, which the latest catalog doesn't
+// have. If both of a pair's offers are withdrawn, it goes with the older one, so it's told of once.
+pub fn Serials.goes_with(self, withdrawn: Serial, latest: Catalog) -> Bool {
+  @older == withdrawn or (@newer == withdrawn and latest.has(@older))
+}
+
 pub fn Serials.are_in(self, catalog: Catalog) -> Bool {
   catalog.has(@older) and catalog.has(@newer)
 }
