@@ -13,7 +13,7 @@ import ./news { Edition }
 import ./parts { Name, Offer }
 import ./ranking { ListSize, Serials }
 import ./rejection { Rejection }
-import ./search { Search }
+import ./best_search { BestSearch }
 import ./seekers { Seeker }
 import ./pacing
 import ./sieve { Couple }
@@ -108,7 +108,7 @@ pub fn Feed.subscribe(
   if @is_empty() { @seen = latest }
   @subscriptions[id] = match best {
     none => :full(FullList { need })
-    some(size) => :short(Shortlist { need, search: Search(size) })
+    some(size) => :short(Shortlist { need, search: BestSearch(size) })
   }
 }
 

@@ -3,7 +3,7 @@ part of feed
 
 // `sent` is the list as of the last READY, in rank order. The buyer holds those of them whose
 // offers are all in the catalog that the feed has seen.
-type Shortlist { need: Need, stage: Stage = :new, search: Search, sent: List<Serials> = [] }
+type Shortlist { need: Need, stage: Stage = :new, search: BestSearch, sent: List<Serials> = [] }
 
 fn Shortlist.is_done(self, catalog: Catalog) -> Bool {
   @stage is :ready and @search.is_done(catalog)
@@ -31,13 +31,13 @@ fn Shortlist.tell_of_lost_entries<E>(
   for at, serials in @sent {
     invariant every earlier in @sent[..at] {
       if earlier.goes_with(serial, latest)
-          and search.match_at(seen, @need, earlier) is some(found) {
+          and best_search.match_at(seen, @need, earlier) is some(found) {
         was_told(:gone(id, found))
       }
     }
 
     if serials.goes_with(serial, latest) and serials.are_in(seen) {
-      found = search.match_of(seen, @need, serials)
+      found = best_search.match_of(seen, @need, serials)
       prove @held_single(seen, serial) == found
         or @held_pair(seen, serial, serials.older) == found
         or @held_pair(seen, serial, serials.newer) == found
@@ -68,7 +68,7 @@ fn Shortlist.take_turn<E>(
   looked_at = @search.take_turn(catalog, @need, limit)
   if @search.is_done(catalog) and (@stage is not :ready or @sent != @search.leaders) {
     proof if before.is_valid(catalog) {
-      search.finished_search_has_the_best(@search, catalog, @need)
+      best_search.finished_search_has_the_best(@search, catalog, @need)
     }
 
     send_update(id, @need, catalog, @sent, @search.leaders, tell)
@@ -129,7 +129,7 @@ fn each_left_out<E>(
 ) {
   claim if succeeds {
     every serials in list {
-      if not other.has(serials) and search.match_at(catalog, need, serials) is some(found) {
+      if not other.has(serials) and best_search.match_at(catalog, need, serials) is some(found) {
         was_told(as_notice(found))
       }
     }
@@ -138,14 +138,14 @@ fn each_left_out<E>(
   claim every announce(notice) returned _ {
     any serials in list {
       not other.has(serials)
-        and search.match_at(catalog, need, serials) is some(found)
+        and best_search.match_at(catalog, need, serials) is some(found)
         and notice == as_notice(found)
     }
   }
 
   for serials in list {
     if not other.has(serials) and serials.are_in(catalog) {
-      announce(as_notice(search.match_of(catalog, need, serials)), tell)
+      announce(as_notice(best_search.match_of(catalog, need, serials)), tell)
     }
   }
 }

@@ -21,7 +21,7 @@ spec fn has_no_pairs(catalog: Catalog, need: Need, through: Serial) -> Bool {
 }
 
 spec fn has_same_matches(catalog: Catalog, earlier: Catalog, need: Need) -> Bool {
-  search.has_same_matches(catalog, earlier, need) and every one: Serial {
+  best_search.has_same_matches(catalog, earlier, need) and every one: Serial {
     single_of(catalog, need, one) == single_of(earlier, need, one) and every other: Serial {
       pair_of(catalog, need, one, other) == pair_of(earlier, need, one, other)
     }
@@ -347,7 +347,7 @@ proof fn next_offers_add_their_pairs(before: FullList, after: FullList, seen: Ca
 // ## Shortlists
 
 spec fn is_listed(found: Match, list: [Serials], catalog: Catalog, need: Need) -> Bool {
-  any serials in list { search.match_at(catalog, need, serials) == found }
+  any serials in list { best_search.match_at(catalog, need, serials) == found }
 }
 
 spec fn Shortlist.holds(self, found: Match, seen: Catalog) -> Bool {
@@ -356,7 +356,7 @@ spec fn Shortlist.holds(self, found: Match, seen: Catalog) -> Bool {
 
 // What it was last sent is the best in this catalog.
 spec fn Shortlist.has_the_best(self, seen: Catalog) -> Bool {
-  search.are_the_best(@sent, @search.size, seen, @need)
+  best_search.are_the_best(@sent, @search.size, seen, @need)
 }
 
 // It was sent a MATCH for just what it has gained, and an OUTBID for just what it has lost.
@@ -380,7 +380,7 @@ proof fn shortlist_holds_what_is_listed(list: Shortlist, seen: Catalog) {
     list.holds(found, seen) == is_listed(found, list.sent, seen, list.need)
   } by {
     prove every serials in list.sent {
-      if search.match_at(seen, list.need, serials) == found {
+      if best_search.match_at(seen, list.need, serials) == found {
         Subscription.short(list).holds_using(found, seen, serials.older)
       }
     } by {
@@ -394,8 +394,8 @@ proof fn match_has_one_place(catalog: Catalog, need: Need) {
   require catalog.is_numbered()
   claim every one: Serials {
     every other: Serials {
-      if search.match_at(catalog, need, one) is some(found)
-          and search.match_at(catalog, need, other) == found {
+      if best_search.match_at(catalog, need, one) is some(found)
+          and best_search.match_at(catalog, need, other) == found {
         one == other
       }
     }
@@ -407,6 +407,6 @@ proof fn subscription_stays_valid(subscription: Subscription, seen: Catalog, lat
   claim subscription.is_valid(latest)
 
   if subscription is :short(list) {
-    search.search_stays_valid(list.search, seen, latest, list.need)
+    best_search.search_stays_valid(list.search, seen, latest, list.need)
   }
 }

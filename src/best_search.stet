@@ -2,7 +2,7 @@
 //
 // It goes through the offers from oldest to newest, and finds each pair from its newer offer. So a
 // new offer is just more to go through, and only losing one of the best can make it start again.
-part search_terms
+part best_search_terms
 
 import ./catalog { Catalog, Serial }
 import ./matching { Half, Match, Need }
@@ -14,7 +14,7 @@ import ./seekers { Bundle, Seeker, end_of_group }
 
 // `leaders` is in rank order, and has every match that beats `cutoff` among the offers up to
 // `searched_through`. A connection may have a thousand of these, so it keeps no more than serials.
-pub type Search {
+pub type BestSearch {
   pub readonly size: ListSize,
   pub readonly leaders: List<Serials> = [],
   cutoff: Rank? = none,
@@ -23,15 +23,15 @@ pub type Search {
   is_settled: Bool = false,  // Since it last started, a turn has ended with nothing left to do.
 }
 
-pub fn Search.new(size: ListSize) -> Search { Search { size } }
+pub fn BestSearch.new(size: ListSize) -> BestSearch { BestSearch { size } }
 
 // Whether the leaders are the best matches in this catalog.
-pub fn Search.is_done(self, catalog: Catalog) -> Bool {
+pub fn BestSearch.is_done(self, catalog: Catalog) -> Bool {
   @searched_through == catalog.revision and (@cutoff is none or @leaders.size == @size)
 }
 
 // Moves a finished search on to a later catalog, in which no offer that it may use has changed.
-pub fn Search.pass_over(edit self, catalog: Catalog) {
+pub fn BestSearch.pass_over(edit self, catalog: Catalog) {
   claim @size == old @size and @leaders == old @leaders
   claim every seen: Catalog {
     every need: Need {
@@ -49,7 +49,7 @@ pub fn Search.pass_over(edit self, catalog: Catalog) {
 }
 
 // Goes through about `limit` more offers, and returns how many it looked at with their partners.
-pub fn Search.take_turn(edit self, catalog: Catalog, need: Need, limit: Int) -> Int {
+pub fn BestSearch.take_turn(edit self, catalog: Catalog, need: Need, limit: Int) -> Int {
   claim @size == old @size
   claim if succeeds and (old self).is_valid(catalog, need) { @is_valid(catalog, need) }
 
@@ -67,11 +67,11 @@ pub fn Search.take_turn(edit self, catalog: Catalog, need: Need, limit: Int) -> 
   // Unless it had settled, the best are going faster than turns can find them. So this time it goes
   // through the whole catalog in one turn, during which that can't change.
   count = if @is_settled { limit } else { catalog.size() }
-  self = Search(@size)
+  self = BestSearch(@size)
   looked_at + @advance(catalog, need, count)
 }
 
-fn Search.advance(edit self, catalog: Catalog, need: Need, limit: Int) -> Int {
+fn BestSearch.advance(edit self, catalog: Catalog, need: Need, limit: Int) -> Int {
   proved require every serials in @leaders { serials.are_in(catalog) }
   spec before = old self
   spec was_valid = before.is_valid(catalog, need)

@@ -1,5 +1,5 @@
 // The terms that the search's claims use, and lemmas about them.
-part of search
+part of best_search
 
 pub spec fn match_at(catalog: Catalog, need: Need, serials: Serials) -> Match? {
   (older, newer) = (try catalog.row(serials.older), try catalog.row(serials.newer))
@@ -50,7 +50,7 @@ pub spec fn are_the_best(list: [Serials], size: Int, catalog: Catalog, need: Nee
 }
 
 // A leader's offers may have been withdrawn since the last turn.
-pub spec fn Search.is_valid(self, catalog: Catalog, need: Need) -> Bool {
+pub spec fn BestSearch.is_valid(self, catalog: Catalog, need: Need) -> Bool {
   catalog.is_numbered()
     and 0 <= @searched_through <= catalog.revision
     and @leaders.size <= @size
@@ -70,15 +70,15 @@ pub spec fn Search.is_valid(self, catalog: Catalog, need: Need) -> Bool {
 }
 
 pub proof fn new_search_is_valid(size: ListSize, catalog: Catalog, need: Need) {
-  claim if catalog.is_numbered() { Search(size).is_valid(catalog, need) }
+  claim if catalog.is_numbered() { BestSearch(size).is_valid(catalog, need) }
 }
 
-pub proof fn finished_search_has_the_best(search: Search, catalog: Catalog, need: Need) {
+pub proof fn finished_search_has_the_best(search: BestSearch, catalog: Catalog, need: Need) {
   require search.is_valid(catalog, need), search.is_done(catalog)
   claim are_the_best(search.leaders, search.size, catalog, need)
 }
 
-pub proof fn search_stays_valid(search: Search, seen: Catalog, latest: Catalog, need: Need) {
+pub proof fn search_stays_valid(search: BestSearch, seen: Catalog, latest: Catalog, need: Need) {
   require search.is_valid(seen, need), latest.follows(seen), latest.is_numbered()
   claim search.is_valid(latest, need)
 
@@ -117,7 +117,7 @@ spec fn has_seen(board: Board, catalog: Catalog, need: Need, after: Int, through
 }
 
 proof fn merging_misses_nothing(
-  search: Search,
+  search: BestSearch,
   found: Board,
   merged: Board,
   catalog: Catalog,

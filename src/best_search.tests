@@ -32,7 +32,7 @@ test "a search ends with the best matches, however the catalog changes between i
   seed: u64,
 ) {
   need = Need { ..samples.need("4k6", "4k8"), has_room_for_pairs }
-  var rng = random.new(seed), catalog = Catalog(), search = Search(size)
+  var rng = random.new(seed), catalog = Catalog(), search = BestSearch(size)
   for _ in 0..30 {
     for _ in 0..rng.below(8) {
       (id, value) = ("{rng.below(40)}", values[rng.below(values.size)])
@@ -58,7 +58,7 @@ test "one turn finds the best among hundreds of offers, most of which just miss"
   seed: u64,
 ) {
   need = samples.need("4k6", "4k8")
-  var rng = random.new(seed), catalog = Catalog(), search = Search(size)
+  var rng = random.new(seed), catalog = Catalog(), search = BestSearch(size)
   for i in 0..200 {
     value = if i % 2 == 0 { 2_250 + rng.below(200) } else { 9_000 + rng.below(800) }
     offer = samples.offer("{i}", "{value}", if rng.below(20) == 0 { "1.9%" } else { "2.2%" })
@@ -74,7 +74,7 @@ test "one turn finds the best among hundreds of offers, most of which just miss"
 test "steady changes to dear offers don't keep a search from ending, or make its turns long" {
   dear: Price = each(2, 1_000)
   (need, limit) = (samples.need("4k6", "4k8"), 10)
-  var catalog = Catalog(), search = Search(5), turns = 0
+  var catalog = Catalog(), search = BestSearch(5), turns = 0
   for i in 0..200 { catalog.publish(samples.priced("dear{i}", "1k", dear)) }
   for i in 0..200 { catalog.publish(samples.priced("other{i}", "3k7", 100)) }
   catalog.publish(samples.priced("cheap", "1k", 1))
@@ -97,7 +97,7 @@ test "steady changes to dear offers don't keep a search from ending, or make its
 
 test "a change that's too dear costs a finished search one look" {
   need = samples.need("4k6", "4k8")
-  var catalog = Catalog(), search = Search(5)
+  var catalog = Catalog(), search = BestSearch(5)
   for i in 0..50 { catalog.publish(samples.priced("{i}", "2k35", 1 + 10 * i)) }
   _ = search.take_turn(catalog, need, 100)
 
@@ -116,7 +116,7 @@ test "a search keeps ending with the best, though it keeps losing them" (
   seed: u64,
 ) {
   (need, offer_count) = (samples.need("4k6", "4k8"), 100)
-  var rng = random.new(seed), catalog = Catalog(), search = Search(size), waited = 0
+  var rng = random.new(seed), catalog = Catalog(), search = BestSearch(size), waited = 0
   for i in 0..offer_count {
     catalog.publish(samples.priced("{i}", values[rng.below(values.size)], 1 + rng.below(3)))
   }
