@@ -5,12 +5,12 @@
 part best_search_terms
 
 import ./catalog { Catalog, Serial }
-import ./matching { Half, Match, Need }
+import ./matching { Match, Need }
 import ./pacing { let_others_run }
-import ./parts { Footprint, Offer, Span }
+import ./parts { Offer }
 import ./prices
-import ./ranking { Board, ListSize, Rank, Serials }
-import ./seekers { Bundle, Seeker, end_of_group }
+import ./ranking { Board, ListSize, Rank, Serials, best_pair_rank }
+import ./seekers { Seeker }
 
 // `leaders` is in rank order, and has every match that beats `cutoff` among the offers up to
 // `searched_through`. A connection may have a thousand of these, so it keeps no more than serials.
@@ -220,12 +220,12 @@ fn add_next_offers(
       and has_seen(board, catalog, need, after, result.0)
   }
 
-  var seekers = List<Seeker>(), through = catalog.revision, looked_at = 0
+  var batch = List<Seeker>(), through = catalog.revision, looked_at = 0
   for row in catalog.published_after(after) {
-    invariant every seeker in seekers { seeker.is_true(catalog, need) }
+    invariant every seeker in batch { seeker.is_true(catalog, need) }
     invariant every serial: Serial {
       if catalog.is_numbered() and serial > after and not _rest.rows_left().has(serial) {
-        has_tried_or_left(board, catalog, need, serial, seekers)
+        has_tried_or_left(board, catalog, need, serial, batch)
       }
     }
 
@@ -237,21 +237,19 @@ fn add_next_offers(
 
     looked_at += 1
     let_others_run()
-    look_at(edit board, edit seekers, catalog, need, serial, row.value())
+    look_at(edit board, edit batch, catalog, need, serial, row.value())
   }
 
-  seekers.sort_by_int(seeker => seeker.lows.low)
   prove every serial: Serial {
     if catalog.is_numbered() and after < serial <= through {
-      has_tried_or_left(board, catalog, need, serial, seekers)
+      has_tried_or_left(board, catalog, need, serial, batch)
     }
   }
 
   spec unpaired = board
-  looked_at += add_pairs(edit board, catalog, need, seekers)
-  proof if catalog.is_numbered() {
-    seekers_finish_the_job(board, unpaired, catalog, need, seekers)
-  }
+  spec all = batch
+  looked_at += seekers.collect_pairs(edit board, catalog, need, batch)
+  proof if catalog.is_numbered() { seekers_finish_the_job(board, unpaired, catalog, need, all) }
 
   (through, looked_at)
 }
@@ -259,7 +257,7 @@ fn add_next_offers(
 // Adds the match that an offer makes by itself, and makes it a seeker unless it's too dear.
 fn look_at(
   edit board: Board,
-  edit seekers: List<Seeker>,
+  edit batch: List<Seeker>,
   catalog: Catalog,
   need: Need,
   serial: Serial,
@@ -267,9 +265,9 @@ fn look_at(
 ) {
   proved require catalog.row(serial) == offer
   claim has_grown(board, old board, catalog, need)
-  claim every seeker in old seekers { seekers.has(seeker) }
-  claim every seeker in seekers { (old seekers).has(seeker) or seeker.is_true(catalog, need) }
-  claim if catalog.is_numbered() { has_tried_or_left(board, catalog, need, serial, seekers) }
+  claim every seeker in old batch { batch.has(seeker) }
+  claim every seeker in batch { (old batch).has(seeker) or seeker.is_true(catalog, need) }
+  claim if catalog.is_numbered() { has_tried_or_left(board, catalog, need, serial, batch) }
 
   // No pair costs less than one of its halves.
   prove every serials: Serials {
@@ -288,164 +286,5 @@ fn look_at(
   add_by_itself(edit board, catalog, need, serial, offer)
   half = matching.half(need, offer) else return
   if not board.admits(best_pair_rank(half.cost, serial)) { return }
-  if matching.partner_lows(need, offer) is some(lows) {
-    seekers.push(Seeker { serial, half, lows })
-  }
-}
-
-// It beats every pair that costs at least that much, and whose newer offer is at least that new.
-fn best_pair_rank(cost: prices.Cost?, newer: Serial) -> Rank {
-  Rank { cost, is_pair: true, serials: Serials { older: min(0, newer), newer } }
-}
-
-// The seekers should be sorted by their spans. Returns how many offers it looked at.
-fn add_pairs(edit board: Board, catalog: Catalog, need: Need, seekers: [Seeker]) -> Int {
-  proved require every seeker in seekers { seeker.is_true(catalog, need) }
-  claim if succeeds and catalog.is_numbered() {
-    has_grown(board, old board, catalog, need) and has_paired(board, catalog, need, seekers)
-  }
-
-  var start = 0, looked_at = 0
-  while start < seekers.size {
-    end = end_of_group(seekers, start)
-    looked_at += add_pairs_of_group(edit board, catalog, need, seekers[start..end])
-    start = end
-  }
-
-  looked_at
-}
-
-// Whether one of these seekers might make a pair with that partner that the board would take.
-fn may_place(bundle: Bundle, board: Board, need: Need, partner: Half) -> Bool {
-  matching.go_together(need, partner, bundle.ideal)
-    and board.admits(best_pair_rank(prices.total(partner.cost, bundle.ideal.cost), bundle.oldest))
-}
-
-// Returns the rank of a seeker's pair with an older offer, if they make one.
-fn rank_with(seeker: Seeker, need: Need, serial: Serial, partner: Half) -> Rank? {
-  if serial >= seeker.serial or not matching.go_together(need, partner, seeker.half) { return none }
-  serials = Serials { older: serial, newer: seeker.serial }
-  Rank { cost: prices.total(partner.cost, seeker.half.cost), is_pair: true, serials }
-}
-
-fn add_pairs_of_bundle(
-  edit board: Board,
-  need: Need,
-  bundle: Bundle,
-  serial: Serial,
-  partner: Half,
-) {
-  proved require bundle.is_true()
-  claim has_added_only(board, old board, need, bundle.seekers, serial, partner)
-  claim if serial > 0 and partner.low > 0 {
-    has_added_all(board, need, bundle.seekers, serial, partner)
-  }
-
-  if not may_place(bundle, board, need, partner) { return }
-  if bundle.parts.is_empty() {
-    for seeker in bundle.seekers {
-      if rank_with(seeker, need, serial, partner) is some(rank) { board.add(rank) }
-    }
-
-    return
-  }
-
-  for at, part in bundle.parts {
-    invariant every earlier in bundle.parts[..at] {
-      if serial > 0 and partner.low > 0 {
-        has_added_all(board, need, earlier.seekers, serial, partner)
-      }
-    }
-
-    add_pairs_of_bundle(edit board, need, part, serial, partner)
-  }
-}
-
-fn add_pairs_of_group(edit board: Board, catalog: Catalog, need: Need, seekers: [Seeker]) -> Int {
-  proved require every seeker in seekers { seeker.is_true(catalog, need) }
-  claim if succeeds and catalog.is_numbered() {
-    has_grown(board, old board, catalog, need) and has_paired(board, catalog, need, seekers)
-  }
-
-  group = Bundle(seekers)
-  proof if catalog.is_numbered() { partners_are_in_reach(group, catalog, need) }
-  var looked_at = 0
-  for at, size in need.sizes {
-    invariant if catalog.is_numbered() {
-      has_grown(board, old board, catalog, need) and every serial: Serial {
-        if catalog.row(serial) is some(offer) and need.sizes[..at].has(offer.size) {
-          has_met(board, catalog, need, seekers, serial)
-        }
-      }
-    }
-
-    looked_at += add_pairs_with_size(edit board, catalog, need, group, size)
-  }
-
-  looked_at
-}
-
-// Returns how many offers it looked at.
-fn add_pairs_with_size(
-  edit board: Board,
-  catalog: Catalog,
-  need: Need,
-  group: Bundle,
-  size: Footprint,
-) -> Int {
-  spec seekers = group.seekers
-  proved require group.is_true(), every seeker in seekers { seeker.is_true(catalog, need) }
-  claim if succeeds and catalog.is_numbered() {
-    has_grown(board, old board, catalog, need) and every serial: Serial {
-      if catalog.row(serial)?.size == size { has_met(board, catalog, need, seekers, serial) }
-    }
-  }
-
-  proof if catalog.is_numbered() { partners_are_in_reach(group, catalog, need) }
-  var looked_at = 0
-  for row in catalog.with_low_in(need.kind, size, group.lows) {
-    invariant every serial: Serial {
-      if _rest.rows_left().get(serial) is some(offer) { catalog.row(serial) == offer }
-    }
-
-    invariant if catalog.is_numbered() { has_grown(board, old board, catalog, need) }
-    invariant every serial: Serial {
-      if catalog.is_numbered() and catalog.row(serial)?.size == size {
-        _rest.rows_left().has(serial) or has_met(board, catalog, need, seekers, serial)
-      }
-    }
-
-    looked_at += 1
-    let_others_run()
-    spec earlier = board
-    if row.key() < group.newest {
-      add_pairs_with(edit board, catalog, need, group, row.key(), row.value())
-    }
-
-    proof what_was_met_stays_so(board, earlier, catalog, need, seekers)
-  }
-
-  looked_at
-}
-
-fn add_pairs_with(
-  edit board: Board,
-  catalog: Catalog,
-  need: Need,
-  group: Bundle,
-  serial: Serial,
-  offer: Offer,
-) {
-  spec seekers = group.seekers
-  proved require group.is_true(), every seeker in seekers { seeker.is_true(catalog, need) }
-  proved require catalog.row(serial) == offer
-  claim if catalog.is_numbered() {
-    has_grown(board, old board, catalog, need) and has_met(board, catalog, need, seekers, serial)
-  }
-
-  partner = matching.half(need, offer) else return
-  add_pairs_of_bundle(edit board, need, group, serial, partner)
-  proof if catalog.is_numbered() {
-    halves_make_the_pairs(board, old board, catalog, need, seekers, serial, partner)
-  }
+  if seekers.of_half(need, serial, offer, half) is some(seeker) { batch.push(seeker) }
 }

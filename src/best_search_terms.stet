@@ -139,71 +139,12 @@ spec fn has_tried_or_left(
   catalog: Catalog,
   need: Need,
   serial: Serial,
-  seekers: [Seeker],
+  batch: [Seeker],
 ) -> Bool {
   every serials: Serials {
     serials.newer != serial
       or has_tried(board, catalog, need, serials)
-      or (serials.older < serial and any seeker in seekers { seeker.serial == serial })
-  }
-}
-
-// It has tried the seekers' pairs with one older offer.
-spec fn has_met(
-  board: Board,
-  catalog: Catalog,
-  need: Need,
-  seekers: [Seeker],
-  older: Serial,
-) -> Bool {
-  every seeker in seekers {
-    if older < seeker.serial {
-      has_tried(board, catalog, need, Serials { older, newer: seeker.serial })
-    }
-  }
-}
-
-spec fn has_paired(board: Board, catalog: Catalog, need: Need, seekers: [Seeker]) -> Bool {
-  every older: Serial { has_met(board, catalog, need, seekers, older) }
-}
-
-spec fn has_added_all(
-  board: Board,
-  need: Need,
-  seekers: [Seeker],
-  serial: Serial,
-  partner: Half,
-) -> Bool {
-  every seeker in seekers {
-    if rank_with(seeker, need, serial, partner) is some(rank) { board.has_dealt_with(rank) }
-  }
-}
-
-spec fn has_added_only(
-  board: Board,
-  earlier: Board,
-  need: Need,
-  seekers: [Seeker],
-  serial: Serial,
-  partner: Half,
-) -> Bool {
-  board.follows(earlier) and every rank in board.ranks {
-    earlier.ranks.has(rank)
-      or any seeker in seekers { rank_with(seeker, need, serial, partner) == rank }
-  }
-}
-
-proof fn what_was_met_stays_so(
-  board: Board,
-  earlier: Board,
-  catalog: Catalog,
-  need: Need,
-  seekers: [Seeker],
-) {
-  claim every older: Serial {
-    if board.follows(earlier) and has_met(earlier, catalog, need, seekers, older) {
-      has_met(board, catalog, need, seekers, older)
-    }
+      or (serials.older < serial and any seeker in batch { seeker.serial == serial })
   }
 }
 
@@ -212,12 +153,33 @@ proof fn seekers_finish_the_job(
   earlier: Board,
   catalog: Catalog,
   need: Need,
-  seekers: [Seeker],
+  batch: [Seeker],
 ) {
-  require board.follows(earlier), has_paired(board, catalog, need, seekers)
+  require catalog.is_numbered(), every seeker in batch { seeker.is_true(catalog, need) }
+  require board.has_collected(earlier, catalog, need, batch)
+  require seekers.has_paired(board, catalog, need, batch)
+  claim has_grown(board, earlier, catalog, need)
   claim every serials: Serials {
-    if has_tried_or_left(earlier, catalog, need, serials.newer, seekers) {
+    if has_tried_or_left(earlier, catalog, need, serials.newer, batch) {
       has_tried(board, catalog, need, serials)
+    }
+  }
+
+  prove every older: Serial {
+    every seeker in batch {
+      if older < seeker.serial {
+        rank_at(catalog, need, Serials { older, newer: seeker.serial })
+          == if seekers.half_at(catalog, need, older) is some(partner)
+              and matching.go_together(need, partner, seeker.half) {
+                some(ranking.pair_rank(seeker, older, partner))
+              } else {
+                none
+              }
+      }
+    }
+  } by {
+    if older < seeker.serial {
+      pair_is_of_halves(catalog, need, Serials { older, newer: seeker.serial })
     }
   }
 }
@@ -244,50 +206,5 @@ proof fn pair_is_of_halves(catalog: Catalog, need: Need, serials: Serials) {
   if catalog.row(serials.older) is some(a) and catalog.row(serials.newer) is some(b) {
     matching.halves_decide(need, a, b)
     matching.no_partner_is_missed(need, b, a)
-  }
-}
-
-proof fn partners_are_in_reach(bundle: Bundle, catalog: Catalog, need: Need) {
-  require catalog.is_numbered(), bundle.is_true()
-  require every seeker in bundle.seekers { seeker.is_true(catalog, need) }
-  claim every older: Serial {
-    every seeker in bundle.seekers {
-      if older < seeker.serial
-          and rank_at(catalog, need, Serials { older, newer: seeker.serial }) is not none {
-        older < bundle.newest
-          and catalog.row(older) is some(offer)
-          and offer.kind == need.kind
-          and need.sizes.has(offer.size)
-          and bundle.lows.low <= offer.extremes.low <= bundle.lows.high
-          and matching.half(need, offer) is not none
-      }
-    }
-  } by {
-    pair_is_of_halves(catalog, need, Serials { older, newer: seeker.serial })
-  }
-}
-
-proof fn halves_make_the_pairs(
-  board: Board,
-  earlier: Board,
-  catalog: Catalog,
-  need: Need,
-  seekers: [Seeker],
-  serial: Serial,
-  partner: Half,
-) {
-  require catalog.is_numbered(), every seeker in seekers { seeker.is_true(catalog, need) }
-  require catalog.row(serial) is some(offer) and matching.half(need, offer) == partner
-  require has_added_only(board, earlier, need, seekers, serial, partner)
-  require has_added_all(board, need, seekers, serial, partner)
-  claim has_grown(board, earlier, catalog, need) and has_met(board, catalog, need, seekers, serial)
-
-  prove every seeker in seekers {
-    if serial < seeker.serial {
-      rank_with(seeker, need, serial, partner)
-        == rank_at(catalog, need, Serials { older: serial, newer: seeker.serial })
-    }
-  } by {
-    pair_is_of_halves(catalog, need, Serials { older: serial, newer: seeker.serial })
   }
 }

@@ -116,7 +116,7 @@ fn FullList.sift<E>(
     invariant are_the_seekers(batch, catalog, @need, @paired_through, through)
 
     room = min(most - tally.sent, seekers.batch_size)
-    few = sieve.couples(catalog, @need, batch, through, (own, other) => other <= own, room)
+    few = sieve.couples(catalog, @need, batch, through, :newly_made, room)
     if few is some(couples) {
       each_couple(edit tally, catalog, @need, couples, found => :found(id, found), tell)
       prove every serial: Serial {
@@ -294,14 +294,7 @@ fn FullList.tell_of_lost_batch<E>(
     )
   }
 
-  few = sieve.couples(
-    seen,
-    @need,
-    batch,
-    @paired_through,
-    (own, other) => Serials.of(own, other).goes_with(own, latest),
-    seekers.batch_size,
-  )
+  few = sieve.couples(seen, @need, batch, @paired_through, :lost_in(latest), seekers.batch_size)
   if few is some(couples) {
     return each_couple(edit tally, seen, @need, couples, found => :gone(id, found), tell)
   }
@@ -359,6 +352,9 @@ fn each_couple<E>(
 
 // Visits the pairs of one offer with the partners that `includes` accepts. The older offer comes
 // first, so a pair has one name however it's reached.
+//
+// This doesn't use `seekers.collect_pairs`, since one offer may have more pairs than a Sieve has
+// room for. It sends each as it's found, and keeps none.
 fn each_pair<E>(
   edit tally: Tally,
   catalog: Catalog,

@@ -293,7 +293,7 @@ spec fn are_the_seekers(
 
 proof fn pair_is_a_seekers(catalog: Catalog, need: Need, serial: Serial, other: Serial) {
   claim if pair_of(catalog, need, serial, other) is not none {
-    sieve.are_a_pair(catalog, need, serial, other)
+    seekers.are_a_pair(catalog, need, serial, other)
       and catalog.row(serial) is some(offer)
       and matching.partner_lows(need, offer) is not none
   }

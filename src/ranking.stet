@@ -1,6 +1,8 @@
 // Ranks a need's matches, and keeps the best few.
 import ./catalog { Catalog, Serial }
+import ./matching { Half, Need }
 import ./prices { Cost }
+import ./seekers { Bundle, Collector, Seeker }
 
 // How many matches a buyer wants to hold.
 pub type ListSize = Int where 1 <= it <= 20
@@ -60,6 +62,60 @@ pub fn Board.add(edit self, rank: Rank) {
   if not @admits(rank) or @ranks.has(rank) { return }
   @ranks.insert(@ranks.find_where(other => rank.beats(other)) else @ranks.size, rank)
   if @ranks.size > @size { @cutoff = @ranks.pop() }
+}
+
+// ## Pairs
+
+// It beats every pair that costs at least that much, and whose newer offer is at least that new.
+pub fn best_pair_rank(cost: Cost?, newer: Serial) -> Rank {
+  Rank { cost, is_pair: true, serials: Serials { older: min(0, newer), newer } }
+}
+
+// The partner has to be the older of the two.
+pub fn pair_rank(seeker: Seeker, serial: Serial, partner: Half) -> Rank {
+  serials = Serials { older: serial, newer: seeker.serial }
+  Rank { cost: prices.total(partner.cost, seeker.half.cost), is_pair: true, serials }
+}
+
+// It takes each pair from its newer offer. Two of the same part are priced as one purchase, so
+// they aren't ranked from their halves.
+pub Board is Collector {
+  fn newest_partner(self, seeker: Serial) -> Serial { seeker - 1 }
+
+  fn may_want(self, bundle: Bundle, partner: Half) -> Bool {
+    @admits(best_pair_rank(prices.total(partner.cost, bundle.ideal.cost), bundle.oldest))
+  }
+
+  fn add_pair(edit self, seeker: Seeker, serial: Serial, partner: Half) {
+    @add(pair_rank(seeker, serial, partner))
+  }
+
+  fn is_full(self) -> Bool { false }
+
+  spec fn has_dealt_with_pair(self, seeker: Seeker, serial: Serial, partner: Half) -> Bool {
+    if 0 < serial < seeker.serial {
+      @has_dealt_with(pair_rank(seeker, serial, partner))
+    } else {
+      true
+    }
+  }
+
+  spec fn has_collected(
+    self,
+    earlier: Board,
+    catalog: Catalog,
+    need: Need,
+    batch: [Seeker],
+  ) -> Bool {
+    @follows(earlier) and every rank in @ranks {
+      earlier.ranks.has(rank) or any seeker in batch {
+        rank.serials.older < seeker.serial
+          and seekers.half_at(catalog, need, rank.serials.older) is some(partner)
+          and matching.go_together(need, partner, seeker.half)
+          and rank == pair_rank(seeker, rank.serials.older, partner)
+      }
+    }
+  }
 }
 
 // ## The terms that the claims use
