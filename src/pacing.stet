@@ -64,11 +64,23 @@ pub fn Rest.time_left(self, now: MonotonicTime, has_requests: Bool) -> Duration 
 // Suppliers on many connections can make changes this fast even during a turn, and need no rest.
 const quick_change = 100us
 
-// Call this at the end of a turn, with how long it took, apart from any wait for its reader, and
-// the catalog's revisions at its start and its end.
-pub fn Rest.begin(edit self, now: MonotonicTime, taken: Duration, before: Int, after: Int) {
-  if taken > shortest_rest { @for_requests = now + taken }
-  if replace(edit @revision, after) == after or taken <= quick_change * (after - before) { return }
-  paid_at = Pace.charge(now - taken, now)
-  if paid_at - now > shortest_rest { @for_suppliers = paid_at }
+// Where things stand at the start or the end of a turn.
+pub data Mark {
+  time: MonotonicTime,
+  revision: Int,          // the catalog's
+  waited: Duration = 0s,  // how long the connection has waited for its reader, which isn't work
+}
+
+// Begins the rest that follows a turn.
+pub fn Rest.begin(edit self, start: Mark, end: Mark) {
+  worked = end.time - start.time - (end.waited - start.waited)
+  if worked > shortest_rest { @for_requests = end.time + worked }
+
+  are_offers_changing = end.revision != @revision
+  @revision = end.revision
+  were_suppliers_slowed = worked > quick_change * (end.revision - start.revision)
+  if are_offers_changing and were_suppliers_slowed {
+    paid_at = Pace.charge(end.time - worked, end.time)
+    if paid_at - end.time > shortest_rest { @for_suppliers = paid_at }
+  }
 }

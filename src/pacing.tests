@@ -15,7 +15,7 @@ fn search_until(end: MonotonicTime, turn: Millis, is_changing: Bool) -> Int {
 
     turns += 1
     revision = if is_changing { turns } else { 0 }
-    rest.begin(Clock.monotonic(), Clock.monotonic() - start, revision, revision)
+    rest.begin(Mark { time: start, revision }, Mark { time: Clock.monotonic(), revision })
     left = rest.time_left(Clock.monotonic(), has_requests: false)
     if left > 0s { _ = tasks.sleep(left) }
   }
@@ -41,7 +41,8 @@ test "while offers change, searches leave half of the time free, and each gets i
 
 test "a turn that didn't hold suppliers up isn't followed by a rest" {
   (changes, expected) = each((10, 15ms), (99, 15ms), (100, 0s))
-  var rest = Rest(Clock.monotonic())
-  rest.begin(Clock.monotonic(), 10ms, 1, 1 + changes)
-  expect rest.time_left(Clock.monotonic(), has_requests: false) == expected
+  now = Clock.monotonic()
+  var rest = Rest(now)
+  rest.begin(Mark { time: now - 10ms, revision: 1 }, Mark { time: now, revision: 1 + changes })
+  expect rest.time_left(now, has_requests: false) == expected
 }

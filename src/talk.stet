@@ -4,19 +4,19 @@ import net
 import server/config
 import server/listener { Connection }
 import server/saved_state
-import ./announcement { Announcement, announce }
+import ./announcement { announce }
 import ./buyers { Buyers, Place }
 import ./catalog { Catalog, database }
 import ./feed { Feed }
 import ./news { News }
 import ./notices
+import ./output { Output, send_now }
+import ./pacing { Mark, Rest }
 import ./protocol
 import ./rejection { Rejection }
 import ./supplier { Supplier, sign_in }
-import ./pacing { Rest }
 
 const max_line_size = 1_024
-const write_size = 32 << 10  // Notices are gathered into writes of about this many bytes.
 
 pub const options: listener.Options = listener.Options {
   request_read_timeout: 30s,
@@ -33,7 +33,7 @@ type Session { supplier: Supplier? = none, feed: Feed = Feed(), place: Place? = 
 pub fn handle_connection(edit connection: Connection, tokens: config.Tokens) {
   // No request is answered until the notices have been brought up to date since it was read.
   claim before Session.respond {
-    after Session.wait_for_line returned _ { Session.push_notices returned _ }
+    after Session.wait_for_input returned _ { Session.catch_up_with_store returned _ }
   }
 
   // Nothing that's sent is left waiting for a later search or save.
@@ -41,19 +41,20 @@ pub fn handle_connection(edit connection: Connection, tokens: config.Tokens) {
 
   // Every notice comes from a step whose claims say what it may be.
   claim never uses announce except [Feed.catch_up, Feed.search]
-  claim never uses notices.line except [send_later]
+  claim never uses notices.line except [Output.add]
 
   var session = Session { rest: Rest(Clock.monotonic()) }
   loop {
-    // A blank line is the same as none.
-    line = session.wait_for_line(edit connection) else []
-    if protocol.is_blank(line) {
-      session.push_news(edit connection)
-      continue
+    line = match session.wait_for_input(edit connection) {
+      :request(line) => line
+      :blank_line | :no_line_yet => {
+        session.catch_up_with_news(edit connection)
+        continue
+      }
     }
 
     // So a buyer who gets a reply has heard of every withdrawal that was confirmed before it asked.
-    session.push_notices(edit connection)
+    session.catch_up_with_store(edit connection)
     session.respond(edit connection, line, tokens) catch e {
       match e {
         listener.EndReason(reason) => fail reason
@@ -68,79 +69,69 @@ pub fn handle_connection(edit connection: Connection, tokens: config.Tokens) {
       }
     }
 
-    session.push_notices(edit connection)
+    session.catch_up_with_store(edit connection)
   }
 }
 
-fn Session.push_notices(edit self, edit connection: Connection) fails listener.EndReason {
+// Around a request, a buyer catches up with every change that has been saved.
+fn Session.catch_up_with_store(edit self, edit connection: Connection) fails listener.EndReason {
   claim if succeeds {
     any saved_state.Database<Catalog>.state returned state {
       any Feed.catch_up(latest: latest) returned _ { identical(latest, state) }
     }
   }
 
-  @push_through(edit connection, database.state())
+  @push_notices(edit connection, database.state())
 }
 
 // Between requests, a buyer keeps in step with the editions.
-fn Session.push_news(edit self, edit connection: Connection) fails listener.EndReason {
+fn Session.catch_up_with_news(edit self, edit connection: Connection) fails listener.EndReason {
   edition = News.latest()
   @feed.pass_over(edition)
-  @push_through(edit connection, edition.catalog)
+  @push_notices(edit connection, edition.catalog)
 }
 
-fn Session.push_through(edit self, edit connection: Connection, latest: Frozen<Catalog>)
+// Tells the buyer what has changed up to that version, and then what one call of `search` finds.
+fn Session.push_notices(edit self, edit connection: Connection, latest: Frozen<Catalog>)
     fails listener.EndReason {
   claim if succeeds {
     any Feed.catch_up(latest: reached) returned _ { identical(reached, latest) }
   }
 
-  var output = Output {}
+  var pushed = Output()
   {
-    @feed.catch_up(latest, told => send_later(edit connection, edit output, told))
-
-    (start, revision) = (Clock.monotonic(), database.state().revision)
-    is_brief = @rest.time_left(start, connection.buffered_size() > 0) > 0s
-    takes_turn = not is_brief and @feed.is_searching()
-    output.waited = 0s
-    @feed.search(told => send_later(edit connection, edit output, told), is_brief: is_brief)
-    if takes_turn {
-      end = Clock.monotonic()
-      @rest.begin(end, end - start - output.waited, revision, database.state().revision)
-    }
+    @feed.catch_up(latest, told => pushed.add(edit connection, told))
+    @search(edit connection, edit pushed)
   } catch pacing.Interrupted(_) {
     fail listener.EndReason.aborted
   }
 
-  if not output.unsent.is_empty() { send_now(edit connection, output.unsent) }
+  pushed.flush(edit connection)
 }
 
-// The notices that haven't been written yet, and how long writing the others took.
-data Output { unsent: Text = "", waited: Duration = 0s }
-
-fn send_later(edit connection: Connection, edit output: Output, told: Announcement) {
-  output.unsent.add(notices.line(told.notice))
-  if output.unsent.size >= write_size {
-    start = Clock.monotonic()
-    send_now(edit connection, output.unsent)
-    output.unsent.clear()
-    output.waited += Clock.monotonic() - start
-  }
+// Gives the searches a turn, and then a rest. During a rest, it only starts the new needs.
+fn Session.search(edit self, edit connection: Connection, edit pushed: Output) {
+  start = mark(pushed)
+  is_resting = @rest.time_left(start.time, has_requests: connection.buffered_size() > 0) > 0s
+  is_turn = not is_resting and @feed.is_searching()
+  @feed.search(told => pushed.add(edit connection, told), is_brief: is_resting)
+  if is_turn { @rest.begin(start, mark(pushed)) }
 }
 
-// `send` alone holds the text back for as long as more requests are waiting. And a write is the
-// only way to find out that the client who sent them has left.
-fn send_now(edit connection: Connection, text: Str) {
-  claim if succeeds {
-    after Connection.send returned _ { Connection.flush returned _ }
-  }
-
-  connection.send(text)
-  connection.flush()
+fn mark(pushed: Output) -> Mark {
+  Mark { time: Clock.monotonic(), revision: database.state().revision, waited: pushed.waited }
 }
 
-// Returns none if there may be notices to push first.
-fn Session.wait_for_line(self, edit connection: Connection) -> List<u8>? {
+// A wait ends with no line if the buyer may have notices to get.
+type Input = request(List<u8>) | blank_line | no_line_yet
+
+fn Session.wait_for_input(self, edit connection: Connection) -> Input {
+  line = @read_line(edit connection) else return :no_line_yet
+  if protocol.is_blank(line) { :blank_line } else { :request(line) }
+}
+
+// Returns none if there's a new edition first, or a search that's due a turn.
+fn Session.read_line(self, edit connection: Connection) -> List<u8>? {
   connection.mark_idle()  // A shutdown doesn't wait for a connection that is between requests.
   if @feed.is_empty() {
     connection.idle_timeout = options.idle_timeout
