@@ -78,7 +78,6 @@ fn BestSearch.advance(edit self, catalog: Catalog, need: Need, limit: Int) -> In
   claim @size == before.size
   claim if succeeds and was_valid { @is_valid(catalog, need) }
 
-  // A turn makes up for the changes since the last, and the more there were, the more it gains.
   changes = if @searched_through == 0 { 0 } else { catalog.revision - @revision }
   @revision = catalog.revision
 
@@ -90,6 +89,9 @@ fn BestSearch.advance(edit self, catalog: Catalog, need: Need, limit: Int) -> In
     through = catalog.revision
   }
 
+  // A turn makes up for the changes since the last, and only gains by what it does beyond that. If
+  // that were just `limit`, a busy supplier would take nearly all of each turn. With a third more,
+  // at least a quarter of the work is a gain.
   var left = changes + max(limit, changes / 3)
   while left > 0 and through < catalog.revision {
     invariant if was_valid {

@@ -15,6 +15,9 @@ pub type Shelf = (Int, Int)
 
 fn shelf_number(kind: Kind, size: Footprint) -> Int { Int(kind) * Footprint.all.size + Int(size) }
 
+// The last two both go by kind and size, but in different orders. `shelf` has the offers by their
+// low extremes, for `with_low_in`. `shelf_number` has them by serial, so that `has_newer` can
+// answer without reading a whole shelf.
 data OfferIndexes {
   name: store.Index<(Name, Name)>,
   supplier: store.Index<Name>,

@@ -20,8 +20,14 @@ import ./sieve { Couple }
 
 pub const max_needs = 1_000
 
-// A wide range can have millions of pairs, so a search stops once it has sent this many and
-// finished the pairs of the offer in hand. Then the buyer's commands and withdrawals get a turn.
+// A wide range can have millions of pairs, so searching stops after a while, and the buyer's
+// commands and withdrawals get a turn. This is the `limit` on each kind of work that a search may
+// do:
+// - One call of `search` gives needs their turns until they've looked at this many offers.
+// - A full list's turn sends this many pairs, and finishes those of the offer in hand. Its first
+//   turn also ends once it has wasted this many looks.
+// - A shortlist's turn goes through this many offers.
+// Either kind of turn does more to make up for changes since its last.
 const turn_size = 1_000
 
 pub type Notice =

@@ -29,6 +29,9 @@ fn FullList.gain_on_suppliers<E>(
 
   changes = catalog.revision - @revision
   most = min(limit + 2 * @lost_pairs, 100 * limit)
+
+  // A sift reads each partner once for its whole batch, so larger batches cost less for each offer.
+  // Ten times the usual limit is as many as fit, and a test's small limit gets small batches.
   batch_size = min(10 * limit, seekers.batch_size)
   while @paired_through < catalog.revision and tally.offers <= 2 * changes and tally.sent < most {
     // It wastes about as many looks as a sift would take, before it turns to one.
@@ -143,6 +146,8 @@ fn FullList.sift<E>(
       return
     }
 
+    // There were too many, and that pass was wasted. Quartering the batch wastes half as many
+    // passes as halving would, and what's left out is only put off until a later sift.
     through = @paired_through + (through - @paired_through) / 4
     batch.retain(seeker => seeker.serial <= through)
   }
