@@ -7,15 +7,15 @@ part feed_full_list, feed_pairs, feed_shortlist, feed_terms
 
 import tasks
 import ./announcement { Announcement, announce }
+import ./best_search { BestSearch }
 import ./catalog { Catalog, Serial }
 import ./matching { Match, Need }
 import ./news { Edition }
+import ./pacing
 import ./parts { Name, Offer }
 import ./ranking { ListSize, Serials }
 import ./rejection { Rejection }
-import ./best_search { BestSearch }
 import ./seekers { Seeker }
-import ./pacing
 import ./sieve { Couple }
 
 pub const max_needs = 1_000
