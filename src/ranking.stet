@@ -80,7 +80,7 @@ pub fn pair_rank(seeker: Seeker, serial: Serial, partner: Half) -> Rank {
 // It takes each pair from its newer offer. Two of the same part are priced as one purchase, so
 // they aren't ranked from their halves.
 pub Board is Collector {
-  fn newest_partner(self, seeker: Serial) -> Serial { seeker - 1 }
+  fn is_too_new(self, partner: Serial, seeker: Serial) -> Bool { partner >= seeker }
 
   fn may_want(self, bundle: Bundle, partner: Half) -> Bool {
     @admits(best_pair_rank(prices.total(partner.cost, bundle.ideal.cost), bundle.oldest))

@@ -94,8 +94,8 @@ fn Bundle.new(seekers: [Seeker]) -> Bundle {
 // can rule pairs out by their cost, and is never full. A full list's Sieve has to keep them all,
 // so it rules none out by cost, and gives up when it has too many.
 pub trait Collector {
-  // No partner newer than this is wanted for the seeker with that serial, or for any older seeker.
-  newest_partner(self, seeker: Serial) -> Serial
+  // A partner that's too new for a seeker is too new for any older seeker.
+  is_too_new(self, partner: Serial, seeker: Serial) -> Bool
 
   // It's false only if no pair of that partner with one of these seekers is wanted.
   may_want(self, bundle: Bundle, partner: Half) -> Bool
@@ -199,7 +199,7 @@ fn pair_with_size<C: Collector>(
 
     looked_at += 1
     let_others_run()
-    if row.key() > collector.newest_partner(group.newest) { continue }
+    if collector.is_too_new(row.key(), group.newest) { continue }
     partner = matching.half(need, row.value()) else continue
     pair_bundle(edit collector, proof_only(catalog), need, group, row.key(), partner)
     if collector.is_full() { break }
@@ -224,7 +224,7 @@ fn pair_bundle<C: Collector>(
   if not collector.may_want(bundle, partner) { return }
   if bundle.parts.is_empty() {
     for seeker in bundle.seekers {
-      if serial > collector.newest_partner(seeker.serial) { continue }
+      if collector.is_too_new(serial, seeker.serial) { continue }
       if matching.go_together(need, partner, seeker.half) {
         collector.add_pair(seeker, serial, partner)
       }

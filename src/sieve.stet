@@ -56,7 +56,7 @@ pub fn couples(
 type Sieve { newest: Serial, wanted: Wanted, most: Int, found: List<Couple> = [] }
 
 Sieve is Collector {
-  fn newest_partner(self, _seeker: Serial) -> Serial { @newest }
+  fn is_too_new(self, partner: Serial, _seeker: Serial) -> Bool { partner > @newest }
 
   fn may_want(self, _bundle: Bundle, _partner: Half) -> Bool { true }
 
