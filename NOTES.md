@@ -24,6 +24,7 @@
 - Power, dielectric and drift aren't carried, so a buyer has to check them before ordering.
 - Buyers don't sign in, so anyone who can reach the port can see every offer, and what it costs.
 - A quantity, a pack or a stock is at most 10^12 pieces. Stock may be zero, and pieces that don't fill a pack aren't quoted.
+- An offer that was saved before there were minimums has `min=1`.
 - The priced half of a pair is quoted at its cheapest even if the other half has no price. So `buy` can be more than the need takes, on a line with no `cost` to show why.
 - A quote reserves nothing, so several matches or buyers may be quoted the same stock. Each half of a pair comes from one offer, and small stocks aren't pooled. A pair may have two suppliers, and two of the buyer's sizes.
 - A pair's name has the older offer first. Its `worst` is rounded outward, to a nano-ohm or an attofarad.
@@ -31,10 +32,16 @@
 - Without `best`, there's no limit on matches, and pairs come in no order of merit, sometimes after a long pause. Commands, withdrawals and new singles don't wait for that search to end, and nor do other clients. A buyer's needs take turns at searching.
 - A need whose pairs change faster than they can be sent isn't refused. Replies and `GONE`s come first, and its `READY` waits.
 - A shortlist's search holds up no command, other need or other client for more than a turn, so a reply, even to `PING`, can come between a `GONE` and its replacement. The search takes no longer than sending every match would, and steady changes to offers that are too dear for the list don't hold `READY` off.
+- A shortlist's turn goes through about 1,000 offers, and more to make up for changes since the last. With no room for pairs, the first turn finds all the singles. Losing a match from the list can start the search again. If the best offers go faster than turns can find them, the whole search is made in one turn, so the list still comes.
+- To leave time for suppliers, searches run at about two fifths of their speed while offers are changing, and among many buyers a notice may be held back for 100 ms.
 - A buyer who falls behind, or is among many on a busy catalog, may never hear of an offer that came and went meanwhile. One who reads nothing for a minute while output is waiting is disconnected. A slow reader has no other limit, though it keeps an old version of the catalog in memory, up to about 15 MB for each 100,000 offers.
+- There's room for one connection for each 2 MB of memory (`STET_MEMORY`, or the machine's), or fewer if the process is short of file descriptors. An eighth of that room, rounded up, is kept from buyers, so with room for 47 there can be 41 buyers.
+- A buyer is any connection that holds a need, signed in or not. A valid `NEED` that would make one too many gets `BYE full` in place of its reply. A buyer's place is free again once it cancels its last need or its connection ends.
+- Clients without needs can take the rest of the room, and a supplier then gets `BYE full`. That includes a refused buyer who goes on sending, for the few seconds that its connection takes to close.
+- Once three quarters of the room is taken, a public address that holds many connections is turned away, before the broker can know that the newcomer is a supplier. A proxy that isn't on a private network is such an address.
 - A blank line has the limit of any other line, 1,024 bytes, and doesn't count as silence.
 - A byte-order mark before a command, or a `µ` in Latin-1, gets `ERR unknown` and closes the connection.
-- A connection with no needs is closed after a minute of silence. Half a line gets `BYE idle` after 30 s, even from a buyer.
+- Half a line gets `BYE idle` after 30 s, even from a buyer.
 - A buyer's needs end once it has closed its sending side and its requests have been answered, and it gets no `GONE` for a need that has ended. If it has room for pairs, it may then get part of its answer or none, and no `READY`.
 - If a client sends ahead and then closes its connection altogether, its later requests may not be run.
 - An offer stands until it's withdrawn, even if its supplier disconnects or is taken out of `SUPPLIERS`. To clear those, the operator signs in under that name.

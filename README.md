@@ -1,22 +1,20 @@
 # Substitute Parts Wire
 
-A broker for scarce resistors and capacitors. Suppliers publish offers in whatever notation they use. Buyers subscribe with a range, sizes, a voltage and a quantity, and hear of every part that would do the job, and of every pair if they have room for two, or of just the cheapest few. Offers are saved, with their prices and minimum orders. A need lasts as long as its connection.
+This is a broker for resistors and capacitors that have run short. Suppliers publish their offers in whatever notation they use. A buyer says what range of values, sizes, voltage and quantity it needs, and hears of every part that would do the job. It can also ask for pairs of parts, or for just the cheapest few matches. Offers are saved on disk, and a need lasts as long as its connection.
 
 ## Running it
+Build the broker, and start it with one supplier:
 
     stet build
-    SUPPLIERS=acme:0123456789abcdef tmp/main --listen 127.0.0.1:7000 --data data
+    SUPPLIERS=acme:acme-0123456789abcdef tmp/main --listen 127.0.0.1:7000 --data data
 
-`SUPPLIERS` is a list of `name:token` pairs with commas between them. Make each token from 16 random bytes, since nothing limits guesses from a private network or through a proxy. The connection isn't encrypted, so keep it on a private network or behind a TLS proxy.
+Then connect from two other terminals, one for the supplier and one for the buyer. Any TCP client will do:
 
-There's room for one connection for each 2 MB of memory (`STET_MEMORY`, or the machine's), or fewer if the process is short of file descriptors. An eighth of that room, rounded up, is kept from buyers, so with room for 47 there can be 41 buyers. A buyer is any connection that holds a need, signed in or not. A valid `NEED` that would make one too many gets `BYE full` in place of its reply. A buyer's place is free again once it cancels its last need or its connection ends. **Clients without needs can still fill the broker on purpose,** and a supplier then gets `BYE full`. That includes a refused buyer who goes on sending, for the few seconds that its connection takes to close.
+    nc 127.0.0.1 7000
 
-**A supplier mustn't share a public address with many buyers,** as it would behind a proxy that isn't on a private network. Once three quarters of the room is taken, a public address that holds many connections is turned away, before the broker can know that the newcomer is a supplier.
+Type what follows each `>`, and you'll get what follows each `<`. The later examples go on from this one. A connection with no needs is closed after a minute of silence, so if you pause, connect and sign in again.
 
-## A session
-Connect with any TCP client. `>` is what's sent, and `<` is what comes back.
-
-    supplier> SUPPLIER 0123456789abcdef
+    supplier> SUPPLIER acme-0123456789abcdef
     supplier< OK acme
     supplier> OFFER a resistor 2k2 tol=1% size=0603 volts=75 pack=5000 stock=20000
     supplier< OK 2.178k..2.222k
@@ -33,6 +31,8 @@ Connect with any TCP client. `>` is what's sent, and `<` is what comes back.
     supplier< OK
        buyer< GONE r12 acme/a+acme/b
 
+For real use, `SUPPLIERS` is a list of `name:token` pairs with commas between them. Make each token from 16 random bytes, since nothing limits guesses from a private network or through a proxy. Connections aren't encrypted, so keep the broker on a private network or behind a TLS proxy. Some connections are kept for suppliers, but clients without needs can still fill the broker on purpose, and a supplier mustn't share a public address with many buyers. NOTES.md has those rules, and the other fine points.
+
 ## The protocol
 A request is a line of UTF-8, of up to 1,024 bytes. Its `label=value` words can be in any order, and only `price`, `min`, `pairs` and `best` may be left out. A kind is `resistor` or `capacitor`. An id is 1 to 64 ASCII letters, digits, `-`, `_` or `.`. Replies come in order, so you can send ahead, as long as you keep reading. A line that's empty, or has only spaces and tabs, is skipped and gets no reply.
 
@@ -42,7 +42,7 @@ A request is a line of UTF-8, of up to 1,024 bytes. Its `label=value` words can 
 | `OFFER id kind value tol= size= volts= pack= stock= price= min=` | `OK low..high`, once it's on disk. It replaces your offer with that id. `pack`, `stock` and `min` are in pieces |
 | `WITHDRAW id` | `OK`, once it's on disk |
 | `OFFERS` | `OK n`, and then n lines with your ids |
-| `NEED id kind low..high size= volts= qty= pairs= best=` | `OK`. The range includes its ends, and each end needs its own prefix, as in `4.6k..4.8k`. If the high end has a prefix that scales it, the low end can't be a bare number other than zero, so write `100R..470k` and not `100..470k`. `size` is a list, and `pairs` is `yes` or `no` (the default). `best` asks for a shortlist of 1 to 20 matches |
+| `NEED id kind low..high size= volts= qty= pairs= best=` | `OK`. The range includes its ends, and each end needs its own prefix, so write `4.6k..4.8k` or `100R..470k`, and not `100..470k`. `size` is a list, and `pairs` is `yes` or `no` (the default). `best` asks for a shortlist of 1 to 20 matches |
 | `CANCEL id` | `OK`, and nothing more about that need |
 | `PING` | `OK`, after the `GONE` for every withdrawal that was confirmed before you sent it |
 
@@ -50,7 +50,7 @@ These can come between replies:
 
 | Notice | Meaning |
 |-|-|
-| `MATCH need name wiring worst= value= size= buy= cost=` | The wiring is `single`, `series` or `parallel`. The name is `acme/a`, `acme/a+bolt/b`, or `acme/a*2` for two of the same part. `worst` is the extremes of the whole match. The next three have an item for each offer in the name, and `buy` is in pieces. `cost` is the total, and is left out unless every offer in the name has a price |
+| `MATCH need name wiring worst= value= size= buy= cost=` | The wiring is `single`, `series` or `parallel`, and no pair is sent if one of its parts would do alone. The name is `acme/a`, `acme/a+bolt/b`, or `acme/a*2` for two of the same part. `worst` is the extremes of the whole match. The next three have an item for each offer in the name, and `buy` is in pieces. `cost` is the total, and is left out unless every offer in the name has a price |
 | `GONE need name` | That match is withdrawn |
 | `OUTBID need name` | That match still stands, but is off your shortlist. You get no `GONE` for it, and it may return as a new `MATCH` |
 | `READY need` | You've had every standing match, singles first. New ones follow as they're offered. With `best`, it means that your shortlist is right, and it comes again after each update |
@@ -74,15 +74,15 @@ A broker has one currency, which the operator chooses, and no line names it.
 Every piece costs the price of the last break that `buy` reaches, or else the first price. Two of the same part are one purchase. You're quoted the cheapest whole packs that cover your need, meet the offer's minimum and are in stock, even if fewer would do, and of equal costs the fewest. From an offer with no price, you're quoted the fewest. A cost is exact, with two decimals or as many more as it takes.
 
 ### Minimum orders
-`min=500` means that the supplier won't sell fewer than 500 pieces from that offer. It's digits, from 1 to 10^12, and anything else gets `ERR bad min`. Leaving it out is the same as `min=1`, and so is an offer that was saved before there were minimums. Changing it replaces the offer, even if no quote would differ.
+`min=450` means that the supplier won't sell fewer than 450 pieces from that offer. It's digits, from 1 to 10^12, and needn't be whole packs. Leaving it out is the same as `min=1`.
 
-If you need fewer, you still get the match, with `buy` raised to whole packs that meet the minimum. `cost`, and so the match's place on a shortlist, go by what's bought. Each half of a pair has its own offer's minimum, and two of the same part meet theirs together. An offer whose whole packs in stock don't reach its minimum is accepted, but matches nothing.
+If you need fewer, you still get the match, with `buy` raised to whole packs that meet the minimum, and `cost` goes by what's bought. Each half of a pair has its own offer's minimum, and two of the same part meet theirs together. An offer whose whole packs in stock don't reach its minimum is accepted, but matches nothing.
 
-    supplier> OFFER f resistor 4k7 tol=1% size=0603 volts=50 pack=100 stock=5000 price=0.01 min=450
-    supplier< OK 4.653k..4.747k
-       buyer> NEED r9 resistor 4k6..4k8 size=0603 volts=25 qty=250
+    supplier> OFFER f resistor 1k tol=1% size=0603 volts=50 pack=100 stock=5000 price=0.01 min=450
+    supplier< OK 990R..1.01k
+       buyer> NEED r9 resistor 980R..1k02 size=0603 volts=25 qty=250
        buyer< OK
-       buyer< MATCH r9 acme/f single worst=4.653k..4.747k value=4.7k size=0603 buy=500 cost=5.00
+       buyer< MATCH r9 acme/f single worst=990R..1.01k value=1k size=0603 buy=500 cost=5.00
        buyer< READY r9
 
 ### Shortlists
@@ -94,85 +94,77 @@ With `best=3`, you hold just the three best matches, or all if there are fewer:
 
 No match is sent until the search has ended, but a `GONE` doesn't wait for it. An update is its `OUTBID`s, then its `MATCH`es, each in rank order, and then `READY`. Matches that stay aren't sent again. Several changes may share an update, and one that leaves the list as it was sends nothing.
 
-A search takes turns with your commands and other needs. A turn goes through about 1,000 offers, and more to make up for changes since the last. With no room for pairs, the first turn finds all the singles. Losing a match from the list can start the search again. If the best offers go faster than turns can find them, the whole search is made in one turn, so you still get your list.
-
-       buyer> NEED r7 resistor 4k6..4k8 size=0603 volts=25 qty=100 best=1
+    supplier> OFFER d capacitor 100n tol=10% size=0603 volts=50 pack=100 stock=900 price=0.02
+    supplier< OK 90nF..110nF
+       buyer> NEED c7 capacitor 80n..120n size=0603 volts=25 qty=100 best=1
        buyer< OK
-       buyer< MATCH r7 acme/d single worst=4.653k..4.747k value=4.7k size=0603 buy=100 cost=2.00
-       buyer< READY r7
-    supplier> OFFER e resistor 4k7 tol=1% size=0603 volts=50 pack=100 stock=900 price=0.02,200:0.009
-    supplier< OK 4.653k..4.747k
-       buyer< OUTBID r7 acme/d
-       buyer< MATCH r7 acme/e single worst=4.653k..4.747k value=4.7k size=0603 buy=200 cost=1.80
-       buyer< READY r7
+       buyer< MATCH c7 acme/d single worst=90nF..110nF value=100nF size=0603 buy=100 cost=2.00
+       buyer< READY c7
+    supplier> OFFER e capacitor 0.1uF tol=K size=0603 volts=50 pack=100 stock=900 price=0.02,200:0.009
+    supplier< OK 90nF..110nF
+       buyer< OUTBID c7 acme/d
+       buyer< MATCH c7 acme/e single worst=90nF..110nF value=100nF size=0603 buy=200 cost=1.80
+       buyer< READY c7
 
 ## How long you wait
 The times here are for 100,000 offers, on a quiet machine with 4 cores. The broker uses one.
 
-A buyer with 24 needs and room for pairs gets its `GONE`s and replies within about a second, even while a supplier sends its whole list again. Its shortlists, or its `READY`s if there's little to send, take 1 to 6 s. A supplier takes less than twice as long as it would alone, among 1,000 buyers who have no use for its parts, or beside a few who are searching. For that, searches run at about two fifths of their speed while offers are changing, and among many buyers a notice may be held back for 100 ms.
+A buyer with 24 needs and room for pairs gets its `GONE`s and replies within about a second, even while a supplier sends its whole list again, which we call a refresh. Its shortlists, or its `READY`s if there's little to send, take 1 to 6 s. A supplier takes less than twice as long as it would alone, among 1,000 buyers who have no use for its parts, or beside a few who are searching.
 
-**Heavier loads can still keep a buyer waiting:**
-- **Millions of pairs, without `best`.** Every pair is a line, and they come at 20,000 to 400,000 a second. Those 24 needs have over 200 million pairs among 1% resistors, so their `READY`s would take ten minutes or more. If offers change faster than their pairs can be sent, or one need loses over 100,000 pairs between its turns, `READY` doesn't come until that lets up. A reply also waits for the `GONE` of every pair that you held and has been withdrawn. Use `best`.
-- **Hundreds of needs with room for pairs, while offers of their kind and sizes keep changing.** Each need reads each change. With 300 shortlists, or 1,000 needs without `best`, the `READY`s took up to a minute and a half, and later updates lag too. After a whole refresh, `GONE`s and replies can be 60 ms late for each need without `best` that has had a pair, so a minute for 1,000 of them.
-- **Shortlists among many distinct values, where the cheap parts are too loose to pair.** 24 of those took 25 s, and a minute during a refresh.
-- **A reply or a `GONE` waits for a turn or two of your own search.** That's usually milliseconds, but a turn that makes up for a busy supplier can take a second for each 100,000 offers, and more than that in a catalog of millions. Buyers who search at once share the core, so among 100 of them a reply took 4 s.
+Heavier loads can still keep a buyer waiting:
+- **A need without `best` can have millions of pairs,** which come at 20,000 to 400,000 a second. Among 1% resistors, those 24 needs have over 200 million, so their `READY`s would take ten minutes or more. If offers change faster than their pairs can be sent, or one need loses over 100,000 pairs between its turns at searching, `READY` doesn't come until that lets up. A reply also waits for the `GONE` of every pair that you held and has been withdrawn. Use `best` to avoid this.
+- **Hundreds of needs with room for pairs are slow while offers of their kind and sizes keep changing.** With 300 shortlists, or 1,000 needs without `best`, the `READY`s took up to a minute and a half, and later updates lag too. After a refresh, `GONE`s and replies can be 60 ms late for each need without `best` that has had a pair, which is a minute for 1,000 of them.
+- **Shortlists are slow among many distinct values, if the cheap parts are too loose to pair.** It took 25 s to find 24 of those, and a minute during a refresh.
+- **A reply or a `GONE` waits for a turn or two of your own search.** That's usually milliseconds, but a turn that makes up for a busy supplier can take a second for each 100,000 offers, and more than that in a catalog of millions. Among 100 buyers who were searching at once, a reply took 4 s.
 
-**And a supplier:**
-- **Many buyers who could use some of its parts.** Among 1,000 who each wanted one of its values, a list took 4 times as long, and a refresh 9 times. Those buyers still heard promptly. A buyer with room for pairs could use nearly any part of its kind and sizes. Among 1,000 of those it was 6 and 11 times, and a buyer's shortlist was up to 24 s late.
-- **A buyer who's being sent a flood of `GONE`s.** They come first, so while they last, every supplier on one connection is held to about 700 changes a second.
-- **About 100 buyers searching at once,** which made a list take 7 times as long.
+They can keep a supplier waiting too:
+- **Many buyers may have a use for some of its parts.** Among 1,000 who each wanted one of its values, a list took 4 times as long, and a refresh 9 times, though the buyers heard promptly. Among 1,000 with room for pairs it was 6 and 11 times, and a shortlist was up to 24 s late.
+- **A flood of `GONE`s to a buyer comes first.** While it lasts, every supplier on one connection is held to about 700 changes a second.
+- **Many buyers may search at once.** About 100 of them made a list take 7 times as long.
 
-## What's proved
-The proofs take the store's library at its word, on what a table holds, on when a change is on disk, and that every change goes through the store's rules. They don't rule out a panic, and they don't say how soon anything is sent.
+## What's proved, and what's only tested
+It's proved that a match stays inside your range at both extremes of its tolerance, and that you're quoted whole packs that cover your need, at their exact cost. It's proved that an accepted value is read as what it means, and that the broker works out a `GONE` for just the matches that used a withdrawn offer. It's only tested that each word of your request reaches the right field, that each line is written correctly and sent once, and that a confirmed offer survives a crash. Nothing is proved about how long you wait.
 
-**Matches,** given a need and offers that have been read into numbers:
-- A part or a pair that's matched is inside the buyer's range wherever each part is within its tolerance. The arithmetic is exact.
-- Each part is of the buyer's kind and one of its sizes, and is rated for the whole voltage. A pair is only matched for a buyer with room.
-- Each quantity is whole packs that cover the need, is in stock, and is never under its offer's minimum. Two of the same part have to cover the need twice, and meet the minimum once. From an offer with no price, it's the fewest such packs.
-- From a priced offer, no other such packs cost less, or the same for fewer. A match has a cost just when all of its offers have prices, and it's exactly what its packs cost. Asking for more pieces never makes a match cost less.
-- Whatever meets those rules counts as a match, except a pair in which one part would do alone. Needing fewer pieces never loses a buyer a match.
-- An offer with no minimum is quoted by its packs, stock and prices alone.
-- An offer's extremes, and a pair's `worst`, take in the whole tolerance, and less than a nano-ohm or an attofarad more.
+The proofs don't rule out a panic, and they trust the store's library on what a table holds, on when a change is on disk, and that every change goes through its rules.
 
-**Notations,** for one word at a time. That each word then reaches the right field, and that the request as a whole is accepted, are only tested.
-- A value, a voltage or the end of a range that's accepted is read as exactly what its digits, point and SI prefix mean. So two that mean the same, if both are accepted, give the same number. A value that the broker writes is exact too.
-- A value that can be held is always accepted in the forms `4.7k` and `4k7`, with `m`, `k`, `M` or `G` for ohms, `p`, `n`, `u` or `m` for farads, and `m` or `k` for volts. That the other forms are accepted is only tested.
-- A value, the end of a range or a tolerance's amount is never accepted if its letters are `MOHM` or `MOHMS` on a resistor, or `mf`, `MF`, `f` or none at all on a capacitor. A range may still start at a bare zero. That other ambiguous forms are refused is only tested.
-- A range with a bare low end is only accepted if it would be the same with the high end's prefix on that end too. That the rest are accepted, such as `0..100n`, is only tested.
-- Each price that's accepted is read as exactly what its digits mean. Which are accepted, and reading the breaks, are only tested.
-- Each of a size's two codes names that size and no other, and they give the same length and width to within 0.2 mm.
-- A tolerance such as `5%`, `±0.25pF` or `+80%/-20%` is read as written. That's proved where each side is a percentage with up to four decimals, or an accepted value that starts with a digit and has a prefix or a unit. It's then refused only if a part could be under a nano-ohm or an attofarad, or over 4 GΩ or 4 F. Other forms, such as `J`, are only tested.
+### Proved
+**Matches.** These hold once a need and its offers have been read into numbers.
+- A match is inside your range wherever each part is within its tolerance. Its `worst` takes in the whole tolerance, and less than a nano-ohm or an attofarad more.
+- Each part is of your kind and one of your sizes, and is rated for the whole voltage. You get pairs only if you have room.
+- Each quantity is whole packs that cover your need, are in stock and meet the offer's minimum. No other such packs cost less, or the same for fewer, and without a price it's the fewest. An offer with no minimum is quoted by its packs, stock and prices alone.
+- A match has a cost just when all of its offers have prices, and that's exactly what its packs cost.
+- Whatever meets those rules is a match, except a pair in which one part would do alone. Needing fewer pieces never loses you a match, or makes it cost more.
 
-**What a buyer is told.** Each change makes a new version of the catalog, and a buyer may be some versions behind. These rules are proved for each step in which it catches up, searches or passes over changes, and cover every `MATCH`, `GONE`, `OUTBID` and `READY` that the broker makes. That the steps add up, and that each line is then written just once, are only tested.
-- When an offer is withdrawn or replaced, the buyer gets a `GONE` for every match that it holds and that used the offer, and for no other.
-- When it passes over changes, the buyer holds just the matches that it held, and they all still stand.
-- Every `MATCH` is a real match in the version of the catalog that the buyer has reached. When the search has nothing left to do, a need without `best` has been sent them all.
-- At each `READY`, and whenever the search has nothing left to do, a shortlist is exactly the best matches in that version, by the three rules under Shortlists.
-- An update has a `MATCH` for just what joins the shortlist, and an `OUTBID` for just what leaves it and still stands. Every `OUTBID` comes before any `MATCH`, and `READY` comes last, so the buyer never holds more than it asked for. A need without `best` gets no `OUTBID`.
-- A reply comes only after the `GONE`s for every change that was saved before the request was read. New pairs and a shortlist's update may still be to come.
+**Notations.** These are about one word at a time.
+- An accepted value, voltage, price or end of a range is read as exactly what it means, so two spellings of it give the same number. A size's two codes name the same size.
+- A value that can be held is accepted in the forms `4.7k` and `4k7`, with `m`, `k`, `M` or `G` for ohms, `p`, `n`, `u` or `m` for farads, and `m` or `k` for volts.
+- A value is refused if its letters are `MOHM` or `MOHMS` on a resistor, or `mf`, `MF`, `f` or none at all on a capacitor, though a range may start at a bare zero. A range is refused if its high end's prefix would change its bare low end.
+- A tolerance is read as written if each side is a percentage with up to four decimals, or an accepted value that starts with a digit and has a prefix or a unit.
 
-**Room for suppliers.** Buyers' places are the room less an eighth, rounded up. A place is given out only if one is free, and is refused only if none is. A connection has a place for just as long as it holds a need. Finding how much room there is, freeing a place that's given up, and that a supplier then does get in, are only tested.
+**What a buyer is told.** Each change makes a new version of the catalog, and a buyer may be some versions behind. These hold for each step in which it catches up, searches or passes over changes.
+- When an offer is withdrawn or replaced, you get a `GONE` for every match that you hold and that used it, and for no other. Changes are only passed over if they touch none of your matches.
+- Every `MATCH` is a real match in the version that you've reached. Once the search has nothing left to do, a need without `best` has been sent them all.
+- At each `READY`, a shortlist is exactly the best matches in that version. An update has a `MATCH` for just what joins the list, and before those an `OUTBID` for just what leaves it and still stands.
+- A reply comes only after the `GONE`s for every change that was saved before the request was read, and it isn't held back for your later requests.
 
-**Sending ahead.** What the broker writes to a client goes out at once, even if that client has more requests waiting.
+**Suppliers.**
+- A change adds or removes only the offers of the supplier in whose name it's made, and removes only the one that it names. Its `OK` is sent only after the store has reported a successful save.
+- Buyers' places are all but an eighth of the room for connections. A connection has one for just as long as it holds a need, and is refused one only if none is free.
 
-**Saved offers.** The first two are rules of the store. They're proved for every change in the program, and checked again at run time.
-- A change adds or removes only the offers of the supplier in whose name it's made. Getting that name from the token is only tested.
-- An offer is never edited in place, a new one has a new serial, and each change makes a later revision.
-- A withdrawal removes the named offer and no other. A new offer replaces only the one with its supplier and id.
-- `OK` is sent for an offer or a withdrawal only after the store has reported a successful save. That the change is then there after a crash is only tested.
+### Only tested
+- Requests are split into the right fields, and every other notation is accepted or refused as it should be. That includes tolerances such as `J`, quantity breaks, and the numbers of pieces.
+- The steps above add up. Each line is right and is sent once, in order, and every search ends with its `READY`. These are compared with a slow model that tries every pair, and with a plain list while suppliers race and the power fails.
+- Confirmed changes survive a crash. A token signs in the right supplier, and isn't sent back, logged or saved. The library's limit on wrong tokens isn't tested here.
+- A buyer's place is freed when it's given up, and a supplier gets in however buyers come and go. A buyer who stops reading holds up nobody, and blank lines change nothing.
+- Searches take short turns and leave time for suppliers, and a buyer with no use for a part doesn't read its changes.
+- The built broker copes with 100,000 offers, 1,000 needs and as many buyers as it has room for. Scripts time the usual loads under "How long you wait", with limits that leave room for noise, so the one in slow/ lets a supplier take three times as long. The heavier loads were measured by hand, or worked out from smaller ones.
 
-## What's only tested
-- Splitting a request into its words and fields, reading `pack`, `stock`, `min`, `qty`, `pairs` and `best`, and writing and sending each line. A slow model that tries every pair works out every word of each `MATCH`, including how its cost is written, from requests in mixed notations.
-- That no `MATCH` or `GONE` is sent twice, that a replaced offer's `GONE` comes before its new `MATCH`, that without `best` `READY` comes once, after every standing match, and that a search ends. These use the same model.
-- That a shortlist's lines are sent in rank order, that every update ends with `READY`, even one for a `GONE` alone, and that a change that leaves the list as it was sends nothing. These use that model too.
-- That the steps above add up, in the running broker: it's compared with a plain list while suppliers race and the power fails, and a `PING` is sent while a buyer is behind.
-- That confirmed changes, with their prices and minimums, survive a crash, and that a buyer who stops reading holds up nobody else.
-- That blank lines change no session, and that no other line is skipped.
-- That a supplier can sign in and withdraw while buyers arrive at once, cancel and disconnect, and that a panic frees a buyer's place.
-- That a buyer's searches take short turns, that none is left waiting, and that each need gets its `READY` however many offers change between its turns, with or without a shortlist. That a shortlist is quicker than sending every match was only measured by hand.
-- That offers which nearly pair don't make a search or a withdrawal slow, that a buyer with no use for a part doesn't read its changes from the store, and that searches leave time for suppliers. These count steps, or use a simulated clock.
-- That a token isn't sent back, logged or saved. The limit on wrong tokens (`ERR later`) is the library's, and isn't tested here.
-- The built broker, with 100,000 offers, with the largest minimums on all of them, with 1,000 needs, with 200 buyers searching at once, with a shortlist of two billion pairs while a supplier keeps changing offers, and with so many buyers that the next gets `BYE full` while a supplier still gets in.
-- The built broker's times while suppliers send their lists again. The gate has some, and the rest are in slow/, for a quiet machine. The heavier loads under How long you wait were measured by hand, or worked out from smaller ones.
+### Running the checks
 
-To run a script in slow/, start it in an empty folder with `PROGRAM` set to the built broker and `PORT` to a free port.
+    stet prove --thorough
+    stet test --thorough --scripts
+
+The scripts in slow/ need a quiet machine, and run in an empty folder. After `stet build`, this runs one from the project's top:
+
+    project=$PWD
+    (cd $(mktemp -d) && PROGRAM=$project/tmp/main PORT=7100 stet run $project/slow/supplier_waits.stet)
