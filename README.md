@@ -142,7 +142,7 @@ The proofs don't rule out a panic, and they trust the store's library on what a 
 - A tolerance is read as written if each side is a percentage with up to four decimals, or an accepted value that starts with a digit and has a prefix or a unit.
 
 **What a buyer is told.** Each change makes a new version of the catalog, and a buyer may be some versions behind. These hold for each step in which it catches up, searches or passes over changes.
-- When an offer is withdrawn or replaced, you get a `GONE` for every match that you hold and that used it, and for no other. Changes are only passed over if they touch none of your matches.
+- When an offer is withdrawn or replaced, you get a `GONE` for every match that you hold and that used it, and for no other. Changes are only passed over if they touch none of the matches that you hold.
 - Every `MATCH` is a real match in the version that you've reached. Once the search has nothing left to do, a need without `best` has been sent them all.
 - At each `READY`, a shortlist is exactly the best matches in that version. An update has a `MATCH` for just what joins the list, and before those an `OUTBID` for just what leaves it and still stands.
 - A reply comes only after the `GONE`s for every change that was saved before the request was read, and it isn't held back for your later requests.

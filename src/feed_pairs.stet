@@ -115,7 +115,6 @@ fn FullList.sift<E>(
 
   var (batch, through) = next_seekers(catalog, @need, @paired_through, count)
   while through > @paired_through {
-    invariant every announce(_) returned _ { false }
     invariant are_the_seekers(batch, catalog, @need, @paired_through, through)
 
     room = min(most - tally.sent, seekers.batch_size)

@@ -67,6 +67,7 @@ fn Shortlist.take_turn<E>(
   if @is_done(catalog) { return 0 }
   looked_at = @search.take_turn(catalog, @need, limit)
   if @search.is_done(catalog) and (@stage is not :ready or @sent != @search.leaders) {
+    // This is why the list is right at each READY.
     proof if before.is_valid(catalog) {
       best_search.finished_search_has_the_best(@search, catalog, @need)
     }

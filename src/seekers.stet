@@ -233,12 +233,7 @@ fn pair_bundle<C: Collector>(
     return
   }
 
-  for at, part in bundle.parts {
-    invariant collector.has_collected(old collector, catalog, need, bundle.seekers)
-    invariant every earlier in bundle.parts[..at] {
-      has_met_half(collector, need, earlier.seekers, serial, partner)
-    }
-
+  for part in bundle.parts {
     pair_bundle(edit collector, catalog, need, part, serial, partner)
   }
 }
